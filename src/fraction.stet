@@ -1,0 +1,70 @@
+// Exact fractions, for the numbers that a scene is written in. They are never negative.
+
+pub type Natural = Int where it >= 0
+pub type Positive = Int where it > 0
+
+// An exact answer would not fit in the machine's integers. Nothing is ever rounded to make it fit.
+pub data TooManyDigits {}
+
+// Everything here returns lowest terms, so `==` compares values.
+pub data Fraction { top: Natural, bottom: Positive = 1 }
+
+pub fn Fraction.new(top: Natural, bottom: Positive = 1) -> Fraction {
+  common = top.gcd(bottom)
+  Fraction { top: top / common, bottom: bottom / common }
+}
+
+// Reads "24", "0.75", "1/48" or "1/43.2". Returns none for anything else.
+pub fn parse(text: Str) -> Fraction? {
+  (above, below) = text.cut('/')
+  dividend = try parse_decimal(above)
+  divisor = try parse_decimal(below else "1")
+  if divisor.top == 0 { return none }
+  dividend.over(divisor)
+}
+
+fn parse_decimal(text: Str) -> Fraction? {
+  (whole, after_point) = text.cut('.')
+  places = after_point else ""
+  digits = "{whole}{places}"
+  if digits.is_empty() or not digits.bytes.all(byte => byte.is_digit()) { return none }
+
+  top = digits.parse_digits(10) else fail TooManyDigits {}
+  bottom = 10.checked_pow(places.size) else fail TooManyDigits {}
+  Fraction(top, bottom)
+}
+
+pub fn Fraction.times(self, other: Fraction) -> Fraction {
+  // Canceling first keeps the products small.
+  left = Fraction(@top, other.bottom)
+  right = Fraction(other.top, @bottom)
+  top = left.top.checked_mul(right.top) else fail TooManyDigits {}
+  bottom = left.bottom.checked_mul(right.bottom) else fail TooManyDigits {}
+  Fraction(top, bottom)
+}
+
+pub fn Fraction.over(self, divisor: Fraction) -> Fraction {
+  require divisor.top > 0
+
+  @times(Fraction { top: divisor.bottom, bottom: divisor.top })
+}
+
+pub fn Fraction.is_at_most(self, other: Fraction) -> Bool {
+  claim result == (@top * other.bottom <= other.top * @bottom)
+
+  i128(@top) * other.bottom <= i128(other.top) * @bottom
+}
+
+// Returns the nearest whole number. A half goes up.
+pub fn Fraction.rounded(self) -> Natural { Int((2 * i128(@top) + @bottom) / (2 * i128(@bottom))) }
+
+pub fn Fraction.to_float(self) -> F64 { F64(@top) / F64(@bottom) }
+
+// Returns text that `parse` reads back exactly: a decimal if a short one is exact, or else "1/48".
+pub fn Fraction.exact_text(self) -> Text {
+  million = 1_000_000
+  if million % @bottom != 0 { return "{@top}/{@bottom}" }
+
+  millionths = @top % @bottom * (million / @bottom)
+  "{@top / @bottom}.{millionths.zero_pad(6)}".without_trailing_zeros()
+}
