@@ -1,0 +1,58 @@
+// How a wheel looks from one frame to the next. Spokes are all alike, so the eye joins each one to
+// whichever is nearest in the next frame, and sees only what's left over after the whole spokes.
+
+pub table Look | is_misleading: Bool {
+  stopped      | false  // It really is standing still.
+  forward      | false
+  blurred      | false  // Each spoke smears across the whole gap, so no direction shows.
+  frozen       | true
+  crawling     | true  // It spins fast, but seems all but frozen.
+  flickering   | true  // The spokes land about halfway, and could be going either way.
+  backward     | true
+}
+
+// This stops a little short of an i128's limit, to leave room for the comparisons in `judge`.
+pub type Wide = i128 where 0 <= it <= 1 << 120
+
+// An exact amount of turning, `parts / per_spoke`. One is the gap between two spokes. It needn't be
+// in lowest terms.
+pub data Spokes { parts: Wide, per_spoke: Wide } where per_spoke > 0
+
+// A wheel has to stay 1/20 of a spoke clear of looking frozen, and of looking ambiguous.
+const margin = 20
+
+// `advance` is the turn from one frame to the next, and `smear` the turn while the shutter is open.
+pub fn judge(advance: Spokes, smear: Spokes) -> Look {
+  spec rest = advance.parts % advance.per_spoke
+  spec is_sharp = smear.parts < smear.per_spoke
+
+  claim (result is :stopped) == (advance.parts == 0)
+  claim (result is :frozen) == (advance.parts > 0 and rest == 0)
+  claim (result is :blurred) == (rest != 0 and not is_sharp)
+
+  // Backward means that the next spoke's old place is nearer than the last one's.
+  claim (result is :backward) == (is_sharp and advance.per_spoke - rest < rest)
+
+  // No wheel that passes for forward is near to reversing, or is spinning but near to frozen.
+  claim if result is :forward {
+    0 < 20 * rest < 9 * advance.per_spoke
+      and (advance.parts < advance.per_spoke or 20 * rest >= advance.per_spoke)
+  }
+
+  left_over = advance.parts % advance.per_spoke
+  if advance.parts == 0 { return :stopped }
+
+  // This comes before blur, since every frame is then the same picture, blurred or not.
+  if left_over == 0 { return :frozen }
+  if smear.parts >= smear.per_spoke { return :blurred }
+  if 2 * left_over > advance.per_spoke { return :backward }
+  if margin * left_over >= (margin / 2 - 1) * advance.per_spoke { return :flickering }
+  if advance.whole() > 0 and margin * left_over < advance.per_spoke { return :crawling }
+  :forward
+}
+
+pub fn Spokes.whole(self) -> Wide { @parts / @per_spoke }
+
+pub fn Spokes.left_over(self) -> Spokes { Spokes { ..self, parts: @parts % @per_spoke } }
+
+pub fn Spokes.to_float(self) -> F64 { F64(@parts) / F64(@per_spoke) }
