@@ -1,0 +1,46 @@
+// What is filmed, and how.
+import ./fraction { Fraction, Natural, Positive }
+
+pub type AboveZero = Fraction where it.top > 0
+
+// The part of each frame's time for which the shutter is open. One is 360 degrees.
+pub type Shutter = Fraction where 0 < it.top <= it.bottom
+
+pub data Wheel {
+  name: Text,
+  spokes: Positive,
+  circumference: AboveZero,  // in meters
+}
+
+// The wagon's speed at the start of a frame, as a number of its shot's ticks.
+pub data Cue { frame: Natural, speed: Natural }
+
+// The time between two cues, in which the speed changes evenly. With no frames, it's a jump.
+pub data Leg { start: Natural, frames: Natural, first_speed: Natural, last_speed: Natural }
+
+pub data Shot {
+  wheels: List<Wheel>,
+  fps: AboveZero,
+  shutter: Shutter,
+  // A speed in meters per second, of which every cue's is a whole multiple.
+  tick: AboveZero,
+  // In order, from frame 0. The last one is at the end of the shot, just after its last frame.
+  cues: List<Cue>,
+} where cues.size >= 2
+
+pub fn Shot.frame_count(self) -> Natural { @cues[@cues.size - 1].frame }
+
+pub fn Shot.legs(self) -> List<Leg> {
+  List.filled_by(@cues.size - 1, at => leg_between(@cues[at], @cues[at + 1]))
+}
+
+pub fn leg_between(first: Cue, last: Cue) -> Leg {
+  Leg {
+    start: first.frame,
+    frames: last.frame - first.frame,
+    first_speed: first.speed,
+    last_speed: last.speed,
+  }
+}
+
+pub fn Shot.seconds_at(self, frame: Natural) -> F64 { F64(frame) / @fps.to_float() }
