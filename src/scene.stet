@@ -1,0 +1,209 @@
+// Reads a scene file: a shot, and the limits on changing it. README.md describes the format.
+import ./fraction { Fraction, Positive, TooManyDigits }
+import ./shot { AboveZero, Cue, Shot, Shutter, Wheel }
+import ./words { Mistake, Quantity, Unit, Words }
+
+pub type Percent = Fraction where it.top / it.bottom < 100
+
+pub data Limits {
+  speed: Percent,    // how far each cue's speed may move, either way
+  shutter: Shutter,  // the longest allowed. A shorter one than the shot's would only hide less.
+}
+
+pub data Scene { shot: Shot, limits: Limits, speed_unit: Unit }
+
+// A circle's exact size is no fraction. This is within one part in ten million.
+const pi = Fraction { top: 355, bottom: 113 }
+
+const default_speed_limit = Fraction { top: 10 }
+const default_shutter_growth = Fraction { top: 3, bottom: 2 }
+
+// Suggested speeds can be this much finer than the unit, or more if the scene's own are.
+const least_ticks_per_unit = 1000
+
+// A shutter as it was written. It takes the frame rate, which may come later, to check it.
+data ShutterLine { length: Quantity, line_number: Int }
+
+data CueLine { seconds: Fraction, speed: Quantity }
+
+// What the lines so far have said.
+data Draft {
+  fps: AboveZero? = none,
+  shutter: ShutterLine? = none,
+  wheels: List<Wheel> = [],
+  cues: List<CueLine> = [],
+  speed_limit: Percent? = none,
+  shutter_limit: ShutterLine? = none,
+}
+
+pub fn parse(text: Str) -> Scene {
+  var draft = Draft {}
+  for index, line in text.trim_prefix("\u{feff}").lines() {
+    line_number = index + 1
+    draft.read(Words(line), line_number) catch e {
+      fail match e {
+        Mistake(mistake) => Mistake { ..mistake, line_number }
+        TooManyDigits(_) => Mistake {
+          message: "a number has too many digits to keep exact",
+          line_number,
+        }
+      }
+    }
+  }
+
+  draft.finish()
+}
+
+fn Draft.read(edit self, take words: Words, line_number: Int) {
+  if words.is_empty() { return }
+
+  match words.keyword(["fps", "shutter", "wheel", "at", "limit"])[..] {
+    "fps" => set_once(edit @fps, "fps", above_zero(words.number(), "fps"))
+    "shutter" => set_once(edit @shutter, "shutter", read_shutter(edit words, line_number))
+    "wheel" => @add_wheel(read_wheel(edit words))
+    "at" => @add_cue(read_cue(edit words))
+    else => if words.keyword(["speed", "shutter"]) == "speed" {
+      set_once(edit @speed_limit, "limit speed", read_percent(edit words))
+    } else {
+      set_once(edit @shutter_limit, "limit shutter", read_shutter(edit words, line_number))
+    }
+  }
+
+  words.end()
+}
+
+fn set_once<T>(edit setting: T?, name: Str, take value: T) {
+  if setting is not none { fail Mistake { message: "{name} is given twice" } }
+  setting = value
+}
+
+fn above_zero(number: Fraction, name: Str) -> AboveZero {
+  AboveZero.of(number) else fail Mistake { message: "{name} has to be above 0" }
+}
+
+fn read_shutter(edit words: Words, line_number: Int) -> ShutterLine {
+  ShutterLine { length: words.quantity([:time, :angle]), line_number }
+}
+
+fn read_percent(edit words: Words) -> Percent {
+  Percent.of(words.quantity([:percentage]).amount)
+    else fail Mistake { message: "the speed limit has to be below 100%" }
+}
+
+fn read_wheel(edit words: Words) -> Wheel {
+  name = words.word("the wheel's name")
+  spokes = above_zero(words.number(), "the number of spokes")
+  if spokes.bottom != 1 {
+    fail Mistake { message: "the number of spokes has to be whole" }
+  }
+
+  _ = words.keyword(["spokes", "spoke"])
+
+  measure = words.keyword(["diameter", "circumference"])
+  size = above_zero(words.quantity([:length]).in_base_units(), "the {measure}")
+  circumference = if measure == "diameter" { size.times(pi) } else { size }
+  Wheel { name, spokes: spokes.top, circumference }
+}
+
+fn read_cue(edit words: Words) -> CueLine {
+  seconds = words.quantity([:time]).in_base_units()
+  _ = words.keyword(["speed"])
+  CueLine { seconds, speed: words.quantity([:speed]) }
+}
+
+fn Draft.add_wheel(edit self, take wheel: Wheel) {
+  if @wheels.any(other => other.name == wheel.name) {
+    fail Mistake { message: "there's already a wheel named '{wheel.name}'" }
+  }
+
+  @wheels.push(wheel)
+}
+
+fn Draft.add_cue(edit self, cue: CueLine) {
+  if @cues.last() is some(previous) {
+    if not previous.seconds.is_at_most(cue.seconds) {
+      fail Mistake { message: "this time is earlier than the one before it" }
+    }
+
+    if cue.speed.unit != previous.speed.unit {
+      fail Mistake {
+        message: "every speed has to be in {previous.speed.unit.symbol}, as the first is",
+      }
+    }
+  } else if cue.seconds.top != 0 {
+    fail Mistake { message: "the schedule has to start at 0 s" }
+  }
+
+  @cues.push(cue)
+}
+
+fn Draft.finish(self) -> Scene {
+  fps = @fps else fail missing("a frame rate", "fps 24")
+  shutter_line = @shutter else fail missing("a shutter time", "shutter 1/48 s")
+  if @wheels.is_empty() {
+    fail missing("a wheel", "wheel rear 14 spokes diameter 1.2 m")
+  }
+
+  if @cues.size < 2 {
+    fail missing("a speed at its start and at its end", "at 0 s speed 20 km/h")
+  }
+
+  per_unit = ticks_per_unit(@cues)
+  cues = @cues.map(cue => Cue {
+    frame: cue.seconds.times(fps).rounded(),
+    speed: cue.speed.amount.times(Fraction(per_unit)).top,
+  })
+
+  speed_unit = @cues[0].speed.unit
+  tick = speed_unit.size().over(Fraction(per_unit))
+  filmed = Shot { wheels: @wheels, fps, shutter: shutter_line.part_of_frame(fps), tick, cues }
+  if filmed.frame_count() == 0 {
+    fail Mistake { message: "the schedule is shorter than a frame" }
+  }
+
+  limits = Limits {
+    speed: @speed_limit else default_speed_limit,
+    shutter: @longest_shutter(filmed),
+  }
+
+  Scene { shot: filmed, limits, speed_unit }
+}
+
+fn missing(what: Str, example: Str) -> Mistake {
+  Mistake { message: "the scene needs {what}, on a line such as '{example}'" }
+}
+
+// Returns a common denominator for all of the speeds.
+fn ticks_per_unit(cues: [CueLine]) -> Positive {
+  var common: Positive = least_ticks_per_unit
+  for cue in cues {
+    bottom = cue.speed.amount.bottom
+    common = common.checked_mul(bottom / bottom.gcd(common)) else fail TooManyDigits {}
+  }
+
+  common
+}
+
+fn ShutterLine.part_of_frame(self, fps: AboveZero) -> Shutter {
+  per_frame = if @length.unit.kind is :angle { Fraction(1, 360) } else { fps }
+  Shutter.of(@length.in_base_units().times(per_frame)) else fail Mistake {
+    message: "a shutter has to open, and for no longer than a frame (360 deg)",
+    line_number: @line_number,
+  }
+}
+
+fn Draft.longest_shutter(self, filmed: Shot) -> Shutter {
+  line = @shutter_limit else {
+    return Shutter.of(filmed.shutter.times(default_shutter_growth)) else Fraction(1)
+  }
+
+  longest = line.part_of_frame(filmed.fps)
+  if not filmed.shutter.is_at_most(longest) {
+    fail Mistake {
+      message: "the shutter is already longer than this limit",
+      line_number: line.line_number,
+    }
+  }
+
+  longest
+}

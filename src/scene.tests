@@ -1,0 +1,81 @@
+const sample = """
+  # Every kind of line.
+  shutter 1/48 s
+  fps 24
+  wheel front 12 spokes circumference 300 cm
+  wheel rear 14 spokes diameter 1.13 m  # pi is 355/113
+
+  at 0 s speed 0 km/h
+  at 1.02 s speed 21.6 km/h
+  at 1.03 s speed 100/3 km/h
+  limit speed 7.5%
+  limit shutter 240 deg
+  """
+
+test "every kind of line is read" {
+  expect parse(sample) == Scene {
+    shot: Shot {
+      wheels: [
+        Wheel { name: "front", spokes: 12, circumference: Fraction(3) },
+        Wheel { name: "rear", spokes: 14, circumference: Fraction(355, 100) },
+      ],
+      fps: Fraction(24),
+      shutter: Fraction(1, 2),
+      tick: Fraction(5, 18 * 3000),
+      cues: [
+        Cue { frame: 0, speed: 0 },
+        Cue { frame: 24, speed: 64_800 },
+        Cue { frame: 25, speed: 100_000 },
+      ],
+    },
+    limits: Limits { speed: Fraction(15, 2), shutter: Fraction(2, 3) },
+    speed_unit: :kilometers_per_hour,
+  }
+}
+
+test "a file from Windows reads the same" {
+  expect parse("\u{feff}{sample.replace("\n", "\r\n")}") == parse(sample)
+}
+
+test "the limits have defaults, and the shutter's stops at a whole frame" {
+  unlimited = sample.replace("limit", "#")
+  expect parse(unlimited).limits == Limits { speed: Fraction(10), shutter: Fraction(3, 4) }
+  expect parse(unlimited.replace("1/48 s", "300 deg")).limits.shutter == Fraction(1)
+}
+
+// Returns the complaint about the sample with one change.
+fn complaint(before: Str, after: Str) -> Text {
+  _ = parse(sample.replace(before, after)) catch Mistake(mistake) {
+    return if mistake.line_number is some(n) { "{n}: {mistake.message}" } else { mistake.message }
+  }
+
+  "none"
+}
+
+test "a mistake on a line is refused with its number" {
+  expect complaint("fps", "fsp") == "3: expected fps, shutter, wheel, at or limit, but found 'fsp'"
+  expect complaint("fps 24", "fps 0") == "3: fps has to be above 0"
+  expect complaint("fps 24", "fps 24 25") == "3: expected the end of the line, but found '25'"
+  expect complaint("fps 24", "fps 24\nfps 25") == "4: fps is given twice"
+  expect complaint("fps 24", "fps 24.00000000000000000001")
+    == "3: a number has too many digits to keep exact"
+  expect complaint("12 spokes", "0 spokes") == "4: the number of spokes has to be above 0"
+  expect complaint("12 spokes", "1.5 spokes") == "4: the number of spokes has to be whole"
+  expect complaint("1.13 m", "0 m") == "5: the diameter has to be above 0"
+  expect complaint("rear", "front") == "5: there's already a wheel named 'front'"
+  expect complaint("at 0 s", "at 1 s") == "7: the schedule has to start at 0 s"
+  expect complaint("1.03 s", "1 s") == "9: this time is earlier than the one before it"
+  expect complaint("3 km/h", "3 mph") == "9: every speed has to be in km/h, as the first is"
+  expect complaint("7.5%", "100%") == "10: the speed limit has to be below 100%"
+  expect complaint("240 deg", "179 deg") == "11: the shutter is already longer than this limit"
+  expect complaint("1/48 s", each("0 s", "1/23 s", "361 deg"))
+    == "2: a shutter has to open, and for no longer than a frame (360 deg)"
+}
+
+test "a scene that lacks something says what" {
+  expect complaint("fps", "#") == "the scene needs a frame rate, on a line such as 'fps 24'"
+  expect complaint("shutter 1", "#").starts_with("the scene needs a shutter time")
+  expect complaint("wheel", "#").starts_with("the scene needs a wheel")
+  expect complaint("at 1", "#").starts_with("the scene needs a speed at its start and at its end")
+  expect complaint("at 1.0", "at 0.00") == "the schedule is shorter than a frame"
+}
