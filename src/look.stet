@@ -55,4 +55,16 @@ pub fn Spokes.whole(self) -> Wide { @parts / @per_spoke }
 
 pub fn Spokes.left_over(self) -> Spokes { Spokes { ..self, parts: @parts % @per_spoke } }
 
+// Returns how far the spokes seem to move, whichever way that is.
+pub fn Spokes.seeming(self) -> Spokes {
+  rest = @parts % @per_spoke
+  Spokes { ..self, parts: min(rest, @per_spoke - rest) }
+}
+
+pub fn Spokes.in_lowest_terms(self) -> Spokes {
+  var common = @per_spoke, rest = @parts
+  while rest != 0 { rest = replace(edit common, rest) % rest }
+  Spokes { parts: @parts / common, per_spoke: @per_spoke / common }
+}
+
 pub fn Spokes.to_float(self) -> F64 { F64(@parts) / F64(@per_spoke) }

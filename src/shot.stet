@@ -34,6 +34,13 @@ pub fn Shot.legs(self) -> List<Leg> {
   List.filled_by(@cues.size - 1, at => leg_between(@cues[at], @cues[at + 1]))
 }
 
+pub fn Shot.leg_at(self, frame: Natural) -> Leg {
+  require frame < @frame_count()
+
+  next = @cues.partition_point(cue => cue.frame <= frame)
+  leg_between(@cues[next - 1], @cues[next])
+}
+
 pub fn leg_between(first: Cue, last: Cue) -> Leg {
   Leg {
     start: first.frame,
