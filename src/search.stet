@@ -1,0 +1,136 @@
+// Finds the speeds and shutter with the fewest misleading frames, counted over all the wheels, and
+// of those the ones nearest to the original.
+import parallel
+import ./choices { ShutterChoice, SpeedChoice, is_between, is_within }
+import ./fraction { Natural }
+import ./look { Look, Wide }
+import ./motion { Motion }
+import ./scene { Limits }
+import ./shot { Cue, Leg, Shot }
+
+// Lower is better, and the fields are compared in order.
+data Cost { misleading: Int, effort: Int }
+
+Cost is Ordered
+
+// `picks` has the position of each cue's speed among its choices.
+data Plan { cost: Cost, picks: List<Size> }
+
+pub fn suggest(original: Shot, limits: Limits) -> Shot {
+  require original.shutter.is_at_most(limits.shutter)
+
+  claim if succeeds {
+    result.wheels == original.wheels
+      and result.fps == original.fps
+      and result.tick == original.tick
+      and result.cues.size == original.cues.size
+  }
+
+  claim if succeeds { is_between(original.shutter, result.shutter, limits.shutter) }
+  claim if succeeds {
+    every at in 0..original.cues.size {
+      result.cues[at].frame == original.cues[at].frame
+        and is_within(result.cues[at].speed, original.cues[at].speed, limits.speed)
+    }
+  }
+
+  speeds = original.cues.map(cue => choices.speeds_near(cue.speed, limits.speed))
+  shutters = choices.shutters_from(original.shutter, limits.shutter)
+  plans = parallel.map(shutters, shutter => best_plan(original, shutter, speeds))
+  best = plans.find_min_by(plan => plan.cost) else panic("the original shutter is a choice")
+
+  cues = List.filled_by(original.cues.size, at => Cue {
+    frame: original.cues[at].frame,
+    speed: speeds[at][plans[best].picks[at]].speed,
+  })
+
+  Shot { ..original, shutter: shutters[best].shutter, cues }
+}
+
+// The best way to reach one choice of speed at a cue, and the choice at the cue before.
+data Route { cost: Cost, previous: Size }
+
+// A leg's frames depend only on the cues at its two ends. So the best plan is a shortest path
+// through the cues' choices, which this finds a leg at a time.
+fn best_plan(original: Shot, shutter: ShutterChoice, speeds: [List<SpeedChoice>]) -> Plan {
+  motions =
+    original.wheels.map(wheel => Motion { ..Motion(original, wheel), shutter: shutter.shutter })
+  var routes: List<List<Route>> = [
+    speeds[0].map(choice => Route {
+      cost: Cost { misleading: 0, effort: shutter.effort + choice.effort },
+      previous: 0,
+    }),
+  ]
+
+  for at, leg in original.legs() {
+    routes.push(extend_routes(routes[at], motions, leg, speeds[at], speeds[at + 1]))
+  }
+
+  ends = routes[routes.size - 1]
+  last = ends.find_min_by(route => route.cost) else panic("the original speed is a choice")
+  var picks: List<Size> = List.filled(routes.size, last)
+  for at in reverse 1..routes.size { picks[at - 1] = routes[at][picks[at]].previous }
+  Plan { cost: ends[last].cost, picks }
+}
+
+// Takes the routes to a leg's first cue, and returns those to its last.
+fn extend_routes(
+  routes: [Route],
+  motions: [Motion],
+  leg: Leg,
+  starts: [SpeedChoice],
+  ends: [SpeedChoice],
+) -> List<Route> {
+  // A steady speed stays steady. Both its cues have the same list of choices.
+  is_steady = leg.first_speed == leg.last_speed
+  var extended = List<Route>()
+  for at, end in ends {
+    var best: Route? = none
+    for previous in (if is_steady { at } else { 0 })..(if is_steady {
+      at + 1
+    } else {
+      starts.size
+    }) {
+      var cost = routes[previous].cost
+      cost.effort += end.effort
+      if best is some(route) and route.cost <= cost { continue }  // The leg can only add to it.
+
+      tried = Leg { ..leg, first_speed: starts[previous].speed, last_speed: end.speed }
+      for wheel in motions { cost.misleading += count_misleading(wheel, tried) }
+      if best is some(route) and route.cost <= cost { continue }
+      best = Route { cost, previous }
+    }
+
+    extended.push(best else panic("the original speed is a choice"))
+  }
+
+  extended
+}
+
+// A frame of a leg, with its look and the whole spokes in its advance. The speed only goes one way
+// in a leg, so if two frames agree on those, then so do all the frames between them.
+data Probe { step: Natural, look: Look, whole: Wide }
+
+fn probe(wheel: Motion, leg: Leg, step: Natural) -> Probe {
+  advance = wheel.advance(leg, step)
+  Probe { step, look: look.judge(advance, wheel.smear(leg, step)), whole: advance.whole() }
+}
+
+// Counts by halving the leg, so that a long one costs little more than a short one.
+fn count_misleading(wheel: Motion, leg: Leg) -> Int {
+  if leg.frames == 0 { return 0 }
+
+  last = probe(wheel, leg, leg.frames - 1)
+  count_before(wheel, leg, probe(wheel, leg, 0), last) + if last.look.is_misleading { 1 } else { 0 }
+}
+
+// Counts from `first` up to but not including `last`.
+fn count_before(wheel: Motion, leg: Leg, first: Probe, last: Probe) -> Int {
+  frames = last.step - first.step
+  if frames <= 1 or (first.look == last.look and first.whole == last.whole) {
+    return if first.look.is_misleading { frames } else { 0 }
+  }
+
+  middle = probe(wheel, leg, first.step + frames / 2)
+  count_before(wheel, leg, first, middle) + count_before(wheel, leg, middle, last)
+}

@@ -1,0 +1,95 @@
+import ./fraction { Fraction }
+import ./samples { wagon, wagon_wheel }
+import ./shot { Wheel }
+
+fn limits(percent: Int, degrees: Int) -> Limits {
+  Limits { speed: Fraction(percent), shutter: Fraction(degrees, 360) }
+}
+
+fn steady(speed: Int) -> Shot { wagon([(0, speed), (24, speed)]) }
+
+// Counts frame by frame, as the report does.
+fn misleading_frames(filmed: Shot) -> Int {
+  filmed.wheels.flat_map(wheel => motion.looks(filmed, wheel)).count(seen => seen.is_misleading)
+}
+
+test "a frozen wheel is sped up just past crawling" {
+  expect suggest(steady(1000), limits(10, 270)) == steady(1050)
+  expect suggest(steady(1000), limits(5, 180)) == steady(1050)
+}
+
+test "a shot that can't be helped, or needs no help, is left alone" {
+  expect suggest(steady(1000), limits(4, 300)) == steady(1000)
+  expect suggest(steady(750), limits(10, 360)) == steady(750)
+  expect suggest(steady(1200), limits(50, 360)) == steady(1200)
+}
+
+test "a longer shutter blurs a wheel whose speed can't change" {
+  expect suggest(steady(1800), limits(0, 360))
+    == Shot { ..steady(1800), shutter: Fraction(200, 360) }
+  expect suggest(steady(1800), limits(0, 199)) == steady(1800)
+}
+
+test "the smaller of two cures is chosen" {
+  expect suggest(steady(1980), limits(10, 360))
+    == Shot { ..steady(1980), shutter: Fraction(185, 360) }
+  expect suggest(steady(1455), limits(10, 360)) == steady(1448)
+}
+
+type Speed = Int where 0 <= it <= 4000
+type Frames = Int where 0 <= it <= 200
+type Degrees = Int where 1 <= it <= 360
+
+test "counting by halves agrees with counting each frame" (
+  first: Speed,
+  last: Speed,
+  frames: Frames,
+  degrees: Degrees,
+) {
+  filmed = wagon([(0, first), (frames, last)], Fraction(degrees, 360))
+  expect count_misleading(Motion(filmed, wagon_wheel()), filmed.legs()[0])
+    == misleading_frames(filmed)
+}
+
+// Speeds on and near the edges of the looks. With so few, steady legs are common.
+table Pace | speed: Int {
+  stop     | 0
+  walk     | 453
+  trot     | 1000
+  canter   | 1042
+  gallop   | 1460
+  bolt     | 1920
+}
+
+type FewFrames = Int where 0 <= it <= 12
+
+test "no other choice of speeds and shutter is better" (paces: [Pace; 3], lengths: [FewFrames; 2]) {
+  frames = [0, Int(lengths[0]), lengths[0] + lengths[1]]
+  original = Shot {
+    ..wagon(List.filled_by(3, at => (frames[at], paces[at].speed))),
+    wheels: [wagon_wheel(), Wheel { name: "front", spokes: 10, circumference: Fraction(12, 5) }],
+  }
+
+  allowed = limits(1, 190)
+  suggested = suggest(original, allowed)
+  speeds = original.cues.map(cue => choices.speeds_near(cue.speed, allowed.speed))
+  var all_costs = List<(Int, Int)>(), suggested_cost: (Int, Int)? = none
+  for shutter in choices.shutters_from(original.shutter, allowed.shutter) {
+    for a in speeds[0] {
+      for b in speeds[1] {
+        for c in speeds[2] {
+          if paces[0] == paces[1] and a != b or paces[1] == paces[2] and b != c { continue }
+
+          cues = [(frames[0], Int(a.speed)), (frames[1], Int(b.speed)), (frames[2], Int(c.speed))]
+          tried = Shot { ..wagon(cues, shutter.shutter), wheels: original.wheels }
+          cost = (misleading_frames(tried), shutter.effort + a.effort + b.effort + c.effort)
+          all_costs.push(cost)
+          if tried == suggested { suggested_cost = cost }
+        }
+      }
+    }
+  }
+
+  expect suggested_cost == all_costs.min()
+  expect suggested == original or misleading_frames(suggested) < misleading_frames(original)
+}
