@@ -7,9 +7,10 @@ import system
 import ./fraction { TooManyDigits }
 import ./report
 import ./scene
+import ./search
 import ./words { Mistake }
 
-// Finds where spoked wheels will seem to freeze or turn backward on camera.
+// Finds where spoked wheels will seem to freeze or turn backward on camera, and suggests a cure.
 data Options {
   scene: cli.File,  // the wheels, the speed schedule and the camera
 }
@@ -30,7 +31,8 @@ fn run(options: Options) {
   }
 
   given = scene.parse(text)
-  print(report.write(given))
+  suggested = search.suggest(given.shot, given.limits)
+  print(report.write(given, suggested))
 }
 
 fn print(text: Str) {

@@ -1,7 +1,8 @@
 // These tests run the real main on a simulated machine.
-import server/scenarios { CommandResult, run_command, start_command }
+import server/scenarios { CommandResult, run_command, start_command, write_file }
 
 const wagon: [u8] = embed "../examples/wagon.scene"
+const chase: [u8] = embed "../examples/chase.scene"
 
 fn with_scene(text: [u8], commands: fn()) {
   scenarios.run(main, autostart: false, files: [("scene", text)], commands)
@@ -24,8 +25,59 @@ test "the wagon's report" with scenarios {
 
         Misleading frames: rear 48, front 48.
 
+        SUGGESTION: with speeds within 12% and a shutter of up to 270 deg (1/32 s)
+
+        frame  seconds  speed      suggested    change
+        0      0.00     21.6 km/h  23.868 km/h  +10.5%
+        48     2.00     21.6 km/h  23.868 km/h  +10.5%
+
+        Keep the shutter at 180 deg (1/48 s).
+
+        With these settings, no wheel is misleading.
+
         """,
     }
+  })
+}
+
+test "what the suggestion can't cure is listed" with scenarios {
+  with_scene(chase, () => {
+    printed = run_command("scene").stdout
+    expect printed.contains("\n48     2.00     15.5 mph  17.36 mph   +12.0%\n")
+    expect printed.contains("\n144    6.01     27 mph    28.215 mph  +4.5%\n")
+    expect printed.contains("\nOpen the shutter to 240 deg (about 1/35.96 s).\n")
+    expect printed.ends_with("\nMisleading frames: rear 23, front 20.\n")
+
+    // Typing the suggestion in gives just the stretches that were said to remain.
+    remaining = printed.cut_text("STILL MISLEADING\n").1 else panic("nothing remains")
+    retyped =
+      chase.replace("15.5", "17.36").replace("27 mph", "28.215 mph").replace("180 deg", "240 deg")
+    write_file("retyped", retyped)
+    expect run_command("retyped").stdout.contains("{remaining}\nSUGGESTION")
+  })
+}
+
+test "with no room to change, every stretch remains" with scenarios {
+  schedule = "at 0s speed 6m/s\nat 1s speed 6m/s\nlimit speed 0%\nlimit shutter 1/48s"
+  with_scene(one_wheel(schedule), () => {
+    expect run_command("scene").stdout.ends_with("""
+      None of the changes that were tried helps.
+
+      STILL MISLEADING
+
+      wheel  frames  seconds    looks   spokes per frame  seen as
+      rear   0-23    0.00-1.00  frozen  1                 0
+
+      Misleading frames: rear 24.
+
+      """)
+  })
+}
+
+test "a shutter is shown in the form that's exact" with scenarios {
+  text = one_wheel("at 0s speed 1m/s\nat 1s speed 1m/s").replace("fps 24", "fps 24000/1001")
+  with_scene(text, () => {
+    expect run_command("scene").stdout.contains("shutter 1/48 s (about 179.82 deg)\n")
   })
 }
 
@@ -40,7 +92,7 @@ test "a stretch whose speed changes shows its whole range" with scenarios {
 test "a shot that looks right has no stretches" with scenarios {
   with_scene(one_wheel("at 0s speed 0m/s\nat 1s speed 2m/s"), () => {
     expect run_command("scene").stdout
-      == "ORIGINAL: 24 frames at 24 fps, shutter 180 deg (1/48 s)\n\nNo wheel is misleading.\n"
+      == "ORIGINAL: 24 frames at 24 fps, shutter 180 deg (1/48 s)\n\nNo wheel is misleading, so nothing needs to change.\n"
   })
 }
 

@@ -11,31 +11,83 @@ import ./stretches { Stretch }
 // A fraction with a larger denominator is easier to read as a decimal.
 const largest_readable_bottom = 1000
 
-pub fn write(given: Scene) -> Text {
+pub fn write(given: Scene, suggested: Shot) -> Text {
   original = given.shot
-  heading =
-    "{original.frame_count().with_noun("frame", "frames")} at {original.fps.exact_text()} fps"
-  """
-    ORIGINAL: {heading}, shutter {shutter_text(original.shutter, original.fps)}
+  frames = original.frame_count().with_noun("frame", "frames")
+  shutter = shutter_text(original.shutter, original.fps)
+  heading = "ORIGINAL: {frames} at {original.fps.exact_text()} fps, shutter {shutter}"
+  found = findings(original)
+    else return "{heading}\n\nNo wheel is misleading, so nothing needs to change.\n"
 
-    {findings(original)}
-    """
+  percent = given.limits.speed.exact_text()
+  longest = shutter_text(given.limits.shutter, original.fps)
+  sections: List<Text> = [
+    "{heading}\n",
+    found,
+    "SUGGESTION: with speeds within {percent}% and a shutter of up to {longest}\n",
+    if suggested == original {
+      "None of the changes that were tried helps.\n"
+    } else {
+      changes(given, suggested)
+    },
+    if findings(suggested) is some(left) {
+      "STILL MISLEADING\n\n{left}"
+    } else {
+      "With these settings, no wheel is misleading.\n"
+    },
+  ]
+
+  sections.join("\n")
 }
 
-fn shutter_text(shutter: Shutter, fps: Fraction) -> Text {
-  // Cameras give a shutter time as one over a number.
-  per_second = fps.over(shutter)
-  time = if 100 % per_second.bottom == 0 {
-    "1/{per_second.exact_text()}"
-  } else {
-    "about 1/{per_second.to_float().to_fixed(2)}"
+// The settings are exact, so that they can be typed back into a scene.
+fn changes(given: Scene, suggested: Shot) -> Text {
+  original = given.shot
+  var rows: List<List<Text>> = [["frame", "seconds", "speed", "suggested", "change"]]
+  for at, cue in original.cues {
+    speed = suggested.cues[at].speed
+    rows.push([
+      "{cue.frame}",
+      original.seconds_at(cue.frame).to_fixed(2),
+      given.speed_text(cue.speed),
+      given.speed_text(speed),
+      change_text(cue.speed, speed),
+    ])
   }
 
-  "{shutter.times(Fraction(360)).exact_text()} deg ({time} s)"
+  verb = if suggested.shutter == original.shutter {
+    "Keep the shutter at"
+  } else {
+    "Open the shutter to"
+  }
+
+  "{unicode.format_table(rows, [])}\n{verb} {shutter_text(suggested.shutter, suggested.fps)}.\n"
 }
 
-// Lists every misleading stretch, and then each wheel's total.
-fn findings(filmed: Shot) -> Text {
+fn change_text(before: Int, after: Int) -> Text {
+  if after == before { return "none" }
+
+  percent = 100.0 * F64((after - before).abs()) / F64(before)
+  "{if after > before { "+" } else { "-" }}{percent.to_fixed(1)}%"
+}
+
+// Gives both an angle and a time. The first is always exact.
+fn shutter_text(shutter: Shutter, fps: Fraction) -> Text {
+  degrees = shutter.times(Fraction(360))
+
+  // Cameras give a shutter time as one over a number.
+  per_second = fps.over(shutter)
+  match (is_short(degrees), is_short(per_second)) {
+    (true, true) => "{degrees.exact_text()} deg (1/{per_second.exact_text()} s)"
+    (false, true) => "1/{per_second.exact_text()} s (about {degrees.to_float().to_fixed(2)} deg)"
+    (_, false) => "{degrees.exact_text()} deg (about 1/{per_second.to_float().to_fixed(2)} s)"
+  }
+}
+
+fn is_short(number: Fraction) -> Bool { 100 % number.bottom == 0 }
+
+// Lists every misleading stretch, and then each wheel's total. Returns none if there are none.
+fn findings(filmed: Shot) -> Text? {
   var rows: List<List<Text>> = [
     ["wheel", "frames", "seconds", "looks", "spokes per frame", "seen as"],
   ]
@@ -46,7 +98,7 @@ fn findings(filmed: Shot) -> Text {
     totals.push("{printable(wheel.name)} {found.sum(stretch => stretch.end - stretch.first)}")
   }
 
-  if rows.size == 1 { return "No wheel is misleading.\n" }
+  if rows.size == 1 { return none }
   "{unicode.format_table(rows, [])}\nMisleading frames: {totals.join(", ")}.\n"
 }
 

@@ -1,5 +1,5 @@
 // Reads a scene file: a shot, and the limits on changing it. README.md describes the format.
-import ./fraction { Fraction, Positive, TooManyDigits }
+import ./fraction { Fraction, Natural, Positive, TooManyDigits }
 import ./shot { AboveZero, Cue, Shot, Shutter, Wheel }
 import ./words { Mistake, Quantity, Unit, Words }
 
@@ -11,6 +11,12 @@ pub data Limits {
 }
 
 pub data Scene { shot: Shot, limits: Limits, speed_unit: Unit }
+
+// Returns a cue's speed as it would be written in this scene.
+pub fn Scene.speed_text(self, ticks: Natural) -> Text {
+  amount = @shot.tick.over(@speed_unit.size()).times(Fraction(ticks))
+  "{amount.exact_text()} {@speed_unit.symbol}"
+}
 
 // A circle's exact size is no fraction. This is within one part in ten million.
 const pi = Fraction { top: 355, bottom: 113 }
