@@ -65,6 +65,30 @@ pub fn looks(shot: Shot, wheel: Wheel) -> List<Look> {
   found
 }
 
+// Returns the turn from the start of the shot to the start of this frame.
+pub fn position(shot: Shot, wheel: Wheel, frame: Natural) -> Spokes {
+  require frame < shot.frame_count()
+
+  // These distances are doubled, in ticks times frames, which keeps them whole.
+  var earlier: Wide = 0
+  for done in shot.legs() {
+    if done.start + done.frames > frame { break }
+    earlier = plus(earlier, times(done.frames, plus(done.first_speed, done.last_speed)))
+  }
+
+  // The part of this leg is a fraction, whose denominator is the leg's length.
+  leg = shot.leg_at(frame)
+  step = frame - leg.start
+  speeds = plus(times(leg.first_speed, 2 * i128(leg.frames) - step), times(leg.last_speed, step))
+  distance = plus(times(earlier, leg.frames), times(speeds, step))
+
+  per_tick = Motion(shot, wheel).per_tick
+  Spokes {
+    parts: times(per_tick.parts, distance),
+    per_spoke: times(per_tick.per_spoke, 2 * i128(leg.frames)),
+  }
+}
+
 fn times(a: Wide, b: Wide) -> Wide {
   claim if succeeds { result == a * b }
 

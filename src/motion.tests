@@ -73,3 +73,21 @@ test "turns agree with the schoolbook distance, v t + a t t / 2" (
     expect (motion.advance(leg, step).to_float() - (turned[2] - turned[0])).abs() < 1e-6
   }
 }
+
+test "each frame's position is exactly the last one's plus its advance" (legs: [(u8, u16); 4]) {
+  var cues: List<(Int, Int)> = [(0, 700)]
+  for (frames, speed) in legs { cues.push((cues[cues.size - 1].0 + frames % 5, Int(speed))) }
+
+  filmed = wagon(cues)
+  var expected = Spokes { parts: 0, per_spoke: 1 }
+  for frame in 0..filmed.frame_count() {
+    expect position(filmed, wagon_wheel(), frame).in_lowest_terms() == expected
+
+    leg = filmed.leg_at(frame)
+    advance = Motion(filmed, wagon_wheel()).advance(leg, frame - leg.start)
+    expected = Spokes {
+      parts: expected.parts * advance.per_spoke + advance.parts * expected.per_spoke,
+      per_spoke: expected.per_spoke * advance.per_spoke,
+    }.in_lowest_terms()
+  }
+}
