@@ -1,5 +1,7 @@
 // These tests run the real main on a simulated machine.
-import server/scenarios { CommandResult, run_command, start_command, write_file }
+import server/scenarios {
+  CommandResult, read_file, read_file_bytes, run_command, start_command, write_file,
+}
 
 const wagon: [u8] = embed "../examples/wagon.scene"
 const chase: [u8] = embed "../examples/chase.scene"
@@ -122,6 +124,50 @@ test "a scene that can't be worked out exactly is refused" with scenarios {
       exit_code: 1,
       stderr: "wheels: scene: its numbers have too many digits to work with exactly\n",
     }
+  })
+}
+
+// Returns some pixels in the spokes of the front wheel, in one half of one of the wagon's frames.
+fn front_spokes(path: Str, half: Int) -> List<u8> {
+  file = read_file_bytes(path) else panic("{path} is missing")
+  pixels = file.strip_prefix("P6\n960 540\n255\n") else panic("{path} has the wrong header")
+  expect pixels.size == 960 * 540 * 3
+
+  start = (370 * 960 + half * 480 + 310) * 3
+  copy pixels[start..start + 90 * 3]
+}
+
+test "the frames show a frozen wheel beside a turning one" with scenarios {
+  with_scene(wagon, () => {
+    result = run_command("scene --out frames --first 46")
+    expect result
+      == CommandResult { stdout: run_command("scene").stdout, stderr: "wheels: wrote 2 frames\n" }
+    expect read_file_bytes("frames/frame-00045.ppm") is none
+    expect front_spokes("frames/frame-00046.ppm", 0) == front_spokes("frames/frame-00047.ppm", 0)
+    expect front_spokes("frames/frame-00046.ppm", 1) != front_spokes("frames/frame-00047.ppm", 1)
+  })
+}
+
+test "frames from an earlier run are kept, and pointed out" with scenarios {
+  with_scene(wagon, () => {
+    write_file("frame-00900.ppm", "old")
+    expect run_command("scene --out . --last 0").stderr
+      == "wheels: wrote 1 frame\nwheels: the folder also has 1 frame from an earlier run\n"
+    expect read_file("frame-00900.ppm") == "old"
+  })
+}
+
+test "frames that aren't in the shot exit with 2, and ones that can't be saved with 3"
+    with scenarios {
+  with_scene(wagon, () => {
+    expect run_command("scene --out frames {each("--last 48", "--first 48", "--first 3 --last 2")}")
+      == CommandResult {
+        exit_code: 2,
+        stderr: "wheels: --first and --last have to be in order, from 0 to 47\n",
+      }
+
+    expect run_command("scene --last 3").exit_code == 2
+    expect run_command("scene --out scene").exit_code == 3
   })
 }
 
