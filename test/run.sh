@@ -28,6 +28,11 @@ END
 expect_exit 0 "$PROGRAM" wagon.scene
 expect_text out 'front  0-47    0.00-2.00  frozen'
 
+expect_exit 0 "$PROGRAM" wagon.scene --out frames
+expect_text err 'wrote 48 frames'
+[ "$(ls frames | wc -l)" -eq 48 ]
+[ "$(wc -c < frames/frame-00047.ppm)" -eq $((15 + 960 * 540 * 3)) ]
+
 expect_exit 2 "$PROGRAM" missing
 expect_text err 'no such file or folder'
 

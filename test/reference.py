@@ -1,0 +1,111 @@
+#!/usr/bin/env python3
+# Checks the reports of the built program, $PROGRAM, against a slow model in Python's fractions.
+# The model works from distances along the road, as README.md words the rules.
+import os
+import random
+import re
+import subprocess
+from fractions import Fraction as F
+
+SPEED_UNITS = {"m/s": F(1), "km/h": F(1000, 3600), "mph": F(1609344, 3600000)}
+NOT_MISLEADING = None
+
+
+def misleading_look(advance, smear):
+    seen = advance - round(advance)
+    if advance == 0:
+        return NOT_MISLEADING
+    if seen == 0:
+        return "frozen"
+    if smear >= 1:
+        return NOT_MISLEADING
+    if abs(seen) == F(1, 2) or seen >= F(9, 20):
+        return "flickering"
+    if seen < 0:
+        return "backward"
+    return "crawling" if advance > 1 and seen < F(1, 20) else NOT_MISLEADING
+
+
+def modeled(wheels, fps, shutter, frames, speeds):
+    """Returns the look of each misleading frame, by wheel and frame. Speeds are in m/s."""
+    looks = {}
+    for start, end, first, last in zip(frames, frames[1:], speeds, speeds[1:]):
+        def distance(frame):
+            time = (frame - start) / fps
+            return first * time + (last - first) / ((end - start) / fps) * time * time / 2
+
+        for frame in range(start, end):
+            here = distance(frame)
+            advance, smear = distance(frame + 1) - here, distance(frame + shutter) - here
+            for name, gap in wheels.items():
+                if look := misleading_look(advance / gap, smear / gap):
+                    looks[name, frame] = look
+    return looks
+
+
+def listed(section):
+    looks = {}
+    for name, first, last, look in re.findall(r"^(w\d+) +(\d+)(?:-(\d+))? +\S+ +(\w+)", section, re.M):
+        for frame in range(int(first), int(last or first) + 1):
+            assert (name, frame) not in looks
+            looks[name, frame] = look
+    return looks
+
+
+def check(rng, leg_seconds):
+    fps = rng.choice([F(24), F(24), F(25), F(24000, 1001)])
+    unit = rng.choice(list(SPEED_UNITS))
+    degrees = rng.choice([F(90), F(864, 5), F(180), F(360)])
+    longest = min(degrees + rng.choice([0, 17, 90]), 360)
+    percent = rng.choice([F(0), F(13, 4), F(10)])
+    lines = [f"fps {fps}", f"shutter {degrees / 360 / fps} s"]
+    lines += [f"limit speed {percent}%", f"limit shutter {longest} deg"]
+
+    wheels = {}
+    for name in ["w0", "w1"][: rng.randint(1, 2)]:
+        spokes, size = rng.choice([8, 12, 14]), rng.choice([100, 113, 300])
+        measure, factor = rng.choice([("circumference", 1), ("diameter", F(355, 113))])
+        lines.append(f"wheel {name} {spokes} spokes {measure} {size} cm")
+        wheels[name] = F(size, 100) * factor / spokes
+
+    # Most speeds put the first wheel exactly on the edge between two looks.
+    one_spoke = wheels["w0"] * fps / SPEED_UNITS[unit]
+    edges = [0, F(9, 20), F(1, 2), 1, F(21, 20), F(3, 2), 2]
+    pool = [one_spoke * edge for edge in rng.sample(edges, 2)] + [F(rng.randint(1, 3000), 100)]
+    times = [sum(leg_seconds[:at]) for at in range(len(leg_seconds) + 1)]
+    speeds = [rng.choice(pool) for _ in times]
+    lines += [f"at {time} s speed {speed} {unit}" for time, speed in zip(times, speeds)]
+    frames = [int(time * fps + F(1, 2)) for time in times]
+
+    with open("scene", "w") as file:
+        file.write("\n".join(lines))
+    run = subprocess.run([os.environ["PROGRAM"], "scene"], capture_output=True, text=True)
+    context = "\n".join(lines + [run.stdout, run.stderr])
+    assert run.returncode == 0, context
+
+    def model(angle, schedule):
+        return modeled(wheels, fps, angle / 360, frames, [v * SPEED_UNITS[unit] for v in schedule])
+
+    original, _, suggestion = run.stdout.partition("SUGGESTION")
+    before = model(degrees, speeds)
+    assert listed(original) == before, context
+
+    new_speeds = [F(v) for v in re.findall(rf"{unit} +(\S+) {unit}", suggestion)] or speeds
+    new_degrees = degrees
+    if found := re.search(r"Open the shutter to (\S+) (deg|s)", suggestion):
+        new_degrees = F(found[1]) if found[2] == "deg" else 360 * fps / F(found[1][2:])
+    assert degrees <= new_degrees <= longest, context
+    assert len(new_speeds) == len(speeds), context
+    assert all(abs(new - old) <= old * percent / 100 for old, new in zip(speeds, new_speeds)), context
+
+    after = model(new_degrees, new_speeds)
+    assert listed(suggestion) == after, context
+    assert len(after) < len(before) or (new_degrees, new_speeds) == (degrees, speeds), context
+
+
+for seed in range(200):
+    rng = random.Random(seed)
+    check(rng, [F(rng.choice([0, 3, 10, 25]), 10) for _ in range(rng.randint(0, 3))] + [1])
+
+# A take of twenty minutes, with a cue every half minute.
+check(random.Random(1), [30] * 40)
