@@ -2,13 +2,26 @@
 
 ## Open questions about the spec
 - **Is a wheel that nearly freezes misleading?** Taken as yes. Otherwise the cure for a frozen wheel would be a speed 0.1% higher, which looks no better. A wheel has to seem to go forward by 1/20 of a spoke per frame, and to stay more than 1/20 short of half a spoke, where the eye can't tell the direction.
-- **Does blur cure a wheel?** Taken as yes, once each spoke smears across the whole gap to the next. That is the only way for a shutter setting to help. A wheel on an exact whole number of spokes per frame is still called frozen, since the spec says "always".
+- **Does blur cure a wheel?** Taken as yes, once each spoke smears across the whole gap to the next. That is the only way for a shutter setting to help. A wheel on an exact whole number of spokes per frame is still called frozen, since the spec says "always". Between whole numbers of gaps a blurred wheel keeps a faint pattern, as on real film, which the frames show and the report ignores.
 - **How can a diameter be exact?** It can't, so pi is taken as 355/113. A circumference is used as it's written.
 
 ## Rules that must always hold
 1. A wheel that advances a whole number of spokes per frame is reported as frozen, and no rounding changes which way a wheel is said to turn.
 2. Every misleading frame is in a listed stretch, before the suggestion and after it, and no other frame is.
 3. A suggestion stays within my limits, and changes nothing but speeds and the shutter.
-4. A suggestion never makes my shot worse, and a shot that looks right is left alone.
+4. A suggestion never has more misleading frames than my shot, over all the wheels, and a shot that looks right is left alone.
 5. The frames show what the report says: a frozen wheel stands still, and a backward one slips back.
 6. A scene that can't be worked out exactly is refused with the reason, and never guessed at.
+
+## Other rules
+- A frame's look is about the turn from that frame to the next, and frames count from 0.
+- A shutter opens as its frame starts, and the whole shot has one shutter setting.
+- Speeds can't be negative, so a wagon that backs up is entered by its speed alone.
+- A suggestion keeps a stop a stop, and a steady speed steady. A moving wagon never stops, since the speed limit has to be below 100%.
+- A shorter shutter is never suggested, since it only makes spokes sharper. A shutter limit below the scene's own shutter is refused.
+- In sizing a change, 5 degrees of shutter counts the same as 1% of one cue's speed.
+- Only the total counts, so a suggestion may spoil a few frames, or one wheel, to cure more. Those are listed too.
+- Cues keep their times, so a change of speed also changes how far the wagon goes.
+- Suggested speeds are printed exactly, in thousandths of the scene's unit, or finer if its own speeds are.
+- Wheels are drawn from left to right in the scene's order, to scale, and roll to the right. Their names have to differ.
+- Frames of the same name are replaced. Other frames in the folder are kept, with a warning.
