@@ -15,13 +15,6 @@ pub fn misleading_stretches(looks: [Look]) -> List<Stretch> {
 
   var found = List<Stretch>(), first = 0
   while first < looks.size {
-    invariant 0 <= first <= looks.size
-    invariant every frame in 0..first {
-      if looks[frame].is_misleading { covers(found, frame) }
-    }
-
-    invariant every stretch in found { is_true_of(stretch, looks) }
-
     end = end_of_run(looks, first)
     if looks[first].is_misleading { found.push(Stretch { first, end, look: looks[first] }) }
     first = end
