@@ -127,10 +127,9 @@ fn stretch_row(filmed: Shot, wheel: Wheel, stretch: Stretch) -> List<Text> {
 }
 
 fn range_text(amounts: [Spokes], sign: Str) -> Text {
-  least = (amounts.min_by(amount => amount.to_float())
-    else panic("a stretch has frames")).in_lowest_terms()
-  most = (amounts.max_by(amount => amount.to_float())
-    else panic("a stretch has frames")).in_lowest_terms()
+  lowest = amounts.min_by(amount => amount.to_float()) else panic("a stretch has frames")
+  highest = amounts.max_by(amount => amount.to_float()) else panic("a stretch has frames")
+  (least, most) = (lowest.in_lowest_terms(), highest.in_lowest_terms())
   if least != most { return "{sign}{decimal(least)} to {sign}{decimal(most)}" }
   if least.per_spoke == 1 { return "{sign}{least.parts}" }
   if least.per_spoke > largest_readable_bottom { return "about {sign}{decimal(least)}" }

@@ -86,11 +86,8 @@ fn extend_routes(
   var extended = List<Route>()
   for at, end in ends {
     var best: Route? = none
-    for previous in (if is_steady { at } else { 0 })..(if is_steady {
-      at + 1
-    } else {
-      starts.size
-    }) {
+    (first, last) = if is_steady { (at, at) } else { (0, starts.size - 1) }
+    for previous in first..=last {
       var cost = routes[previous].cost
       cost.effort += end.effort
       if best is some(route) and route.cost <= cost { continue }  // The leg can only add to it.
