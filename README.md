@@ -58,3 +58,5 @@ Only tested:
 - That the spokes in the pictures move as the report says. Positions are exact, but painting uses floats.
 
 Checked as it runs: if an exact number would be too long (about 36 digits, or 18 in the scene itself), the scene is refused and nothing is rounded.
+
+A shot's length has no limit but memory, of which a day's footage takes up to a few hundred MB. Running out ends the command with exit code 102. On four cores, the report for an hour with four wheels and 60 changes of speed takes about 4 seconds.
