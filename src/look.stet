@@ -21,6 +21,20 @@ pub data Spokes { parts: Wide, per_spoke: Wide } where per_spoke > 0
 // A wheel has to stay 1/20 of a spoke clear of looking frozen, and of looking ambiguous.
 const margin = 20
 
+// The table in README.md, for an advance of `parts / gap` spokes.
+pub spec fn look_of(parts: Int, gap: Int, is_sharp: Bool) -> Look {
+  require gap > 0
+
+  past = parts % gap
+  if parts == 0 { return :stopped }
+  if past == 0 { return :frozen }
+  if not is_sharp { return :blurred }
+  if 2 * (gap - past) < gap { return :backward }
+  if 9 * gap <= 20 * past <= 10 * gap { return :flickering }
+  if parts > gap and 20 * past < gap { return :crawling }
+  :forward
+}
+
 // `advance` is the turn from one frame to the next, and `smear` the turn while the shutter is open.
 pub fn judge(advance: Spokes, smear: Spokes) -> Look {
   spec rest = advance.parts % advance.per_spoke
@@ -37,6 +51,21 @@ pub fn judge(advance: Spokes, smear: Spokes) -> Look {
   claim if result is :forward {
     0 < 20 * rest < 9 * advance.per_spoke
       and (advance.parts < advance.per_spoke or 20 * rest >= advance.per_spoke)
+  }
+
+  claim result == look_of(advance.parts, advance.per_spoke, is_sharp)
+
+  // A wheel that seems to stand still or to reverse is never let through.
+  claim if advance.parts > 0 and (rest == 0 or is_sharp and 2 * rest >= advance.per_spoke) {
+    result.is_misleading
+  }
+
+  // Nor is one that's clearly going forward, or that's at rest or a blur, ever complained of.
+  claim if result.is_misleading {
+    advance.parts > 0
+      and (is_sharp or rest == 0)
+      and (20 * rest >= 9 * advance.per_spoke
+        or advance.parts >= advance.per_spoke and 20 * rest < advance.per_spoke)
   }
 
   left_over = advance.parts % advance.per_spoke
