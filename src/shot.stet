@@ -24,18 +24,34 @@ pub data Shot {
   shutter: Shutter,
   // A speed in meters per second, of which every cue's is a whole multiple.
   tick: AboveZero,
-  // In order, from frame 0. The last one is at the end of the shot, just after its last frame.
+  // The last one is at the end of the shot, just after its last frame.
   cues: List<Cue>,
-} where cues.size >= 2
+}
+  where cues.size >= 2,
+    cues[0].frame == 0,
+    every at in 1..cues.size { cues[at - 1].frame <= cues[at].frame }
 
 pub fn Shot.frame_count(self) -> Natural { @cues[@cues.size - 1].frame }
 
+pub spec fn Leg.joins(self, first: Cue, last: Cue) -> Bool {
+  @start == first.frame
+    and @start + @frames == last.frame
+    and @first_speed == first.speed
+    and @last_speed == last.speed
+}
+
 pub fn Shot.legs(self) -> List<Leg> {
+  claim result.size == @cues.size - 1
+  claim every at, leg in result { leg.joins(@cues[at], @cues[at + 1]) }
+
   List.filled_by(@cues.size - 1, at => leg_between(@cues[at], @cues[at + 1]))
 }
 
 pub fn Shot.leg_at(self, frame: Natural) -> Leg {
   require frame < @frame_count()
+
+  claim result.start <= frame < result.start + result.frames
+  claim any at in 1..@cues.size { result.joins(@cues[at - 1], @cues[at]) }
 
   next = @cues.partition_point(cue => cue.frame <= frame)
   leg_between(@cues[next - 1], @cues[next])
