@@ -1,5 +1,6 @@
 // How far a wheel turns during each frame, in exact fractions of a spoke.
 import ./fraction { Fraction, Natural, TooManyDigits }
+import ./ideal { Turn, ramp_of }
 import ./look { Look, Spokes, Wide }
 import ./shot { Leg, Shot, Shutter, Wheel }
 
@@ -9,7 +10,15 @@ pub data Motion {
   shutter: Shutter,
 }
 
+pub spec fn exact(amount: Spokes) -> Turn { Turn { top: amount.parts, bottom: amount.per_spoke } }
+
+pub spec fn Motion.rate(self) -> Turn { exact(@per_tick) }
+
 pub fn Motion.new(shot: Shot, wheel: Wheel) -> Motion {
+  claim if succeeds {
+    result.rate() == ideal.per_tick(shot, wheel) and result.shutter == shot.shutter
+  }
+
   // Spokes per frame are speed * spokes / (circumference * fps).
   parts =
     times(times(shot.tick.top, wheel.spokes), times(wheel.circumference.bottom, shot.fps.bottom))
@@ -21,12 +30,16 @@ pub fn Motion.new(shot: Shot, wheel: Wheel) -> Motion {
 pub fn Motion.look(self, leg: Leg, step: Natural) -> Look {
   require step < leg.frames
 
+  claim if succeeds { result == ideal.seen(@rate(), @shutter, ramp_of(leg), step) }
+
   look.judge(@advance(leg, step), @smear(leg, step))
 }
 
 // Returns the turn from this frame to the next.
 pub fn Motion.advance(self, leg: Leg, step: Natural) -> Spokes {
   require step < leg.frames
+
+  claim if succeeds { exact(result) == ideal.advance(@rate(), ramp_of(leg), step) }
 
   @turn(leg, step, Fraction { top: 1 })
 }
@@ -35,6 +48,10 @@ pub fn Motion.advance(self, leg: Leg, step: Natural) -> Spokes {
 pub fn Motion.smear(self, leg: Leg, step: Natural) -> Spokes {
   require step < leg.frames
 
+  claim if succeeds {
+    exact(result) == ideal.smear(@rate(), @shutter, ramp_of(leg), step)
+  }
+
   @turn(leg, step, @shutter)
 }
 
@@ -42,6 +59,10 @@ pub fn Motion.smear(self, leg: Leg, step: Natural) -> Spokes {
 // over that time is the speed at the middle of it.
 fn Motion.turn(self, leg: Leg, step: Natural, part: Shutter) -> Spokes {
   require step < leg.frames
+
+  claim if succeeds {
+    exact(result) == ideal.turn(@rate(), ramp_of(leg), step, part.top, part.bottom)
+  }
 
   // The middle comes `middle / length` of the way through the leg.
   length = times(2 * i128(part.bottom), leg.frames)
@@ -97,18 +118,3 @@ fn times(a: Wide, b: Wide) -> Wide {
 }
 
 fn plus(a: Wide, b: Wide) -> Wide { Wide.of(a + b) else fail TooManyDigits {} }
-
-// The promise in the spec, from the shot's own numbers: at a steady speed, a wheel that covers a
-// whole number of spokes in each frame is frozen. Only proofs call this.
-pub fn whole_spokes_freeze(shot: Shot, wheel: Wheel, leg: Leg, step: Natural, whole: Int) -> Look {
-  proved require step < leg.frames, leg.first_speed == leg.last_speed, whole >= 1
-
-  // speed * spokes == whole * circumference * fps
-  proved require leg.first_speed * shot.tick.top * wheel.spokes * wheel.circumference.bottom
-      * shot.fps.bottom
-    == whole * wheel.circumference.top * shot.fps.top * shot.tick.bottom
-
-  claim if succeeds { result is :frozen }
-
-  Motion(shot, wheel).look(leg, step)
-}

@@ -1,0 +1,81 @@
+// What a camera records of a wheel, worked out from the schoolbook distance in numbers of any
+// length. Only claims use this. It's never built, and it shares no arithmetic with the code.
+import ./look { Look }
+import ./shot { Cue, Leg, Shot, Shutter, Wheel }
+
+// `top / bottom` spokes.
+pub spec data Turn { top: Int, bottom: Int } where bottom > 0
+
+// Some frames in which the speed changes evenly. The speeds are in ticks.
+pub spec data Ramp { frames: Int, first_speed: Int, last_speed: Int }
+
+pub spec fn ramp_of(leg: Leg) -> Ramp {
+  Ramp { frames: leg.frames, first_speed: leg.first_speed, last_speed: leg.last_speed }
+}
+
+// The turn in one frame at a speed of one tick: tick * spokes / (circumference * fps).
+pub spec fn per_tick(shot: Shot, wheel: Wheel) -> Turn {
+  Turn {
+    top: shot.tick.top * wheel.spokes * wheel.circumference.bottom * shot.fps.bottom,
+    bottom: shot.tick.bottom * wheel.circumference.top * shot.fps.top,
+  }
+}
+
+// The distance v t + a t t / 2, where t is `time / slices` frames into the ramp. To keep it whole,
+// it's multiplied by 2 * frames * slices * slices.
+pub spec fn distance(ramp: Ramp, time: Int, slices: Int) -> Int {
+  2 * ramp.frames * slices * ramp.first_speed * time
+    + (ramp.last_speed - ramp.first_speed) * time * time
+}
+
+// The turn in the first `open / slices` of the frame that's `step` frames into the ramp.
+pub spec fn turn(rate: Turn, ramp: Ramp, step: Int, open: Int, slices: Int) -> Turn {
+  require ramp.frames > 0, slices > 0
+
+  start = step * slices
+  Turn {
+    top: rate.top * (distance(ramp, start + open, slices) - distance(ramp, start, slices)),
+    bottom: rate.bottom * 2 * ramp.frames * slices * slices,
+  }
+}
+
+pub spec fn advance(rate: Turn, ramp: Ramp, step: Int) -> Turn {
+  require ramp.frames > 0
+
+  turn(rate, ramp, step, 1, 1)
+}
+
+pub spec fn smear(rate: Turn, shutter: Shutter, ramp: Ramp, step: Int) -> Turn {
+  require ramp.frames > 0
+
+  turn(rate, ramp, step, shutter.top, shutter.bottom)
+}
+
+pub spec fn seen(rate: Turn, shutter: Shutter, ramp: Ramp, step: Int) -> Look {
+  require ramp.frames > 0
+
+  moved = advance(rate, ramp, step)
+  blur = smear(rate, shutter, ramp, step)
+  look.look_of(moved.top, moved.bottom, blur.top < blur.bottom)
+}
+
+// The promise in the spec, worded without `distance`. A frame's average speed is halfway between
+// those at its two ends, and average * spokes / (circumference * fps) is a whole number above 0.
+pub spec fn is_whole_spokes(shot: Shot, wheel: Wheel, ramp: Ramp, step: Int) -> Bool {
+  require ramp.frames > 0
+
+  // These speeds are multiplied by the ramp's frames.
+  at_start = ramp.first_speed * (ramp.frames - step) + ramp.last_speed * step
+  at_end = at_start + ramp.last_speed - ramp.first_speed
+  top = (at_start + at_end) * shot.tick.top * wheel.spokes * wheel.circumference.bottom
+    * shot.fps.bottom
+  bottom = 2 * ramp.frames * shot.tick.bottom * wheel.circumference.top * shot.fps.top
+  top != 0 and top % bottom == 0
+}
+
+pub proof fn whole_spokes_freeze(shot: Shot, wheel: Wheel, ramp: Ramp, step: Int) {
+  require ramp.frames > 0
+
+  claim is_whole_spokes(shot, wheel, ramp, step)
+    == (seen(per_tick(shot, wheel), shot.shutter, ramp, step) is :frozen)
+}
