@@ -59,23 +59,53 @@ pub spec fn seen(rate: Turn, shutter: Shutter, ramp: Ramp, step: Int) -> Look {
   look.look_of(moved.top, moved.bottom, blur.top < blur.bottom)
 }
 
-// The promise in the spec, worded without `distance`. A frame's average speed is halfway between
-// those at its two ends, and average * spokes / (circumference * fps) is a whole number above 0.
-pub spec fn is_whole_spokes(shot: Shot, wheel: Wheel, ramp: Ramp, step: Int) -> Bool {
-  require ramp.frames > 0
+// The frames from one cue to the next.
+pub spec fn ramp_after(cues: [Cue], at: Int) -> Ramp {
+  require 0 <= at < cues.size - 1
 
-  // These speeds are multiplied by the ramp's frames.
-  at_start = ramp.first_speed * (ramp.frames - step) + ramp.last_speed * step
-  at_end = at_start + ramp.last_speed - ramp.first_speed
+  Ramp {
+    frames: cues[at + 1].frame - cues[at].frame,
+    first_speed: cues[at].speed,
+    last_speed: cues[at + 1].speed,
+  }
+}
+
+// How a wheel looks in a frame that's between cue `at` and the next.
+pub spec fn seen_in(shot: Shot, wheel: Wheel, at: Int, frame: Int) -> Look {
+  require 0 <= at < shot.cues.size - 1, shot.cues[at].frame <= frame < shot.cues[at + 1].frame
+
+  seen(per_tick(shot, wheel), shot.shutter, ramp_after(shot.cues, at), frame - shot.cues[at].frame)
+}
+
+// Each frame of the first `legs` legs has its own look.
+pub spec fn are_seen(found: [Look], shot: Shot, wheel: Wheel, legs: Int) -> Bool {
+  require legs < shot.cues.size
+
+  every at in 0..legs {
+    every frame in shot.cues[at].frame..shot.cues[at + 1].frame {
+      frame < found.size and found[frame] == seen_in(shot, wheel, at, frame)
+    }
+  }
+}
+
+// The promise in the spec, worded without `distance`. A frame's average speed is halfway between
+// those at its two ends, and average * spokes / (circumference * fps) is a whole number but not 0.
+pub spec fn is_whole_spokes(shot: Shot, wheel: Wheel, at: Int, frame: Int) -> Bool {
+  require 0 <= at < shot.cues.size - 1, shot.cues[at].frame <= frame < shot.cues[at + 1].frame
+
+  // These speeds are multiplied by the frames between the two cues.
+  (first, last) = (shot.cues[at], shot.cues[at + 1])
+  at_start = first.speed * (last.frame - frame) + last.speed * (frame - first.frame)
+  at_end = at_start + last.speed - first.speed
   top = (at_start + at_end) * shot.tick.top * wheel.spokes * wheel.circumference.bottom
     * shot.fps.bottom
-  bottom = 2 * ramp.frames * shot.tick.bottom * wheel.circumference.top * shot.fps.top
+  bottom =
+    2 * (last.frame - first.frame) * shot.tick.bottom * wheel.circumference.top * shot.fps.top
   top != 0 and top % bottom == 0
 }
 
-pub proof fn whole_spokes_freeze(shot: Shot, wheel: Wheel, ramp: Ramp, step: Int) {
-  require ramp.frames > 0
+pub proof fn whole_spokes_freeze(shot: Shot, wheel: Wheel, at: Int, frame: Int) {
+  require 0 <= at < shot.cues.size - 1, shot.cues[at].frame <= frame < shot.cues[at + 1].frame
 
-  claim is_whole_spokes(shot, wheel, ramp, step)
-    == (seen(per_tick(shot, wheel), shot.shutter, ramp, step) is :frozen)
+  claim is_whole_spokes(shot, wheel, at, frame) == (seen_in(shot, wheel, at, frame) is :frozen)
 }

@@ -76,11 +76,43 @@ fn Motion.turn(self, leg: Leg, step: Natural, part: Shutter) -> Spokes {
 
 // Returns the wheel's look in each frame of the shot.
 pub fn looks(shot: Shot, wheel: Wheel) -> List<Look> {
+  // There's one look for each frame, and it's that frame's own.
+  claim if succeeds { result.size == shot.frame_count() }
+  claim if succeeds { ideal.are_seen(result, shot, wheel, shot.cues.size - 1) }
+
+  // At any speed, steady or changing, a whole number of spokes per frame is frozen.
+  claim if succeeds {
+    every at in 0..shot.cues.size - 1 {
+      every frame in shot.cues[at].frame..shot.cues[at + 1].frame {
+        (result[frame] is :frozen) == ideal.is_whole_spokes(shot, wheel, at, frame)
+      }
+    }
+  }
+
   motion = Motion(shot, wheel)
   var found = List<Look>()
   found.reserve(shot.frame_count())
-  for leg in shot.legs() {
-    for step in 0..leg.frames { found.push(motion.look(leg, step)) }
+  for at, leg in shot.legs() {
+    invariant found.size == shot.cues[at].frame
+    invariant ideal.are_seen(found, shot, wheel, at)
+
+    for step in 0..leg.frames {
+      invariant found.size == leg.start + step
+      invariant ideal.are_seen(found, shot, wheel, at)
+      invariant every frame in leg.start..found.size {
+        found[frame] == ideal.seen_in(shot, wheel, at, frame)
+      }
+
+      found.push(motion.look(leg, step))
+    }
+  }
+
+  prove every at in 0..shot.cues.size - 1 {
+    every frame in shot.cues[at].frame..shot.cues[at + 1].frame {
+      (found[frame] is :frozen) == ideal.is_whole_spokes(shot, wheel, at, frame)
+    }
+  } by {
+    ideal.whole_spokes_freeze(shot, wheel, at, frame)
   }
 
   found
