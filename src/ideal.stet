@@ -109,3 +109,25 @@ pub proof fn whole_spokes_freeze(shot: Shot, wheel: Wheel, at: Int, frame: Int) 
 
   claim is_whole_spokes(shot, wheel, at, frame) == (seen_in(shot, wheel, at, frame) is :frozen)
 }
+
+// Counts the misleading frames among the steps `from..to` of a ramp.
+pub spec fn misleading_steps(rate: Turn, shutter: Shutter, ramp: Ramp, from: Int, to: Int) -> Int {
+  range_list(from, to)
+    .count(step => ramp.frames > 0 and seen(rate, shutter, ramp, step).is_misleading)
+}
+
+pub spec fn misleading_in_ramp(rate: Turn, shutter: Shutter, ramp: Ramp) -> Int {
+  misleading_steps(rate, shutter, ramp, 0, ramp.frames)
+}
+
+// Counts one wheel's misleading frames in the first `legs` legs.
+pub spec fn misleading_in_legs(shot: Shot, wheel: Wheel, legs: Int) -> Int {
+  require legs < shot.cues.size
+
+  range_list(0, legs)
+    .sum(at => misleading_in_ramp(per_tick(shot, wheel), shot.shutter, ramp_after(shot.cues, at)))
+}
+
+pub spec fn misleading_for(shot: Shot, wheel: Wheel) -> Int {
+  misleading_in_legs(shot, wheel, shot.cues.size - 1)
+}

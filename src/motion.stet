@@ -80,6 +80,10 @@ pub fn looks(shot: Shot, wheel: Wheel) -> List<Look> {
   claim if succeeds { result.size == shot.frame_count() }
   claim if succeeds { ideal.are_seen(result, shot, wheel, shot.cues.size - 1) }
 
+  claim if succeeds {
+    result.count(seen => seen.is_misleading) == ideal.misleading_for(shot, wheel)
+  }
+
   // At any speed, steady or changing, a whole number of spokes per frame is frozen.
   claim if succeeds {
     every at in 0..shot.cues.size - 1 {
@@ -95,6 +99,7 @@ pub fn looks(shot: Shot, wheel: Wheel) -> List<Look> {
   for at, leg in shot.legs() {
     invariant found.size == shot.cues[at].frame
     invariant ideal.are_seen(found, shot, wheel, at)
+    invariant found.count(seen => seen.is_misleading) == ideal.misleading_in_legs(shot, wheel, at)
 
     for step in 0..leg.frames {
       invariant found.size == leg.start + step
@@ -102,6 +107,10 @@ pub fn looks(shot: Shot, wheel: Wheel) -> List<Look> {
       invariant every frame in leg.start..found.size {
         found[frame] == ideal.seen_in(shot, wheel, at, frame)
       }
+
+      invariant found.count(seen => seen.is_misleading)
+        == ideal.misleading_in_legs(shot, wheel, at)
+          + ideal.misleading_steps(motion.rate(), shot.shutter, ramp_of(leg), 0, step)
 
       found.push(motion.look(leg, step))
     }

@@ -93,7 +93,7 @@ fn findings(filmed: Shot) -> Text? {
   ]
   var totals = List<Text>()
   for wheel in filmed.wheels {
-    found = stretches.misleading_stretches(motion.looks(filmed, wheel))
+    found = stretches.of_wheel(filmed, wheel)
     for stretch in found { rows.push(stretch_row(filmed, wheel, stretch)) }
     totals.push("{printable(wheel.name)} {found.sum(stretch => stretch.end - stretch.first)}")
   }

@@ -1,10 +1,34 @@
 // Groups a wheel's misleading frames into stretches.
+import ./ideal
 import ./look { Look }
+import ./motion
+import ./shot { Shot, Wheel }
 
 // The frames `first..end`, which all have the same look.
 pub data Stretch { first: Size, end: Size, look: Look }
 
-pub fn misleading_stretches(looks: [Look]) -> List<Stretch> {
+// Returns what the report lists for one wheel.
+pub fn of_wheel(shot: Shot, wheel: Wheel) -> List<Stretch> {
+  // A frame is listed just if it's misleading, and then with its own look.
+  claim if succeeds {
+    every at in 0..shot.cues.size - 1 {
+      every frame in shot.cues[at].frame..shot.cues[at + 1].frame {
+        lists_rightly(result, frame, ideal.seen_in(shot, wheel, at, frame))
+      }
+    }
+  }
+
+  claim if succeeds {
+    every stretch in result { stretch.first < stretch.end <= shot.frame_count() }
+  }
+
+  claim if succeeds { are_apart(result) }
+  claim if succeeds { listed_frames(result) == ideal.misleading_for(shot, wheel) }
+
+  misleading_stretches(motion.looks(shot, wheel))
+}
+
+fn misleading_stretches(looks: [Look]) -> List<Stretch> {
   // No misleading frame is left out.
   claim every frame in 0..looks.size {
     if looks[frame].is_misleading { covers(result, frame) }
@@ -13,8 +37,18 @@ pub fn misleading_stretches(looks: [Look]) -> List<Stretch> {
   // Every listed frame has the misleading look that it's listed with.
   claim every stretch in result { is_true_of(stretch, looks) }
 
+  claim are_apart(result)
+  claim listed_frames(result) == looks.count(seen => seen.is_misleading)
+
   var found = List<Stretch>(), first = 0
   while first < looks.size {
+    invariant listed_frames(found) == looks[..first].count(seen => seen.is_misleading)
+    invariant are_apart(found)
+    invariant every stretch in found { stretch.end <= first }
+    invariant every stretch in found {
+      if stretch.end == first and first < looks.size { looks[first] != stretch.look }
+    }
+
     end = end_of_run(looks, first)
     if looks[first].is_misleading { found.push(Stretch { first, end, look: looks[first] }) }
     first = end
@@ -28,6 +62,7 @@ fn end_of_run(looks: [Look], first: Size) -> Size {
 
   claim first < result <= looks.size
   claim every frame in first..result { looks[frame] == looks[first] }
+  claim result == looks.size or looks[result] != looks[first]
 
   var end = first + 1
   while end < looks.size and looks[end] == looks[first] { end += 1 }
@@ -36,6 +71,25 @@ fn end_of_run(looks: [Look], first: Size) -> Size {
 
 spec fn covers(stretches: [Stretch], frame: Int) -> Bool {
   any stretch in stretches { stretch.first <= frame < stretch.end }
+}
+
+spec fn lists_rightly(stretches: [Stretch], frame: Int, seen: Look) -> Bool {
+  covers(stretches, frame) == seen.is_misleading and every stretch in stretches {
+    if stretch.first <= frame < stretch.end { stretch.look == seen }
+  }
+}
+
+// They're in order and share no frame, and two that touch have different looks.
+spec fn are_apart(stretches: [Stretch]) -> Bool {
+  every at in 1..stretches.size {
+    stretches[at - 1].end < stretches[at].first
+      or stretches[at - 1].end == stretches[at].first
+        and stretches[at - 1].look != stretches[at].look
+  }
+}
+
+spec fn listed_frames(stretches: [Stretch]) -> Int {
+  stretches.sum(stretch => stretch.end - stretch.first)
 }
 
 spec fn is_true_of(stretch: Stretch, looks: [Look]) -> Bool {
