@@ -6,6 +6,11 @@ import ./shot { Cue, Leg, Shot, Shutter, Wheel }
 // `top / bottom` spokes.
 pub spec data Turn { top: Int, bottom: Int } where bottom > 0
 
+pub spec fn Turn.whole(self) -> Int { @top / @bottom }
+
+// A smear of less than a spoke leaves the direction visible.
+pub spec fn Turn.is_sharp(self) -> Bool { @top < @bottom }
+
 // Some frames in which the speed changes evenly. The speeds are in ticks.
 pub spec data Ramp { frames: Int, first_speed: Int, last_speed: Int }
 
@@ -55,8 +60,7 @@ pub spec fn seen(rate: Turn, shutter: Shutter, ramp: Ramp, step: Int) -> Look {
   require ramp.frames > 0
 
   moved = advance(rate, ramp, step)
-  blur = smear(rate, shutter, ramp, step)
-  look.look_of(moved.top, moved.bottom, blur.top < blur.bottom)
+  look.look_of(moved.top, moved.bottom, smear(rate, shutter, ramp, step).is_sharp())
 }
 
 // The frames from one cue to the next.

@@ -3,8 +3,10 @@
 import parallel
 import ./choices { ShutterChoice, SpeedChoice, is_between, is_within }
 import ./fraction { Natural }
+import ./ideal { ramp_of }
 import ./look { Look, Wide }
 import ./motion { Motion }
+import ./proofs/halving
 import ./scene { Limits }
 import ./shot { Cue, Leg, Shot }
 
@@ -108,13 +110,26 @@ fn extend_routes(
 // in a leg, so if two frames agree on those, then so do all the frames between them.
 data Probe { step: Natural, look: Look, whole: Wide }
 
+spec fn Probe.is_true(self, wheel: Motion, leg: Leg) -> Bool {
+  @step < leg.frames
+    and @look == ideal.seen(wheel.rate(), wheel.shutter, ramp_of(leg), @step)
+    and @whole == ideal.advance(wheel.rate(), ramp_of(leg), @step).whole()
+    and ideal.advance(wheel.rate(), ramp_of(leg), @step).top >= 0
+}
+
 fn probe(wheel: Motion, leg: Leg, step: Natural) -> Probe {
+  claim if succeeds { result.step == step and result.is_true(wheel, leg) }
+
   advance = wheel.advance(leg, step)
   Probe { step, look: look.judge(advance, wheel.smear(leg, step)), whole: advance.whole() }
 }
 
 // Counts by halving the leg, so that a long one costs little more than a short one.
 fn count_misleading(wheel: Motion, leg: Leg) -> Int {
+  claim if succeeds {
+    result == ideal.misleading_in_ramp(wheel.rate(), wheel.shutter, ramp_of(leg))
+  }
+
   if leg.frames == 0 { return 0 }
 
   last = probe(wheel, leg, leg.frames - 1)
@@ -123,8 +138,23 @@ fn count_misleading(wheel: Motion, leg: Leg) -> Int {
 
 // Counts from `first` up to but not including `last`.
 fn count_before(wheel: Motion, leg: Leg, first: Probe, last: Probe) -> Int {
+  proved require first.step <= last.step, first.is_true(wheel, leg), last.is_true(wheel, leg)
+
+  claim if succeeds {
+    result
+      == ideal.misleading_steps(wheel.rate(), wheel.shutter, ramp_of(leg), first.step, last.step)
+  }
+
   frames = last.step - first.step
   if frames <= 1 or (first.look == last.look and first.whole == last.whole) {
+    prove every step in first.step..last.step {
+      ideal.seen(wheel.rate(), wheel.shutter, ramp_of(leg), step) == first.look
+    } by {
+      if frames > 1 {
+        halving.same_between(wheel.rate(), wheel.shutter, ramp_of(leg), first.step, step, last.step)
+      }
+    }
+
     return if first.look.is_misleading { frames } else { 0 }
   }
 

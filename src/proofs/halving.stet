@@ -1,0 +1,91 @@
+// Why the search may count a leg's misleading frames by halves.
+import ../ideal { Ramp, Turn, advance, seen, smear, turn }
+import ../look
+import ../shot { Shutter }
+
+// Two frames agree if they have the same look, and the same whole spokes in their advance.
+pub spec fn agree(rate: Turn, shutter: Shutter, ramp: Ramp, first: Int, last: Int) -> Bool {
+  require ramp.frames > 0
+
+  seen(rate, shutter, ramp, first) == seen(rate, shutter, ramp, last)
+    and advance(rate, ramp, first).whole() == advance(rate, ramp, last).whole()
+}
+
+// The speed only goes one way in a ramp, so between two frames that agree, all look the same.
+pub proof fn same_between(
+  rate: Turn,
+  shutter: Shutter,
+  ramp: Ramp,
+  first: Int,
+  step: Int,
+  last: Int,
+) {
+  require first <= step <= last, ramp.frames > 0, agree(rate, shutter, ramp, first, last)
+  require advance(rate, ramp, first).top >= 0, advance(rate, ramp, last).top >= 0
+
+  claim seen(rate, shutter, ramp, step) == seen(rate, shutter, ramp, first)
+
+  turns_in_order(rate, ramp, first, step, last, 1, 1)
+  turns_in_order(rate, ramp, first, step, last, shutter.top, shutter.bottom)
+  looks_in_order(
+    advance(rate, ramp, first).top,
+    advance(rate, ramp, step).top,
+    advance(rate, ramp, last).top,
+    advance(rate, ramp, first).bottom,
+    smear(rate, shutter, ramp, first).is_sharp(),
+    smear(rate, shutter, ramp, step).is_sharp(),
+    smear(rate, shutter, ramp, last).is_sharp(),
+  )
+}
+
+spec fn is_ordered(a: Int, b: Int, c: Int) -> Bool { a <= b <= c or c <= b <= a }
+
+proof fn turns_in_order(
+  rate: Turn,
+  ramp: Ramp,
+  first: Int,
+  step: Int,
+  last: Int,
+  open: Int,
+  slices: Int,
+) {
+  require first <= step <= last, ramp.frames > 0, slices > 0
+
+  claim is_ordered(
+    turn(rate, ramp, first, open, slices).top,
+    turn(rate, ramp, step, open, slices).top,
+    turn(rate, ramp, last, open, slices).top,
+  )
+
+  gain = 2 * rate.top * (ramp.last_speed - ramp.first_speed) * slices * open
+  prove turn(rate, ramp, step, open, slices).top
+    == turn(rate, ramp, first, open, slices).top + gain * (step - first)
+  prove turn(rate, ramp, last, open, slices).top
+    == turn(rate, ramp, step, open, slices).top + gain * (last - step)
+  same_sign(gain, step - first, last - step)
+}
+
+proof fn same_sign(gain: Int, a: Int, b: Int) {
+  require a >= 0, b >= 0
+
+  claim is_ordered(0, gain * a, gain * a + gain * b)
+}
+
+proof fn looks_in_order(
+  a: Int,
+  b: Int,
+  c: Int,
+  gap: Int,
+  a_sharp: Bool,
+  b_sharp: Bool,
+  c_sharp: Bool,
+) {
+  require gap > 0, a >= 0, c >= 0, is_ordered(a, b, c), a / gap == c / gap
+  require b_sharp == a_sharp or b_sharp == c_sharp
+  require look.look_of(a, gap, a_sharp) == look.look_of(c, gap, c_sharp)
+
+  claim look.look_of(b, gap, b_sharp) == look.look_of(a, gap, a_sharp)
+
+  prove b / gap == a / gap
+  prove is_ordered(a % gap, b % gap, c % gap)
+}
