@@ -20,6 +20,30 @@ pub spec fn is_between(shortest: Shutter, shutter: Shutter, longest: Shutter) ->
     and shutter.top * longest.bottom <= longest.top * shutter.bottom
 }
 
+// README.md's steps of 0.5%, in whole ticks, and the limit itself.
+pub spec fn is_speed_tried(speed: Int, original: Int, limit: Percent) -> Bool {
+  any notch in 0..201 {
+    max(speed - original, original - speed) == change_at(notch, original, limit)
+  }
+}
+
+spec fn change_at(notch: Int, original: Int, limit: Percent) -> Int {
+  min(original * notch / 200, original * limit.top / (100 * limit.bottom))
+}
+
+// README.md's steps of 5 degrees, and the two ends.
+pub spec fn is_shutter_tried(shutter: Shutter, original: Shutter, longest: Shutter) -> Bool {
+  shutter == original
+    or shutter == longest
+    or (not shutter.is_at_most(original)
+      and not longest.is_at_most(shutter)
+      and any notch in 1..72 { shutter == Fraction(notch, 72) })
+}
+
+pub spec fn offers(choices: [SpeedChoice], speed: Int) -> Bool {
+  any choice in choices { choice.speed == speed }
+}
+
 // Returns the original speed, and then those every 0.5% below and above it, as far as the limit
 // itself.
 pub fn speeds_near(original: Natural, limit: Percent) -> List<SpeedChoice> {
@@ -27,11 +51,34 @@ pub fn speeds_near(original: Natural, limit: Percent) -> List<SpeedChoice> {
     every choice in result { is_within(choice.speed, original, limit) }
   }
 
+  // The original comes first, and is the only choice that takes no effort.
+  claim if succeeds {
+    result.size > 0
+      and result[0].speed == original
+      and every at, choice in result { (choice.effort == 0) == (at == 0) }
+  }
+
+  claim if succeeds {
+    every choice in result { (choice.speed == 0) == (original == 0) }
+  }
+
+  claim if succeeds {
+    every speed: Natural {
+      if is_speed_tried(speed, original, limit) { offers(result, speed) }
+    }
+  }
+
   reach = Int(i128(original) * limit.top / (100 * i128(limit.bottom)))
   if original.checked_add(reach) is none { fail TooManyDigits {} }
 
   var choices: List<SpeedChoice> = [SpeedChoice { speed: original, effort: 0 }], last_change = 0
-  for effort in 1..=speed_notches {
+  for effort in 1..speed_notches + 1 {
+    invariant offers(choices, original - last_change), offers(choices, original + last_change)
+    invariant every notch in 0..effort {
+      offers(choices, original - change_at(notch, original, limit))
+        and offers(choices, original + change_at(notch, original, limit))
+    }
+
     change = min(Int(i128(original) * effort / speed_notches), reach)
     if change == last_change { continue }
     choices.push(SpeedChoice { speed: original - change, effort })
@@ -48,8 +95,23 @@ pub fn shutters_from(original: Shutter, longest: Shutter) -> List<ShutterChoice>
 
   claim every choice in result { is_between(original, choice.shutter, longest) }
 
+  // The original comes first, and is the only choice that takes no effort.
+  claim result.size > 0, result[0].shutter == original
+  claim every at, choice in result { (choice.effort == 0) == (at == 0) }
+  claim every shutter: Shutter {
+    if is_shutter_tried(shutter, original, longest) {
+      any choice in result { choice.shutter == shutter }
+    }
+  }
+
   var choices: List<ShutterChoice> = [ShutterChoice { shutter: original, effort: 0 }]
   for notch in 1..shutter_notches {
+    invariant every done in 1..notch {
+      Fraction(done, 72).is_at_most(original)
+        or longest.is_at_most(Fraction(done, 72))
+        or any choice in choices { choice.shutter == Fraction(done, 72) }
+    }
+
     shutter: Shutter = Fraction(notch, shutter_notches)
     if shutter.is_at_most(original) or longest.is_at_most(shutter) { continue }
     choices.push(ShutterChoice { shutter, effort: effort_per_shutter_notch * choices.size })
