@@ -1,14 +1,16 @@
 // Finds the speeds and shutter with the fewest misleading frames, counted over all the wheels, and
 // of those the ones nearest to the original.
+part proofs/routes
+
 import parallel
 import ./choices { ShutterChoice, SpeedChoice, is_between, is_within }
 import ./fraction { Natural }
-import ./ideal { ramp_of }
+import ./ideal { Ramp, Turn, ramp_of }
 import ./look { Look, Wide }
 import ./motion { Motion }
 import ./proofs/halving
 import ./scene { Limits }
-import ./shot { Cue, Leg, Shot }
+import ./shot { Cue, Leg, Shot, Shutter }
 
 // Lower is better, and the fields are compared in order.
 data Cost { misleading: Int, effort: Int }
@@ -55,6 +57,14 @@ data Route { cost: Cost, previous: Size }
 // A leg's frames depend only on the cues at its two ends. So the best plan is a shortest path
 // through the cues' choices, which this finds a leg at a time.
 fn best_plan(original: Shot, shutter: ShutterChoice, speeds: [List<SpeedChoice>]) -> Plan {
+  proved require speeds.size == original.cues.size
+  proved require every at in 1..speeds.size {
+    if original.cues[at - 1].speed == original.cues[at].speed { speeds[at - 1] == speeds[at] }
+  }
+
+  spec search = Search { original, shutter, speeds }
+  claim if succeeds { search.is_best(result) }
+
   motions =
     original.wheels.map(wheel => Motion { ..Motion(original, wheel), shutter: shutter.shutter })
   var routes: List<List<Route>> = [
@@ -64,14 +74,43 @@ fn best_plan(original: Shot, shutter: ShutterChoice, speeds: [List<SpeedChoice>]
     }),
   ]
 
+  prove views_of(motions) == search.views()
   for at, leg in original.legs() {
+    invariant routes.size == at + 1, search.is_table(routes)
+
+    prove search.stage(at) == Stage {
+      views: views_of(motions),
+      ramp: ramp_of(leg),
+      starts: speeds[at],
+      ends: speeds[at + 1],
+    }
+
     routes.push(extend_routes(routes[at], motions, leg, speeds[at], speeds[at + 1]))
   }
 
   ends = routes[routes.size - 1]
   last = ends.find_min_by(route => route.cost) else panic("the original speed is a choice")
   var picks: List<Size> = List.filled(routes.size, last)
-  for at in reverse 1..routes.size { picks[at - 1] = routes[at][picks[at]].previous }
+  for at in reverse 1..routes.size {
+    invariant picks.size == routes.size,
+      picks[routes.size - 1] == last,
+      is_traced(routes, picks, at - 1)
+
+    prove search.stage(at - 1).is_priced(routes[at - 1], routes[at][picks[at]], picks[at])
+    picks[at - 1] = routes[at][picks[at]].previous
+  }
+
+  proof traced_picks_are_allowed(search, routes, picks)
+  proof traced_picks_cost_the_same(search, routes, picks, routes.size - 1)
+  prove every route in ends { ends[last].cost.total().is_at_most(route.cost.total()) }
+  prove every other: List<Size> {
+    if search.allows(other) {
+      ends[last].cost.total().is_at_most(search.cost(other, routes.size - 1))
+    }
+  } by {
+    no_picks_are_cheaper(search, routes, other, routes.size - 1)
+  }
+
   Plan { cost: ends[last].cost, picks }
 }
 
@@ -83,19 +122,33 @@ fn extend_routes(
   starts: [SpeedChoice],
   ends: [SpeedChoice],
 ) -> List<Route> {
+  proved require routes.size == starts.size,
+    leg.first_speed != leg.last_speed or starts.size == ends.size
+
+  spec stage = Stage { views: views_of(motions), ramp: ramp_of(leg), starts, ends }
+  claim if succeeds { result.size == ends.size and stage.extends(routes, result) }
+
   // A steady speed stays steady. Both its cues have the same list of choices.
   is_steady = leg.first_speed == leg.last_speed
   var extended = List<Route>()
   for at, end in ends {
+    invariant extended.size == at, stage.extends(routes, extended)
+
     var best: Route? = none
-    (first, last) = if is_steady { (at, at) } else { (0, starts.size - 1) }
-    for previous in first..=last {
+    (from, to) = if is_steady { (at, at + 1) } else { (0, starts.size) }
+    for previous in from..to {
+      invariant if best is some(route) {
+        stage.is_priced(routes, route, at) and stage.is_best(routes, route, at, previous)
+      } else {
+        previous == from
+      }
+
       var cost = routes[previous].cost
       cost.effort += end.effort
       if best is some(route) and route.cost <= cost { continue }  // The leg can only add to it.
 
       tried = Leg { ..leg, first_speed: starts[previous].speed, last_speed: end.speed }
-      for wheel in motions { cost.misleading += count_misleading(wheel, tried) }
+      cost.misleading += count_for_all(motions, tried)
       if best is some(route) and route.cost <= cost { continue }
       best = Route { cost, previous }
     }
@@ -104,6 +157,14 @@ fn extend_routes(
   }
 
   extended
+}
+
+fn count_for_all(motions: [Motion], leg: Leg) -> Int {
+  claim if succeeds { result == misleading_in(views_of(motions), ramp_of(leg)) }
+
+  var count = 0
+  for wheel in motions { count += count_misleading(wheel, leg) }
+  count
 }
 
 // A frame of a leg, with its look and the whole spokes in its advance. The speed only goes one way
