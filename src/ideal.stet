@@ -135,3 +135,10 @@ pub spec fn misleading_in_legs(shot: Shot, wheel: Wheel, legs: Int) -> Int {
 pub spec fn misleading_for(shot: Shot, wheel: Wheel) -> Int {
   misleading_in_legs(shot, wheel, shot.cues.size - 1)
 }
+
+// The total that the search tries to lower.
+pub spec fn misleading_frames(shot: Shot) -> Int {
+  claim result >= 0
+
+  shot.wheels.sum(wheel => misleading_for(shot, wheel))
+}

@@ -1,6 +1,6 @@
 // Finds the speeds and shutter with the fewest misleading frames, counted over all the wheels, and
 // of those the ones nearest to the original.
-part proofs/routes
+part proofs/plans, proofs/routes
 
 import parallel
 import ./choices { ShutterChoice, SpeedChoice, is_between, is_within }
@@ -20,6 +20,33 @@ Cost is Ordered
 // `picks` has the position of each cue's speed among its choices.
 data Plan { cost: Cost, picks: List<Size> }
 
+// The two differ in nothing but their speeds and their shutters.
+spec fn is_retake(other: Shot, original: Shot) -> Bool {
+  other.wheels == original.wheels
+    and other.fps == original.fps
+    and other.tick == original.tick
+    and other.cues.size == original.cues.size
+    and every at in 0..original.cues.size { other.cues[at].frame == original.cues[at].frame }
+}
+
+spec fn keeps_steady(other: Shot, original: Shot) -> Bool {
+  other.cues.size == original.cues.size and every at in 1..original.cues.size {
+    if original.cues[at - 1].speed == original.cues[at].speed {
+      other.cues[at - 1].speed == other.cues[at].speed
+    }
+  }
+}
+
+// One of the combinations that README.md says are tried.
+spec fn is_tried(other: Shot, original: Shot, limits: Limits) -> Bool {
+  is_retake(other, original)
+    and keeps_steady(other, original)
+    and choices.is_shutter_tried(other.shutter, original.shutter, limits.shutter)
+    and every at in 0..original.cues.size {
+      choices.is_speed_tried(other.cues[at].speed, original.cues[at].speed, limits.speed)
+    }
+}
+
 pub fn suggest(original: Shot, limits: Limits) -> Shot {
   require original.shutter.is_at_most(limits.shutter)
 
@@ -38,6 +65,29 @@ pub fn suggest(original: Shot, limits: Limits) -> Shot {
     }
   }
 
+  // Nothing is changed unless that leaves fewer misleading frames, so a good shot is left alone.
+  claim if succeeds {
+    result == original or ideal.misleading_frames(result) < ideal.misleading_frames(original)
+  }
+
+  claim if succeeds and ideal.misleading_frames(original) == 0 { result == original }
+
+  claim if succeeds {
+    every other: Shot {
+      if is_tried(other, original, limits) {
+        ideal.misleading_frames(result) <= ideal.misleading_frames(other)
+      }
+    }
+  }
+
+  // A steady speed stays steady, a stop stays a stop, and a wagon that moves keeps moving.
+  claim if succeeds { keeps_steady(result, original) }
+  claim if succeeds {
+    every at in 0..original.cues.size {
+      (result.cues[at].speed == 0) == (original.cues[at].speed == 0)
+    }
+  }
+
   speeds = original.cues.map(cue => choices.speeds_near(cue.speed, limits.speed))
   shutters = choices.shutters_from(original.shutter, limits.shutter)
   plans = parallel.map(shutters, shutter => best_plan(original, shutter, speeds))
@@ -48,7 +98,30 @@ pub fn suggest(original: Shot, limits: Limits) -> Shot {
     speed: speeds[at][plans[best].picks[at]].speed,
   })
 
-  Shot { ..original, shutter: shutters[best].shutter, cues }
+  suggested = Shot { ..original, shutter: shutters[best].shutter, cues }
+
+  spec search = Search { original, shutter: shutters[best], speeds }
+  prove every at in 0..shutters.size {
+    Search { original, shutter: shutters[at], speeds }.is_best(plans[at])
+  }
+
+  prove every plan in plans { plans[best].cost.total().is_at_most(plan.cost.total()) }
+  prove search.starts_free()
+  prove search.describes(plans[best].picks, suggested)
+  proof cost_counts_frames(search, plans[best].picks, suggested)
+  proof effort_adds_up(search, plans[best].picks, speeds.size - 1)
+  proof original_is_free(Search { original, shutter: shutters[0], speeds }, plans[0])
+  prove if plans[best].cost.effort == 0 { suggested == original }
+  prove every other: Shot {
+    if is_tried(other, original, limits) {
+      plans[best].cost.misleading <= ideal.misleading_frames(other)
+    }
+  } by {
+    at = shutters.find_where(choice => choice.shutter == other.shutter) else 0
+    beats_any_shot(Search { original, shutter: shutters[at], speeds }, plans[at], other)
+  }
+
+  suggested
 }
 
 // The best way to reach one choice of speed at a cue, and the choice at the cue before.

@@ -1,0 +1,129 @@
+// Why the cheapest plan is the shot with the fewest misleading frames.
+part of search
+
+// `filmed` is the shot that these picks stand for.
+spec fn Search.describes(self, picks: [Int], filmed: Shot) -> Bool {
+  @allows(picks)
+    and is_retake(filmed, @original)
+    and filmed.shutter == @shutter.shutter
+    and every at in 0..picks.size { filmed.cues[at].speed == @speeds[at][picks[at]].speed }
+}
+
+proof fn cost_counts_legs(search: Search, picks: [Int], filmed: Shot, legs: Int) {
+  require search.describes(picks, filmed), 0 <= legs < picks.size
+
+  claim search.cost(picks, legs).misleading
+    == filmed.wheels.sum(wheel => ideal.misleading_in_legs(filmed, wheel, legs))
+
+  if legs > 0 {
+    cost_counts_legs(search, picks, filmed, legs - 1)
+    ramp = ideal.ramp_after(filmed.cues, legs - 1)
+    prove search.cost(picks, legs).misleading
+      == search.cost(picks, legs - 1).misleading + misleading_in(search.views(), ramp)
+    leg_adds_its_frames(search, filmed, legs)
+  }
+}
+
+proof fn leg_adds_its_frames(search: Search, filmed: Shot, legs: Int) {
+  require is_retake(filmed, search.original),
+    filmed.shutter == search.shutter.shutter,
+    0 < legs < filmed.cues.size
+
+  spec ramp = ideal.ramp_after(filmed.cues, legs - 1)
+  claim filmed.wheels.sum(wheel => ideal.misleading_in_legs(filmed, wheel, legs))
+    == filmed.wheels.sum(wheel => ideal.misleading_in_legs(filmed, wheel, legs - 1))
+      + misleading_in(search.views(), ramp)
+
+  unfold misleading_in(search.views(), ramp)
+  prove every wheel in filmed.wheels {
+    ideal.misleading_in_legs(filmed, wheel, legs)
+      == ideal.misleading_in_legs(filmed, wheel, legs - 1)
+        + ideal.misleading_in_ramp(ideal.per_tick(filmed, wheel), filmed.shutter, ramp)
+  }
+
+  prove misleading_in(search.views(), ramp) == filmed.wheels.sum(
+    wheel => ideal.misleading_in_ramp(ideal.per_tick(filmed, wheel), filmed.shutter, ramp)
+  )
+}
+
+proof fn cost_counts_frames(search: Search, picks: [Int], filmed: Shot) {
+  require search.describes(picks, filmed)
+
+  claim search.cost(picks, picks.size - 1).misleading == ideal.misleading_frames(filmed)
+
+  cost_counts_legs(search, picks, filmed, picks.size - 1)
+}
+
+// A plan is free just if each of its choices is.
+proof fn effort_adds_up(search: Search, picks: [Int], last: Int) {
+  require search.allows(picks), 0 <= last < picks.size
+
+  claim search.cost(picks, last).effort >= 0
+  claim (search.cost(picks, last).effort == 0)
+    == (search.shutter.effort == 0
+      and every at in 0..last + 1 { search.speeds[at][picks[at]].effort == 0 })
+
+  if last > 0 { effort_adds_up(search, picks, last - 1) }
+}
+
+// Each cue's choices start with its own speed, which is the only one that's free.
+spec fn Search.starts_free(self) -> Bool {
+  every at in 0..@speeds.size {
+    @speeds[at].size > 0
+      and @speeds[at][0].speed == @original.cues[at].speed
+      and every pick, choice in @speeds[at] { (choice.effort == 0) == (pick == 0) }
+  }
+}
+
+proof fn original_is_free(search: Search, plan: Plan) {
+  require search.is_best(plan),
+    search.starts_free(),
+    search.shutter.effort == 0,
+    search.shutter.shutter == search.original.shutter
+
+  claim plan.cost.total()
+    .is_at_most(Total { misleading: ideal.misleading_frames(search.original), effort: 0 })
+
+  picks = search.original.cues.map(_ => 0)
+  prove search.describes(picks, search.original)
+  cost_counts_frames(search, picks, search.original)
+  effort_adds_up(search, picks, picks.size - 1)
+  is_no_dearer(search, plan, picks)
+}
+
+proof fn is_no_dearer(search: Search, plan: Plan, picks: List<Size>) {
+  require search.is_best(plan), search.allows(picks)
+
+  claim plan.cost.total().is_at_most(search.cost(picks, picks.size - 1))
+}
+
+spec fn pick_of(speeds: [SpeedChoice], speed: Int) -> Int {
+  claim if choices.offers(speeds, speed) {
+    0 <= result < speeds.size and speeds[result].speed == speed
+  }
+
+  speeds.find_where(choice => choice.speed == speed) else 0
+}
+
+proof fn beats_any_shot(search: Search, plan: Plan, other: Shot) {
+  require search.is_best(plan),
+    is_retake(other, search.original),
+    keeps_steady(other, search.original),
+    other.shutter == search.shutter.shutter
+  require every at in 0..other.cues.size { choices.offers(search.speeds[at], other.cues[at].speed) }
+  require every at in 1..search.speeds.size {
+    if search.original.cues[at - 1].speed == search.original.cues[at].speed {
+      search.speeds[at - 1] == search.speeds[at]
+    }
+  }
+
+  require every list in search.speeds { list.size <= 1 << 56 }
+
+  claim plan.cost.misleading <= ideal.misleading_frames(other)
+
+  picks = range_list(0, other.cues.size).map(at => pick_of(search.speeds[at], other.cues[at].speed))
+  prove search.describes(picks, other)
+  prove every pick in picks { 0 <= pick <= 1 << 56 }
+  cost_counts_frames(search, picks, other)
+  is_no_dearer(search, plan, picks)
+}
