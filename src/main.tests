@@ -178,3 +178,16 @@ test "a reader that goes away ends the tool with 141" with scenarios {
     expect process.wait_for_exit(1m) == 141
   })
 }
+
+test "a shot with too many misleading frames to count is refused" with scenarios {
+  // The count overflows across two wheels in one leg, or across two legs.
+  cues = each("at 0s speed 6m/s", "at 0s speed 6m/s\nat 150000000000000000s speed 6m/s")
+  text =
+    one_wheel("wheel front 12 spokes circumference 3 m\n{cues}\nat 300000000000000000s speed 6m/s")
+  with_scene(text, () => {
+    expect run_command("scene") == CommandResult {
+      exit_code: 1,
+      stderr: "wheels: scene: its numbers have too many digits to work with exactly\n",
+    }
+  })
+}

@@ -4,7 +4,7 @@ part proofs/plans, proofs/routes
 
 import parallel
 import ./choices { ShutterChoice, SpeedChoice, is_between, is_within }
-import ./fraction { Natural }
+import ./fraction { Natural, TooManyDigits }
 import ./ideal { Ramp, Turn, ramp_of }
 import ./look { Look, Wide }
 import ./motion { Motion }
@@ -221,7 +221,7 @@ fn extend_routes(
       if best is some(route) and route.cost <= cost { continue }  // The leg can only add to it.
 
       tried = Leg { ..leg, first_speed: starts[previous].speed, last_speed: end.speed }
-      cost.misleading += count_for_all(motions, tried)
+      cost.misleading = add_counts(cost.misleading, count_for_all(motions, tried))
       if best is some(route) and route.cost <= cost { continue }
       best = Route { cost, previous }
     }
@@ -236,9 +236,12 @@ fn count_for_all(motions: [Motion], leg: Leg) -> Int {
   claim if succeeds { result == misleading_in(views_of(motions), ramp_of(leg)) }
 
   var count = 0
-  for wheel in motions { count += count_misleading(wheel, leg) }
+  for wheel in motions { count = add_counts(count, count_misleading(wheel, leg)) }
   count
 }
+
+// One wheel's count always fits, since the shot's frames do. The total of several may not.
+fn add_counts(a: Int, b: Int) -> Int { a.checked_add(b) else fail TooManyDigits {} }
 
 // A frame of a leg, with its look and the whole spokes in its advance. The speed only goes one way
 // in a leg, so if two frames agree on those, then so do all the frames between them.
