@@ -8,6 +8,8 @@ pub spec data Turn { top: Int, bottom: Int } where bottom > 0
 
 pub spec fn Turn.whole(self) -> Int { @top / @bottom }
 
+pub spec fn Turn.is_whole_spokes(self) -> Bool { @top != 0 and @top % @bottom == 0 }
+
 // A smear of less than a spoke leaves the direction visible.
 pub spec fn Turn.is_sharp(self) -> Bool { @top < @bottom }
 
@@ -74,9 +76,13 @@ pub spec fn ramp_after(cues: [Cue], at: Int) -> Ramp {
   }
 }
 
+pub spec fn is_in_leg(shot: Shot, at: Int, frame: Int) -> Bool {
+  0 <= at < shot.cues.size - 1 and shot.cues[at].frame <= frame < shot.cues[at + 1].frame
+}
+
 // How a wheel looks in a frame that's between cue `at` and the next.
 pub spec fn seen_in(shot: Shot, wheel: Wheel, at: Int, frame: Int) -> Look {
-  require 0 <= at < shot.cues.size - 1, shot.cues[at].frame <= frame < shot.cues[at + 1].frame
+  require is_in_leg(shot, at, frame)
 
   seen(per_tick(shot, wheel), shot.shutter, ramp_after(shot.cues, at), frame - shot.cues[at].frame)
 }
@@ -92,26 +98,33 @@ pub spec fn are_seen(found: [Look], shot: Shot, wheel: Wheel, legs: Int) -> Bool
   }
 }
 
-// The promise in the spec, worded without `distance`. A frame's average speed is halfway between
-// those at its two ends, and average * spokes / (circumference * fps) is a whole number but not 0.
-pub spec fn is_whole_spokes(shot: Shot, wheel: Wheel, at: Int, frame: Int) -> Bool {
-  require 0 <= at < shot.cues.size - 1, shot.cues[at].frame <= frame < shot.cues[at + 1].frame
+// A frame's advance, worded without `distance`: its average speed, which is halfway between those
+// at its two ends, times spokes / (circumference * fps).
+pub spec fn spokes_per_frame(shot: Shot, wheel: Wheel, at: Int, frame: Int) -> Turn {
+  require is_in_leg(shot, at, frame)
 
   // These speeds are multiplied by the frames between the two cues.
   (first, last) = (shot.cues[at], shot.cues[at + 1])
   at_start = first.speed * (last.frame - frame) + last.speed * (frame - first.frame)
   at_end = at_start + last.speed - first.speed
-  top = (at_start + at_end) * shot.tick.top * wheel.spokes * wheel.circumference.bottom
-    * shot.fps.bottom
-  bottom =
-    2 * (last.frame - first.frame) * shot.tick.bottom * wheel.circumference.top * shot.fps.top
-  top != 0 and top % bottom == 0
+  Turn {
+    top: (at_start + at_end) * shot.tick.top * wheel.spokes * wheel.circumference.bottom
+      * shot.fps.bottom,
+    bottom: 2 * (last.frame - first.frame) * shot.tick.bottom * wheel.circumference.top
+      * shot.fps.top,
+  }
 }
 
+// The promise in the spec.
 pub proof fn whole_spokes_freeze(shot: Shot, wheel: Wheel, at: Int, frame: Int) {
-  require 0 <= at < shot.cues.size - 1, shot.cues[at].frame <= frame < shot.cues[at + 1].frame
+  require is_in_leg(shot, at, frame)
 
-  claim is_whole_spokes(shot, wheel, at, frame) == (seen_in(shot, wheel, at, frame) is :frozen)
+  claim spokes_per_frame(shot, wheel, at, frame).is_whole_spokes()
+    == (seen_in(shot, wheel, at, frame) is :frozen)
+
+  // The two ways to work out the advance agree.
+  prove spokes_per_frame(shot, wheel, at, frame)
+    == advance(per_tick(shot, wheel), ramp_after(shot.cues, at), frame - shot.cues[at].frame)
 }
 
 // Counts the misleading frames among the steps `from..to` of a ramp.
@@ -141,4 +154,75 @@ pub spec fn misleading_frames(shot: Shot) -> Int {
   claim result >= 0
 
   shot.wheels.sum(wheel => misleading_for(shot, wheel))
+}
+
+// Twice the distance from the start of the shot to cue `at`, in ticks times frames.
+pub spec fn distance_to(cues: [Cue], at: Int) -> Int {
+  require 0 <= at < cues.size
+
+  if at == 0 { return 0 }
+  ramp = ramp_after(cues, at - 1)
+  distance_to(cues, at - 1) + ramp.frames * (ramp.first_speed + ramp.last_speed)
+}
+
+// How far a wheel has turned by the start of a frame that's between cue `at` and the next.
+pub spec fn position(shot: Shot, wheel: Wheel, at: Int, frame: Int) -> Turn {
+  require is_in_leg(shot, at, frame)
+
+  rate = per_tick(shot, wheel)
+  ramp = ramp_after(shot.cues, at)
+  Turn {
+    top: rate.top
+      * (distance_to(shot.cues, at) * ramp.frames + distance(ramp, frame - shot.cues[at].frame, 1)),
+    bottom: rate.bottom * 2 * ramp.frames,
+  }
+}
+
+// From one frame to the next, a wheel's position gains just the advance that its look is judged by.
+// That holds across a cue or a jump too.
+pub proof fn position_gains_advance(shot: Shot, wheel: Wheel, at: Int, frame: Int, next: Int) {
+  require is_in_leg(shot, at, frame), is_in_leg(shot, next, frame + 1)
+
+  spec before = position(shot, wheel, at, frame)
+  spec after = position(shot, wheel, next, frame + 1)
+  spec moved =
+    advance(per_tick(shot, wheel), ramp_after(shot.cues, at), frame - shot.cues[at].frame)
+  claim before.bottom == moved.bottom
+  claim after.top * before.bottom == (before.top + moved.top) * after.bottom
+
+  if next < at { shot.cues_in_order(next + 1, at) }
+  if next > at {
+    shot.cues_in_order(at + 1, next)
+    jumps_go_nowhere(shot, at + 1, next)
+    rate = per_tick(shot, wheel)
+    whole_way = rate.top * distance_to(shot.cues, at + 1)
+    frames = ramp_after(shot.cues, at).frames
+    prove frame + 1 == shot.cues[at + 1].frame, frame + 1 == shot.cues[next].frame
+    leg_ends_at_its_cue(
+      rate,
+      ramp_after(shot.cues, at),
+      distance_to(shot.cues, at),
+      frame - shot.cues[at].frame,
+    )
+    prove before.top + moved.top == whole_way * frames
+    prove after.top == whole_way * ramp_after(shot.cues, next).frames
+  }
+}
+
+proof fn leg_ends_at_its_cue(rate: Turn, ramp: Ramp, earlier: Int, step: Int) {
+  require ramp.frames > 0, step == ramp.frames - 1
+
+  claim rate.top * (earlier * ramp.frames + distance(ramp, step, 1)) + advance(rate, ramp, step).top
+    == rate.top * (earlier + ramp.frames * (ramp.first_speed + ramp.last_speed)) * ramp.frames
+}
+
+proof fn jumps_go_nowhere(shot: Shot, first: Int, last: Int) {
+  require 0 <= first <= last < shot.cues.size, shot.cues[first].frame == shot.cues[last].frame
+
+  claim distance_to(shot.cues, first) == distance_to(shot.cues, last)
+
+  if first < last {
+    shot.cues_in_order(first, last - 1)
+    jumps_go_nowhere(shot, first, last - 1)
+  }
 }

@@ -88,7 +88,8 @@ pub fn looks(shot: Shot, wheel: Wheel) -> List<Look> {
   claim if succeeds {
     every at in 0..shot.cues.size - 1 {
       every frame in shot.cues[at].frame..shot.cues[at + 1].frame {
-        (result[frame] is :frozen) == ideal.is_whole_spokes(shot, wheel, at, frame)
+        (result[frame] is :frozen)
+          == ideal.spokes_per_frame(shot, wheel, at, frame).is_whole_spokes()
       }
     }
   }
@@ -118,7 +119,7 @@ pub fn looks(shot: Shot, wheel: Wheel) -> List<Look> {
 
   prove every at in 0..shot.cues.size - 1 {
     every frame in shot.cues[at].frame..shot.cues[at + 1].frame {
-      (found[frame] is :frozen) == ideal.is_whole_spokes(shot, wheel, at, frame)
+      (found[frame] is :frozen) == ideal.spokes_per_frame(shot, wheel, at, frame).is_whole_spokes()
     }
   } by {
     ideal.whole_spokes_freeze(shot, wheel, at, frame)
@@ -131,20 +132,35 @@ pub fn looks(shot: Shot, wheel: Wheel) -> List<Look> {
 pub fn position(shot: Shot, wheel: Wheel, frame: Natural) -> Spokes {
   require frame < shot.frame_count()
 
+  claim if succeeds {
+    any at in 0..shot.cues.size - 1 {
+      ideal.is_in_leg(shot, at, frame) and exact(result) == ideal.position(shot, wheel, at, frame)
+    }
+  }
+
   // These distances are doubled, in ticks times frames, which keeps them whole.
   var earlier: Wide = 0
-  for done in shot.legs() {
+  spec var passed = 0
+  for at, done in shot.legs() {
+    invariant passed == at,
+      shot.cues[at].frame <= frame,
+      earlier == ideal.distance_to(shot.cues, at)
+
     if done.start + done.frames > frame { break }
+    spec passed += 1
     earlier = plus(earlier, times(done.frames, plus(done.first_speed, done.last_speed)))
   }
 
   // The part of this leg is a fraction, whose denominator is the leg's length.
   leg = shot.leg_at(frame)
+  prove ideal.is_in_leg(shot, passed, frame), ramp_of(leg) == ideal.ramp_after(shot.cues, passed)
   step = frame - leg.start
   speeds = plus(times(leg.first_speed, 2 * i128(leg.frames) - step), times(leg.last_speed, step))
   distance = plus(times(earlier, leg.frames), times(speeds, step))
 
   per_tick = Motion(shot, wheel).per_tick
+  prove ideal.position(shot, wheel, passed, frame)
+    == Turn { top: per_tick.parts * distance, bottom: per_tick.per_spoke * 2 * leg.frames }
   Spokes {
     parts: times(per_tick.parts, distance),
     per_spoke: times(per_tick.per_spoke, 2 * i128(leg.frames)),

@@ -31,6 +31,12 @@ pub data Shot {
     cues[0].frame == 0,
     every at in 1..cues.size { cues[at - 1].frame <= cues[at].frame }
 
+pub proof fn Shot.cues_in_order(self, first: Int, last: Int) {
+  require 0 <= first <= last < @cues.size
+
+  claim @cues[first].frame <= @cues[last].frame
+}
+
 pub fn Shot.frame_count(self) -> Natural { @cues[@cues.size - 1].frame }
 
 pub spec fn Leg.joins(self, first: Cue, last: Cue) -> Bool {
@@ -52,8 +58,18 @@ pub fn Shot.leg_at(self, frame: Natural) -> Leg {
 
   claim result.start <= frame < result.start + result.frames
   claim any at in 1..@cues.size { result.joins(@cues[at - 1], @cues[at]) }
+  claim every at in 0..@cues.size - 1 {
+    if @cues[at].frame <= frame < @cues[at + 1].frame { result.joins(@cues[at], @cues[at + 1]) }
+  }
 
   next = @cues.partition_point(cue => cue.frame <= frame)
+  prove every at in 0..@cues.size - 1 {
+    if @cues[at].frame <= frame < @cues[at + 1].frame { at == next - 1 }
+  } by {
+    if at < next - 1 { @cues_in_order(at + 1, next - 1) }
+    if at >= next { @cues_in_order(next, at) }
+  }
+
   leg_between(@cues[next - 1], @cues[next])
 }
 
