@@ -4,12 +4,12 @@ fn picture(filmed: Shot, frame: Int) -> Canvas {
   Panel("test", filmed, :meters_per_second).draw(frame)
 }
 
-// Returns the brightness around a circle through the spokes, clockwise from three o'clock.
-fn circle(filmed: Shot, frame: Int) -> List<F64> {
-  page = picture(filmed, frame)
-  wheel = exposures(filmed, 0)[0]
-  List.filled_by(720, at => {
-    angle = tau * F64(at) / 720.0
+// Returns the brightness around a circle through the spokes, clockwise from three o'clock. It has
+// 60 samples for each spoke.
+fn circle(page: Canvas, wheel: Exposure) -> List<F64> {
+  samples = 60 * wheel.spokes
+  List.filled_by(samples, at => {
+    angle = tau * F64(at) / F64(samples)
     x = wheel.x + 0.45 * wheel.radius * angle.cos()
     y = wheel.y + 0.45 * wheel.radius * angle.sin()
     F64(page.at(x.to_int_clamped(), y.to_int_clamped()).g)
@@ -17,15 +17,20 @@ fn circle(filmed: Shot, frame: Int) -> List<F64> {
 }
 
 // Does what the eye does: finds the shift within half a spoke that best lines up two pictures.
-// Returns it in spokes, clockwise.
-fn seen_shift(filmed: Shot, frame: Int) -> F64 {
-  before = circle(filmed, frame)
-  after = circle(filmed, frame + 1)
-  errors = List.filled_by(60, shift => {
-    List.filled_by(720, at => (after[(at + 690 + shift) % 720] - before[at]).powi(2)).sum()
-  })
+// Returns it for each wheel, in spokes, clockwise.
+fn seen_shifts(filmed: Shot, frame: Int) -> List<F64> {
+  pages = [picture(filmed, frame), picture(filmed, frame + 1)]
+  exposures(filmed, 0).map(wheel => {
+    (before, after) = (circle(pages[0], wheel), circle(pages[1], wheel))
+    size = before.size
+    errors = List.filled_by(60, shift => {
+      List
+        .filled_by(size, at => (after[(at + size - 30 + shift) % size] - before[at]).powi(2))
+        .sum()
+    })
 
-  F64((errors.find_min_by(error => error) else panic("there are shifts")) - 30) / 60.0
+    F64((errors.find_min_by(error => error) else panic("there are shifts")) - 30) / 60.0
+  })
 }
 
 test "the spokes in the pictures move as the report says" {
@@ -39,7 +44,84 @@ test "the spokes in the pictures move as the report says" {
 
   filmed = wagon([(0, speed), (24, speed)], Fraction(1, 4))
   expect motion.looks(filmed, wagon_wheel())[7] == seen
-  expect (seen_shift(filmed, 7) - shift).abs() < 0.02
+  expect (seen_shifts(filmed, 7)[0] - shift).abs() < 0.02
+}
+
+// At a speed of 1000, these advance by 1, 0.8 and 1.2 spokes per frame.
+fn three_wheels(cues: [(Int, Int)]) -> Shot {
+  Shot {
+    ..wagon(cues, Fraction(1, 8)),
+    wheels: [
+      wagon_wheel(),
+      Wheel { name: "middle", spokes: 8, circumference: Fraction(5, 2) },
+      Wheel { name: "front", spokes: 12, circumference: Fraction(5, 2) },
+    ],
+  }
+}
+
+test "each of several wheels moves its own way, while the speed changes" {
+  // In each schedule, frame 3 has an average speed of 1000.
+  filmed = three_wheels(
+    each<List<(Int, Int)>>(
+      [(0, 930), (8, 1090)],
+      [(0, 1070), (8, 910)],
+      [(0, 0), (3, 410), (3, 990), (6, 1050)],
+      [(0, 1070), (4, 990), (9, 1200)],
+    )
+  )
+
+  expect filmed.wheels.map(wheel => motion.looks(filmed, wheel)[3])
+    == [:frozen, :backward, :forward]
+  shifts = seen_shifts(filmed, 3)
+  for at, expected in [0.0, -0.2, 0.2] { expect (shifts[at] - expected).abs() < 0.02 }
+}
+
+type FewFrames = Int where 0 <= it <= 4
+type Speed = Int where 0 <= it <= 3000
+
+test "every wheel is placed by the distance along the road" (
+  start: Speed,
+  legs: [(FewFrames, Speed); 4],
+) {
+  var cues: List<(Int, Int)> = [(0, Int(start))]
+  for (frames, speed) in legs { cues.push((cues[cues.size - 1].0 + frames, Int(speed))) }
+
+  // Distances are in thousandths of the first wheel's gap, and times in frames.
+  filmed = three_wheels(cues)
+  var road = 0.0
+  for at in 1..cues.size {
+    ((first, from), (end, to)) = (cues[at - 1], cues[at])
+    for frame in first..end {
+      gain = F64(to - from) / F64(end - first)
+      speed = F64(from) + gain * F64(frame - first)
+      wheels = exposures(filmed, frame)
+      for which, spokes in [0.001, 0.0008, 0.0012] {
+        error = wheels[which].phase - road * spokes
+        expect (error - error.round()).abs() < 1e-9
+        expect (wheels[which].smear - (speed / 8.0 + gain / 128.0) * spokes).abs() < 1e-9
+      }
+
+      road += speed + gain / 2.0
+    }
+  }
+}
+
+test "each wheel's label and timeline have the colors of its own looks" {
+  filmed = three_wheels([(0, 0), (1, 0), (1, 1000), (2, 1000), (2, 700), (3, 700)])
+  looks: [[Look; 3]; 3] = [
+    [:stopped, :frozen, :backward],
+    [:stopped, :backward, :backward],
+    [:stopped, :forward, :backward],
+  ]
+
+  page = picture(filmed, 1)
+  for wheel, seen in looks {
+    top = 450 + 86 * wheel / 3
+    expect List.filled_by(100, x => page.at(364 + x, top + 6)).has(shading.srgb(color_of(seen[1])))
+    for frame in 0..3 {
+      expect page.at(40 + 150 * frame, top + 20) == shading.srgb(color_of(seen[frame]))
+    }
+  }
 }
 
 test "a frozen wheel hasn't drifted an hour later, though the road has moved" {
