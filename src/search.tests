@@ -93,3 +93,59 @@ test "no other choice of speeds and shutter is better" (paces: [Pace; 3], length
   expect suggested_cost == all_costs.min()
   expect suggested == original or misleading_frames(suggested) < misleading_frames(original)
 }
+
+// Here a speed of 10 is one spoke per frame. With such coarse ticks, a wide limit has few choices.
+type CoarseSpeed = Int where 0 <= it <= 24
+type WidePercent = Int where 0 <= it <= 15
+type Legs = List<(FewFrames, CoarseSpeed?)> where 1 <= it.size <= 5
+
+fn coarse(cues: [(Int, Int)], degrees: Int) -> Shot {
+  Shot {
+    ..wagon(cues, Fraction(degrees, 360)),
+    wheels: [wagon_wheel(), Wheel { name: "front", spokes: 10, circumference: Fraction(13, 5) }],
+    tick: Fraction(6, 10),
+  }
+}
+
+// Returns every schedule of whole ticks within the limit that keeps a steady speed steady.
+fn all_schedules(cues: [(Int, Int)], percent: Int) -> List<List<(Int, Int)>> {
+  var schedules: List<List<(Int, Int)>> = [[]]
+  for at, (frame, speed) in cues {
+    reach = speed * percent / 100
+    schedules = schedules.flat_map(before => {
+      if at > 0 and cues[at - 1].1 == speed { return [before + [(frame, before[at - 1].1)]] }
+      List.filled_by(2 * reach + 1, step => before + [(frame, speed - reach + step)])
+    })
+  }
+
+  schedules
+}
+
+// This lists the combinations without `choices`, and counts them without `search`.
+fn expect_fewest(cues: [(Int, Int)], percent: Int) {
+  original = coarse(cues, 180)
+  suggested = suggest(original, limits(percent, 183))
+  shots = all_schedules(cues, percent).flat_map(tried => [coarse(tried, 180), coarse(tried, 183)])
+  expect shots.has(suggested)
+  expect shots.map(filmed => misleading_frames(filmed)).min() == misleading_frames(suggested)
+  expect suggested == original or misleading_frames(suggested) < misleading_frames(original)
+}
+
+test "no schedule within a wide limit is better" (
+  start: CoarseSpeed,
+  legs: Legs,
+  percent: WidePercent,
+) {
+  var cues: List<(Int, Int)> = [(0, Int(start))]
+  for (frames, speed) in legs {
+    last = cues[cues.size - 1]
+    cues.push((last.0 + frames, speed else last.1))  // With no speed, the leg is steady.
+  }
+
+  expect_fewest(cues, percent)
+}
+
+test "nor is one for seven cues with a stop and a jump, or within 60%" {
+  expect_fewest([(0, 0), (5, 10), (9, 10), (9, 17), (15, 8), (19, 15), (22, 15)], 20)
+  expect_fewest([(0, 10), (6, 7), (12, 16)], 60)
+}
