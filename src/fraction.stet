@@ -9,7 +9,11 @@ pub data TooManyDigits {}
 // Everything here returns lowest terms, so `==` compares values.
 pub data Fraction { top: Natural, bottom: Positive = 1 }
 
+pub spec fn Fraction.equals(self, top: Int, bottom: Int) -> Bool { @top * bottom == top * @bottom }
+
 pub fn Fraction.new(top: Natural, bottom: Positive = 1) -> Fraction {
+  claim result.equals(top, bottom)
+
   common = top.gcd(bottom)
   Fraction { top: top / common, bottom: bottom / common }
 }
@@ -35,6 +39,8 @@ fn parse_decimal(text: Str) -> Fraction? {
 }
 
 pub fn Fraction.times(self, other: Fraction) -> Fraction {
+  claim if succeeds { result.equals(@top * other.top, @bottom * other.bottom) }
+
   // Canceling first keeps the products small.
   left = Fraction(@top, other.bottom)
   right = Fraction(other.top, @bottom)
@@ -46,6 +52,8 @@ pub fn Fraction.times(self, other: Fraction) -> Fraction {
 pub fn Fraction.over(self, divisor: Fraction) -> Fraction {
   require divisor.top > 0
 
+  claim if succeeds { result.equals(@top * divisor.bottom, @bottom * divisor.top) }
+
   @times(Fraction { top: divisor.bottom, bottom: divisor.top })
 }
 
@@ -56,7 +64,11 @@ pub fn Fraction.is_at_most(self, other: Fraction) -> Bool {
 }
 
 // Returns the nearest whole number. A half goes up.
-pub fn Fraction.rounded(self) -> Natural { Int((2 * i128(@top) + @bottom) / (2 * i128(@bottom))) }
+pub fn Fraction.rounded(self) -> Natural {
+  claim -@bottom <= 2 * (@top - result * @bottom) < @bottom
+
+  Int((2 * i128(@top) + @bottom) / (2 * i128(@bottom)))
+}
 
 pub fn Fraction.to_float(self) -> F64 { F64(@top) / F64(@bottom) }
 
