@@ -27,7 +27,7 @@ def misleading_look(advance, smear):
 
 
 def modeled(wheels, fps, shutter, frames, speeds):
-    """Returns the look of each misleading frame, by wheel and frame. Speeds are in m/s."""
+    """Returns each misleading frame's look and advance, by wheel and frame. Speeds are in m/s."""
     looks = {}
     for start, end, first, last in zip(frames, frames[1:], speeds, speeds[1:]):
         def distance(frame):
@@ -39,20 +39,42 @@ def modeled(wheels, fps, shutter, frames, speeds):
             advance, smear = distance(frame + 1) - here, distance(frame + shutter) - here
             for name, gap in wheels.items():
                 if look := misleading_look(advance / gap, smear / gap):
-                    looks[name, frame] = look
+                    looks[name, frame] = look, advance / gap
     return looks
 
 
-def listed(section):
+def shows(text, amounts):
+    """Whether a column gives these amounts: as one exact or rounded number, or a rounded range."""
+    ends = [min(amounts, key=abs), max(amounts, key=abs)]
+    shown = [F(number) for number in re.findall(r"-?[\d./]+", text)]
+    error = F(501, 1000000) if "." in text else 0
+    return abs(shown[0] - ends[0]) <= error and abs(shown[-1] - ends[1]) <= error
+
+
+def check_section(section, frames, wheels, fps, context):
+    """Checks that the stretches and totals in part of a report are those of the model's frames."""
     looks = {}
-    for name, first, last, look in re.findall(r"^(w\d+) +(\d+)(?:-(\d+))? +\S+ +(\w+)", section, re.M):
-        for frame in range(int(first), int(last or first) + 1):
-            assert (name, frame) not in looks
+    for row in re.findall(r"^w\d+ .*", section, re.M):
+        name, span, seconds, look, real, seen = re.split("  +", row)
+        first, last = int(span.split("-")[0]), int(span.split("-")[-1])
+        advances = []
+        for frame in range(first, last + 1):
+            assert (name, frame) in frames and (name, frame) not in looks, context
             looks[name, frame] = look
-    return looks
+            advances.append(frames[name, frame][1])
+
+        for shown, frame in zip(seconds.split("-"), [first, last + 1]):
+            assert abs(F(shown) - frame / fps) <= F(501, 100000), context
+        assert shows(real, advances), context
+        assert shows(seen, [turn % 1 - (turn % 1 > F(1, 2)) for turn in advances]), context
+
+    assert looks == {key: look for key, (look, _) in frames.items()}, context
+    totals = ", ".join(f"{name} {sum(key[0] == name for key in frames)}" for name in wheels)
+    assert (f"Misleading frames: {totals}.\n" in section) == bool(frames), context
 
 
-def check(rng, leg_seconds):
+def check(rng, leg_seconds, nudge=0):
+    """Returns whether the scene was worked out. Only one with a nudge may be refused."""
     fps = rng.choice([F(24), F(24), F(25), F(24000, 1001)])
     unit = rng.choice(list(SPEED_UNITS))
     degrees = rng.choice([F(90), F(864, 5), F(180), F(360)])
@@ -72,6 +94,8 @@ def check(rng, leg_seconds):
     one_spoke = wheels["w0"] * fps / SPEED_UNITS[unit]
     edges = [0, F(9, 20), F(1, 2), 1, F(21, 20), F(3, 2), 2]
     pool = [one_spoke * edge for edge in rng.sample(edges, 2)] + [F(rng.randint(1, 3000), 100)]
+    if nudge:
+        pool = [abs(speed + rng.choice([-nudge, nudge])) for speed in pool]
     times = [sum(leg_seconds[:at]) for at in range(len(leg_seconds) + 1)]
     speeds = [rng.choice(pool) for _ in times]
     lines += [f"at {time} s speed {speed} {unit}" for time, speed in zip(times, speeds)]
@@ -81,6 +105,8 @@ def check(rng, leg_seconds):
         file.write("\n".join(lines))
     run = subprocess.run([os.environ["PROGRAM"], "scene"], capture_output=True, text=True)
     context = "\n".join(lines + [run.stdout, run.stderr])
+    if nudge and run.returncode == 1 and "too many digits" in run.stderr and not run.stdout:
+        return False
     assert run.returncode == 0, context
 
     def model(angle, schedule):
@@ -88,7 +114,7 @@ def check(rng, leg_seconds):
 
     original, _, suggestion = run.stdout.partition("SUGGESTION")
     before = model(degrees, speeds)
-    assert listed(original) == before, context
+    check_section(original, before, wheels, fps, context)
 
     new_speeds = [F(v) for v in re.findall(rf"{unit} +(\S+) {unit}", suggestion)] or speeds
     new_degrees = degrees
@@ -99,8 +125,9 @@ def check(rng, leg_seconds):
     assert all(abs(new - old) <= old * percent / 100 for old, new in zip(speeds, new_speeds)), context
 
     after = model(new_degrees, new_speeds)
-    assert listed(suggestion) == after, context
+    check_section(suggestion, after, wheels, fps, context)
     assert len(after) < len(before) or (new_degrees, new_speeds) == (degrees, speeds), context
+    return True
 
 
 for seed in range(200):
@@ -109,3 +136,13 @@ for seed in range(200):
 
 # A take of twenty minutes, with a cue every half minute.
 check(random.Random(1), [30] * 40)
+
+
+def with_places(places):
+    """A speed that misses an edge by a hair is judged exactly or refused, and never rounded."""
+    return [check(random.Random(seed), [F(1, 2), 1], F(1, 10**places)) for seed in range(20)]
+
+
+assert all(with_places(3) + with_places(8))
+assert any(with_places(12)) and any(with_places(15)) and any(with_places(17))
+assert not any(with_places(19))
