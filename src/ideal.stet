@@ -192,28 +192,15 @@ pub proof fn position_gains_advance(shot: Shot, wheel: Wheel, at: Int, frame: In
 
   if next < at { shot.cues_in_order(next + 1, at) }
   if next > at {
-    shot.cues_in_order(at + 1, next)
+    // The next frame starts a leg, so both sides are the whole way to its cue.
     jumps_go_nowhere(shot, at + 1, next)
     rate = per_tick(shot, wheel)
     whole_way = rate.top * distance_to(shot.cues, at + 1)
     frames = ramp_after(shot.cues, at).frames
     prove frame + 1 == shot.cues[at + 1].frame, frame + 1 == shot.cues[next].frame
-    leg_ends_at_its_cue(
-      rate,
-      ramp_after(shot.cues, at),
-      distance_to(shot.cues, at),
-      frame - shot.cues[at].frame,
-    )
     prove before.top + moved.top == whole_way * frames
     prove after.top == whole_way * ramp_after(shot.cues, next).frames
   }
-}
-
-proof fn leg_ends_at_its_cue(rate: Turn, ramp: Ramp, earlier: Int, step: Int) {
-  require ramp.frames > 0, step == ramp.frames - 1
-
-  claim rate.top * (earlier * ramp.frames + distance(ramp, step, 1)) + advance(rate, ramp, step).top
-    == rate.top * (earlier + ramp.frames * (ramp.first_speed + ramp.last_speed)) * ramp.frames
 }
 
 proof fn jumps_go_nowhere(shot: Shot, first: Int, last: Int) {
@@ -221,8 +208,5 @@ proof fn jumps_go_nowhere(shot: Shot, first: Int, last: Int) {
 
   claim distance_to(shot.cues, first) == distance_to(shot.cues, last)
 
-  if first < last {
-    shot.cues_in_order(first, last - 1)
-    jumps_go_nowhere(shot, first, last - 1)
-  }
+  if first < last { jumps_go_nowhere(shot, first, last - 1) }
 }

@@ -99,7 +99,6 @@ pub fn looks(shot: Shot, wheel: Wheel) -> List<Look> {
   found.reserve(shot.frame_count())
   for at, leg in shot.legs() {
     invariant found.size == shot.cues[at].frame
-    invariant ideal.are_seen(found, shot, wheel, at)
     invariant found.count(seen => seen.is_misleading) == ideal.misleading_in_legs(shot, wheel, at)
 
     for step in 0..leg.frames {

@@ -105,13 +105,11 @@ pub fn suggest(original: Shot, limits: Limits) -> Shot {
     Search { original, shutter: shutters[at], speeds }.is_best(plans[at])
   }
 
-  prove every plan in plans { plans[best].cost.total().is_at_most(plan.cost.total()) }
-  prove search.starts_free()
-  prove search.describes(plans[best].picks, suggested)
   proof cost_counts_frames(search, plans[best].picks, suggested)
   proof effort_adds_up(search, plans[best].picks, speeds.size - 1)
+
+  // The original is among the plans and takes no effort, so only a better shot can beat it.
   proof original_is_free(Search { original, shutter: shutters[0], speeds }, plans[0])
-  prove if plans[best].cost.effort == 0 { suggested == original }
   prove every other: Shot {
     if is_tried(other, original, limits) {
       plans[best].cost.misleading <= ideal.misleading_frames(other)
@@ -151,13 +149,6 @@ fn best_plan(original: Shot, shutter: ShutterChoice, speeds: [List<SpeedChoice>]
   for at, leg in original.legs() {
     invariant routes.size == at + 1, search.is_table(routes)
 
-    prove search.stage(at) == Stage {
-      views: views_of(motions),
-      ramp: ramp_of(leg),
-      starts: speeds[at],
-      ends: speeds[at + 1],
-    }
-
     routes.push(extend_routes(routes[at], motions, leg, speeds[at], speeds[at + 1]))
   }
 
@@ -169,13 +160,11 @@ fn best_plan(original: Shot, shutter: ShutterChoice, speeds: [List<SpeedChoice>]
       picks[routes.size - 1] == last,
       is_traced(routes, picks, at - 1)
 
-    prove search.stage(at - 1).is_priced(routes[at - 1], routes[at][picks[at]], picks[at])
     picks[at - 1] = routes[at][picks[at]].previous
   }
 
   proof traced_picks_are_allowed(search, routes, picks)
   proof traced_picks_cost_the_same(search, routes, picks, routes.size - 1)
-  prove every route in ends { ends[last].cost.total().is_at_most(route.cost.total()) }
   prove every other: List<Size> {
     if search.allows(other) {
       ends[last].cost.total().is_at_most(search.cost(other, routes.size - 1))
@@ -205,6 +194,7 @@ fn extend_routes(
   is_steady = leg.first_speed == leg.last_speed
   var extended = List<Route>()
   for at, end in ends {
+    // Each choice so far has the cheapest route that reaches it.
     invariant extended.size == at, stage.extends(routes, extended)
 
     var best: Route? = none

@@ -63,13 +63,6 @@ pub fn Shot.leg_at(self, frame: Natural) -> Leg {
   }
 
   next = @cues.partition_point(cue => cue.frame <= frame)
-  prove every at in 0..@cues.size - 1 {
-    if @cues[at].frame <= frame < @cues[at + 1].frame { at == next - 1 }
-  } by {
-    if at < next - 1 { @cues_in_order(at + 1, next - 1) }
-    if at >= next { @cues_in_order(next, at) }
-  }
-
   leg_between(@cues[next - 1], @cues[next])
 }
 

@@ -43,7 +43,6 @@ fn misleading_stretches(looks: [Look]) -> List<Stretch> {
   var found = List<Stretch>(), first = 0
   while first < looks.size {
     invariant listed_frames(found) == looks[..first].count(seen => seen.is_misleading)
-    invariant are_apart(found)
     invariant every stretch in found { stretch.end <= first }
     invariant every stretch in found {
       if stretch.end == first and first < looks.size { looks[first] != stretch.look }

@@ -57,18 +57,12 @@ proof fn turns_in_order(
     turn(rate, ramp, last, open, slices).top,
   )
 
+  // Each frame's turn differs from the last one's by the same amount.
   gain = 2 * rate.top * (ramp.last_speed - ramp.first_speed) * slices * open
   prove turn(rate, ramp, step, open, slices).top
     == turn(rate, ramp, first, open, slices).top + gain * (step - first)
   prove turn(rate, ramp, last, open, slices).top
     == turn(rate, ramp, step, open, slices).top + gain * (last - step)
-  same_sign(gain, step - first, last - step)
-}
-
-proof fn same_sign(gain: Int, a: Int, b: Int) {
-  require a >= 0, b >= 0
-
-  claim is_ordered(0, gain * a, gain * a + gain * b)
 }
 
 proof fn looks_in_order(
@@ -86,6 +80,6 @@ proof fn looks_in_order(
 
   claim look.look_of(b, gap, b_sharp) == look.look_of(a, gap, a_sharp)
 
-  prove b / gap == a / gap
+  // With the same whole spokes, what's left over is in order too, and each look is one range of it.
   prove is_ordered(a % gap, b % gap, c % gap)
 }

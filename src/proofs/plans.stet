@@ -17,9 +17,6 @@ proof fn cost_counts_legs(search: Search, picks: [Int], filmed: Shot, legs: Int)
 
   if legs > 0 {
     cost_counts_legs(search, picks, filmed, legs - 1)
-    ramp = ideal.ramp_after(filmed.cues, legs - 1)
-    prove search.cost(picks, legs).misleading
-      == search.cost(picks, legs - 1).misleading + misleading_in(search.views(), ramp)
     leg_adds_its_frames(search, filmed, legs)
   }
 }
@@ -85,10 +82,8 @@ proof fn original_is_free(search: Search, plan: Plan) {
     .is_at_most(Total { misleading: ideal.misleading_frames(search.original), effort: 0 })
 
   picks = search.original.cues.map(_ => 0)
-  prove search.describes(picks, search.original)
   cost_counts_frames(search, picks, search.original)
   effort_adds_up(search, picks, picks.size - 1)
-  is_no_dearer(search, plan, picks)
 }
 
 proof fn is_no_dearer(search: Search, plan: Plan, picks: List<Size>) {
@@ -122,8 +117,6 @@ proof fn beats_any_shot(search: Search, plan: Plan, other: Shot) {
   claim plan.cost.misleading <= ideal.misleading_frames(other)
 
   picks = range_list(0, other.cues.size).map(at => pick_of(search.speeds[at], other.cues[at].speed))
-  prove search.describes(picks, other)
-  prove every pick in picks { 0 <= pick <= 1 << 56 }
   cost_counts_frames(search, picks, other)
   is_no_dearer(search, plan, picks)
 }

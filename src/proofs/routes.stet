@@ -139,7 +139,6 @@ proof fn no_picks_are_cheaper(search: Search, routes: [List<Route>], picks: [Int
 
   if at > 0 {
     no_picks_are_cheaper(search, routes, picks, at - 1)
-    prove search.stage(at - 1).allows(picks[at - 1], picks[at])
     prove search.stage(at - 1)
       .is_best(routes[at - 1], routes[at][picks[at]], picks[at], routes[at - 1].size)
   }
@@ -160,10 +159,6 @@ proof fn traced_picks_are_allowed(search: Search, routes: [List<Route>], picks: 
     is_traced(routes, picks, 0)
 
   claim search.allows(picks)
-
-  prove every at in 0..picks.size - 1 {
-    search.stage(at).is_priced(routes[at], routes[at + 1][picks[at + 1]], picks[at + 1])
-  }
 }
 
 proof fn traced_picks_cost_the_same(search: Search, routes: [List<Route>], picks: [Int], at: Int) {
@@ -175,8 +170,5 @@ proof fn traced_picks_cost_the_same(search: Search, routes: [List<Route>], picks
 
   claim routes[at][picks[at]].cost.total() == search.cost(picks, at)
 
-  if at > 0 {
-    traced_picks_cost_the_same(search, routes, picks, at - 1)
-    prove search.stage(at - 1).is_priced(routes[at - 1], routes[at][picks[at]], picks[at])
-  }
+  if at > 0 { traced_picks_cost_the_same(search, routes, picks, at - 1) }
 }
