@@ -60,13 +60,12 @@ pub fn judge(advance: Spokes, smear: Spokes) -> Look {
     result.is_misleading
   }
 
-  // Nor is one that's clearly going forward, or that's at rest or a blur, ever complained of.
-  claim if result.is_misleading {
-    advance.parts > 0
+  // Apart from those, it complains of just the sharp wheels that are within 1/20 of doing so.
+  claim result.is_misleading
+    == (advance.parts > 0
       and (is_sharp or rest == 0)
       and (20 * rest >= 9 * advance.per_spoke
-        or advance.parts >= advance.per_spoke and 20 * rest < advance.per_spoke)
-  }
+        or advance.parts >= advance.per_spoke and 20 * rest < advance.per_spoke))
 
   left_over = advance.parts % advance.per_spoke
   if advance.parts == 0 { return :stopped }
