@@ -76,6 +76,12 @@ test "with no room to change, every stretch remains" with scenarios {
   })
 }
 
+test "a slower suggestion is shown with a minus" with scenarios {
+  with_scene(one_wheel("at 0s speed 8.73m/s\nat 1s speed 8.73m/s"), () => {
+    expect run_command("scene").stdout.contains("\n0      0.00     8.73 m/s  8.687 m/s  -0.5%\n")
+  })
+}
+
 test "a shutter is shown in the form that's exact" with scenarios {
   text = one_wheel("at 0s speed 1m/s\nat 1s speed 1m/s").replace("fps 24", "fps 24000/1001")
   with_scene(text, () => {
@@ -145,6 +151,15 @@ test "the frames show a frozen wheel beside a turning one" with scenarios {
     expect read_file_bytes("frames/frame-00045.ppm") is none
     expect front_spokes("frames/frame-00046.ppm", 0) == front_spokes("frames/frame-00047.ppm", 0)
     expect front_spokes("frames/frame-00046.ppm", 1) != front_spokes("frames/frame-00047.ppm", 1)
+  })
+}
+
+test "a frame is the same wherever the run starts" with scenarios {
+  with_scene(chase, () => {
+    expect run_command("scene --out a --first 30 --last 31").exit_code == 0
+    expect run_command("scene --out b --first 31 --last 31").exit_code == 0
+    expect read_file_bytes("a/frame-00031.ppm") == read_file_bytes("b/frame-00031.ppm")
+    expect read_file_bytes("a/frame-00030.ppm") != read_file_bytes("b/frame-00031.ppm")
   })
 }
 

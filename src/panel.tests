@@ -124,6 +124,18 @@ test "each wheel's label and timeline have the colors of its own looks" {
   }
 }
 
+test "the caption has the speed as the frame starts, and the shutter's angle" {
+  var expected = Canvas(width, height, backdrop)
+  lettering.write(edit expected, "7.50 m/s", margin, 39.0, 2.0, dim)
+  write_at_right(edit expected, "shutter 172.8 deg", 39.0, 2.0, dim)
+
+  page = picture(wagon([(0, 0), (4, 1000), (8, 2000)], Fraction(12, 25)), 5)
+  for y in 39..60 {
+    expect List.filled_by(width, x => page.at(x, y))
+      == List.filled_by(width, x => expected.at(x, y))
+  }
+}
+
 test "a frozen wheel hasn't drifted an hour later, though the road has moved" {
   filmed = wagon([(0, 1000), (86_401, 1000)])
   expect exposures(filmed, 86_400) == exposures(filmed, 0)

@@ -36,6 +36,13 @@ test "the smaller of two cures is chosen" {
   expect suggest(steady(1455), limits(10, 360)) == steady(1448)
 }
 
+test "5 degrees of shutter counts the same as 1% of one cue's speed" {
+  // Either 3.5% off both cues cures this, or a shutter of 240 degrees.
+  shot_at = [200, 210].map(degrees => Shot { ..steady(1500), shutter: Fraction(degrees, 360) })
+  expect suggest(shot_at[0], limits(10, 360)) == Shot { ..shot_at[0], cues: steady(1448).cues }
+  expect suggest(shot_at[1], limits(10, 360)) == Shot { ..shot_at[1], shutter: Fraction(240, 360) }
+}
+
 type Speed = Int where 0 <= it <= 4000
 type Frames = Int where 0 <= it <= 200
 type Degrees = Int where 1 <= it <= 360
