@@ -3,6 +3,7 @@
 ## Open questions about the spec
 - **Is a wheel that nearly freezes misleading?** Taken as yes. Otherwise the cure for a frozen wheel would be a speed 0.1% higher, which looks no better. A wheel has to seem to go forward by 1/20 of a spoke per frame, and to stay more than 1/20 short of half a spoke, where the eye can't tell the direction.
 - **Does blur cure a wheel?** Taken as yes, once each spoke smears across the whole gap to the next. That is the only way for a shutter setting to help. A wheel on an exact whole number of spokes per frame is still called frozen, since the spec says "always". Between whole numbers of gaps a blurred wheel keeps a faint pattern, as on real film, which the frames show and the report ignores.
+- **Which part of a smear is the spoke?** Taken as where it is when the shutter opens, in both the report and rule 5. If the speed changes, the next smear has another length, so its middle moves by half the difference more or less than the report says. That's slight on a gentle ramp, but can be seen in the one frame before a jump in speed, even on a frozen wheel.
 - **How can a diameter be exact?** It can't, so pi is taken as 355/113. A circumference is used as it's written.
 
 ## Rules that must always hold

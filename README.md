@@ -46,17 +46,27 @@ The search tries each cue's speed in steps of 0.5% and longer shutters in steps 
 
 ## What's proved, and what's only tested
 
-Proved, for any shot that isn't refused for having too many digits:
-- At a steady speed, a wheel that advances a whole number of spokes per frame is judged frozen.
-- Given a frame's advance and blur, it's judged stopped, frozen, blurred or backward exactly when the table says so. One that's judged forward is neither flickering nor crawling.
-- Given each frame's look, the stretches cover every misleading frame, with that look, and no other frame.
-- A suggestion keeps every speed and the shutter within the limits, and doesn't change the wheels, the frame rate or the cues' frames.
+The proofs start from the shot as it was read, and end at the looks, stretches, positions and settings, before they're printed or painted. They compare the code with src/ideal.stet, which works from the distance v t + a t²/2. They cover every run that gets an answer, and don't rule out a refusal, a panic or running out of memory.
+
+Proved:
+- Each frame gets one look. It's the one that the table gives for that frame's exact advance and blur, whether the speed is steady or changing.
+- A frame is judged frozen exactly when the wheel advances a whole number of spokes, other than 0.
+- A wheel's stretches cover every misleading frame, with its look, and no other frame. They're in order, don't overlap, and add up to its number of misleading frames.
+- A suggestion keeps every speed and the shutter within the limits, and doesn't change the wheels, the frame rate or the cues' frames. A steady speed stays steady, a stop stays a stop, and a cue that isn't a stop doesn't become one.
+- A suggestion is either the original, or has fewer misleading frames over all the wheels. So a shot that looks right is left alone.
+- No combination of the search's steps that keeps steady speeds steady has fewer misleading frames. A cure between two steps can be missed.
+- From one frame to the next, a wheel's exact position gains just the advance that its look was judged by, even across a jump in speed.
+- Fractions are multiplied and divided exactly, and rounded to the nearest whole number.
 
 Only tested:
-- Reading the scene, working out the advance and blur in general, and printing the report. The built program's stretches and suggested settings are checked against a separate model in exact fractions.
-- That the suggestion is the best of the combinations tried, and never worse than the original. It's compared with trying every one, on small shots.
-- That the spokes in the pictures move as the report says. Positions are exact, but painting uses floats.
+- Reading the scene: its numbers, units, times and limits, and the reasons for refusing one.
+- Printing the report. On generated scenes, the built program's stretches, totals and suggested settings are checked against a separate model in exact fractions (test/reference.py).
+- That ordinary scenes aren't refused. Some are tried with speeds of up to 19 decimal places, which have to be judged exactly or refused.
+- That of equally good combinations, the suggestion is the smallest change. It's compared with trying every one, on small shots.
+- Turning the positions into pictures, which uses floats. The spokes of several wheels are measured on ramps and across jumps, and in both halves of the built program's frames (test/frames.py).
 
-Checked as it runs: if an exact number would be too long (about 36 digits, or 18 in the scene itself), the scene is refused and nothing is rounded.
+Checked as it runs:
+- If an exact number would be too long (about 36 digits, or 18 in the scene itself or in a count of frames), the scene is refused and nothing is rounded.
+- A shot's cues start at frame 0 and are in order, which the proofs rely on. A scene that breaks this is refused as it's read.
 
 A shot's length has no limit but memory, of which a day's footage takes up to a few hundred MB. Running out ends the command with exit code 102. On four cores, the report for an hour with four wheels and 60 changes of speed takes about 4 seconds.
