@@ -133,6 +133,37 @@ test "a scene that can't be worked out exactly is refused" with scenarios {
   })
 }
 
+test "a shutter time from a calculator is accepted" with scenarios {
+  text = """
+    fps 29.97
+    shutter 0.0166667 s
+    wheel rear 14 spokes diameter 54 in
+    at 0 s speed 15.5 mph
+    at 10 s speed 15.5 mph
+    """
+  with_scene(text, () => {
+    result = run_command("scene")
+    expect (result.exit_code, result.stderr) == (0, "")
+    expect result.stdout.contains("rear   0-299   0.00-10.01  backward  about 0.751 ")
+  })
+}
+
+test "a scene that gets a report gets its last frame too" with scenarios {
+  text = """
+    fps 23.976023976024
+    shutter 180 deg
+    limit shutter 180 deg
+    wheel rear 14 spokes diameter 46.2598 in
+    at 0 s speed 15.53428 mph
+    at 60 s speed 15.53428 mph
+    """
+  with_scene(text, () => {
+    result = run_command("scene --out frames --first 1438")
+    expect result.stdout.ends_with("No wheel is misleading, so nothing needs to change.\n")
+    expect (result.exit_code, result.stderr) == (0, "wheels: wrote 1 frame\n")
+  })
+}
+
 // Returns some pixels in the spokes of the front wheel, in one half of one of the wagon's frames.
 fn front_spokes(path: Str, half: Int) -> List<u8> {
   file = read_file_bytes(path) else panic("{path} is missing")
