@@ -76,6 +76,9 @@ fn Motion.turn(self, leg: Leg, step: Natural, part: Shutter) -> Spokes {
 
 // Returns the wheel's look in each frame of the shot.
 pub fn looks(shot: Shot, wheel: Wheel) -> List<Look> {
+  // No shot has too many digits to judge.
+  claim succeeds
+
   // There's one look for each frame, and it's that frame's own.
   claim if succeeds { result.size == shot.frame_count() }
   claim if succeeds { ideal.are_seen(result, shot, wheel, shot.cues.size - 1) }
@@ -131,6 +134,7 @@ pub fn looks(shot: Shot, wheel: Wheel) -> List<Look> {
 pub fn position(shot: Shot, wheel: Wheel, frame: Natural) -> Spokes {
   require frame < shot.frame_count()
 
+  claim succeeds
   claim if succeeds {
     any at in 0..shot.cues.size - 1 {
       ideal.is_in_leg(shot, at, frame) and exact(result) == ideal.position(shot, wheel, at, frame)

@@ -253,6 +253,7 @@ fn probe(wheel: Motion, leg: Leg, step: Natural) -> Probe {
 
 // Counts by halving the leg, so that a long one costs little more than a short one.
 fn count_misleading(wheel: Motion, leg: Leg) -> Int {
+  claim succeeds
   claim if succeeds {
     result == ideal.misleading_in_ramp(wheel.rate(), wheel.shutter, ramp_of(leg))
   }

@@ -73,19 +73,30 @@ def check_section(section, frames, wheels, fps, context):
     assert (f"Misleading frames: {totals}.\n" in section) == bool(frames), context
 
 
-def check(rng, leg_seconds, nudge=0):
+def measured(rng, number):
+    """Returns a number just below this one, to the 8 digits that a calculator would show."""
+    return F(f"{float(number) * rng.uniform(0.99, 1):.8g}")
+
+
+def check(rng, leg_seconds, nudge=0, is_measured=False):
     """Returns whether the scene was worked out. Only one with a nudge may be refused."""
     fps = rng.choice([F(24), F(24), F(25), F(24000, 1001)])
     unit = rng.choice(list(SPEED_UNITS))
     degrees = rng.choice([F(90), F(864, 5), F(180), F(360)])
     longest = min(degrees + rng.choice([0, 17, 90]), 360)
     percent = rng.choice([F(0), F(13, 4), F(10)])
-    lines = [f"fps {fps}", f"shutter {degrees / 360 / fps} s"]
+    seconds = degrees / 360 / fps
+    if is_measured:
+        fps, seconds = measured(rng, fps), measured(rng, seconds)
+        degrees = 360 * seconds * fps
+    lines = [f"fps {fps}", f"shutter {seconds} s"]
     lines += [f"limit speed {percent}%", f"limit shutter {longest} deg"]
 
     wheels = {}
     for name in ["w0", "w1"][: rng.randint(1, 2)]:
         spokes, size = rng.choice([8, 12, 14]), rng.choice([100, 113, 300])
+        if is_measured:
+            size = measured(rng, size)
         measure, factor = rng.choice([("circumference", 1), ("diameter", F(355, 113))])
         lines.append(f"wheel {name} {spokes} spokes {measure} {size} cm")
         wheels[name] = F(size, 100) * factor / spokes
@@ -96,6 +107,8 @@ def check(rng, leg_seconds, nudge=0):
     pool = [one_spoke * edge for edge in rng.sample(edges, 2)] + [F(rng.randint(1, 3000), 100)]
     if nudge:
         pool = [abs(speed + rng.choice([-nudge, nudge])) for speed in pool]
+    if is_measured:
+        pool = [measured(rng, speed) for speed in pool]
     times = [sum(leg_seconds[:at]) for at in range(len(leg_seconds) + 1)]
     speeds = [rng.choice(pool) for _ in times]
     lines += [f"at {time} s speed {speed} {unit}" for time, speed in zip(times, speeds)]
@@ -133,6 +146,10 @@ def check(rng, leg_seconds, nudge=0):
 for seed in range(200):
     rng = random.Random(seed)
     check(rng, [F(rng.choice([0, 3, 10, 25]), 10) for _ in range(rng.randint(0, 3))] + [1])
+
+# Every number has 8 digits, so their products are far too long for the machine's integers.
+for seed in range(100):
+    check(random.Random(seed), [F(1, 2), 0, 2], is_measured=True)
 
 # A take of twenty minutes, with a cue every half minute.
 check(random.Random(1), [30] * 40)
