@@ -66,7 +66,7 @@ Only tested:
 - Turning the positions into pictures, which uses floats. The spokes of several wheels are measured on ramps and across jumps, and in both halves of the built program's frames (test/frames.py).
 
 Checked as it runs:
-- If an exact number would be too long (about 36 digits, or 18 in the scene itself or in a count of frames), the scene is refused and nothing is rounded.
+- A scene is refused, and nothing is rounded, if a setting or a count of frames would take more than about 18 digits. That's after units are converted, and a shutter time is multiplied by the frame rate. A wheel's turns may have any number of digits.
 - A shot's cues start at frame 0 and are in order, which the proofs rely on. A scene that breaks this is refused as it's read.
 
-A shot's length has no limit but memory, of which a day's footage takes up to a few hundred MB. Running out ends the command with exit code 102. On four cores, the report for an hour with four wheels and 60 changes of speed takes about 4 seconds.
+A shot's length has no limit but memory, of which a day's footage takes up to a few hundred MB. Running out ends the command with exit code 102. On four cores, the report for an hour with four wheels and 60 changes of speed takes about 6 seconds.

@@ -1,6 +1,6 @@
-fn thousandths(parts: Wide) -> Spokes { Spokes { parts, per_spoke: 1000 } }
+fn thousandths(parts: Int) -> Spokes { Spokes { parts: Wide(parts), per_spoke: Wide(1000) } }
 
-fn sharp(advance: Wide) -> Look { judge(thousandths(advance), thousandths(0)) }
+fn sharp(advance: Int) -> Look { judge(thousandths(advance), thousandths(0)) }
 
 test "each look begins and ends where it should" {
   expect sharp(0) is :stopped
@@ -21,8 +21,8 @@ test "a whole spoke per frame is frozen, however blurred" {
 }
 
 test "a difference too small for a float still counts" {
-  per_spoke: Wide = 1 << 100
-  expect judge(Spokes { parts: per_spoke - 1, per_spoke }, thousandths(0)) is :backward
+  per_spoke = Wide(1 << 100).times(Wide(each<i128>(1, 1 << 100)))
+  expect judge(Spokes { parts: per_spoke.minus(Wide(1)), per_spoke }, thousandths(0)) is :backward
   expect judge(Spokes { parts: per_spoke, per_spoke }, thousandths(0)) is :frozen
-  expect judge(Spokes { parts: per_spoke + 1, per_spoke }, thousandths(0)) is :crawling
+  expect judge(Spokes { parts: per_spoke.plus(Wide(1)), per_spoke }, thousandths(0)) is :crawling
 }

@@ -117,7 +117,8 @@ test "a wrong scene exits with 1, and one that can't be read with 2" with scenar
   })
 }
 
-test "a scene that can't be worked out exactly is refused" with scenarios {
+test "a scene of long numbers is worked out, or refused if it can't be read exactly"
+    with scenarios {
   text = """
     fps 23.976023976023978
     shutter 172.8 deg
@@ -126,6 +127,10 @@ test "a scene that can't be worked out exactly is refused" with scenarios {
     at 9 s speed 21.6000001 mph
     """
   with_scene(text, () => {
+    expect run_command("scene").stdout.contains("rear   0-215   0.00-9.01  backward  about 1.538 ")
+
+    // The shutter's part of a frame is this time times the frame rate, which takes 31 digits.
+    write_file("scene", text.replace("172.8 deg", "0.0208333333333333 s"))
     expect run_command("scene") == CommandResult {
       exit_code: 1,
       stderr: "wheels: scene: its numbers have too many digits to work with exactly\n",

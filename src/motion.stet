@@ -1,8 +1,9 @@
 // How far a wheel turns during each frame, in exact fractions of a spoke.
-import ./fraction { Fraction, Natural, TooManyDigits }
+import ./fraction { Fraction, Natural }
 import ./ideal { Turn, ramp_of }
-import ./look { Look, Spokes, Wide }
+import ./look { Look, Spokes }
 import ./shot { Leg, Shot, Shutter, Wheel }
+import ./wide { Wide }
 
 // One wheel as one camera sees it.
 pub data Motion {
@@ -10,19 +11,19 @@ pub data Motion {
   shutter: Shutter,
 }
 
-pub spec fn exact(amount: Spokes) -> Turn { Turn { top: amount.parts, bottom: amount.per_spoke } }
+pub spec fn exact(amount: Spokes) -> Turn {
+  Turn { top: amount.parts.value(), bottom: amount.per_spoke.value() }
+}
 
 pub spec fn Motion.rate(self) -> Turn { exact(@per_tick) }
 
 pub fn Motion.new(shot: Shot, wheel: Wheel) -> Motion {
-  claim if succeeds {
-    result.rate() == ideal.per_tick(shot, wheel) and result.shutter == shot.shutter
-  }
+  claim result.rate() == ideal.per_tick(shot, wheel) and result.shutter == shot.shutter
 
   // Spokes per frame are speed * spokes / (circumference * fps).
   parts =
-    times(times(shot.tick.top, wheel.spokes), times(wheel.circumference.bottom, shot.fps.bottom))
-  per_spoke = times(shot.tick.bottom, times(wheel.circumference.top, shot.fps.top))
+    product(shot.tick.top, wheel.spokes).times(product(wheel.circumference.bottom, shot.fps.bottom))
+  per_spoke = Wide(shot.tick.bottom).times(product(wheel.circumference.top, shot.fps.top))
   Motion { per_tick: Spokes { parts, per_spoke }, shutter: shot.shutter }
 }
 
@@ -30,7 +31,7 @@ pub fn Motion.new(shot: Shot, wheel: Wheel) -> Motion {
 pub fn Motion.look(self, leg: Leg, step: Natural) -> Look {
   require step < leg.frames
 
-  claim if succeeds { result == ideal.seen(@rate(), @shutter, ramp_of(leg), step) }
+  claim result == ideal.seen(@rate(), @shutter, ramp_of(leg), step)
 
   look.judge(@advance(leg, step), @smear(leg, step))
 }
@@ -39,7 +40,7 @@ pub fn Motion.look(self, leg: Leg, step: Natural) -> Look {
 pub fn Motion.advance(self, leg: Leg, step: Natural) -> Spokes {
   require step < leg.frames
 
-  claim if succeeds { exact(result) == ideal.advance(@rate(), ramp_of(leg), step) }
+  claim exact(result) == ideal.advance(@rate(), ramp_of(leg), step)
 
   @turn(leg, step, Fraction { top: 1 })
 }
@@ -48,9 +49,7 @@ pub fn Motion.advance(self, leg: Leg, step: Natural) -> Spokes {
 pub fn Motion.smear(self, leg: Leg, step: Natural) -> Spokes {
   require step < leg.frames
 
-  claim if succeeds {
-    exact(result) == ideal.smear(@rate(), @shutter, ramp_of(leg), step)
-  }
+  claim exact(result) == ideal.smear(@rate(), @shutter, ramp_of(leg), step)
 
   @turn(leg, step, @shutter)
 }
@@ -60,17 +59,17 @@ pub fn Motion.smear(self, leg: Leg, step: Natural) -> Spokes {
 fn Motion.turn(self, leg: Leg, step: Natural, part: Shutter) -> Spokes {
   require step < leg.frames
 
-  claim if succeeds {
-    exact(result) == ideal.turn(@rate(), ramp_of(leg), step, part.top, part.bottom)
-  }
+  claim exact(result) == ideal.turn(@rate(), ramp_of(leg), step, part.top, part.bottom)
 
   // The middle comes `middle / length` of the way through the leg.
-  length = times(2 * i128(part.bottom), leg.frames)
-  middle = times(2 * i128(part.bottom), step) + part.top
-  speed = plus(times(leg.first_speed, length - middle), times(leg.last_speed, middle))
+  length = 2 * i128(part.bottom) * leg.frames
+  middle = 2 * i128(part.bottom) * step + part.top
+  speed = Wide(leg.first_speed)
+    .times(Wide(length - middle))
+    .plus(Wide(leg.last_speed).times(Wide(middle)))
   Spokes {
-    parts: times(times(@per_tick.parts, part.top), speed),
-    per_spoke: times(times(@per_tick.per_spoke, part.bottom), length),
+    parts: @per_tick.parts.times(Wide(part.top)).times(speed),
+    per_spoke: @per_tick.per_spoke.times(Wide(part.bottom)).times(Wide(length)),
   }
 }
 
@@ -80,20 +79,15 @@ pub fn looks(shot: Shot, wheel: Wheel) -> List<Look> {
   claim succeeds
 
   // There's one look for each frame, and it's that frame's own.
-  claim if succeeds { result.size == shot.frame_count() }
-  claim if succeeds { ideal.are_seen(result, shot, wheel, shot.cues.size - 1) }
+  claim result.size == shot.frame_count()
+  claim ideal.are_seen(result, shot, wheel, shot.cues.size - 1)
 
-  claim if succeeds {
-    result.count(seen => seen.is_misleading) == ideal.misleading_for(shot, wheel)
-  }
+  claim result.count(seen => seen.is_misleading) == ideal.misleading_for(shot, wheel)
 
   // At any speed, steady or changing, a whole number of spokes per frame is frozen.
-  claim if succeeds {
-    every at in 0..shot.cues.size - 1 {
-      every frame in shot.cues[at].frame..shot.cues[at + 1].frame {
-        (result[frame] is :frozen)
-          == ideal.spokes_per_frame(shot, wheel, at, frame).is_whole_spokes()
-      }
+  claim every at in 0..shot.cues.size - 1 {
+    every frame in shot.cues[at].frame..shot.cues[at + 1].frame {
+      (result[frame] is :frozen) == ideal.spokes_per_frame(shot, wheel, at, frame).is_whole_spokes()
     }
   }
 
@@ -135,46 +129,48 @@ pub fn position(shot: Shot, wheel: Wheel, frame: Natural) -> Spokes {
   require frame < shot.frame_count()
 
   claim succeeds
-  claim if succeeds {
-    any at in 0..shot.cues.size - 1 {
-      ideal.is_in_leg(shot, at, frame) and exact(result) == ideal.position(shot, wheel, at, frame)
-    }
+  claim any at in 0..shot.cues.size - 1 {
+    ideal.is_in_leg(shot, at, frame) and exact(result) == ideal.position(shot, wheel, at, frame)
   }
 
   // These distances are doubled, in ticks times frames, which keeps them whole.
-  var earlier: Wide = 0
+  var earlier = Wide(0)
   spec var passed = 0
   for at, done in shot.legs() {
     invariant passed == at,
       shot.cues[at].frame <= frame,
-      earlier == ideal.distance_to(shot.cues, at)
+      earlier.value() == ideal.distance_to(shot.cues, at)
 
     if done.start + done.frames > frame { break }
     spec passed += 1
-    earlier = plus(earlier, times(done.frames, plus(done.first_speed, done.last_speed)))
+    earlier = earlier
+      .plus(product(done.frames, done.first_speed))
+      .plus(product(done.frames, done.last_speed))
   }
 
   // The part of this leg is a fraction, whose denominator is the leg's length.
   leg = shot.leg_at(frame)
   prove ideal.is_in_leg(shot, passed, frame), ramp_of(leg) == ideal.ramp_after(shot.cues, passed)
   step = frame - leg.start
-  speeds = plus(times(leg.first_speed, 2 * i128(leg.frames) - step), times(leg.last_speed, step))
-  distance = plus(times(earlier, leg.frames), times(speeds, step))
+  speeds = Wide(leg.first_speed)
+    .times(Wide(2 * i128(leg.frames) - step))
+    .plus(product(leg.last_speed, step))
+  distance = earlier.times(Wide(leg.frames)).plus(speeds.times(Wide(step)))
 
   per_tick = Motion(shot, wheel).per_tick
-  prove ideal.position(shot, wheel, passed, frame)
-    == Turn { top: per_tick.parts * distance, bottom: per_tick.per_spoke * 2 * leg.frames }
+  prove ideal.position(shot, wheel, passed, frame) == Turn {
+    top: per_tick.parts.value() * distance.value(),
+    bottom: per_tick.per_spoke.value() * 2 * leg.frames,
+  }
+
   Spokes {
-    parts: times(per_tick.parts, distance),
-    per_spoke: times(per_tick.per_spoke, 2 * i128(leg.frames)),
+    parts: per_tick.parts.times(distance),
+    per_spoke: per_tick.per_spoke.times(product(2, leg.frames)),
   }
 }
 
-fn times(a: Wide, b: Wide) -> Wide {
-  claim if succeeds { result == a * b }
+fn product(a: Natural, b: Natural) -> Wide {
+  claim result.value() == a * b
 
-  product = a.checked_mul(b) else fail TooManyDigits {}
-  Wide.of(product) else fail TooManyDigits {}
+  Wide(i128(a) * b)
 }
-
-fn plus(a: Wide, b: Wide) -> Wide { Wide.of(a + b) else fail TooManyDigits {} }

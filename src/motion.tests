@@ -32,10 +32,14 @@ test "a jump in speed takes no frames" {
   expect looks(wagon([(0, 0), (1, 0), (1, 900), (2, 900)]), wagon_wheel()) == [:stopped, :backward]
 }
 
-test "numbers too long to multiply are refused" {
+test "products too long for the machine's integers are still exact" {
   long = Fraction(Int.max_value(), Int.max_value() - 1)
   wheel = Wheel { ..wagon_wheel(), circumference: long }
-  expect looks(Shot { ..wagon([(0, 1), (1, 1)]), fps: long }, wheel) fails TooManyDigits {}
+  at_rate = [long, Fraction(Int.max_value() - 1, Int.max_value()), Fraction(1)].map(fps => {
+    looks(Shot { ..wagon([(0, 1), (1, 1)]), fps, tick: Fraction(1, 12) }, wheel)[0]
+  })
+
+  expect at_rate == [:backward, :frozen, :backward]
 }
 
 type Small = Int where 1 <= it <= 40
@@ -79,15 +83,15 @@ test "each frame's position is exactly the last one's plus its advance" (legs: [
   for (frames, speed) in legs { cues.push((cues[cues.size - 1].0 + frames % 5, Int(speed))) }
 
   filmed = wagon(cues)
-  var expected = Spokes { parts: 0, per_spoke: 1 }
+  var expected = Spokes { parts: Wide(0), per_spoke: Wide(1) }
   for frame in 0..filmed.frame_count() {
     expect position(filmed, wagon_wheel(), frame).in_lowest_terms() == expected
 
     leg = filmed.leg_at(frame)
     advance = Motion(filmed, wagon_wheel()).advance(leg, frame - leg.start)
     expected = Spokes {
-      parts: expected.parts * advance.per_spoke + advance.parts * expected.per_spoke,
-      per_spoke: expected.per_spoke * advance.per_spoke,
+      parts: expected.parts.times(advance.per_spoke).plus(advance.parts.times(expected.per_spoke)),
+      per_spoke: expected.per_spoke.times(advance.per_spoke),
     }.in_lowest_terms()
   }
 }

@@ -7,6 +7,7 @@ import ./motion { Motion }
 import ./scene { Scene }
 import ./shot { Shot, Shutter, Wheel }
 import ./stretches { Stretch }
+import ./wide { Wide }
 
 // A fraction with a larger denominator is easier to read as a decimal.
 const largest_readable_bottom = 1000
@@ -131,8 +132,11 @@ fn range_text(amounts: [Spokes], sign: Str) -> Text {
   highest = amounts.max_by(amount => amount.to_float()) else panic("a stretch has frames")
   (least, most) = (lowest.in_lowest_terms(), highest.in_lowest_terms())
   if least != most { return "{sign}{decimal(least)} to {sign}{decimal(most)}" }
-  if least.per_spoke == 1 { return "{sign}{least.parts}" }
-  if least.per_spoke > largest_readable_bottom { return "about {sign}{decimal(least)}" }
+  if least.per_spoke == Wide(1) { return "{sign}{least.parts}" }
+  if Wide(largest_readable_bottom).is_below(least.per_spoke) {
+    return "about {sign}{decimal(least)}"
+  }
+
   "{sign}{least.parts}/{least.per_spoke}"
 }
 

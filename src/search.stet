@@ -6,11 +6,12 @@ import parallel
 import ./choices { ShutterChoice, SpeedChoice, is_between, is_within }
 import ./fraction { Natural, TooManyDigits }
 import ./ideal { Ramp, Turn, ramp_of }
-import ./look { Look, Wide }
+import ./look { Look }
 import ./motion { Motion }
 import ./proofs/halving
 import ./scene { Limits }
 import ./shot { Cue, Leg, Shot, Shutter }
+import ./wide { Wide }
 
 // Lower is better, and the fields are compared in order.
 data Cost { misleading: Int, effort: Int }
@@ -240,12 +241,12 @@ data Probe { step: Natural, look: Look, whole: Wide }
 spec fn Probe.is_true(self, wheel: Motion, leg: Leg) -> Bool {
   @step < leg.frames
     and @look == ideal.seen(wheel.rate(), wheel.shutter, ramp_of(leg), @step)
-    and @whole == ideal.advance(wheel.rate(), ramp_of(leg), @step).whole()
+    and @whole.value() == ideal.advance(wheel.rate(), ramp_of(leg), @step).whole()
     and ideal.advance(wheel.rate(), ramp_of(leg), @step).top >= 0
 }
 
 fn probe(wheel: Motion, leg: Leg, step: Natural) -> Probe {
-  claim if succeeds { result.step == step and result.is_true(wheel, leg) }
+  claim result.step == step and result.is_true(wheel, leg)
 
   advance = wheel.advance(leg, step)
   Probe { step, look: look.judge(advance, wheel.smear(leg, step)), whole: advance.whole() }
@@ -254,24 +255,21 @@ fn probe(wheel: Motion, leg: Leg, step: Natural) -> Probe {
 // Counts by halving the leg, so that a long one costs little more than a short one.
 fn count_misleading(wheel: Motion, leg: Leg) -> Int {
   claim succeeds
-  claim if succeeds {
-    result == ideal.misleading_in_ramp(wheel.rate(), wheel.shutter, ramp_of(leg))
-  }
+  claim result == ideal.misleading_in_ramp(wheel.rate(), wheel.shutter, ramp_of(leg))
 
   if leg.frames == 0 { return 0 }
 
   last = probe(wheel, leg, leg.frames - 1)
-  count_before(wheel, leg, probe(wheel, leg, 0), last) + if last.look.is_misleading { 1 } else { 0 }
+  before = if leg.frames == 1 { 0 } else { count_before(wheel, leg, probe(wheel, leg, 0), last) }
+  before + if last.look.is_misleading { 1 } else { 0 }
 }
 
 // Counts from `first` up to but not including `last`.
 fn count_before(wheel: Motion, leg: Leg, first: Probe, last: Probe) -> Int {
   proved require first.step <= last.step, first.is_true(wheel, leg), last.is_true(wheel, leg)
 
-  claim if succeeds {
-    result
-      == ideal.misleading_steps(wheel.rate(), wheel.shutter, ramp_of(leg), first.step, last.step)
-  }
+  claim result
+    == ideal.misleading_steps(wheel.rate(), wheel.shutter, ramp_of(leg), first.step, last.step)
 
   frames = last.step - first.step
   if frames <= 1 or (first.look == last.look and first.whole == last.whole) {

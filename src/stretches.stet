@@ -10,20 +10,16 @@ pub data Stretch { first: Size, end: Size, look: Look }
 // Returns what the report lists for one wheel.
 pub fn of_wheel(shot: Shot, wheel: Wheel) -> List<Stretch> {
   // A frame is listed just if it's misleading, and then with its own look.
-  claim if succeeds {
-    every at in 0..shot.cues.size - 1 {
-      every frame in shot.cues[at].frame..shot.cues[at + 1].frame {
-        lists_rightly(result, frame, ideal.seen_in(shot, wheel, at, frame))
-      }
+  claim every at in 0..shot.cues.size - 1 {
+    every frame in shot.cues[at].frame..shot.cues[at + 1].frame {
+      lists_rightly(result, frame, ideal.seen_in(shot, wheel, at, frame))
     }
   }
 
-  claim if succeeds {
-    every stretch in result { stretch.first < stretch.end <= shot.frame_count() }
-  }
+  claim every stretch in result { stretch.first < stretch.end <= shot.frame_count() }
 
-  claim if succeeds { are_apart(result) }
-  claim if succeeds { listed_frames(result) == ideal.misleading_for(shot, wheel) }
+  claim are_apart(result)
+  claim listed_frames(result) == ideal.misleading_for(shot, wheel)
 
   misleading_stretches(motion.looks(shot, wheel))
 }
