@@ -1,0 +1,21 @@
+import tasks
+import ./samples { wagon }
+import ./scene { Limits }
+
+// Writes the report with no more memory than a few bytes for each frame.
+fn write_in_little_memory(filmed: Shot) -> Text {
+  given = Scene {
+    shot: filmed,
+    limits: Limits { speed: Fraction(0), shutter: filmed.shutter },
+    speed_unit: :meters_per_second,
+  }
+
+  limits = tasks.Limits { memory: 200_000 + 4 * filmed.frame_count() }
+  tasks.isolated(limits: limits, () => write(given, filmed))
+}
+
+test "a long stretch takes only a few bytes for each frame" {
+  expect write_in_little_memory(wagon([(0, 900), (20_000, 900)])).ends_with(
+    "rear   0-19999  0.00-833.33  backward  9/10              -1/10\n\nMisleading frames: rear 20000.\n"
+  )
+}
