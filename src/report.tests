@@ -10,7 +10,7 @@ fn write_in_little_memory(filmed: Shot) -> Text {
     speed_unit: :meters_per_second,
   }
 
-  limits = tasks.Limits { memory: 200_000 + 4 * filmed.frame_count() }
+  limits = tasks.Limits { memory: 50_000 + 4 * filmed.frame_count() }
   tasks.isolated(limits: limits, () => write(given, filmed))
 }
 
@@ -18,4 +18,11 @@ test "a long stretch takes only a few bytes for each frame" {
   expect write_in_little_memory(wagon([(0, 900), (20_000, 900)])).ends_with(
     "rear   0-19999  0.00-833.33  backward  9/10              -1/10\n\nMisleading frames: rear 20000.\n"
   )
+}
+
+type Speed = Int where 0 <= it <= 2500
+
+test "so does any schedule, whatever its looks" (speeds: [Speed; 3]) {
+  filmed = wagon([(0, Int(speeds[0])), (2000, Int(speeds[1])), (4000, Int(speeds[2]))])
+  expect write_in_little_memory(filmed).starts_with("ORIGINAL: 4,000 frames")
 }
