@@ -69,4 +69,4 @@ Checked as it runs:
 - A scene is refused, and nothing is rounded, if a setting or a count of frames would take more than about 18 digits. That's after units are converted, and a shutter time is multiplied by the frame rate. A wheel's turns may have any number of digits.
 - A shot's cues start at frame 0 and are in order, which the proofs rely on. A scene that breaks this is refused as it's read.
 
-A shot's length has no limit but memory, of which a day's footage takes up to a few hundred MB. Running out ends the command with exit code 102. On four cores, the report for an hour with four wheels and 60 changes of speed takes about 6 seconds.
+A shot's length has no limit but memory, of which the report takes about a byte for each frame. Running out ends the command with exit code 102. On four cores, the report for an hour with four wheels and 60 changes of speed takes about 6 seconds.

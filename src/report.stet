@@ -1,7 +1,7 @@
 // Words the findings for the filmmaker.
 import printf
 import unicode
-import ./fraction { Fraction }
+import ./fraction { Fraction, Natural }
 import ./look { Spokes }
 import ./motion { Motion }
 import ./scene { Scene }
@@ -108,10 +108,12 @@ fn printable(name: Str) -> Text { printf.replace_control_chars(name) }
 fn stretch_row(filmed: Shot, wheel: Wheel, stretch: Stretch) -> List<Text> {
   last = stretch.end - 1
   turning = Motion(filmed, wheel)
-  var real = List<Spokes>()
-  for frame in stretch.first..stretch.end {
-    leg = filmed.leg_at(frame)
-    real.push(turning.advance(leg, frame - leg.start))
+  start = advance_in(filmed, turning, stretch.first)
+  var real = Span(start), seeming = Span(start.seeming())
+  for frame in stretch.first + 1..stretch.end {
+    advance = advance_in(filmed, turning, frame)
+    seeming.include(advance.seeming())
+    real.include(advance)
   }
 
   [
@@ -119,18 +121,32 @@ fn stretch_row(filmed: Shot, wheel: Wheel, stretch: Stretch) -> List<Text> {
     if last == stretch.first { "{last}" } else { "{stretch.first}-{last}" },
     "{filmed.seconds_at(stretch.first).to_fixed(2)}-{filmed.seconds_at(stretch.end).to_fixed(2)}",
     stretch.look.name,
-    range_text(real, sign: ""),
-    range_text(
-      real.map(advance => advance.seeming()),
-      sign: if stretch.look is :backward { "-" } else { "" },
-    ),
+    span_text(real, sign: ""),
+    span_text(seeming, sign: if stretch.look is :backward { "-" } else { "" }),
   ]
 }
 
-fn range_text(amounts: [Spokes], sign: Str) -> Text {
-  lowest = amounts.min_by(amount => amount.to_float()) else panic("a stretch has frames")
-  highest = amounts.max_by(amount => amount.to_float()) else panic("a stretch has frames")
-  (least, most) = (lowest.in_lowest_terms(), highest.in_lowest_terms())
+fn advance_in(filmed: Shot, turning: Motion, frame: Natural) -> Spokes {
+  leg = filmed.leg_at(frame)
+  turning.advance(leg, frame - leg.start)
+}
+
+// The extremes of some amounts.
+data Span { lowest: Spokes, highest: Spokes }
+
+fn Span.new(amount: Spokes) -> Span { Span { lowest: amount, highest: amount } }
+
+fn Span.include(edit self, take amount: Spokes) {
+  size = amount.to_float()
+  if size < @lowest.to_float() {
+    @lowest = amount
+  } else if size > @highest.to_float() {
+    @highest = amount
+  }
+}
+
+fn span_text(span: Span, sign: Str) -> Text {
+  (least, most) = (span.lowest.in_lowest_terms(), span.highest.in_lowest_terms())
   if least != most { return "{sign}{decimal(least)} to {sign}{decimal(most)}" }
   if least.per_spoke == Wide(1) { return "{sign}{least.parts}" }
   if Wide(largest_readable_bottom).is_below(least.per_spoke) {
