@@ -82,6 +82,16 @@ test "a slower suggestion is shown with a minus" with scenarios {
   })
 }
 
+test "a little more shutter is preferred to twice as large a change of speed" with scenarios {
+  text = one_wheel("at 0s speed 11.9m/s\nat 1s speed 11.9m/s").replace("fps 24", "fps 23.976")
+  with_scene(text, () => {
+    // From 179.82 degrees this counts as 1.04%. Adding 1% to both speeds is a cure too.
+    printed = run_command("scene").stdout
+    expect printed.contains("\nOpen the shutter to 185 deg ")
+    expect printed.contains("\n0      0.00     11.9 m/s  11.9 m/s   none\n")
+  })
+}
+
 test "a shutter is shown in the form that's exact" with scenarios {
   text = one_wheel("at 0s speed 1m/s\nat 1s speed 1m/s").replace("fps 24", "fps 24000/1001")
   with_scene(text, () => {
