@@ -101,6 +101,40 @@ test "no other choice of speeds and shutter is better" (paces: [Pace; 3], length
   expect suggested == original or misleading_frames(suggested) < misleading_frames(original)
 }
 
+// Measures a change as NOTES.md does, in percent of one cue's speed, without `choices`' efforts.
+fn size_of_change(original: Shot, changed: Shot) -> F64 {
+  var size = 360.0 * (changed.shutter.to_float() - original.shutter.to_float()) / 5.0
+  for at, cue in original.cues {
+    size += 100.0 * F64((changed.cues[at].speed - cue.speed).abs()) / F64(cue.speed)
+  }
+
+  size
+}
+
+// Just below these, a little more speed or shutter blurs the wheel.
+type NearlyBlurred = Int where 1900 <= it <= 2000
+type Tenths = Int where 0 <= it <= 49
+
+test "no cure is smaller, even if the shutter and the limits are between steps" (
+  speed: NearlyBlurred,
+  past_175: Tenths,
+  past_185: Tenths,
+  percent: Tenths,
+) {
+  original = Shot { ..steady(speed), shutter: Fraction(1750 + past_175, 3600) }
+  allowed = Limits { speed: Fraction(percent, 10), shutter: Fraction(1850 + past_185, 3600) }
+  suggested = suggest(original, allowed)
+  for shutter in choices.shutters_from(original.shutter, allowed.shutter) {
+    for choice in choices.speeds_near(speed, allowed.speed) {
+      tried = Shot { ..steady(choice.speed), shutter: shutter.shutter }
+      if misleading_frames(tried) > misleading_frames(suggested) { continue }
+
+      // Each part of a change is measured to the nearest millionth or two.
+      expect size_of_change(original, suggested) < size_of_change(original, tried) + 0.0004
+    }
+  }
+}
+
 // Here a speed of 10 is one spoke per frame. With such coarse ticks, a wide limit has few choices.
 type CoarseSpeed = Int where 0 <= it <= 24
 type WidePercent = Int where 0 <= it <= 15
