@@ -3,13 +3,16 @@ import ./fraction { Fraction, Natural, TooManyDigits }
 import ./scene { Percent }
 import ./shot { Shutter }
 
-// Effort measures how large a change is. One unit is 0.5% of one cue's speed.
+// Effort measures how large a change is. One unit is a millionth of one cue's speed, and even the
+// least change takes one.
 pub data SpeedChoice { speed: Natural, effort: Natural }
 pub data ShutterChoice { shutter: Shutter, effort: Natural }
 
 const speed_notches = 200   // in 100%
 const shutter_notches = 72  // in 360 degrees, so each is 5
-const effort_per_shutter_notch = 2
+
+const whole_speed_effort = 1_000_000
+const whole_shutter_effort = 720_000  // So 5 degrees count the same as 1% of a speed.
 
 pub spec fn is_within(speed: Int, original: Int, limit: Percent) -> Bool {
   100 * limit.bottom * max(speed - original, original - speed) <= limit.top * original
@@ -72,15 +75,17 @@ pub fn speeds_near(original: Natural, limit: Percent) -> List<SpeedChoice> {
   if original.checked_add(reach) is none { fail TooManyDigits {} }
 
   var choices: List<SpeedChoice> = [SpeedChoice { speed: original, effort: 0 }], last_change = 0
-  for effort in 1..speed_notches + 1 {
+  for next in 1..speed_notches + 1 {
     invariant offers(choices, original - last_change), offers(choices, original + last_change)
-    invariant every notch in 0..effort {
+    invariant every notch in 0..next {
       offers(choices, original - change_at(notch, original, limit))
         and offers(choices, original + change_at(notch, original, limit))
     }
 
-    change = min(Int(i128(original) * effort / speed_notches), reach)
+    change = min(Int(i128(original) * next / speed_notches), reach)
     if change == last_change { continue }
+
+    effort = max(Int(i128(change) * whole_speed_effort / original), 1)
     choices.push(SpeedChoice { speed: original - change, effort })
     choices.push(SpeedChoice { speed: original + change, effort })
     last_change = change
@@ -114,15 +119,18 @@ pub fn shutters_from(original: Shutter, longest: Shutter) -> List<ShutterChoice>
 
     shutter: Shutter = Fraction(notch, shutter_notches)
     if shutter.is_at_most(original) or longest.is_at_most(shutter) { continue }
-    choices.push(ShutterChoice { shutter, effort: effort_per_shutter_notch * choices.size })
+    choices.push(ShutterChoice { shutter, effort: shutter_effort(original, shutter) })
   }
 
   if longest != original {
-    choices.push(ShutterChoice {
-      shutter: longest,
-      effort: effort_per_shutter_notch * choices.size,
-    })
+    choices.push(ShutterChoice { shutter: longest, effort: shutter_effort(original, longest) })
   }
 
   choices
+}
+
+fn shutter_effort(original: Shutter, longer: Shutter) -> Natural {
+  from = i128(original.top) * whole_shutter_effort / original.bottom
+  to = i128(longer.top) * whole_shutter_effort / longer.bottom
+  max(Int(to - from), 1)
 }

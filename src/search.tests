@@ -129,7 +129,7 @@ test "no cure is smaller, even if the shutter and the limits are between steps" 
       tried = Shot { ..steady(choice.speed), shutter: shutter.shutter }
       if misleading_frames(tried) > misleading_frames(suggested) { continue }
 
-      // Each part of a change is measured to the nearest millionth or two.
+      // Each part of a change is measured to within a millionth.
       expect size_of_change(original, suggested) < size_of_change(original, tried) + 0.0004
     }
   }
