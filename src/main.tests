@@ -163,6 +163,17 @@ test "a shutter time from a calculator is accepted" with scenarios {
   })
 }
 
+test "so is one from a spreadsheet, though its angle is too long to print" with scenarios {
+  text = one_wheel("at 0s speed 5m/s\nat 1s speed 5m/s")
+    .replace("fps 24", "fps 23.976")
+    .replace("1/48", "0.0208333333333333")
+  with_scene(text, () => {
+    result = run_command("scene")
+    expect (result.exit_code, result.stderr) == (0, "")
+    expect result.stdout.contains(" up to 624999999999999/20000000000000000 s (about 269.73 deg)\n")
+  })
+}
+
 test "a scene that gets a report gets its last frame too" with scenarios {
   text = """
     fps 23.976023976024
