@@ -26,3 +26,24 @@ test "so does any schedule, whatever its looks" (speeds: [Speed; 3]) {
   filmed = wagon([(0, Int(speeds[0])), (2000, Int(speeds[1])), (4000, Int(speeds[2]))])
   expect write_in_little_memory(filmed).starts_with("ORIGINAL: 4,000 frames")
 }
+
+type Places = Int where 0 <= it <= 15
+
+// Returns a decimal that starts as given, and goes on with that many digits from `noise`.
+fn longer(start: Str, places: Places, noise: u64) -> Text {
+  "{start}{"{noise}".pad_start(15, '7').last_bytes(places)}"
+}
+
+test "a scene that can be read can be reported" (places: [Places; 2], noise: [u64; 2]) {
+  (start, unit) = each(("0.02", "s"), ("20.", "ms"), ("172.", "deg"))
+  text = """
+    fps {longer("23.9", places[0], noise[0])}
+    shutter {longer(start, places[1], noise[1])} {unit}
+    wheel rear 12 spokes circumference 3 m
+    at 0 s speed 5 m/s
+    at 0.1 s speed 5 m/s
+    """
+  given = scene.parse(text) catch fraction.TooManyDigits(_) { return }
+  expect write(given, Shot { ..given.shot, shutter: given.limits.shutter })
+    .contains("\nOpen the shutter to ")
+}
