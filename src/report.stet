@@ -1,7 +1,7 @@
 // Words the findings for the filmmaker.
 import printf
 import unicode
-import ./fraction { Fraction, Natural }
+import ./fraction { Fraction, Natural, TooManyDigits }
 import ./look { Spokes }
 import ./motion { Motion }
 import ./scene { Scene }
@@ -74,14 +74,23 @@ fn change_text(before: Int, after: Int) -> Text {
 
 // Gives both an angle and a time. The first is always exact.
 fn shutter_text(shutter: Shutter, fps: Fraction) -> Text {
-  degrees = shutter.times(Fraction(360))
+  about_degrees = "(about {(360.0 * shutter.to_float()).to_fixed(2)} deg)"
+
+  // A shutter that was written in one of the two ways may have too many digits in the other.
+  degrees = shutter.times(Fraction(360)) catch TooManyDigits(_) {
+    return "{shutter.over(fps).exact_text()} s {about_degrees}"
+  }
 
   // Cameras give a shutter time as one over a number.
-  per_second = fps.over(shutter)
+  about_time = "(about 1/{(fps.to_float() / shutter.to_float()).to_fixed(2)} s)"
+  per_second = fps.over(shutter) catch TooManyDigits(_) {
+    return "{degrees.exact_text()} deg {about_time}"
+  }
+
   match (is_short(degrees), is_short(per_second)) {
     (true, true) => "{degrees.exact_text()} deg (1/{per_second.exact_text()} s)"
-    (false, true) => "1/{per_second.exact_text()} s (about {degrees.to_float().to_fixed(2)} deg)"
-    (_, false) => "{degrees.exact_text()} deg (about 1/{per_second.to_float().to_fixed(2)} s)"
+    (false, true) => "1/{per_second.exact_text()} s {about_degrees}"
+    (_, false) => "{degrees.exact_text()} deg {about_time}"
   }
 }
 
