@@ -42,11 +42,11 @@ Spokes are all alike, so the eye sees only what's left of each frame's advance a
 | crawling | it advances more than a spoke, but is less than 1/20 past a whole number | yes |
 | forward | otherwise | no |
 
-The search tries each cue's speed in steps of 0.5% and longer shutters in steps of 5 degrees, and the limits themselves. It picks the combination with the fewest misleading frames, added up over the wheels, and of those the smallest change. A wagon that speeds up from a stop has to pass through the backward range, so some stretches often remain. They're listed under STILL MISLEADING.
+The search tries each cue's speed in steps of 0.5% and longer shutters in steps of 5 degrees, and the limits themselves. Each speed that it tries is rounded toward yours, to a thousandth of the unit, or finer if your own speeds are. It picks the combination with the fewest misleading frames, added up over the wheels, and of those the smallest change. A wagon that speeds up from a stop has to pass through the backward range, so some stretches often remain. They're listed under STILL MISLEADING.
 
 ## What's proved, and what's only tested
 
-The proofs start from the shot as it was read, and end at the looks, stretches, positions and settings, before they're printed or painted. They compare the code with src/ideal.stet, which works from the distance v t + a t²/2. They cover every run that gets an answer, and don't rule out a refusal, a panic or running out of memory.
+The proofs start from the shot as it was read, and end at the looks, stretches, positions and settings, before they're printed or painted. They compare the code with src/ideal.stet, which works from the distance v t + a t²/2. They cover every run that gets an answer, and don't rule out a panic, running out of memory, or the refusal that's described under "Checked as it runs".
 
 Proved:
 - Each frame gets one look. It's the one that the table gives for that frame's exact advance and blur, whether the speed is steady or changing.
@@ -56,17 +56,18 @@ Proved:
 - A suggestion is either the original, or has fewer misleading frames over all the wheels. So a shot that looks right is left alone.
 - No combination of the search's steps that keeps steady speeds steady has fewer misleading frames. A cure between two steps can be missed.
 - From one frame to the next, a wheel's exact position gains just the advance that its look was judged by, even across a jump in speed.
-- Fractions are multiplied and divided exactly, and rounded to the nearest whole number.
+- Judging a frame and placing a wheel are exact and never give up, however many digits they take.
+- Fractions are multiplied and divided exactly. Where one has to be whole, as a cue's frame does, it goes to the nearest.
 
 Only tested:
 - Reading the scene: its numbers, units, times and limits, and the reasons for refusing one.
 - Printing the report. On generated scenes, the built program's stretches, totals and suggested settings are checked against a separate model in exact fractions (test/reference.py).
-- That ordinary scenes aren't refused. Some are tried with speeds of up to 19 decimal places, which have to be judged exactly or refused.
-- That of equally good combinations, the suggestion is the smallest change. It's compared with trying every one, on small shots.
+- That ordinary scenes aren't refused, including those whose numbers all have a calculator's 8 digits. Some are tried with speeds of up to 19 decimal places, which have to be judged exactly or refused.
+- That of equally good combinations, the suggestion is the smallest change, measured in millionths of a speed. It's compared with trying every one, on small shots.
 - Turning the positions into pictures, which uses floats. The spokes of several wheels are measured on ramps and across jumps, and in both halves of the built program's frames (test/frames.py).
 
 Checked as it runs:
-- A scene is refused, and nothing is rounded, if a setting or a count of frames would take more than about 18 digits. That's after units are converted, and a shutter time is multiplied by the frame rate. A wheel's turns may have any number of digits.
+- A scene is refused, and nothing is rounded, if a setting or a count of frames would take more than about 18 digits. That's after units are converted, and a shutter time is multiplied by the frame rate.
 - A shot's cues start at frame 0 and are in order, which the proofs rely on. A scene that breaks this is refused as it's read.
 
 A shot's length has no limit but memory, of which the report takes about a byte for each frame. Running out ends the command with exit code 102. On four cores, the report for an hour with four wheels and 60 changes of speed takes about 6 seconds.
