@@ -77,6 +77,8 @@ pub fn speeds_near(original: Natural, limit: Percent) -> List<SpeedChoice> {
   var choices: List<SpeedChoice> = [SpeedChoice { speed: original, effort: 0 }], last_change = 0
   for next in 1..speed_notches + 1 {
     invariant offers(choices, original - last_change), offers(choices, original + last_change)
+
+    // Every step so far is offered, both ways.
     invariant every notch in 0..next {
       offers(choices, original - change_at(notch, original, limit))
         and offers(choices, original + change_at(notch, original, limit))
