@@ -46,7 +46,7 @@ The search tries each cue's speed in steps of 0.5% and longer shutters in steps 
 
 ## What's proved, and what's only tested
 
-The proofs start from the shot as it was read, and end at the looks, stretches, positions and settings, before they're printed or painted. They compare the code with src/ideal.stet, which works from the distance v t + a t²/2. They cover every run that gets an answer, and don't rule out a panic, running out of memory, or the refusal that's described under "Checked as it runs".
+The proofs start from the shot as it was read, and end at the looks, stretches, positions and settings, before they're printed or painted. They compare the code with src/ideal.stet, which works from the distance v t + a t²/2. They cover every run that gets an answer, and don't rule out a panic, running out of memory, or a refusal while the scene is read, searched or printed.
 
 Proved:
 - Each frame gets one look. It's the one that the table gives for that frame's exact advance and blur, whether the speed is steady or changing.
