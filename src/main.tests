@@ -114,6 +114,40 @@ test "a shot that looks right has no stretches" with scenarios {
   })
 }
 
+test "a wheel whose spokes show through the smear is backward, and a longer shutter cures it"
+    with scenarios {
+  with_scene(one_wheel("at 0 s speed 17.4 m/s\nat 1 s speed 17.4 m/s"), () => {
+    expect run_command("scene") == CommandResult {
+      stdout: """
+        ORIGINAL: 24 frames at 24 fps, shutter 180 deg (1/48 s)
+
+        wheel  frames  seconds    looks     spokes per frame  seen as
+        rear   0-23    0.00-1.00  backward  29/10             -1/10
+
+        Misleading frames: rear 24.
+
+        SUGGESTION: with speeds within 10% and a shutter of up to 270 deg (1/32 s)
+
+        frame  seconds  speed     suggested  change
+        0      0.00     17.4 m/s  17.4 m/s   none
+        24     1.00     17.4 m/s  17.4 m/s   none
+
+        Open the shutter to 225 deg (1/38.4 s).
+
+        With these settings, no wheel is misleading.
+
+        """,
+    }
+  })
+}
+
+test "a wheel that smears just short of a whole spoke is blurred" with scenarios {
+  with_scene(one_wheel("at 0 s speed 11.4 m/s\nat 1 s speed 11.4 m/s"), () => {
+    expect run_command("scene").stdout
+      == "ORIGINAL: 24 frames at 24 fps, shutter 180 deg (1/48 s)\n\nNo wheel is misleading, so nothing needs to change.\n"
+  })
+}
+
 test "a wrong scene exits with 1, and one that can't be read with 2" with scenarios {
   with_scene(one_wheel("at 0s speed fast"), () => {
     expect run_command("scene") == CommandResult {
