@@ -44,6 +44,10 @@ pub fn judge(advance: Spokes, smear: Spokes) -> Look {
   claim (result is :frozen) == (parts > 0 and rest == 0)
   claim (result is :blurred) == (rest != 0 and not is_sharp)
 
+  // A smear of whole spokes is even all the way round, so a pattern comes only from what's over or
+  // short of that. In a wheel that's called blurred, it's a small part of the smear.
+  claim if result is :blurred { 7 * smear.uneven_parts() <= smear.parts.value() }
+
   // Backward means that the next spoke's old place is nearer than the last one's.
   claim (result is :backward) == (is_sharp and gap - rest < rest)
 
@@ -75,6 +79,12 @@ pub fn judge(advance: Spokes, smear: Spokes) -> Look {
   if not margins.is_below(advance.per_spoke.times(Wide(margin / 2 - 1))) { return :flickering }
   if not whole.is_zero() and margins.is_below(advance.per_spoke) { return :crawling }
   :forward
+}
+
+// How far it is from the nearest whole number of spokes.
+spec fn Spokes.uneven_parts(self) -> Int {
+  past = @parts.value() % @per_spoke.value()
+  min(past, @per_spoke.value() - past)
 }
 
 pub fn Spokes.whole(self) -> Wide { @parts.divide(@per_spoke).0 }

@@ -1,3 +1,6 @@
+import ./look { Spokes }
+import ./wide { Wide }
+
 // Returns the spokes' coverage at 100 places, clockwise from three o'clock to the next spoke.
 fn gap(phase: F64, smear: F64) -> List<F64> {
   wheel = Exposure { x: 0.0, y: 0.0, radius: 200.0, spokes: 12, phase, smear }
@@ -28,4 +31,39 @@ test "blur spreads a spoke, and neither adds wood nor loses any" (phase: u8, sme
   // A spoke is 12 pixels wide, and here they're a twelfth of a circle of radius 150 apart.
   average = gap(F64(phase) / 256.0, F64(smear) / 64.0).sum() / 100.0
   expect (average - 12.0 / (tau * 150.0 / 12.0)).abs() < 0.005
+}
+
+// Returns the strength of the wave that the spokes make, around a circle at this distance from the
+// hub. It's what the eye follows from one frame to the next.
+fn contrast(wheel: Exposure, distance: F64) -> F64 {
+  samples = 400
+  var across = 0.0, down = 0.0
+  for at in 0..samples {
+    place = tau * F64(at) / F64(samples)
+    angle = place / F64(wheel.spokes)
+    cover = F64(wheel.spoke_coverage(distance * angle.cos(), distance * angle.sin()))
+    across += cover * place.cos()
+    down += cover * place.sin()
+  }
+
+  length(across, down) / F64(samples)
+}
+
+fn is_called_blurred(smear_hundredths: Int) -> Bool {
+  // This is an advance that's longer than the smear, and isn't frozen.
+  advance = Spokes { parts: Wide(2 * smear_hundredths + 1), per_spoke: Wide(2) }
+  look.judge(advance, Spokes { parts: Wide(smear_hundredths), per_spoke: Wide(100) }) is :blurred
+}
+
+// The owner's "about a tenth". A smear of 0.9 or 1.8 spokes leaves 0.109.
+const faint = 0.11
+
+test "a wheel that's called blurred is painted with about a tenth of its contrast, or less" {
+  sharp = Exposure { x: 0.0, y: 0.0, radius: 105.0, spokes: 12, phase: 0.3, smear: 0.0 }
+  for hundredths in 0..1000 {
+    if not is_called_blurred(hundredths) { continue }
+
+    smeared = Exposure { ..sharp, smear: F64(hundredths) / 100.0 }
+    expect contrast(smeared, 80.0) <= faint * contrast(sharp, 80.0)
+  }
 }
