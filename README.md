@@ -36,13 +36,15 @@ Spokes are all alike, so the eye sees only what's left of each frame's advance a
 |-|-|-|
 | stopped | it doesn't move | no |
 | frozen | it advances a whole number of spokes | yes |
-| blurred | it turns a spoke or more while the shutter is open | no |
+| blurred | while the shutter is open, it turns from 0.9 to 1.1 spokes, from 1.8 to 2.2, or 2.7 or more | no |
 | backward | the next spoke falls short by less than half a gap | yes |
 | flickering | it's from 9/20 to 1/2 past a whole number | yes |
 | crawling | it advances more than a spoke, but is less than 1/20 past a whole number | yes |
 | forward | otherwise | no |
 
-The search tries each cue's speed in steps of 0.5% and longer shutters in steps of 5 degrees, and the limits themselves. Each speed that it tries is rounded toward yours, to a thousandth of the unit, or finer if your own speeds are. It picks the combination with the fewest misleading frames, added up over the wheels, and of those the smallest change. A wagon that speeds up from a stop has to pass through the backward range, so some stretches often remain. They're listed under STILL MISLEADING.
+The ranges for blurred include their ends, and leave about a tenth of the spokes' contrast, or less. Between them the spokes show again. So a ramp can go in and out of blur several times, and a longer shutter can make a wheel worse.
+
+The search tries each cue's speed in steps of 0.5% and longer shutters in steps of 5 degrees, and the limits themselves. It never suggests a shorter shutter than yours, even where that would help, since it costs light and sharpens everything else. Each speed that it tries is rounded toward yours, to a thousandth of the unit, or finer if your own speeds are. It picks the combination with the fewest misleading frames, added up over the wheels, and of those the smallest change. A wagon that speeds up from a stop has to pass through the backward range, so some stretches often remain. They're listed under STILL MISLEADING.
 
 ## What's proved, and what's only tested
 

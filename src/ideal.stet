@@ -1,6 +1,6 @@
 // What a camera records of a wheel, worked out from the schoolbook distance in numbers of any
 // length. Only claims use this. It's never built, and it shares no arithmetic with the code.
-import ./look { Look }
+import ./look { Band, Look }
 import ./shot { Cue, Leg, Shot, Shutter, Wheel }
 
 // `top / bottom` spokes.
@@ -10,8 +10,10 @@ pub spec fn Turn.whole(self) -> Int { @top / @bottom }
 
 pub spec fn Turn.is_whole_spokes(self) -> Bool { @top != 0 and @top % @bottom == 0 }
 
-// A smear of less than a spoke leaves the direction visible.
-pub spec fn Turn.is_sharp(self) -> Bool { @top < @bottom }
+// A smear that doesn't blur the wheel leaves the direction visible.
+pub spec fn Turn.is_sharp(self) -> Bool { not look.blurs(@top, @bottom) }
+
+pub spec fn Turn.band(self) -> Band { look.band_of(@top, @bottom) }
 
 // Some frames in which the speed changes evenly. The speeds are in ticks.
 pub spec data Ramp { frames: Int, first_speed: Int, last_speed: Int }

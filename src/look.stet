@@ -5,7 +5,7 @@ import ./wide { Wide }
 pub table Look | is_misleading: Bool {
   stopped      | false  // It really is standing still.
   forward      | false
-  blurred      | false  // Each spoke smears across the whole gap, so no direction shows.
+  blurred      | false  // The spokes smear into an almost even disk, so no direction shows.
   frozen       | true
   crawling     | true  // It spins fast, but seems all but frozen.
   flickering   | true  // The spokes land about halfway, and could be going either way.
@@ -15,6 +15,17 @@ pub table Look | is_misleading: Bool {
 // An exact amount of turning, `parts / per_spoke`. One is the gap between two spokes. It needn't be
 // in lowest terms.
 pub data Spokes { parts: Wide, per_spoke: Wide } where not per_spoke.is_zero()
+
+// How far a wheel turns while the shutter is open, from least to most. The spokes vanish at each
+// whole number of gaps and come back in between, more faintly each time.
+pub table Band | is_blurred: Bool {
+  under_one    | false
+  near_one     | true  // from 0.9 to 1.1 spokes
+  under_two    | false
+  near_two     | true  // from 1.8 to 2.2
+  under_three  | false
+  long         | true  // 2.7 or more
+}
 
 // A wheel has to stay 1/20 of a spoke clear of looking frozen, and of looking ambiguous.
 const margin = 20
@@ -33,12 +44,38 @@ pub spec fn look_of(parts: Int, gap: Int, is_sharp: Bool) -> Look {
   :forward
 }
 
+// The ranges in README.md, for a smear of `parts / gap` spokes.
+pub spec fn blurs(parts: Int, gap: Int) -> Bool {
+  9 * gap <= 10 * parts <= 11 * gap or 18 * gap <= 10 * parts <= 22 * gap or 27 * gap <= 10 * parts
+}
+
+// Each band is one unbroken range of smears.
+pub spec fn band_of(parts: Int, gap: Int) -> Band {
+  if blurs(parts, gap) {
+    if 2 * parts < 3 * gap { :near_one } else if 2 * parts < 5 * gap { :near_two } else { :long }
+  } else {
+    if parts < gap { :under_one } else if parts < 2 * gap { :under_two } else { :under_three }
+  }
+}
+
+pub fn band(smear: Spokes) -> Band {
+  claim result == band_of(smear.parts.value(), smear.per_spoke.value())
+
+  tenths = smear.parts.times(Wide(10))
+  if tenths.is_below(smear.per_spoke.times(Wide(9))) { return :under_one }
+  if not smear.per_spoke.times(Wide(11)).is_below(tenths) { return :near_one }
+  if tenths.is_below(smear.per_spoke.times(Wide(18))) { return :under_two }
+  if not smear.per_spoke.times(Wide(22)).is_below(tenths) { return :near_two }
+  if tenths.is_below(smear.per_spoke.times(Wide(27))) { return :under_three }
+  :long
+}
+
 // `advance` is the turn from one frame to the next, and `smear` the turn while the shutter is open.
 pub fn judge(advance: Spokes, smear: Spokes) -> Look {
   spec parts = advance.parts.value()
   spec gap = advance.per_spoke.value()
   spec rest = parts % gap
-  spec is_sharp = smear.parts.value() < smear.per_spoke.value()
+  spec is_sharp = not blurs(smear.parts.value(), smear.per_spoke.value())
 
   claim (result is :stopped) == (parts == 0)
   claim (result is :frozen) == (parts > 0 and rest == 0)
@@ -72,7 +109,7 @@ pub fn judge(advance: Spokes, smear: Spokes) -> Look {
 
   // This comes before blur, since every frame is then the same picture, blurred or not.
   if left_over.is_zero() { return :frozen }
-  if not smear.parts.is_below(smear.per_spoke) { return :blurred }
+  if band(smear).is_blurred { return :blurred }
   if advance.per_spoke.is_below(left_over.plus(left_over)) { return :backward }
 
   margins = left_over.times(Wide(margin))

@@ -46,14 +46,14 @@ test "what the suggestion can't cure is listed" with scenarios {
   with_scene(chase, () => {
     printed = run_command("scene").stdout
     expect printed.contains("\n48     2.00     15.5 mph  17.36 mph   +12.0%\n")
-    expect printed.contains("\n144    6.01     27 mph    28.215 mph  +4.5%\n")
-    expect printed.contains("\nOpen the shutter to 240 deg (about 1/35.96 s).\n")
-    expect printed.ends_with("\nMisleading frames: rear 23, front 20.\n")
+    expect printed.contains("\n144    6.01     27 mph    26.325 mph  -2.5%\n")
+    expect printed.contains("\nOpen the shutter to 225 deg (about 1/38.36 s).\n")
+    expect printed.ends_with("\nMisleading frames: rear 21, front 19.\n")
 
     // Typing the suggestion in gives just the stretches that were said to remain.
     remaining = printed.cut_text("STILL MISLEADING\n").1 else panic("nothing remains")
     retyped =
-      chase.replace("15.5", "17.36").replace("27 mph", "28.215 mph").replace("180 deg", "240 deg")
+      chase.replace("15.5", "17.36").replace("27 mph", "26.325 mph").replace("180 deg", "225 deg")
     write_file("retyped", retyped)
     expect run_command("retyped").stdout.contains("{remaining}\nSUGGESTION")
   })
@@ -83,12 +83,12 @@ test "a slower suggestion is shown with a minus" with scenarios {
 }
 
 test "a little more shutter is preferred to twice as large a change of speed" with scenarios {
-  text = one_wheel("at 0s speed 11.9m/s\nat 1s speed 11.9m/s").replace("fps 24", "fps 23.976")
+  text = one_wheel("at 0s speed 10.71m/s\nat 1s speed 10.71m/s").replace("fps 24", "fps 23.976")
   with_scene(text, () => {
     // From 179.82 degrees this counts as 1.04%. Adding 1% to both speeds is a cure too.
     printed = run_command("scene").stdout
     expect printed.contains("\nOpen the shutter to 185 deg ")
-    expect printed.contains("\n0      0.00     11.9 m/s  11.9 m/s   none\n")
+    expect printed.contains("\n0      0.00     10.71 m/s  10.71 m/s  none\n")
   })
 }
 

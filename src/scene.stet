@@ -7,7 +7,7 @@ pub type Percent = Fraction where it.top / it.bottom < 100
 
 pub data Limits {
   speed: Percent,    // how far each cue's speed may move, either way
-  shutter: Shutter,  // the longest allowed. A shorter one than the shot's would only hide less.
+  shutter: Shutter,  // the longest allowed. The shortest is the shot's own.
 }
 
 pub data Scene { shot: Shot, limits: Limits, speed_unit: Unit }

@@ -6,7 +6,7 @@ import parallel
 import ./choices { ShutterChoice, SpeedChoice, is_between, is_within }
 import ./fraction { Natural, TooManyDigits }
 import ./ideal { Ramp, Turn, ramp_of }
-import ./look { Look }
+import ./look { Band, Look }
 import ./motion { Motion }
 import ./proofs/halving
 import ./scene { Limits }
@@ -234,14 +234,20 @@ fn count_for_all(motions: [Motion], leg: Leg) -> Int {
 // One wheel's count always fits, since the shot's frames do. The total of several may not.
 fn add_counts(a: Int, b: Int) -> Int { a.checked_add(b) else fail TooManyDigits {} }
 
-// A frame of a leg, with its look and the whole spokes in its advance. The speed only goes one way
-// in a leg, so if two frames agree on those, then so do all the frames between them.
-data Probe { step: Natural, look: Look, whole: Wide }
+// A frame of a leg, with its look, the whole spokes in its advance and the band of its smear. The
+// speed only goes one way in a leg, so if two frames agree on those, then so do all the frames
+// between them.
+data Probe { step: Natural, look: Look, whole: Wide, band: Band }
+
+fn Probe.agrees_with(self, other: Probe) -> Bool {
+  @look == other.look and @whole == other.whole and @band == other.band
+}
 
 spec fn Probe.is_true(self, wheel: Motion, leg: Leg) -> Bool {
   @step < leg.frames
     and @look == ideal.seen(wheel.rate(), wheel.shutter, ramp_of(leg), @step)
     and @whole.value() == ideal.advance(wheel.rate(), ramp_of(leg), @step).whole()
+    and @band == ideal.smear(wheel.rate(), wheel.shutter, ramp_of(leg), @step).band()
     and ideal.advance(wheel.rate(), ramp_of(leg), @step).top >= 0
 }
 
@@ -249,7 +255,8 @@ fn probe(wheel: Motion, leg: Leg, step: Natural) -> Probe {
   claim result.step == step and result.is_true(wheel, leg)
 
   advance = wheel.advance(leg, step)
-  Probe { step, look: look.judge(advance, wheel.smear(leg, step)), whole: advance.whole() }
+  smear = wheel.smear(leg, step)
+  Probe { step, look: look.judge(advance, smear), whole: advance.whole(), band: look.band(smear) }
 }
 
 // Counts by halving the leg, so that a long one costs little more than a short one.
@@ -272,7 +279,7 @@ fn count_before(wheel: Motion, leg: Leg, first: Probe, last: Probe) -> Int {
     == ideal.misleading_steps(wheel.rate(), wheel.shutter, ramp_of(leg), first.step, last.step)
 
   frames = last.step - first.step
-  if frames <= 1 or (first.look == last.look and first.whole == last.whole) {
+  if frames <= 1 or first.agrees_with(last) {
     prove every step in first.step..last.step {
       ideal.seen(wheel.rate(), wheel.shutter, ramp_of(leg), step) == first.look
     } by {

@@ -25,22 +25,22 @@ test "a shot that can't be helped, or needs no help, is left alone" {
 }
 
 test "a longer shutter blurs a wheel whose speed can't change" {
-  expect suggest(steady(1800), limits(0, 360))
-    == Shot { ..steady(1800), shutter: Fraction(200, 360) }
-  expect suggest(steady(1800), limits(0, 199)) == steady(1800)
+  expect suggest(steady(1620), limits(0, 360))
+    == Shot { ..steady(1620), shutter: Fraction(200, 360) }
+  expect suggest(steady(1620), limits(0, 199)) == steady(1620)
 }
 
 test "the smaller of two cures is chosen" {
-  expect suggest(steady(1980), limits(10, 360))
-    == Shot { ..steady(1980), shutter: Fraction(185, 360) }
+  expect suggest(steady(1782), limits(10, 360))
+    == Shot { ..steady(1782), shutter: Fraction(185, 360) }
   expect suggest(steady(1455), limits(10, 360)) == steady(1448)
 }
 
 test "5 degrees of shutter counts the same as 1% of one cue's speed" {
-  // Either 3.5% off both cues cures this, or a shutter of 240 degrees.
-  shot_at = [200, 210].map(degrees => Shot { ..steady(1500), shutter: Fraction(degrees, 360) })
-  expect suggest(shot_at[0], limits(10, 360)) == Shot { ..shot_at[0], cues: steady(1448).cues }
-  expect suggest(shot_at[1], limits(10, 360)) == Shot { ..shot_at[1], shutter: Fraction(240, 360) }
+  // Either 3.5% off both cues cures this, or a shutter of 220 degrees.
+  shot_at = [180, 190].map(degrees => Shot { ..steady(1495), shutter: Fraction(degrees, 360) })
+  expect suggest(shot_at[0], limits(10, 360)) == Shot { ..shot_at[0], cues: steady(1443).cues }
+  expect suggest(shot_at[1], limits(10, 360)) == Shot { ..shot_at[1], shutter: Fraction(220, 360) }
 }
 
 type Speed = Int where 0 <= it <= 4000
@@ -58,6 +58,22 @@ test "counting by halves agrees with counting each frame" (
     == misleading_frames(filmed)
 }
 
+test "and on a ramp whose two ends look the same, but whose middle doesn't" {
+  (first, last, degrees, ends) = each(
+    (1520, 1950, 210, Look.backward),
+    (1950, 1520, 210, Look.backward),
+    (2100, 2800, 360, Look.blurred),
+    (2800, 2100, 360, Look.blurred),
+  )
+
+  filmed = wagon([(0, first), (100, last)], Fraction(degrees, 360))
+  looks = motion.looks(filmed, wagon_wheel())
+  expect looks[0] == ends and looks[99] == ends
+  expect 0 < misleading_frames(filmed) < 100
+  expect count_misleading(Motion(filmed, wagon_wheel()), filmed.legs()[0])
+    == misleading_frames(filmed)
+}
+
 // Speeds on and near the edges of the looks. With so few, steady legs are common.
 table Pace | speed: Int {
   stop     | 0
@@ -65,7 +81,8 @@ table Pace | speed: Int {
   trot     | 1000
   canter   | 1042
   gallop   | 1460
-  bolt     | 1920
+  bolt     | 1790
+  runaway  | 2210
 }
 
 type FewFrames = Int where 0 <= it <= 12
@@ -112,7 +129,7 @@ fn size_of_change(original: Shot, changed: Shot) -> F64 {
 }
 
 // Just below these, a little more speed or shutter blurs the wheel.
-type NearlyBlurred = Int where 1900 <= it <= 2000
+type NearlyBlurred = Int where 1710 <= it <= 1800
 type Tenths = Int where 0 <= it <= 49
 
 test "no cure is smaller, even if the shutter and the limits are between steps" (

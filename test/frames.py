@@ -13,7 +13,7 @@ BRASS = bytes([0xE0, 0xB0, 0x50])
 SPOKES = {"rear": 14, "front": 12}
 GAPS = {"rear": 3.68 / 14, "front": 3 / 12}  # in meters
 
-# It speeds up, jumps to a speed that freezes the front wheel, and slows from a blur.
+# It speeds up, jumps to a speed that freezes the front wheel, and slows into a blur and out again.
 CUES = [(0, 0), (36, 7.2), (36, 6), (48, 6), (48, 16), (84, 9.6)]  # frames, and m/s
 SCENE = """
 fps 24
@@ -90,13 +90,15 @@ def check(frames, half, section, speeds, degrees):
         for frame, (road, blur) in enumerate(exposures(speeds, degrees)):
             wave, smear = pattern(frames[frame], hub, spokes), blur / GAPS[name]
             context = f"half {half}, {name}, frame {frame}"
-            if smear >= 1:
-                assert abs(wave) < 0.03, context  # A sharp wheel's is about 0.1.
+            if 0.9 <= smear <= 1.1 or 1.8 <= smear <= 2.2 or smear >= 2.7:
+                assert abs(wave) < 0.015, context  # A sharp wheel's is about 0.12.
+                assert looks.get(frame) in [None, "frozen"], context
                 seen.add("blurred")
-            elif smear < 0.85:  # Nearer to a whole gap, the spokes are too faint to place.
+            elif smear < 0.85 or 1.2 < smear < 1.7:  # Elsewhere the spokes are too faint to place.
                 # The wave peaks in the middle of the smear, and a look is about where that starts.
+                # Past a whole gap, it peaks in the middle of where two smears overlap.
                 assert abs(wave) > 0.01, context
-                places[frame] = cmath.phase(wave) / math.tau - smear / 2
+                places[frame] = cmath.phase(wave) / math.tau - smear % 1 / 2
                 assert abs(around(places[frame] - road / GAPS[name])) < TOLERANCE, context
 
         for frame in places.keys() & {later - 1 for later in places}:

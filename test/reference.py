@@ -17,7 +17,7 @@ def misleading_look(advance, smear):
         return NOT_MISLEADING
     if seen == 0:
         return "frozen"
-    if smear >= 1:
+    if F("0.9") <= smear <= F("1.1") or F("1.8") <= smear <= F("2.2") or smear >= F("2.7"):
         return NOT_MISLEADING
     if abs(seen) == F(1, 2) or seen >= F(9, 20):
         return "flickering"
