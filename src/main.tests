@@ -148,6 +148,161 @@ test "a wheel that smears just short of a whole spoke is blurred" with scenarios
   })
 }
 
+test "the ends of the blurred ranges are judged exactly" with scenarios {
+  // Each is held for a second. They're on the ends of the ranges, just outside them, and frozen.
+  speeds = "17.274 17.28 18 21.12 21.126 34.554 34.56 42.24 42.246 51.834 51.84".words().list()
+  var text = one_wheel("limit speed 0%\nlimit shutter 112.5 deg\n").replace("1/48 s", "112.5 deg")
+  for at, speed in speeds {
+    text.add("at {at} s speed {speed} m/s\nat {at + 1} s speed {speed} m/s\n")
+  }
+
+  with_scene(text, () => {
+    expect run_command("scene").stdout == """
+      ORIGINAL: 264 frames at 24 fps, shutter 112.5 deg (1/76.8 s)
+
+      wheel  frames   seconds     looks     spokes per frame  seen as
+      rear   0-23     0.00-1.00   backward  2879/1000         -121/1000
+      rear   48-71    2.00-3.00   frozen    3                 0
+      rear   96-143   4.00-6.00   backward  3.521 to 5.759    -0.241 to -0.479
+      rear   192-215  8.00-9.00   crawling  7041/1000         41/1000
+      rear   216-239  9.00-10.00  backward  8639/1000         -361/1000
+
+      Misleading frames: rear 144.
+
+      SUGGESTION: with speeds within 0% and a shutter of up to 112.5 deg (1/76.8 s)
+
+      None of the changes that were tried helps.
+
+      STILL MISLEADING
+
+      wheel  frames   seconds     looks     spokes per frame  seen as
+      rear   0-23     0.00-1.00   backward  2879/1000         -121/1000
+      rear   48-71    2.00-3.00   frozen    3                 0
+      rear   96-143   4.00-6.00   backward  3.521 to 5.759    -0.241 to -0.479
+      rear   192-215  8.00-9.00   crawling  7041/1000         41/1000
+      rear   216-239  9.00-10.00  backward  8639/1000         -361/1000
+
+      Misleading frames: rear 144.
+
+      """
+  })
+}
+
+test "a ramp goes in and out of blur" with scenarios {
+  text = """
+    fps 24
+    shutter 270 deg
+    wheel rear 12 spokes circumference 3 m
+    at 0 s speed 7 m/s
+    at 4 s speed 24 m/s
+    limit speed 0%
+    limit shutter 360 deg
+    """
+  with_scene(text, () => {
+    expect run_command("scene").stdout == """
+      ORIGINAL: 96 frames at 24 fps, shutter 270 deg (1/32 s)
+
+      wheel  frames  seconds    looks       spokes per frame  seen as
+      rear   10      0.42-0.46  flickering  189/128           61/128
+      rear   11-27   0.46-1.17  backward    1.506 to 1.978    -0.022 to -0.494
+      rear   28-29   1.17-1.25  crawling    2.008 to 2.037    0.008 to 0.037
+      rear   60-61   2.50-2.58  backward    2.952 to 2.982    -0.018 to -0.048
+      rear   62-63   2.58-2.67  crawling    3.011 to 3.041    0.011 to 0.041
+      rear   77-78   3.21-3.29  flickering  3.454 to 3.484    0.454 to 0.484
+      rear   79-82   3.29-3.46  backward    3.513 to 3.602    -0.398 to -0.487
+
+      Misleading frames: rear 30.
+
+      SUGGESTION: with speeds within 0% and a shutter of up to 360 deg (1/24 s)
+
+      frame  seconds  speed   suggested  change
+      0      0.00     7 m/s   7 m/s      none
+      96     4.00     24 m/s  24 m/s     none
+
+      Open the shutter to 360 deg (1/24 s).
+
+      STILL MISLEADING
+
+      wheel  frames  seconds    looks       spokes per frame  seen as
+      rear   10      0.42-0.46  flickering  189/128           61/128
+      rear   11-20   0.46-0.88  backward    1.506 to 1.772    -0.228 to -0.494
+      rear   43-44   1.79-1.88  flickering  2.451 to 2.480    0.451 to 0.480
+      rear   45-51   1.88-2.17  backward    2.510 to 2.687    -0.313 to -0.490
+
+      Misleading frames: rear 20.
+
+      """
+  })
+}
+
+test "one shutter is found that blurs both wheels" with scenarios {
+  text = """
+    fps 24
+    shutter 180 deg
+    wheel rear 14 spokes diameter 54 in
+    wheel front 12 spokes diameter 42 in
+    at 0 s speed 27 mph
+    at 3 s speed 27 mph
+    limit speed 12%
+    limit shutter 240 deg
+    """
+  with_scene(text, () => {
+    expect run_command("scene").stdout == """
+      ORIGINAL: 72 frames at 24 fps, shutter 180 deg (1/48 s)
+
+      wheel  frames  seconds    looks     spokes per frame  seen as
+      rear   0-71    0.00-3.00  backward  about 1.634       about -0.366
+
+      Misleading frames: rear 72, front 0.
+
+      SUGGESTION: with speeds within 12% and a shutter of up to 240 deg (1/36 s)
+
+      frame  seconds  speed   suggested  change
+      0      0.00     27 mph  27 mph     none
+      72     3.00     27 mph  27 mph     none
+
+      Open the shutter to 200 deg (1/43.2 s).
+
+      With these settings, no wheel is misleading.
+
+      """
+  })
+}
+
+test "a shorter shutter isn't suggested, though it would blur the wheel" with scenarios {
+  text = """
+    fps 24
+    shutter 180 deg
+    wheel rear 12 spokes circumference 3 m
+    at 0 s speed 17.4 m/s
+    at 1 s speed 17.4 m/s
+    limit speed 0%
+    limit shutter 220 deg
+    """
+  with_scene(text, () => {
+    expect run_command("scene").stdout == """
+      ORIGINAL: 24 frames at 24 fps, shutter 180 deg (1/48 s)
+
+      wheel  frames  seconds    looks     spokes per frame  seen as
+      rear   0-23    0.00-1.00  backward  29/10             -1/10
+
+      Misleading frames: rear 24.
+
+      SUGGESTION: with speeds within 0% and a shutter of up to 220 deg (about 1/39.27 s)
+
+      None of the changes that were tried helps.
+
+      STILL MISLEADING
+
+      wheel  frames  seconds    looks     spokes per frame  seen as
+      rear   0-23    0.00-1.00  backward  29/10             -1/10
+
+      Misleading frames: rear 24.
+
+      """
+  })
+}
+
 test "a wrong scene exits with 1, and one that can't be read with 2" with scenarios {
   with_scene(one_wheel("at 0s speed fast"), () => {
     expect run_command("scene") == CommandResult {

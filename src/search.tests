@@ -154,6 +154,7 @@ test "no cure is smaller, even if the shutter and the limits are between steps" 
 
 // Here a speed of 10 is one spoke per frame. With such coarse ticks, a wide limit has few choices.
 type CoarseSpeed = Int where 0 <= it <= 24
+type FastSpeed = Int where 15 <= it <= 60
 type WidePercent = Int where 0 <= it <= 15
 type Legs = List<(FewFrames, CoarseSpeed?)> where 1 <= it.size <= 5
 
@@ -201,6 +202,10 @@ test "no schedule within a wide limit is better" (
   }
 
   expect_fewest(cues, percent)
+}
+
+test "nor is one on ramps that go in and out of blur" (first: FastSpeed, last: FastSpeed) {
+  expect_fewest([(0, Int(first)), (40, Int(last)), (45, Int(first))], 4)
 }
 
 test "nor is one for seven cues with a stop and a jump, or within 60%" {

@@ -78,7 +78,7 @@ def measured(rng, number):
     return F(f"{float(number) * rng.uniform(0.99, 1):.8g}")
 
 
-def check(rng, leg_seconds, nudge=0, is_measured=False):
+def check(rng, leg_seconds, nudge=0, is_measured=False, is_fast=False):
     """Returns whether the scene was worked out. Only one with a nudge may be refused."""
     fps = rng.choice([F(24), F(24), F(25), F(24000, 1001)])
     unit = rng.choice(list(SPEED_UNITS))
@@ -104,6 +104,8 @@ def check(rng, leg_seconds, nudge=0, is_measured=False):
     # Most speeds put the first wheel exactly on the edge between two looks.
     one_spoke = wheels["w0"] * fps / SPEED_UNITS[unit]
     edges = [0, F(9, 20), F(1, 2), 1, F(21, 20), F(3, 2), 2]
+    if is_fast:
+        edges = [F(tenths, 10) * 360 / degrees for tenths in [9, 11, 18, 22, 27, 35]]
     pool = [one_spoke * edge for edge in rng.sample(edges, 2)] + [F(rng.randint(1, 3000), 100)]
     if nudge:
         pool = [abs(speed + rng.choice([-nudge, nudge])) for speed in pool]
@@ -146,6 +148,10 @@ def check(rng, leg_seconds, nudge=0, is_measured=False):
 for seed in range(200):
     rng = random.Random(seed)
     check(rng, [F(rng.choice([0, 3, 10, 25]), 10) for _ in range(rng.randint(0, 3))] + [1])
+
+# These speeds are on the ends of the blurred ranges, or a hair off, and ramps cross several.
+for seed in range(100):
+    assert check(random.Random(seed), [F(1, 2), 0, 2], F(seed % 2, 10**8), is_fast=True)
 
 # Every number has 8 digits, so their products are far too long for the machine's integers.
 for seed in range(100):
