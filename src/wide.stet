@@ -44,8 +44,10 @@ pub inline fn Wide.plus(self, other: Wide) -> Wide {
 pub inline fn Wide.times(self, other: Wide) -> Wide {
   claim result.value() == @value() * other.value()
 
-  if @digits is :short(a) and other.digits is :short(b) and a.checked_mul(b) is some(product) {
-    return Wide(product)
+  if @digits is :short(a) and other.digits is :short(b) {
+    // The search spends much of its time here, and a product of two Ints needs no checking.
+    if Int.of(a) is some(x) and Int.of(b) is some(y) { return Wide(i128(x) * y) }
+    if a.checked_mul(b) is some(product) { return Wide(product) }
   }
 
   from_nat(@to_nat().mul(other.to_nat()))
