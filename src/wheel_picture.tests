@@ -55,6 +55,12 @@ fn is_called_blurred(smear_hundredths: Int) -> Bool {
   look.judge(advance, Spokes { parts: Wide(smear_hundredths), per_spoke: Wide(100) }) is :blurred
 }
 
+test "a smear of one spoke leaves no pattern on a small wheel with many spokes either" {
+  // This is the size of each of four wheels in a row.
+  wheel = Exposure { x: 0.0, y: 0.0, radius: 45.0, spokes: 36, phase: 0.3, smear: 1.0 }
+  expect contrast(wheel, 10.0) < 0.001 * contrast(Exposure { ..wheel, smear: 0.0 }, 10.0)
+}
+
 // The owner's "about a tenth". A smear of 0.9 or 1.8 spokes leaves 0.109.
 const faint = 0.11
 
