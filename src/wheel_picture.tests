@@ -73,3 +73,24 @@ test "a wheel that's called blurred is painted with about a tenth of its contras
     expect contrast(smeared, 80.0) <= faint * contrast(sharp, 80.0)
   }
 }
+
+type SpokeCount = Int where 1 <= it <= 200
+type Radius = Int where 5 <= it <= 105
+type PercentOut = Int where 17 <= it <= 87  // The spokes show between the hub and the rim.
+
+test "so is a wheel of any size, with any number of spokes, all along them" (
+  spokes: SpokeCount,
+  radius: Radius,
+  out: PercentOut,
+) {
+  sharp = Exposure { x: 0.0, y: 0.0, radius: F64(radius), spokes, phase: 0.3, smear: 0.0 }
+  distance = F64(radius * out) / 100.0
+
+  // The samples err by less than 0.0001, which is far less than one step of a pixel's brightness.
+  most = faint * contrast(sharp, distance) + 0.0001
+  for hundredths in 0..400 by 10 {
+    if not is_called_blurred(hundredths) { continue }
+
+    expect contrast(Exposure { ..sharp, smear: F64(hundredths) / 100.0 }, distance) <= most
+  }
+}
