@@ -63,14 +63,20 @@ fn Exposure.spoke_coverage(self, x: F64, y: F64) -> F32 {
   // From here on, lengths are measured around the wheel, in spokes.
   pixel = F64(@spokes) / (tau * distance)
   width = min(spoke_width * @radius * pixel, 0.5)  // Crowded spokes are thinner.
-  middle = y.atan2(x) / tau * F64(@spokes) - @phase - @smear / 2.0 + width / 2.0
+  place = y.atan2(x) / tau * F64(@spokes) - @phase + width / 2.0
+  smear = max(@smear, pixel / 1000.0)  // Too little to see, but enough to divide by.
 
-  // Taking in the pixel's own width smooths the edges of a spoke that's standing still.
-  sweep = length(@smear, pixel)
-  F32((wood_before(middle + sweep / 2.0, width) - wood_before(middle - sweep / 2.0, width)) / sweep)
+  // This averages over the smear, and over the pixel's own width, which smooths a spoke's edges.
+  // One wider sweep can't stand in for the two, since it would bring a blurred wheel's spokes back.
+  opening = ripple(place + pixel / 2.0, width) - ripple(place - pixel / 2.0, width)
+  closing = ripple(place - smear + pixel / 2.0, width) - ripple(place - smear - pixel / 2.0, width)
+  F32(width + (opening - closing) / (smear * pixel))
 }
 
-// Returns how much wood lies between 0 and `place`, if a spoke starts at each whole number.
-fn wood_before(place: F64, width: F64) -> F64 {
-  place.floor() * width + min(place - place.floor(), width)
+// A spoke starts at each whole number. Returns the wood less its average, integrated twice up to
+// `place`, which repeats with the spokes.
+fn ripple(place: F64, width: F64) -> F64 {
+  past = place - place.floor()
+  covered = min(past, width)
+  covered * (past - covered / 2.0) - width * past * (past + 1.0 - width) / 2.0
 }
