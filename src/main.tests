@@ -452,3 +452,24 @@ test "a shot with too many misleading frames to count is refused" with scenarios
     }
   })
 }
+
+const too_long = "a shot may have 20,000,000 frames at most, and this time is past that"
+
+test "a shot that's too long is refused at the first cue past the limit" with scenarios {
+  text = """
+    fps 25
+    shutter 180 deg
+    wheel rear 12 spokes circumference 3 m
+    at 0 s speed 6 m/s
+    at 800000.04 s speed 6 m/s
+    at 99999999999 s speed 6 m/s
+    """
+  with_scene(text, () => {
+    expect run_command("scene")
+      == CommandResult { exit_code: 1, stderr: "wheels: scene:5: {too_long}\n" }
+
+    write_file("scene", text.replace("800000.04", "800000"))
+    expect run_command("scene")
+      == CommandResult { exit_code: 1, stderr: "wheels: scene:6: {too_long}\n" }
+  })
+}
