@@ -43,6 +43,8 @@ data Draft {
 }
 
 pub fn parse(text: Str) -> Scene {
+  claim if succeeds { result.shot.frame_count() <= 20_000_000 }
+
   var draft = Draft {}
   for index, line in text.trim_prefix("\u{feff}").lines() {
     line_number = index + 1

@@ -79,3 +79,25 @@ test "a scene that lacks something says what" {
   expect complaint("at 1", "#").starts_with("the scene needs a speed at its start and at its end")
   expect complaint("at 1.0", "at 0.00") == "the schedule is shorter than a frame"
 }
+
+type Quarters = Int where -8 <= it <= 8
+
+test "a cue is refused just if its nearest frame is past the limit, and it's the first" (
+  offsets: [Quarters; 3],
+) {
+  // Each time is given in quarters of a frame.
+  (top, bottom) = each((24, 1), (24_000, 1001), (1, 7))
+  times = offsets.sorted().map(offset => 80_000_000 + offset)
+  var text = "shutter 90 deg\nwheel rear 12 spokes diameter 1 m\nat 0 s speed 1 m/s\n"
+  for time in times { text.add("at {time * bottom}/{4 * top} s speed 1 m/s\n") }
+  text.add("fps {top}/{bottom}")
+
+  if times.find_where(time => time >= 80_000_002) is some(first) {
+    expect parse(text) fails Mistake {
+      message: "a shot may have 20,000,000 frames at most, and this time is past that",
+      line_number: 4 + first,
+    }
+  } else {
+    expect parse(text).shot.frame_count() == (times[2] + 2) / 4
+  }
+}
