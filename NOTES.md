@@ -1,7 +1,7 @@
 # Notes
 
 ## Open questions about the spec
-- **Is there a longest shot?** Taken as no. A year's footage takes minutes, and a mistyped time of centuries runs out of memory. The alternative is to refuse a shot above some length.
+None.
 
 ## Rules that must always hold
 1. A wheel that advances a whole number of spokes per frame is reported as frozen, however blurred it is, and no rounding changes which way a wheel is said to turn.

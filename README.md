@@ -28,6 +28,8 @@ The exit code is 0 even if misleading stretches remain. It's 1 for a mistake in 
 
 Any number may be a decimal or a fraction, and means exactly what's written. A cue's time goes to the nearest frame, and two cues on one frame make a jump in speed.
 
+A shot may have 20,000,000 frames at most, which is over 9 days at 24 fps. A longer one is a mistake in the scene, and the message names the first cue past the limit.
+
 ## How a wheel looks
 
 Spokes are all alike, so the eye sees only what's left of each frame's advance after the nearest whole number of spokes. The first row that fits applies.
@@ -72,4 +74,4 @@ Checked as it runs:
 - A scene is refused, and nothing is rounded, if a setting or a count of frames would take more than about 18 digits. That's after units are converted, and a shutter time is multiplied by the frame rate.
 - A shot's cues start at frame 0 and are in order, which the proofs rely on. A scene that breaks this is refused as it's read.
 
-A shot's length has no limit but memory, of which the report takes about a byte for each frame. Running out ends the command with exit code 102. On four cores, the report for an hour with four wheels and 60 changes of speed takes about 6 seconds.
+The report takes about a byte of memory for each frame. On four cores, the report for an hour with four wheels and 60 changes of speed takes about 10 seconds.

@@ -440,20 +440,18 @@ test "a reader that goes away ends the tool with 141" with scenarios {
   })
 }
 
+const too_long = "a shot may have 20,000,000 frames at most, and this time is past that"
+
 test "a shot with too many misleading frames to count is refused" with scenarios {
-  // The count overflows across two wheels in one leg, or across two legs.
+  // The count would overflow across two wheels in one leg, or across two legs.
   cues = each("at 0s speed 6m/s", "at 0s speed 6m/s\nat 150000000000000000s speed 6m/s")
   text =
     one_wheel("wheel front 12 spokes circumference 3 m\n{cues}\nat 300000000000000000s speed 6m/s")
   with_scene(text, () => {
-    expect run_command("scene") == CommandResult {
-      exit_code: 1,
-      stderr: "wheels: scene: its numbers have too many digits to work with exactly\n",
-    }
+    expect run_command("scene")
+      == CommandResult { exit_code: 1, stderr: "wheels: scene:6: {too_long}\n" }
   })
 }
-
-const too_long = "a shot may have 20,000,000 frames at most, and this time is past that"
 
 test "a shot that's too long is refused at the first cue past the limit" with scenarios {
   text = """

@@ -21,6 +21,8 @@ pub fn Scene.speed_text(self, ticks: Natural) -> Text {
 // A circle's exact size is no fraction. This is within one part in ten million.
 const pi = Fraction { top: 355, bottom: 113 }
 
+const max_frames = 20_000_000
+
 const default_speed_limit = Fraction { top: 10 }
 const default_shutter_growth = Fraction { top: 3, bottom: 2 }
 
@@ -30,7 +32,7 @@ const least_ticks_per_unit = 1000
 // A shutter as it was written. It takes the frame rate, which may come later, to check it.
 data ShutterLine { length: Quantity, line_number: Int }
 
-data CueLine { seconds: Fraction, speed: Quantity }
+data CueLine { seconds: Fraction, speed: Quantity, line_number: Int }
 
 // What the lines so far have said.
 data Draft {
@@ -69,7 +71,7 @@ fn Draft.read(edit self, take words: Words, line_number: Int) {
     "fps" => set_once(edit @fps, "fps", above_zero(words.number(), "fps"))
     "shutter" => set_once(edit @shutter, "shutter", read_shutter(edit words, line_number))
     "wheel" => @add_wheel(read_wheel(edit words))
-    "at" => @add_cue(read_cue(edit words))
+    "at" => @add_cue(read_cue(edit words, line_number))
     else => if words.keyword(["speed", "shutter"]) == "speed" {
       set_once(edit @speed_limit, "limit speed", read_percent(edit words))
     } else {
@@ -113,10 +115,10 @@ fn read_wheel(edit words: Words) -> Wheel {
   Wheel { name, spokes: spokes.top, circumference }
 }
 
-fn read_cue(edit words: Words) -> CueLine {
+fn read_cue(edit words: Words, line_number: Int) -> CueLine {
   seconds = words.quantity([:time]).in_base_units()
   _ = words.keyword(["speed"])
-  CueLine { seconds, speed: words.quantity([:speed]) }
+  CueLine { seconds, speed: words.quantity([:speed]), line_number }
 }
 
 fn Draft.add_wheel(edit self, take wheel: Wheel) {
@@ -158,7 +160,7 @@ fn Draft.finish(self) -> Scene {
 
   per_unit = ticks_per_unit(@cues)
   cues = @cues.map(cue => Cue {
-    frame: cue.seconds.times(fps).rounded(),
+    frame: cue.frame(fps),
     speed: cue.speed.amount.times(Fraction(per_unit)).top,
   })
 
@@ -179,6 +181,33 @@ fn Draft.finish(self) -> Scene {
 
 fn missing(what: Str, example: Str) -> Mistake {
   Mistake { message: "the scene needs {what}, on a line such as '{example}'" }
+}
+
+// Returns the frame that's nearest to the cue's time.
+fn CueLine.frame(self, fps: AboveZero) -> Natural {
+  claim if succeeds { result <= max_frames }
+
+  // This comes first, since a time that's far past the limit may also be too long to multiply.
+  half_frames = 2 * i128(@seconds.top) * fps.top / (i128(@seconds.bottom) * fps.bottom)
+  if half_frames > 2 * max_frames {
+    fail Mistake {
+      message: "a shot may have {max_frames.with_commas()} frames at most, and this time is past that",
+      line_number: @line_number,
+    }
+  }
+
+  frames = @seconds.times(fps)
+  proof stays_under_the_limit(frames, @seconds.top * fps.top, @seconds.bottom * fps.bottom)
+  frames.rounded()
+}
+
+proof fn stays_under_the_limit(frames: Fraction, top: Int, bottom: Int) {
+  require frames.equals(top, bottom), top >= 0, bottom > 0, 2 * top / bottom <= 2 * max_frames
+
+  claim 2 * frames.top < (2 * max_frames + 1) * frames.bottom
+
+  prove 2 * top < (2 * max_frames + 1) * bottom
+  prove 2 * top * frames.bottom < (2 * max_frames + 1) * bottom * frames.bottom
 }
 
 // Returns a common denominator for all of the speeds.

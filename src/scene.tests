@@ -101,3 +101,13 @@ test "a cue is refused just if its nearest frame is past the limit, and it's the
     expect parse(text).shot.frame_count() == (times[2] + 2) / 4
   }
 }
+
+test "a time is past the limit even if its frame is too long to work out" {
+  text = sample
+    .replace("fps 24", "fps 23.976023976024")
+    .replace("1.03 s", each("99999999999 s", "999999999999999999 s"))
+  expect parse(text) fails Mistake {
+    message: "a shot may have 20,000,000 frames at most, and this time is past that",
+    line_number: 9,
+  }
+}

@@ -33,6 +33,23 @@ expect_text err 'wrote 48 frames'
 [ "$(ls frames | wc -l)" -eq 48 ]
 [ "$(wc -c < frames/frame-00047.ppm)" -eq $((15 + 960 * 540 * 3)) ]
 
+# This is the longest shot, and then one with a frame more.
+cat > long.scene <<'END'
+fps 25
+shutter 180 deg
+wheel rear 12 spokes circumference 3 m
+at 0 s speed 6 m/s
+at 800000 s speed 6 m/s
+END
+expect_exit 0 "$PROGRAM" long.scene --out last --first 19999999
+expect_text out 'Misleading frames: rear 20000000.'
+[ -f last/frame-19999999.ppm ]
+
+echo 'at 800000.04 s speed 6 m/s' >> long.scene
+expect_exit 1 "$PROGRAM" long.scene
+expect_text err 'long.scene:6: a shot may have 20,000,000 frames at most'
+[ ! -s out ]
+
 expect_exit 2 "$PROGRAM" missing
 expect_text err 'no such file or folder'
 
