@@ -471,3 +471,15 @@ test "a shot that's too long is refused at the first cue past the limit" with sc
       == CommandResult { exit_code: 1, stderr: "wheels: scene:6: {too_long}\n" }
   })
 }
+
+const too_many_digits = "a number has too many digits to keep exact"
+
+test "a shutter time that's too long to multiply by the frame rate is named" with scenarios {
+  text = one_wheel("at 0 s speed 6.25 m/s\nat 1 s speed 6.25 m/s")
+    .replace("fps 24", "fps 23.976023976024")
+    .replace("1/48", "0.0208333333333333")
+  with_scene(text, () => {
+    expect run_command("scene")
+      == CommandResult { exit_code: 1, stderr: "wheels: scene:2: {too_many_digits}\n" }
+  })
+}
