@@ -483,3 +483,78 @@ test "a shutter time that's too long to multiply by the frame rate is named" wit
       == CommandResult { exit_code: 1, stderr: "wheels: scene:2: {too_many_digits}\n" }
   })
 }
+
+const short_lines: List<Text> = [
+  "fps 24",
+  "shutter 0.02 s",
+  "wheel rear 12 spokes diameter 37 in",
+  "at 0 s speed 13 mph",
+  "at 0.1 s speed 13.5 mph",
+  "limit speed 1%",
+  "",
+]
+
+// Each replaces one of those lines, with more digits in place of the *.
+table LongLine  | line_number: Int | pattern: Str {
+  fps           | 1                | "fps 23.9*"
+  seconds       | 2                | "shutter 0.02* s"
+  milliseconds  | 2                | "shutter 20.* ms"
+  degrees       | 2                | "shutter 172.* deg"
+  diameter      | 3                | "wheel rear 12 spokes diameter 37.* in"
+  fine_start    | 4                | "at 0 s speed 0.* mph"
+  odd_start     | 4                | "at 0 s speed 1/1* mph"
+  fast_start    | 4                | "at 0 s speed 920* mph"
+  time          | 5                | "at 0.1* s speed 13.5 mph"
+  fine_end      | 5                | "at 0.1 s speed 13.* mph"
+  odd_end       | 5                | "at 0.1 s speed 1/1* mph"
+  fast_end      | 5                | "at 0.1 s speed 920* mph"
+  speed_limit   | 6                | "limit speed 1.*%"
+  limit_seconds | 7                | "limit shutter 0.022* s"
+  limit_degrees | 7                | "limit shutter 190.* deg"
+}
+
+// The frame rate multiplies each time, and the speeds are brought to a common denominator.
+fn LongLine.multiplies(self, other: LongLine) -> Bool {
+  self is :fps and other is :seconds | :milliseconds | :time | :limit_seconds
+    or @line_number == 4 and other is :fine_end | :odd_end | :fast_end
+}
+
+type Places = Int where 6 <= it <= 18
+
+data Change { line: LongLine, places: Places, noise: u64 }
+
+// Returns the line that the command names, or none if it prints its report.
+fn refused_line(changes: [Change]) -> Int? {
+  var lines = short_lines
+  for change in changes {
+    digits = "{change.noise}".pad_start(18, '7').last_bytes(change.places)
+    lines[change.line.line_number - 1] = change.line.pattern.replace("*", digits)
+  }
+
+  write_file("scene", lines.join("\n"))
+  result = run_command("scene")
+  if result.exit_code == 0 { return none }
+
+  expect (result.exit_code, result.stdout) == (1, "")
+  named = changes
+    .map(change => change.line.line_number)
+    .filter(number => result.stderr == "wheels: scene:{number}: {too_many_digits}\n")
+  named.first() else panic("no long number is named by {result.stderr}")
+}
+
+test "every refusal for too many digits names a number that has to be shortened" (
+  first: Change,
+  second: Change,
+) with scenarios {
+  if first.line.line_number == second.line.line_number { return }
+
+  with_scene("", () => {
+    if refused_line([first, second]) is some(number) {
+      // Of two that are multiplied, either will do. Otherwise it has to be too long by itself.
+      named = if number == first.line.line_number { first } else { second }
+      expect first.line.multiplies(second.line)
+        or second.line.multiplies(first.line)
+        or refused_line([named]) == number
+    }
+  })
+}
