@@ -1,5 +1,5 @@
 // The speeds and shutters that a suggestion may choose from. This is where the limits are kept.
-import ./fraction { Fraction, Natural, TooManyDigits }
+import ./fraction { Fraction, Natural }
 import ./scene { Percent }
 import ./shot { Shutter }
 
@@ -47,33 +47,32 @@ pub spec fn offers(choices: [SpeedChoice], speed: Int) -> Bool {
   any choice in choices { choice.speed == speed }
 }
 
+// Whether every speed within the limit fits in an Int.
+pub fn has_room(original: Natural, limit: Percent) -> Bool {
+  original.checked_add(furthest_change(original, limit)) is not none
+}
+
+fn furthest_change(original: Natural, limit: Percent) -> Int {
+  Int(i128(original) * limit.top / (100 * i128(limit.bottom)))
+}
+
 // Returns the original speed, and then those every 0.5% below and above it, as far as the limit
 // itself.
 pub fn speeds_near(original: Natural, limit: Percent) -> List<SpeedChoice> {
-  claim if succeeds {
-    every choice in result { is_within(choice.speed, original, limit) }
-  }
+  require has_room(original, limit)
+
+  claim every choice in result { is_within(choice.speed, original, limit) }
 
   // The original comes first, and is the only choice that takes no effort.
-  claim if succeeds {
-    result.size > 0
-      and result[0].speed == original
-      and every at, choice in result { (choice.effort == 0) == (at == 0) }
+  claim result.size > 0, result[0].speed == original
+  claim every at, choice in result { (choice.effort == 0) == (at == 0) }
+
+  claim every choice in result { (choice.speed == 0) == (original == 0) }
+  claim every speed: Natural {
+    if is_speed_tried(speed, original, limit) { offers(result, speed) }
   }
 
-  claim if succeeds {
-    every choice in result { (choice.speed == 0) == (original == 0) }
-  }
-
-  claim if succeeds {
-    every speed: Natural {
-      if is_speed_tried(speed, original, limit) { offers(result, speed) }
-    }
-  }
-
-  reach = Int(i128(original) * limit.top / (100 * i128(limit.bottom)))
-  if original.checked_add(reach) is none { fail TooManyDigits {} }
-
+  reach = furthest_change(original, limit)
   var choices: List<SpeedChoice> = [SpeedChoice { speed: original, effort: 0 }], last_change = 0
   for next in 1..speed_notches + 1 {
     invariant offers(choices, original - last_change), offers(choices, original + last_change)

@@ -13,6 +13,8 @@ import ./wide { Wide }
 const largest_readable_bottom = 1000
 
 pub fn write(given: Scene, suggested: Shot) -> Text {
+  claim succeeds
+
   original = given.shot
   frames = original.frame_count().with_noun("frame", "frames")
   shutter = shutter_text(original.shutter, original.fps)
@@ -76,13 +78,19 @@ fn change_text(before: Int, after: Int) -> Text {
 fn shutter_text(shutter: Shutter, fps: Fraction) -> Text {
   about_degrees = "(about {(360.0 * shutter.to_float()).to_fixed(2)} deg)"
 
-  // A shutter that was written in one of the two ways may have too many digits in the other.
-  degrees = shutter.times(Fraction(360)) catch TooManyDigits(_) {
-    return "{shutter.over(fps).exact_text()} s {about_degrees}"
-  }
-
   // Cameras give a shutter time as one over a number.
   about_time = "(about 1/{(fps.to_float() / shutter.to_float()).to_fixed(2)} s)"
+
+  // A shutter that was written in one of the two ways may have too many digits in the other, and
+  // the default limit may in both.
+  degrees = shutter.times(Fraction(360)) catch TooManyDigits(_) {
+    seconds = shutter.over(fps) catch TooManyDigits(_) {
+      return "{360 * i128(shutter.top)}/{shutter.bottom} deg {about_time}"
+    }
+
+    return "{seconds.exact_text()} s {about_degrees}"
+  }
+
   per_second = fps.over(shutter) catch TooManyDigits(_) {
     return "{degrees.exact_text()} deg {about_time}"
   }

@@ -8,6 +8,7 @@ fn write_in_little_memory(filmed: Shot) -> Text {
     shot: filmed,
     limits: Limits { speed: Fraction(0), shutter: filmed.shutter },
     speed_unit: :meters_per_second,
+    ticks_per_unit: 1000,
   }
 
   limits = tasks.Limits { memory: 50_000 + 4 * filmed.frame_count() }
@@ -46,4 +47,16 @@ test "a scene that can be read can be reported" (places: [Places; 2], noise: [u6
   given = scene.parse(text) catch fraction.TooManyDigits(_) { return }
   expect write(given, Shot { ..given.shot, shutter: given.limits.shutter })
     .contains("\nOpen the shutter to ")
+}
+
+test "a default shutter limit that's too long as both an angle and a time is still exact" {
+  given = scene.parse("""
+    fps 24
+    shutter 5000000000000000003/25000000000000000 deg
+    wheel rear 12 spokes circumference 3 m
+    at 0 s speed 5 m/s
+    at 0.1 s speed 5 m/s
+    """)
+  expect write(given, given.shot)
+    .contains(" up to 1800000000000000001080/6000000000000000000 deg (about 1/28.80 s)\n")
 }

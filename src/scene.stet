@@ -1,4 +1,5 @@
 // Reads a scene file: a shot, and the limits on changing it. README.md describes the format.
+import ./choices
 import ./fraction { Fraction, Natural, Positive, TooManyDigits }
 import ./shot { AboveZero, Cue, Shot, Shutter, Wheel }
 import ./words { Mistake, Quantity, Unit, Words }
@@ -10,12 +11,11 @@ pub data Limits {
   shutter: Shutter,  // the longest allowed. The shortest is the shot's own.
 }
 
-pub data Scene { shot: Shot, limits: Limits, speed_unit: Unit }
+pub data Scene { shot: Shot, limits: Limits, speed_unit: Unit, ticks_per_unit: Positive }
 
 // Returns a cue's speed as it would be written in this scene.
 pub fn Scene.speed_text(self, ticks: Natural) -> Text {
-  amount = @shot.tick.over(@speed_unit.size()).times(Fraction(ticks))
-  "{amount.exact_text()} {@speed_unit.symbol}"
+  "{Fraction(ticks, @ticks_per_unit).exact_text()} {@speed_unit.symbol}"
 }
 
 // A circle's exact size is no fraction. This is within one part in ten million.
@@ -176,7 +176,9 @@ fn Draft.finish(self) -> Scene {
     shutter: @longest_shutter(filmed),
   }
 
-  Scene { shot: filmed, limits, speed_unit }
+  if not cues.all(cue => choices.has_room(cue.speed, limits.speed)) { fail TooManyDigits {} }
+
+  Scene { shot: filmed, limits, speed_unit, ticks_per_unit: per_unit }
 }
 
 fn missing(what: Str, example: Str) -> Mistake {

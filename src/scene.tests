@@ -30,6 +30,7 @@ test "every kind of line is read" {
     },
     limits: Limits { speed: Fraction(15, 2), shutter: Fraction(2, 3) },
     speed_unit: :kilometers_per_hour,
+    ticks_per_unit: 3000,
   }
 }
 

@@ -4,7 +4,7 @@ part proofs/plans, proofs/routes
 
 import parallel
 import ./choices { ShutterChoice, SpeedChoice, is_between, is_within }
-import ./fraction { Natural, TooManyDigits }
+import ./fraction { Natural }
 import ./ideal { Ramp, Turn, ramp_of }
 import ./look { Band, Look }
 import ./motion { Motion }
@@ -51,42 +51,32 @@ spec fn is_tried(other: Shot, original: Shot, limits: Limits) -> Bool {
 pub fn suggest(original: Shot, limits: Limits) -> Shot {
   require original.shutter.is_at_most(limits.shutter)
 
-  claim if succeeds {
-    result.wheels == original.wheels
-      and result.fps == original.fps
-      and result.tick == original.tick
-      and result.cues.size == original.cues.size
-  }
+  claim succeeds
+  claim result.wheels == original.wheels
+    and result.fps == original.fps
+    and result.tick == original.tick
+    and result.cues.size == original.cues.size
 
-  claim if succeeds { is_between(original.shutter, result.shutter, limits.shutter) }
-  claim if succeeds {
-    every at in 0..original.cues.size {
-      result.cues[at].frame == original.cues[at].frame
-        and is_within(result.cues[at].speed, original.cues[at].speed, limits.speed)
-    }
+  claim is_between(original.shutter, result.shutter, limits.shutter)
+  claim every at in 0..original.cues.size {
+    result.cues[at].frame == original.cues[at].frame
+      and is_within(result.cues[at].speed, original.cues[at].speed, limits.speed)
   }
 
   // Nothing is changed unless that leaves fewer misleading frames, so a good shot is left alone.
-  claim if succeeds {
-    result == original or ideal.misleading_frames(result) < ideal.misleading_frames(original)
-  }
+  claim result == original or ideal.misleading_frames(result) < ideal.misleading_frames(original)
+  claim if ideal.misleading_frames(original) == 0 { result == original }
 
-  claim if succeeds and ideal.misleading_frames(original) == 0 { result == original }
-
-  claim if succeeds {
-    every other: Shot {
-      if is_tried(other, original, limits) {
-        ideal.misleading_frames(result) <= ideal.misleading_frames(other)
-      }
+  claim every other: Shot {
+    if is_tried(other, original, limits) {
+      ideal.misleading_frames(result) <= ideal.misleading_frames(other)
     }
   }
 
   // A steady speed stays steady, a stop stays a stop, and a wagon that moves keeps moving.
-  claim if succeeds { keeps_steady(result, original) }
-  claim if succeeds {
-    every at in 0..original.cues.size {
-      (result.cues[at].speed == 0) == (original.cues[at].speed == 0)
-    }
+  claim keeps_steady(result, original)
+  claim every at in 0..original.cues.size {
+    (result.cues[at].speed == 0) == (original.cues[at].speed == 0)
   }
 
   speeds = original.cues.map(cue => choices.speeds_near(cue.speed, limits.speed))
@@ -135,7 +125,7 @@ fn best_plan(original: Shot, shutter: ShutterChoice, speeds: [List<SpeedChoice>]
   }
 
   spec search = Search { original, shutter, speeds }
-  claim if succeeds { search.is_best(result) }
+  claim search.is_best(result)
 
   motions =
     original.wheels.map(wheel => Motion { ..Motion(original, wheel), shutter: shutter.shutter })
@@ -189,7 +179,7 @@ fn extend_routes(
     leg.first_speed != leg.last_speed or starts.size == ends.size
 
   spec stage = Stage { views: views_of(motions), ramp: ramp_of(leg), starts, ends }
-  claim if succeeds { result.size == ends.size and stage.extends(routes, result) }
+  claim result.size == ends.size and stage.extends(routes, result)
 
   // A steady speed stays steady. Both its cues have the same list of choices.
   is_steady = leg.first_speed == leg.last_speed
@@ -212,7 +202,7 @@ fn extend_routes(
       if best is some(route) and route.cost <= cost { continue }  // The leg can only add to it.
 
       tried = Leg { ..leg, first_speed: starts[previous].speed, last_speed: end.speed }
-      cost.misleading = add_counts(cost.misleading, count_for_all(motions, tried))
+      cost.misleading += count_for_all(motions, tried)
       if best is some(route) and route.cost <= cost { continue }
       best = Route { cost, previous }
     }
@@ -224,15 +214,12 @@ fn extend_routes(
 }
 
 fn count_for_all(motions: [Motion], leg: Leg) -> Int {
-  claim if succeeds { result == misleading_in(views_of(motions), ramp_of(leg)) }
+  claim result == misleading_in(views_of(motions), ramp_of(leg))
 
   var count = 0
-  for wheel in motions { count = add_counts(count, count_misleading(wheel, leg)) }
+  for wheel in motions { count += count_misleading(wheel, leg) }
   count
 }
-
-// One wheel's count always fits, since the shot's frames do. The total of several may not.
-fn add_counts(a: Int, b: Int) -> Int { a.checked_add(b) else fail TooManyDigits {} }
 
 // A frame of a leg, with its look, the whole spokes in its advance and the band of its smear. The
 // speed only goes one way in a leg, so if two frames agree on those, then so do all the frames
