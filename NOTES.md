@@ -9,7 +9,7 @@ None.
 3. A suggestion stays within my limits, and changes nothing but speeds and the shutter.
 4. A suggestion never has more misleading frames than my shot, over all the wheels, and a shot that looks right is left alone.
 5. The frames show what the report says: a frozen wheel stands still, a backward one slips back, and a blurred one shows no more than a faint trace of its spokes.
-6. A scene that can't be worked out exactly is refused with the reason, and never guessed at.
+6. A scene that can't be worked out exactly is refused with the reason and the line of a number to shorten, and never guessed at.
 
 ## Other rules
 - A frame's look is about the turn from that frame to the next, and frames count from 0.
@@ -17,6 +17,8 @@ None.
 - The margin is 1/20 of a spoke, so a wheel that nearly freezes, or nearly reverses, is misleading too.
 - A spoke is where it is when the shutter opens, in both the report and rule 5. So just before a jump in speed, the middle of even a frozen wheel's smear can shift.
 - Pi is 355/113. A circumference is used as it's written.
+- If a time and the frame rate have too many digits together, the line of the longer is named, or the time's if they're as long. If the speeds do, it's the finest speed's, or that of one that's huge.
+- A time that has too many digits even to be read is refused for that, and not for the shot's length.
 - Speeds can't be negative, so a wagon that backs up is entered by its speed alone.
 - A suggestion keeps a stop a stop, and a steady speed steady. A moving wagon never stops, since the speed limit has to be below 100%.
 - A shutter limit below the scene's own shutter is refused.

@@ -70,6 +70,8 @@ pub fn Fraction.rounded(self) -> Natural {
   Int((2 * i128(@top) + @bottom) / (2 * i128(@bottom)))
 }
 
+pub fn Fraction.digit_count(self) -> Int { "{@top}{@bottom}".size }
+
 pub fn Fraction.to_float(self) -> F64 { F64(@top) / F64(@bottom) }
 
 // Returns text that `parse` reads back exactly: a decimal if a short one is exact, or else "1/48".

@@ -5,7 +5,7 @@ import cli
 import io
 import parallel
 import system
-import ./fraction { Natural, TooManyDigits }
+import ./fraction { Natural }
 import ./panel { Panel }
 import ./report
 import ./scene
@@ -107,9 +107,6 @@ fn main() -> u8 {
     failure = match e {
       Failure(other) => other
       Mistake(mistake) => wrong_scene(options.scene, mistake)
-      TooManyDigits(_) => wrong_scene(options.scene, Mistake {
-        message: "its numbers have too many digits to work with exactly",
-      })
     }
 
     return io.report(failure.problem.exit_code, "wheels: {system.unquoted_line(failure.message)}")

@@ -332,7 +332,7 @@ test "a scene of long numbers is worked out, or refused if it can't be read exac
     write_file("scene", text.replace("172.8 deg", "0.0208333333333333 s"))
     expect run_command("scene") == CommandResult {
       exit_code: 1,
-      stderr: "wheels: scene: its numbers have too many digits to work with exactly\n",
+      stderr: "wheels: scene:2: a number has too many digits to keep exact\n",
     }
   })
 }
@@ -497,7 +497,7 @@ const short_lines: List<Text> = [
 // Each replaces one of those lines, with more digits in place of the *.
 table LongLine  | line_number: Int | pattern: Str {
   fps           | 1                | "fps 23.9*"
-  seconds       | 2                | "shutter 0.02* s"
+  seconds       | 2                | "shutter 0.020* s"
   milliseconds  | 2                | "shutter 20.* ms"
   degrees       | 2                | "shutter 172.* deg"
   diameter      | 3                | "wheel rear 12 spokes diameter 37.* in"

@@ -44,7 +44,11 @@ test "a scene that can be read can be reported" (places: [Places; 2], noise: [u6
     at 0 s speed 5 m/s
     at 0.1 s speed 5 m/s
     """
-  given = scene.parse(text) catch fraction.TooManyDigits(_) { return }
+  given = scene.parse(text) catch mistake {
+    expect mistake.message == "a number has too many digits to keep exact"
+    return
+  }
+
   expect write(given, Shot { ..given.shot, shutter: given.limits.shutter })
     .contains("\nOpen the shutter to ")
 }

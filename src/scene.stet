@@ -29,6 +29,8 @@ const default_shutter_growth = Fraction { top: 3, bottom: 2 }
 // Suggested speeds can be this much finer than the unit, or more if the scene's own are.
 const least_ticks_per_unit = 1000
 
+data FpsLine { rate: AboveZero, line_number: Int }
+
 // A shutter as it was written. It takes the frame rate, which may come later, to check it.
 data ShutterLine { length: Quantity, line_number: Int }
 
@@ -36,7 +38,7 @@ data CueLine { seconds: Fraction, speed: Quantity, line_number: Int }
 
 // What the lines so far have said.
 data Draft {
-  fps: AboveZero? = none,
+  fps: FpsLine? = none,
   shutter: ShutterLine? = none,
   wheels: List<Wheel> = [],
   cues: List<CueLine> = [],
@@ -44,7 +46,8 @@ data Draft {
   shutter_limit: ShutterLine? = none,
 }
 
-pub fn parse(text: Str) -> Scene {
+// Only a Mistake gets out, so every refusal for too many digits has been given its line.
+pub fn parse(text: Str) -> Scene fails Mistake {
   claim if succeeds { result.shot.frame_count() <= 20_000_000 }
 
   var draft = Draft {}
@@ -53,10 +56,7 @@ pub fn parse(text: Str) -> Scene {
     draft.read(Words(line), line_number) catch e {
       fail match e {
         Mistake(mistake) => Mistake { ..mistake, line_number }
-        TooManyDigits(_) => Mistake {
-          message: "a number has too many digits to keep exact",
-          line_number,
-        }
+        TooManyDigits(_) => too_many_digits(line_number)
       }
     }
   }
@@ -64,11 +64,15 @@ pub fn parse(text: Str) -> Scene {
   draft.finish()
 }
 
+fn too_many_digits(line_number: Int) -> Mistake {
+  Mistake { message: "a number has too many digits to keep exact", line_number }
+}
+
 fn Draft.read(edit self, take words: Words, line_number: Int) {
   if words.is_empty() { return }
 
   match words.keyword(["fps", "shutter", "wheel", "at", "limit"])[..] {
-    "fps" => set_once(edit @fps, "fps", above_zero(words.number(), "fps"))
+    "fps" => set_once(edit @fps, "fps", read_fps(edit words, line_number))
     "shutter" => set_once(edit @shutter, "shutter", read_shutter(edit words, line_number))
     "wheel" => @add_wheel(read_wheel(edit words))
     "at" => @add_cue(read_cue(edit words, line_number))
@@ -89,6 +93,10 @@ fn set_once<T>(edit setting: T?, name: Str, take value: T) {
 
 fn above_zero(number: Fraction, name: Str) -> AboveZero {
   AboveZero.of(number) else fail Mistake { message: "{name} has to be above 0" }
+}
+
+fn read_fps(edit words: Words, line_number: Int) -> FpsLine {
+  FpsLine { rate: above_zero(words.number(), "fps"), line_number }
 }
 
 fn read_shutter(edit words: Words, line_number: Int) -> ShutterLine {
@@ -158,26 +166,26 @@ fn Draft.finish(self) -> Scene {
     fail missing("a speed at its start and at its end", "at 0 s speed 20 km/h")
   }
 
-  per_unit = ticks_per_unit(@cues)
-  cues = @cues.map(cue => Cue {
-    frame: cue.frame(fps),
-    speed: cue.speed.amount.times(Fraction(per_unit)).top,
-  })
-
   speed_unit = @cues[0].speed.unit
-  tick = speed_unit.size().over(Fraction(per_unit))
-  filmed = Shot { wheels: @wheels, fps, shutter: shutter_line.part_of_frame(fps), tick, cues }
+  per_unit = ticks_per_unit(@cues) catch TooManyDigits(_) { fail @too_fine() }
+  tick = speed_unit.size().over(Fraction(per_unit)) catch TooManyDigits(_) { fail @too_fine() }
+  speed_limit = @speed_limit else default_speed_limit
+  var cues = List<Cue>()
+  for cue in @cues {
+    cues.push(Cue { frame: cue.frame(fps), speed: @ticks(cue, per_unit, speed_limit) })
+  }
+
+  shutter = shutter_line.part_of_frame(fps)
+  filmed = Shot { wheels: @wheels, fps: fps.rate, shutter, tick, cues }
   if filmed.frame_count() == 0 {
     fail Mistake { message: "the schedule is shorter than a frame" }
   }
 
-  limits = Limits {
-    speed: @speed_limit else default_speed_limit,
-    shutter: @longest_shutter(filmed),
+  longest = @longest_shutter(shutter, fps) catch TooManyDigits(_) {
+    fail shutter_line.too_long(fps)
   }
 
-  if not cues.all(cue => choices.has_room(cue.speed, limits.speed)) { fail TooManyDigits {} }
-
+  limits = Limits { speed: speed_limit, shutter: longest }
   Scene { shot: filmed, limits, speed_unit, ticks_per_unit: per_unit }
 }
 
@@ -185,12 +193,17 @@ fn missing(what: Str, example: Str) -> Mistake {
   Mistake { message: "the scene needs {what}, on a line such as '{example}'" }
 }
 
+// A time is too long to multiply by the frame rate. It's the longer of the two that's named.
+fn FpsLine.too_long_with(self, time: Fraction, line_number: Int) -> Mistake {
+  too_many_digits(if @rate.digit_count() > time.digit_count() { @line_number } else { line_number })
+}
+
 // Returns the frame that's nearest to the cue's time.
-fn CueLine.frame(self, fps: AboveZero) -> Natural {
+fn CueLine.frame(self, fps: FpsLine) -> Natural {
   claim if succeeds { result <= max_frames }
 
   // This comes first, since a time that's far past the limit may also be too long to multiply.
-  half_frames = 2 * i128(@seconds.top) * fps.top / (i128(@seconds.bottom) * fps.bottom)
+  half_frames = 2 * i128(@seconds.top) * fps.rate.top / (i128(@seconds.bottom) * fps.rate.bottom)
   if half_frames > 2 * max_frames {
     fail Mistake {
       message: "a shot may have {max_frames.with_commas()} frames at most, and this time is past that",
@@ -198,8 +211,15 @@ fn CueLine.frame(self, fps: AboveZero) -> Natural {
     }
   }
 
-  frames = @seconds.times(fps)
-  proof stays_under_the_limit(frames, @seconds.top * fps.top, @seconds.bottom * fps.bottom)
+  frames = @seconds.times(fps.rate) catch TooManyDigits(_) {
+    fail fps.too_long_with(@seconds, @line_number)
+  }
+
+  proof stays_under_the_limit(
+    frames,
+    @seconds.top * fps.rate.top,
+    @seconds.bottom * fps.rate.bottom,
+  )
   frames.rounded()
 }
 
@@ -223,21 +243,54 @@ fn ticks_per_unit(cues: [CueLine]) -> Positive {
   common
 }
 
-fn ShutterLine.part_of_frame(self, fps: AboveZero) -> Shutter {
-  per_frame = if @length.unit.kind is :angle { Fraction(1, 360) } else { fps }
-  Shutter.of(@length.in_base_units().times(per_frame)) else fail Mistake {
+// Names the speed that does the most to make the common denominator large.
+fn Draft.too_fine(self) -> Mistake {
+  finest = @cues.max_by(cue => {
+    bottom = cue.speed.amount.bottom
+    bottom / bottom.gcd(least_ticks_per_unit)
+  })
+
+  too_many_digits(finest?.line_number else panic("a scene has cues"))
+}
+
+// Returns a cue's speed in ticks, with room for the search to add to it.
+fn Draft.ticks(self, cue: CueLine, per_unit: Positive, limit: Percent) -> Natural {
+  ticks = cue.speed.amount.times(Fraction(per_unit)) catch TooManyDigits(_) {
+    fail @too_many_ticks(cue, per_unit)
+  }
+
+  if not choices.has_room(ticks.top, limit) { fail @too_many_ticks(cue, per_unit) }
+  ticks.top
+}
+
+// Either this speed is huge, or a finer one has made the ticks tiny. The larger factor is named.
+fn Draft.too_many_ticks(self, cue: CueLine, per_unit: Positive) -> Mistake {
+  if cue.speed.amount.is_at_most(Fraction(per_unit, least_ticks_per_unit)) { return @too_fine() }
+  too_many_digits(cue.line_number)
+}
+
+fn ShutterLine.too_long(self, fps: FpsLine) -> Mistake {
+  if @length.unit.kind is :angle { return too_many_digits(@line_number) }
+  fps.too_long_with(@length.amount, @line_number)
+}
+
+fn ShutterLine.part_of_frame(self, fps: FpsLine) -> Shutter {
+  per_frame = if @length.unit.kind is :angle { Fraction(1, 360) } else { fps.rate }
+  length = @length.in_base_units() catch TooManyDigits(_) { fail too_many_digits(@line_number) }
+  open = length.times(per_frame) catch TooManyDigits(_) { fail @too_long(fps) }
+  Shutter.of(open) else fail Mistake {
     message: "a shutter has to open, and for no longer than a frame (360 deg)",
     line_number: @line_number,
   }
 }
 
-fn Draft.longest_shutter(self, filmed: Shot) -> Shutter {
+fn Draft.longest_shutter(self, shutter: Shutter, fps: FpsLine) -> Shutter {
   line = @shutter_limit else {
-    return Shutter.of(filmed.shutter.times(default_shutter_growth)) else Fraction(1)
+    return Shutter.of(shutter.times(default_shutter_growth)) else Fraction(1)
   }
 
-  longest = line.part_of_frame(filmed.fps)
-  if not filmed.shutter.is_at_most(longest) {
+  longest = line.part_of_frame(fps)
+  if not shutter.is_at_most(longest) {
     fail Mistake {
       message: "the shutter is already longer than this limit",
       line_number: line.line_number,

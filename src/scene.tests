@@ -73,6 +73,40 @@ test "a mistake on a line is refused with its number" {
     == "2: a shutter has to open, and for no longer than a frame (360 deg)"
 }
 
+test "of two numbers that are too long together, the longer is named" {
+  (fps, before, after, line_number) = each(
+    ("23.976023976024", "1/48 s", "0.0208333333333333 s", 2),
+    ("23.976023976023978", "1/48 s", "0.02083 s", 3),
+    ("23.976023976024", "240 deg", "0.0277777777777777 s", 11),
+    ("23.976023976023978", "240 deg", "0.02777 s", 3),
+    ("29.97", "1.03 s", "1.030000000000000001 s", 9),
+    ("23.976023976023978", "1.03 s", "1001 s", 3),
+  )
+
+  expect parse(sample.replace("fps 24", "fps {fps}").replace(before, after)) fails Mistake {
+    message: "a number has too many digits to keep exact",
+    line_number,
+  }
+}
+
+test "a speed that's too fine or too fast is named, wherever the trouble shows" {
+  too_long = "a number has too many digits to keep exact"
+  expect complaint("speed 0 km", "speed {each("1/999999999999989", "0.000000000000000001")} km")
+    == "7: {too_long}"
+  expect complaint("speed 0 km", "speed 1/99999999999989 km") == "7: {too_long}"
+
+  // The first of these fits in ticks, but not with 7.5% added.
+  expect complaint("21.6", each("3000000000000000", "4000000000000000")) == "8: {too_long}"
+}
+
+test "a shutter that's too long to work out the default limit from is named" {
+  text = sample
+    .replace("limit", "#")
+    .replace("1/48 s", "1/7000000000000000001 s")
+    .replace("fps 24", "fps 25")
+  expect parse(text) fails Mistake { line_number: 2, .. }
+}
+
 test "a scene that lacks something says what" {
   expect complaint("fps", "#") == "the scene needs a frame rate, on a line such as 'fps 24'"
   expect complaint("shutter 1", "#").starts_with("the scene needs a shutter time")

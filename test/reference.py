@@ -120,7 +120,9 @@ def check(rng, leg_seconds, nudge=0, is_measured=False, is_fast=False):
         file.write("\n".join(lines))
     run = subprocess.run([os.environ["PROGRAM"], "scene"], capture_output=True, text=True)
     context = "\n".join(lines + [run.stdout, run.stderr])
-    if nudge and run.returncode == 1 and "too many digits" in run.stderr and not run.stdout:
+    refusal = re.search(r"scene:(\d+): .*too many digits", run.stderr)
+    if nudge and run.returncode == 1 and refusal and not run.stdout:
+        assert re.search(r"\d{10}", lines[int(refusal[1]) - 1]), context
         return False
     assert run.returncode == 0, context
 
