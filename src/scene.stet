@@ -229,7 +229,6 @@ proof fn stays_under_the_limit(frames: Fraction, top: Int, bottom: Int) {
   claim 2 * frames.top < (2 * max_frames + 1) * frames.bottom
 
   prove 2 * top < (2 * max_frames + 1) * bottom
-  prove 2 * top * frames.bottom < (2 * max_frames + 1) * bottom * frames.bottom
 }
 
 // Returns a common denominator for all of the speeds.
