@@ -5,11 +5,13 @@ None.
 
 ## Rules that must always hold
 1. A wheel that advances a whole number of spokes per frame is reported as frozen, however blurred it is, and no rounding changes which way a wheel is said to turn.
-2. Every misleading frame is in a listed stretch, before the suggestion and after it, and no other frame is. The suggestion has the fewest of them that the search's steps allow, also on a ramp that goes in and out of blur.
+2. Every misleading frame is in a listed stretch, before the suggestion and after it, and no other frame is. The suggestion has the lowest score that the search's steps allow, also on a ramp that goes in and out of blur. A misleading frame scores 2 and one at risk 1, so without a drift that's the fewest misleading frames.
 3. A suggestion stays within my limits, and changes nothing but speeds and the shutter.
-4. A suggestion never has more misleading frames than my shot, over all the wheels, and a shot that looks right is left alone.
+4. A suggestion is either my own shot or has a lower score, over all the wheels. If my shot has no misleading frame, neither has the suggestion, and if none is at risk either, it's left alone.
 5. The frames show what the report says: a frozen wheel stands still, a backward one slips back, and a blurred one shows no more than a faint trace of its spokes.
 6. A scene that can't be worked out exactly is refused with the reason and the line of a number to shorten, and never guessed at.
+7. With a drift, a frame that's listed as neither misleading nor at risk looks right at every speed within the drift, and each one at risk really can mislead.
+8. No steady speed from a row's slowest to its fastest, under SAFE SPEEDS, misleads on any wheel.
 
 ## Other rules
 - A frame's look is about the turn from that frame to the next, and frames count from 0.
@@ -27,5 +29,9 @@ None.
 - Only the total counts, so a suggestion may spoil a few frames, or one wheel, to cure more. Those are listed too.
 - Cues keep their times, so a change of speed also changes how far the wagon goes.
 - Suggested speeds are printed exactly, in thousandths of the scene's unit, or finer if its own speeds are. So a limit that falls between two isn't quite reached.
+- A drift of 0% is still a drift. Nothing is at risk, but the report has AT RISK and SAFE SPEEDS.
+- A run of frames at risk goes on across cues and jumps, and whatever its frames look like as planned.
+- SAFE SPEEDS goes by the suggested speeds, so a ramp whose two ends are moved to the same speed gets a row.
+- In a frame's label, a wheel's name is cut to 24 bytes, or to 21 beside "at risk".
 - Wheels are drawn from left to right in the scene's order, to scale, and roll to the right. Their names have to differ.
 - Frames of the same name are replaced. Other frames in the folder are kept, with a warning.
