@@ -1,7 +1,6 @@
 // The speeds and shutters that a suggestion may choose from. This is where the limits are kept.
 import ./fraction { Fraction, Natural }
-import ./scene { Percent }
-import ./shot { Shutter }
+import ./shot { Percent, Shutter }
 
 // Effort measures how large a change is. One unit is a millionth of one cue's speed, and even the
 // least change takes one.

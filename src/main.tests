@@ -316,6 +316,13 @@ test "a wrong scene exits with 1, and one that can't be read with 2" with scenar
   })
 }
 
+test "a drift of 100% is a mistake in the scene" with scenarios {
+  with_scene(one_wheel("drift 100%\nat 0 s speed 7 m/s\nat 1 s speed 7 m/s"), () => {
+    expect run_command("scene")
+      == CommandResult { exit_code: 1, stderr: "wheels: scene:4: the drift has to be below 100%\n" }
+  })
+}
+
 test "a scene of long numbers is worked out, or refused if it can't be read exactly"
     with scenarios {
   text = """

@@ -1,10 +1,8 @@
 // Reads a scene file: a shot, and the limits on changing it. README.md describes the format.
 import ./choices
 import ./fraction { Fraction, Natural, Positive, TooManyDigits }
-import ./shot { AboveZero, Cue, Shot, Shutter, Wheel }
+import ./shot { AboveZero, Cue, Percent, Shot, Shutter, Wheel }
 import ./words { Mistake, Quantity, Unit, Words }
-
-pub type Percent = Fraction where it.top / it.bottom < 100
 
 pub data Limits {
   speed: Percent,    // how far each cue's speed may move, either way
@@ -44,6 +42,7 @@ data Draft {
   cues: List<CueLine> = [],
   speed_limit: Percent? = none,
   shutter_limit: ShutterLine? = none,
+  drift: Percent? = none,
 }
 
 // Only a Mistake gets out, so every refusal for too many digits has been given its line.
@@ -71,13 +70,14 @@ fn too_many_digits(line_number: Int) -> Mistake {
 fn Draft.read(edit self, take words: Words, line_number: Int) {
   if words.is_empty() { return }
 
-  match words.keyword(["fps", "shutter", "wheel", "at", "limit"])[..] {
+  match words.keyword(["fps", "shutter", "wheel", "at", "limit", "drift"])[..] {
     "fps" => set_once(edit @fps, "fps", read_fps(edit words, line_number))
     "shutter" => set_once(edit @shutter, "shutter", read_shutter(edit words, line_number))
     "wheel" => @add_wheel(read_wheel(edit words))
     "at" => @add_cue(read_cue(edit words, line_number))
+    "drift" => set_once(edit @drift, "drift", read_percent(edit words, "the drift"))
     else => if words.keyword(["speed", "shutter"]) == "speed" {
-      set_once(edit @speed_limit, "limit speed", read_percent(edit words))
+      set_once(edit @speed_limit, "limit speed", read_percent(edit words, "the speed limit"))
     } else {
       set_once(edit @shutter_limit, "limit shutter", read_shutter(edit words, line_number))
     }
@@ -103,9 +103,9 @@ fn read_shutter(edit words: Words, line_number: Int) -> ShutterLine {
   ShutterLine { length: words.quantity([:time, :angle]), line_number }
 }
 
-fn read_percent(edit words: Words) -> Percent {
+fn read_percent(edit words: Words, name: Str) -> Percent {
   Percent.of(words.quantity([:percentage]).amount)
-    else fail Mistake { message: "the speed limit has to be below 100%" }
+    else fail Mistake { message: "{name} has to be below 100%" }
 }
 
 fn read_wheel(edit words: Words) -> Wheel {
@@ -176,7 +176,7 @@ fn Draft.finish(self) -> Scene {
   }
 
   shutter = shutter_line.part_of_frame(fps)
-  filmed = Shot { wheels: @wheels, fps: fps.rate, shutter, tick, cues }
+  filmed = Shot { wheels: @wheels, fps: fps.rate, shutter, tick, cues, drift: @drift }
   if filmed.frame_count() == 0 {
     fail Mistake { message: "the schedule is shorter than a frame" }
   }

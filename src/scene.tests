@@ -10,6 +10,7 @@ const sample = """
   at 1.03 s speed 100/3 km/h
   limit speed 7.5%
   limit shutter 240 deg
+  drift 2.5%
   """
 
 test "every kind of line is read" {
@@ -27,6 +28,7 @@ test "every kind of line is read" {
         Cue { frame: 24, speed: 64_800 },
         Cue { frame: 25, speed: 100_000 },
       ],
+      drift: Fraction(5, 2),
     },
     limits: Limits { speed: Fraction(15, 2), shutter: Fraction(2, 3) },
     speed_unit: :kilometers_per_hour,
@@ -54,7 +56,8 @@ fn complaint(before: Str, after: Str) -> Text {
 }
 
 test "a mistake on a line is refused with its number" {
-  expect complaint("fps", "fsp") == "3: expected fps, shutter, wheel, at or limit, but found 'fsp'"
+  expect complaint("fps", "fsp")
+    == "3: expected fps, shutter, wheel, at, limit or drift, but found 'fsp'"
   expect complaint("fps 24", "fps 0") == "3: fps has to be above 0"
   expect complaint("fps 24", "fps 24 25") == "3: expected the end of the line, but found '25'"
   expect complaint("fps 24", "fps 24\nfps 25") == "4: fps is given twice"
@@ -71,6 +74,19 @@ test "a mistake on a line is refused with its number" {
   expect complaint("240 deg", "179 deg") == "11: the shutter is already longer than this limit"
   expect complaint("1/48 s", each("0 s", "1/23 s", "361 deg"))
     == "2: a shutter has to open, and for no longer than a frame (360 deg)"
+}
+
+test "a drift is from 0 to below 100%, and is given once at most" {
+  expect parse(sample.replace("drift", "#")).shot.drift is none
+  expect parse(sample.replace("2.5%", "0%")).shot.drift == Fraction(0)
+  expect parse(sample.replace("2.5%", "99.99 %")).shot.drift == Fraction(9999, 100)
+  expect complaint("2.5%", each("100%", "250%")) == "12: the drift has to be below 100%"
+  expect complaint("2.5%", "-2%")
+    == "12: expected a number such as 12, 0.75 or 1/48, but found '-2%'"
+  expect complaint("2.5%", "2") == "12: expected a unit (%), but the line ends"
+  expect complaint("2.5%", "2.5%\ndrift 2.5%") == "13: drift is given twice"
+  expect complaint("2.5%", "2.00000000000000000001%")
+    == "12: a number has too many digits to keep exact"
 }
 
 test "of two numbers that are too long together, the longer is named" {

@@ -6,6 +6,8 @@ pub type AboveZero = Fraction where it.top > 0
 // The part of each frame's time for which the shutter is open. One is 360 degrees.
 pub type Shutter = Fraction where 0 < it.top <= it.bottom
 
+pub type Percent = Fraction where it.top / it.bottom < 100
+
 pub data Wheel {
   name: Text,
   spokes: Positive,
@@ -26,6 +28,8 @@ pub data Shot {
   tick: AboveZero,
   // The last one is at the end of the shot, just after its last frame.
   cues: List<Cue>,
+  // How far the real speed may be off, either way.
+  drift: Percent? = none,
 }
   where cues.size >= 2,
     cues[0].frame == 0,
