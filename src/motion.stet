@@ -3,6 +3,7 @@ import ./fraction { Fraction, Natural }
 import ./ideal { Turn, ramp_of }
 import ./look { Look, Spokes }
 import ./shot { Leg, Shot, Shutter, Wheel }
+import ./sweep { Factors, Sweep }
 import ./wide { Wide }
 
 // One wheel as one camera sees it.
@@ -52,6 +53,16 @@ pub fn Motion.smear(self, leg: Leg, step: Natural) -> Spokes {
   claim exact(result) == ideal.smear(@rate(), @shutter, ramp_of(leg), step)
 
   @turn(leg, step, @shutter)
+}
+
+// Returns what this frame would do if its speed were multiplied by each of the factors.
+pub fn Motion.sweep(self, leg: Leg, step: Natural, factors: Factors) -> Sweep {
+  require step < leg.frames
+
+  // This puts the advance over the smear's denominator.
+  advance = @advance(leg, step).parts.times(product(@shutter.bottom, @shutter.bottom))
+  smear = @smear(leg, step)
+  Sweep(advance, smear.parts, smear.per_spoke, factors)
 }
 
 // Returns the turn during the first `part` of a frame. The speed changes evenly, so its average

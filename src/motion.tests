@@ -1,5 +1,6 @@
 import ./samples { wagon, wagon_wheel }
 import ./shot { Cue }
+import ./sweep { Zone }
 
 test "one spoke per frame is frozen, and the speeds on either side of it aren't" {
   expect looks(wagon([(0, 1000), (2, 1000)]), wagon_wheel()) == [:frozen, :frozen]
@@ -93,5 +94,14 @@ test "each frame's position is exactly the last one's plus its advance" (legs: [
       parts: expected.parts.times(advance.per_spoke).plus(advance.parts.times(expected.per_spoke)),
       per_spoke: expected.per_spoke.times(advance.per_spoke),
     }.in_lowest_terms()
+  }
+}
+
+test "with no drift, a frame could take just its own look" (speeds: (u16, u16), open: Small) {
+  filmed = wagon([(0, speeds.0 % 6000), (9, speeds.1 % 6000)], Fraction(open, 40))
+  for step, seen in looks(filmed, wagon_wheel()) {
+    swept =
+      Motion(filmed, wagon_wheel()).sweep(filmed.legs()[0], step, sweep.factors_within(Fraction(0)))
+    for zone in Zone.all { expect swept.could_look(zone) == (zone.look == seen) }
   }
 }
