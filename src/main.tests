@@ -565,3 +565,134 @@ test "every refusal for too many digits names a number that has to be shortened"
     }
   })
 }
+
+fn expect_report(text: Str, report: Str) {
+  with_scene(text, () => {
+    expect run_command("scene") == CommandResult { stdout: report }
+  })
+}
+
+test "with nothing at risk, there's no suggestion" with scenarios {
+  text = """
+    fps 24
+    shutter 180 deg
+    wheel rear 12 spokes circumference 3 m
+    at 0 s speed 7 m/s
+    at 1 s speed 7 m/s
+    drift 10%
+    """
+  expect_report(text, """
+    ORIGINAL: 24 frames at 24 fps, shutter 180 deg (1/48 s)
+
+    No wheel is misleading.
+
+    AT RISK: with a drift of 10%
+
+    No wheel is at risk, so nothing needs to change.
+
+    """)
+}
+
+test "what's still at risk is listed, and the ends of the drift count" with scenarios {
+  text = """
+    fps 24
+    shutter 180 deg
+    wheel rear 12 spokes circumference 3 m
+    at 0 s speed 11.9 m/s
+    at 1 s speed 11.9 m/s
+    at 1 s speed 12.5 m/s
+    at 2 s speed 12.5 m/s
+    at 2 s speed 12.501 m/s
+    at 3 s speed 12.501 m/s
+    at 3 s speed 6.3 m/s
+    at 4 s speed 6.3 m/s
+    at 4 s speed 2.6 m/s
+    at 5 s speed 2.6 m/s
+    limit speed 0%
+    limit shutter 180 deg
+    drift 4%
+    """
+  expect_report(text, """
+    ORIGINAL: 120 frames at 24 fps, shutter 180 deg (1/48 s)
+
+    No wheel is misleading.
+
+    AT RISK: with a drift of 4%
+
+    wheel  frames  seconds    could look
+    rear   0-47    0.00-2.00  frozen
+    rear   72-119  3.00-5.00  flickering, crawling
+
+    Frames at risk: rear 96.
+
+    SUGGESTION: with speeds within 0% and a shutter of up to 180 deg (1/48 s)
+
+    None of the changes that were tried helps.
+
+    With these settings, no wheel is misleading.
+
+    STILL AT RISK
+
+    wheel  frames  seconds    could look
+    rear   0-47    0.00-2.00  frozen
+    rear   72-119  3.00-5.00  flickering, crawling
+
+    Frames at risk: rear 96.
+
+    """)
+}
+
+test "a drift of 0% puts nothing at risk" with scenarios {
+  text = """
+    fps 24
+    shutter 180 deg
+    wheel rear 12 spokes circumference 3 m
+    at 0 s speed 0 m/s
+    at 1 s speed 0 m/s
+    at 1 s speed 2 m/s
+    at 2 s speed 2 m/s
+    at 2 s speed 4 m/s
+    at 3 s speed 4 m/s
+    at 3 s speed 17.4 m/s
+    at 4 s speed 17.4 m/s
+    limit speed 2%
+    limit shutter 230 deg
+    drift 0%
+    """
+  expect_report(text, """
+    ORIGINAL: 96 frames at 24 fps, shutter 180 deg (1/48 s)
+
+    wheel  frames  seconds    looks     spokes per frame  seen as
+    rear   48-95   2.00-4.00  backward  0.667 to 2.900    -0.100 to -0.333
+
+    Misleading frames: rear 48.
+
+    AT RISK: with a drift of 0%
+
+    No wheel is at risk.
+
+    SUGGESTION: with speeds within 2% and a shutter of up to 230 deg (about 1/37.57 s)
+
+    frame  seconds  speed     suggested  change
+    0      0.00     0 m/s     0 m/s      none
+    24     1.00     0 m/s     0 m/s      none
+    24     1.00     2 m/s     2 m/s      none
+    48     2.00     2 m/s     2 m/s      none
+    48     2.00     4 m/s     4 m/s      none
+    72     3.00     4 m/s     4 m/s      none
+    72     3.00     17.4 m/s  17.4 m/s   none
+    96     4.00     17.4 m/s  17.4 m/s   none
+
+    Open the shutter to 225 deg (1/38.4 s).
+
+    STILL MISLEADING
+
+    wheel  frames  seconds    looks     spokes per frame  seen as
+    rear   48-71   2.00-3.00  backward  2/3               -1/3
+
+    Misleading frames: rear 24.
+
+    With these settings, no wheel is at risk.
+
+    """)
+}

@@ -4,6 +4,7 @@ import unicode
 import ./fraction { Fraction, Natural, TooManyDigits }
 import ./look { Spokes }
 import ./motion { Motion }
+import ./risks
 import ./scene { Scene }
 import ./shot { Shot, Shutter, Wheel }
 import ./stretches { Stretch }
@@ -20,13 +21,28 @@ pub fn write(given: Scene, suggested: Shot) -> Text {
   shutter = shutter_text(original.shutter, original.fps)
   heading = "ORIGINAL: {frames} at {original.fps.exact_text()} fps, shutter {shutter}"
   found = findings(original)
-    else return "{heading}\n\nNo wheel is misleading, so nothing needs to change.\n"
+  at_risk = risk_findings(original)
+  needs_change = found is not none or at_risk is not none
+  ending = if needs_change { ".\n" } else { ", so nothing needs to change.\n" }
 
+  var sections: List<Text> = ["{heading}\n"]
+  if original.drift is some(drift) {
+    sections.push(found else "No wheel is misleading.\n")
+    sections.push("AT RISK: with a drift of {drift.exact_text()}%\n")
+    sections.push(at_risk else "No wheel is at risk{ending}")
+  } else {
+    sections.push(found else "No wheel is misleading{ending}")
+  }
+
+  if needs_change { sections.append(suggestion(given, suggested)) }
+  sections.join("\n")
+}
+
+fn suggestion(given: Scene, suggested: Shot) -> List<Text> {
+  original = given.shot
   percent = given.limits.speed.exact_text()
   longest = shutter_text(given.limits.shutter, original.fps)
-  sections: List<Text> = [
-    "{heading}\n",
-    found,
+  var sections: List<Text> = [
     "SUGGESTION: with speeds within {percent}% and a shutter of up to {longest}\n",
     if suggested == original {
       "None of the changes that were tried helps.\n"
@@ -40,7 +56,13 @@ pub fn write(given: Scene, suggested: Shot) -> Text {
     },
   ]
 
-  sections.join("\n")
+  if risk_findings(suggested) is some(left) {
+    sections.push("STILL AT RISK\n\n{left}")
+  } else if suggested.drift is not none {
+    sections.push("With these settings, no wheel is at risk.\n")
+  }
+
+  sections
 }
 
 // The settings are exact, so that they can be typed back into a scene.
@@ -120,10 +142,39 @@ fn findings(filmed: Shot) -> Text? {
   "{unicode.format_table(rows, [])}\nMisleading frames: {totals.join(", ")}.\n"
 }
 
+// Lists every run of frames at risk, and then each wheel's total. Returns none if there are none.
+fn risk_findings(filmed: Shot) -> Text? {
+  var rows: List<List<Text>> = [["wheel", "frames", "seconds", "could look"]]
+  var totals = List<Text>()
+  for wheel in filmed.wheels {
+    found = risks.of_wheel(filmed, wheel)
+    for run in found {
+      rows.push([
+        wheel.name,
+        frames_text(run.first, run.end),
+        seconds_text(filmed, run.first, run.end),
+        risks.could_look(filmed, wheel, run).map(seen => seen.name).join(", "),
+      ])
+    }
+
+    totals.push("{printable(wheel.name)} {found.sum(run => run.end - run.first)}")
+  }
+
+  if rows.size == 1 { return none }
+  "{unicode.format_table(rows, [])}\nFrames at risk: {totals.join(", ")}.\n"
+}
+
+fn frames_text(first: Natural, end: Natural) -> Text {
+  if end - 1 == first { "{first}" } else { "{first}-{end - 1}" }
+}
+
+fn seconds_text(filmed: Shot, first: Natural, end: Natural) -> Text {
+  "{filmed.seconds_at(first).to_fixed(2)}-{filmed.seconds_at(end).to_fixed(2)}"
+}
+
 fn printable(name: Str) -> Text { printf.replace_control_chars(name) }
 
 fn stretch_row(filmed: Shot, wheel: Wheel, stretch: Stretch) -> List<Text> {
-  last = stretch.end - 1
   turning = Motion(filmed, wheel)
   start = advance_in(filmed, turning, stretch.first)
   var real = Span(start), seeming = Span(start.seeming())
@@ -135,8 +186,8 @@ fn stretch_row(filmed: Shot, wheel: Wheel, stretch: Stretch) -> List<Text> {
 
   [
     wheel.name,
-    if last == stretch.first { "{last}" } else { "{stretch.first}-{last}" },
-    "{filmed.seconds_at(stretch.first).to_fixed(2)}-{filmed.seconds_at(stretch.end).to_fixed(2)}",
+    frames_text(stretch.first, stretch.end),
+    seconds_text(filmed, stretch.first, stretch.end),
     stretch.look.name,
     span_text(real, sign: ""),
     span_text(seeming, sign: if stretch.look is :backward { "-" } else { "" }),

@@ -1,5 +1,5 @@
 import tasks
-import ./samples { wagon }
+import ./samples { drifting, wagon }
 import ./scene { Limits }
 
 // Writes the report with no more memory than a few bytes for each frame.
@@ -19,6 +19,11 @@ test "a long stretch takes only a few bytes for each frame" {
   expect write_in_little_memory(wagon([(0, 900), (20_000, 900)])).ends_with(
     "rear   0-19999  0.00-833.33  backward  9/10              -1/10\n\nMisleading frames: rear 20000.\n"
   )
+}
+
+test "so does a long run of frames at risk" {
+  expect write_in_little_memory(drifting(wagon([(0, 1060), (20_000, 1060)]), 2))
+    .contains("rear   0-19999  0.00-833.33  crawling\n\nFrames at risk: rear 20000.\n")
 }
 
 type Speed = Int where 0 <= it <= 2500

@@ -17,3 +17,5 @@ pub fn wagon(cues: [(Int, Int)], shutter: Shutter = Fraction { top: 1, bottom: 2
     cues: cues.map(((frame, speed)) => Cue { frame, speed }),
   }
 }
+
+pub fn drifting(filmed: Shot, percent: Int) -> Shot { Shot { ..filmed, drift: Fraction(percent) } }

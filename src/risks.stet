@@ -1,0 +1,62 @@
+// Finds a wheel's frames that look right as planned, but could mislead within the shot's drift.
+import ./look { Look }
+import ./motion { Motion }
+import ./shot { Percent, Shot, Wheel }
+import ./sweep { Zone }
+
+// The frames `first..end`, which are all at risk.
+pub data Run { first: Size, end: Size }
+
+// Returns what the report lists for one wheel.
+pub fn of_wheel(shot: Shot, wheel: Wheel) -> List<Run> {
+  drift = shot.drift else return []
+  runs_of(frames_at_risk(shot, wheel, drift))
+}
+
+fn frames_at_risk(shot: Shot, wheel: Wheel, drift: Percent) -> List<Bool> {
+  turning = Motion(shot, wheel)
+  factors = sweep.factors_within(drift)
+  var found = List<Bool>()
+  found.reserve(shot.frame_count())
+  for leg in shot.legs() {
+    for step in 0..leg.frames {
+      found.push(
+        not turning.look(leg, step).is_misleading
+          and turning.sweep(leg, step, factors).hazard() is not none
+      )
+    }
+  }
+
+  found
+}
+
+fn runs_of(at_risk: [Bool]) -> List<Run> {
+  var found = List<Run>(), first = 0
+  while first < at_risk.size {
+    var end = first + 1
+    while end < at_risk.size and at_risk[end] == at_risk[first] { end += 1 }
+    if at_risk[first] { found.push(Run { first, end }) }
+    first = end
+  }
+
+  found
+}
+
+// Returns every misleading look that some frame of the run could take, in the report's order.
+pub fn could_look(shot: Shot, wheel: Wheel, run: Run) -> List<Look> {
+  require run.end <= shot.frame_count()
+
+  drift = shot.drift else return []
+  turning = Motion(shot, wheel)
+  factors = sweep.factors_within(drift)
+  var found = List<Zone>()
+  for frame in run.first..run.end {
+    leg = shot.leg_at(frame)
+    swept = turning.sweep(leg, frame - leg.start, factors)
+    for zone in Zone.all {
+      if not found.has(zone) and swept.could_look(zone) { found.push(zone) }
+    }
+  }
+
+  Zone.all.filter(zone => found.has(zone)).map(zone => zone.look)
+}

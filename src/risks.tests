@@ -1,0 +1,31 @@
+import ./fraction { Fraction }
+import ./samples { drifting, wagon, wagon_wheel }
+
+fn listed(filmed: Shot) -> List<(Int, Int, List<Look>)> {
+  of_wheel(filmed, wagon_wheel())
+    .map(run => (Int(run.first), Int(run.end), could_look(filmed, wagon_wheel(), run)))
+}
+
+test "a run goes on across a jump, and names its looks in order" {
+  // The frames are forward, forward, blurred, backward, stopped and forward.
+  speeds = [1060, 440, 2020, 900, 0, 440]
+  cues = List.filled_by(12, at => ((at + 1) / 2, speeds[at / 2]))
+  expect listed(drifting(wagon(cues), 3))
+    == [(0, 3, [:frozen, :flickering, :crawling]), (5, 6, [:flickering])]
+}
+
+test "nothing is at risk with no drift, or one of 0%" (speeds: (u16, u16)) {
+  filmed = wagon([(0, speeds.0 % 6000), (30, speeds.1 % 6000)])
+  expect listed(filmed).is_empty() and listed(drifting(filmed, 0)).is_empty()
+}
+
+test "a stop is never at risk" {
+  expect listed(drifting(wagon([(0, 0), (5, 0)]), 99)).is_empty()
+}
+
+test "a frame in which the speed changes is judged by its own smear" {
+  // Each advances 1.4 spokes. Steadily that smears 1 spoke, but from a stop only 5/7.
+  steady = wagon([(0, 1400), (1, 1400)], Fraction(5, 7))
+  expect listed(drifting(steady, 5)).is_empty()
+  expect listed(drifting(wagon([(0, 0), (1, 2800)], steady.shutter), 5)) == [(0, 1, [:flickering])]
+}
