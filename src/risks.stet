@@ -1,8 +1,9 @@
 // Finds a wheel's frames that look right as planned, but could mislead within the shot's drift.
+import ./fraction { Natural }
 import ./look { Look }
 import ./motion { Motion }
-import ./shot { Percent, Shot, Wheel }
-import ./sweep { Zone }
+import ./shot { Leg, Percent, Shot, Wheel }
+import ./sweep { Factors, Hazard, Sweep, Zone }
 
 // The frames `first..end`, which are all at risk.
 pub data Run { first: Size, end: Size }
@@ -59,4 +60,43 @@ pub fn could_look(shot: Shot, wheel: Wheel, run: Run) -> List<Look> {
   }
 
   Zone.all.filter(zone => found.has(zone)).map(zone => zone.look)
+}
+
+// A frame of a leg, with its sweep and a box that it touches.
+data Probe { step: Natural, swept: Sweep, hazard: Hazard? }
+
+fn probe(wheel: Motion, leg: Leg, step: Natural, factors: Factors) -> Probe {
+  swept = wheel.sweep(leg, step, factors)
+  hazard = swept.hazard()
+  Probe { step, swept, hazard }
+}
+
+// If two frames agree, then those between them are as safe or unsafe as they are.
+fn Probe.agrees_with(self, other: Probe) -> Bool {
+  if @hazard is some(hazard) {
+    return other.hazard is not none and other.swept.touches(hazard)
+  }
+
+  other.hazard is none and @swept.is_clear_until(other.swept)
+}
+
+// Counts a leg's frames that are misleading or at risk. It halves the leg, as the search does for
+// the misleading ones.
+pub fn count_unsafe(wheel: Motion, leg: Leg, factors: Factors) -> Int {
+  if leg.frames == 0 { return 0 }
+
+  last = probe(wheel, leg, leg.frames - 1, factors)
+  count_before(wheel, leg, factors, probe(wheel, leg, 0, factors), last)
+    + if last.hazard is none { 0 } else { 1 }
+}
+
+// Counts from `first` up to but not including `last`.
+fn count_before(wheel: Motion, leg: Leg, factors: Factors, first: Probe, last: Probe) -> Int {
+  frames = last.step - first.step
+  if frames <= 1 or first.agrees_with(last) {
+    return if first.hazard is none { 0 } else { frames }
+  }
+
+  middle = probe(wheel, leg, first.step + frames / 2, factors)
+  count_before(wheel, leg, factors, first, middle) + count_before(wheel, leg, factors, middle, last)
 }

@@ -29,3 +29,24 @@ test "a frame in which the speed changes is judged by its own smear" {
   expect listed(drifting(steady, 5)).is_empty()
   expect listed(drifting(wagon([(0, 0), (1, 2800)], steady.shutter), 5)) == [(0, 1, [:flickering])]
 }
+
+type Speed = Int where 0 <= it <= 6000
+type Frames = Int where 0 <= it <= 200
+type Degrees = Int where 1 <= it <= 360
+type Drift = Int where 0 <= it <= 99
+
+test "counting by halves agrees with counting each frame" (
+  first: Speed,
+  last: Speed,
+  frames: Frames,
+  degrees: Degrees,
+  drift: Drift,
+) {
+  for percent in [drift, drift / 10] {
+    filmed = drifting(wagon([(0, first), (frames, last)], Fraction(degrees, 360)), percent)
+    misleading = motion.looks(filmed, wagon_wheel()).count(seen => seen.is_misleading)
+    factors = sweep.factors_within(Fraction(percent))
+    expect count_unsafe(Motion(filmed, wagon_wheel()), filmed.legs()[0], factors)
+      == misleading + of_wheel(filmed, wagon_wheel()).sum(run => run.end - run.first)
+  }
+}

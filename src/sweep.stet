@@ -88,6 +88,25 @@ pub fn Sweep.could_look(self, zone: Zone) -> Bool {
   false
 }
 
+// Takes two sweeps of one leg that touch nothing. If they miss each box in the same way, then so
+// does the sweep of every frame between them.
+pub fn Sweep.is_clear_until(self, other: Sweep) -> Bool {
+  whole = @least_whole()
+  if other.least_whole() != whole { return false }
+
+  for sharp in Sharp.all {
+    for zone in [Zone.backward, Zone.flickering, Zone.crawling] {
+      hazard = Hazard { zone, whole: copy whole, sharp }
+      if hazard.exists()
+          and not Miss.all.any(way => @misses(hazard, way) and other.misses(hazard, way)) {
+        return false
+      }
+    }
+  }
+
+  true
+}
+
 // A sweep may cross any number of spokes, but it can't get past two boxes without touching one.
 fn Sweep.touches_this_or_next(self, hazard: Hazard) -> Bool {
   @touches(hazard) or @touches(Hazard { ..hazard, whole: next(hazard.whole) })
@@ -113,7 +132,7 @@ fn Sweep.reaches(self, sharp: Sharp) -> Bool {
 // Less than a whole spoke is never frozen or crawling.
 fn Hazard.exists(self) -> Bool { @zone.low > 0 or not @whole.is_zero() }
 
-fn Sweep.touches(self, hazard: Hazard) -> Bool {
+pub fn Sweep.touches(self, hazard: Hazard) -> Bool {
   hazard.exists() and not Miss.all.any(way => @misses(hazard, way))
 }
 
