@@ -1,7 +1,7 @@
 // What a camera records of a wheel, worked out from the schoolbook distance in numbers of any
 // length. Only claims use this. It's never built, and it shares no arithmetic with the code.
 import ./look { Band, Look }
-import ./shot { Cue, Leg, Shot, Shutter, Wheel }
+import ./shot { Cue, Leg, Percent, Shot, Shutter, Wheel }
 
 // `top / bottom` spokes.
 pub spec data Turn { top: Int, bottom: Int } where bottom > 0
@@ -151,12 +151,96 @@ pub spec fn misleading_for(shot: Shot, wheel: Wheel) -> Int {
   misleading_in_legs(shot, wheel, shot.cues.size - 1)
 }
 
-// The total that the search tries to lower.
 pub spec fn misleading_frames(shot: Shot) -> Int {
   claim result >= 0
 
   shot.wheels.sum(wheel => misleading_for(shot, wheel))
 }
+
+// What a speed is multiplied by: `top / bottom`.
+pub spec data Factor { top: Int, bottom: Int } where bottom > 0
+
+// Every turn is in proportion to the speed.
+pub spec fn Turn.times(self, factor: Factor) -> Turn {
+  Turn { top: @top * factor.top, bottom: @bottom * factor.bottom }
+}
+
+// Every factor from `least / per` to `most / per`, ends included.
+pub spec data Range { least: Int, most: Int, per: Int }
+
+pub spec fn Range.has(self, factor: Factor) -> Bool {
+  @least * factor.bottom <= factor.top * @per <= @most * factor.bottom
+}
+
+pub spec fn within(drift: Percent) -> Range {
+  whole = 100 * drift.bottom
+  Range { least: whole - drift.top, most: whole + drift.top, per: whole }
+}
+
+pub spec fn could_mislead(
+  rate: Turn,
+  shutter: Shutter,
+  ramp: Ramp,
+  step: Int,
+  range: Range,
+) -> Bool {
+  opaque
+
+  ramp.frames > 0 and any factor: Factor {
+    range.has(factor) and seen(rate.times(factor), shutter, ramp, step).is_misleading
+  }
+}
+
+pub spec fn is_at_risk(
+  rate: Turn,
+  shutter: Shutter,
+  ramp: Ramp,
+  step: Int,
+  drift: Percent?,
+) -> Bool {
+  drift is some(percent)
+    and ramp.frames > 0
+    and not seen(rate, shutter, ramp, step).is_misleading
+    and could_mislead(rate, shutter, ramp, step, within(percent))
+}
+
+// Counts the frames at risk among the first `steps` of a ramp.
+pub spec fn risky_steps(
+  rate: Turn,
+  shutter: Shutter,
+  ramp: Ramp,
+  steps: Int,
+  drift: Percent?,
+) -> Int {
+  range_list(0, steps).count(step => is_at_risk(rate, shutter, ramp, step, drift))
+}
+
+pub spec fn risky_in_ramp(rate: Turn, shutter: Shutter, ramp: Ramp, drift: Percent?) -> Int {
+  risky_steps(rate, shutter, ramp, ramp.frames, drift)
+}
+
+// Counts one wheel's frames at risk in the first `legs` legs.
+pub spec fn risky_in_legs(shot: Shot, wheel: Wheel, legs: Int) -> Int {
+  require legs < shot.cues.size
+
+  range_list(0, legs).sum(
+    at => risky_in_ramp(per_tick(shot, wheel), shot.shutter, ramp_after(shot.cues, at), shot.drift)
+  )
+}
+
+pub spec fn risky_for(shot: Shot, wheel: Wheel) -> Int {
+  risky_in_legs(shot, wheel, shot.cues.size - 1)
+}
+
+pub spec fn risky_frames(shot: Shot) -> Int {
+  claim result >= 0
+  claim if shot.drift is none { result == 0 }
+
+  shot.wheels.sum(wheel => risky_for(shot, wheel))
+}
+
+// The total that the search tries to lower.
+pub spec fn score(shot: Shot) -> Int { 2 * misleading_frames(shot) + risky_frames(shot) }
 
 // Twice the distance from the start of the shot to cue `at`, in ticks times frames.
 pub spec fn distance_to(cues: [Cue], at: Int) -> Int {

@@ -572,6 +572,82 @@ fn expect_report(text: Str, report: Str) {
   })
 }
 
+test "a cure leaves room for the drift" with scenarios {
+  text = """
+    fps 24
+    shutter 180 deg
+    wheel rear 14 spokes circumference 3.68 m
+    wheel front 12 spokes circumference 3 m
+    at 0 s speed 21.6 km/h
+    at 2 s speed 21.6 km/h
+    limit speed 15%
+    drift 2%
+    """
+  expect_report(text, """
+    ORIGINAL: 48 frames at 24 fps, shutter 180 deg (1/48 s)
+
+    wheel  frames  seconds    looks     spokes per frame  seen as
+    rear   0-47    0.00-2.00  backward  175/184           -9/184
+    front  0-47    0.00-2.00  frozen    1                 0
+
+    Misleading frames: rear 48, front 48.
+
+    AT RISK: with a drift of 2%
+
+    No wheel is at risk.
+
+    SUGGESTION: with speeds within 15% and a shutter of up to 270 deg (1/32 s)
+
+    frame  seconds  speed      suggested    change
+    0      0.00     21.6 km/h  24.408 km/h  +13.0%
+    48     2.00     21.6 km/h  24.408 km/h  +13.0%
+
+    Keep the shutter at 180 deg (1/48 s).
+
+    With these settings, no wheel is misleading.
+
+    With these settings, no wheel is at risk.
+
+    """)
+}
+
+test "a shot that looks right but is at risk is changed" with scenarios {
+  text = """
+    drift 2%
+    fps 24
+    shutter 180 deg
+    wheel rear 14 spokes circumference 3.68 m
+    wheel front 12 spokes circumference 3 m
+    at 0 s speed 23.868 km/h
+    at 2 s speed 23.868 km/h
+    """
+  expect_report(text, """
+    ORIGINAL: 48 frames at 24 fps, shutter 180 deg (1/48 s)
+
+    No wheel is misleading.
+
+    AT RISK: with a drift of 2%
+
+    wheel  frames  seconds    could look
+    rear   0-47    0.00-2.00  crawling
+
+    Frames at risk: rear 48, front 0.
+
+    SUGGESTION: with speeds within 10% and a shutter of up to 270 deg (1/32 s)
+
+    frame  seconds  speed        suggested    change
+    0      0.00     23.868 km/h  24.345 km/h  +2.0%
+    48     2.00     23.868 km/h  24.345 km/h  +2.0%
+
+    Keep the shutter at 180 deg (1/48 s).
+
+    With these settings, no wheel is misleading.
+
+    With these settings, no wheel is at risk.
+
+    """)
+}
+
 test "with nothing at risk, there's no suggestion" with scenarios {
   text = """
     fps 24
@@ -638,6 +714,107 @@ test "what's still at risk is listed, and the ends of the drift count" with scen
     rear   72-119  3.00-5.00  flickering, crawling
 
     Frames at risk: rear 96.
+
+    """)
+}
+
+test "a ramp may gain a misleading frame to make three others safe" with scenarios {
+  text = """
+    fps 24
+    shutter 180 deg
+    wheel rear 12 spokes circumference 3 m
+    at 0 s speed 0 m/s
+    at 1 s speed 11.2 m/s
+    at 3 s speed 11.2 m/s
+    limit speed 5%
+    limit shutter 180 deg
+    drift 2%
+    """
+  expect_report(text, """
+    ORIGINAL: 72 frames at 24 fps, shutter 180 deg (1/48 s)
+
+    wheel  frames  seconds    looks     spokes per frame  seen as
+    rear   6-12    0.25-0.54  backward  0.506 to 0.972    -0.028 to -0.494
+    rear   19-22   0.79-0.96  backward  1.517 to 1.750    -0.250 to -0.483
+
+    Misleading frames: rear 11.
+
+    AT RISK: with a drift of 2%
+
+    wheel  frames  seconds    could look
+    rear   13      0.54-0.58  crawling
+    rear   18      0.75-0.79  flickering
+    rear   23      0.96-1.00  backward
+
+    Frames at risk: rear 3.
+
+    SUGGESTION: with speeds within 5% and a shutter of up to 180 deg (1/48 s)
+
+    frame  seconds  speed     suggested  change
+    0      0.00     0 m/s     0 m/s      none
+    24     1.00     11.2 m/s  11.48 m/s  +2.5%
+    72     3.00     11.2 m/s  11.48 m/s  +2.5%
+
+    Keep the shutter at 180 deg (1/48 s).
+
+    STILL MISLEADING
+
+    wheel  frames  seconds    looks       spokes per frame  seen as
+    rear   6-12    0.25-0.54  backward    0.518 to 0.997    -0.003 to -0.482
+    rear   18      0.75-0.79  flickering  about 1.475       about 0.475
+    rear   19-22   0.79-0.96  backward    1.555 to 1.794    -0.206 to -0.445
+
+    Misleading frames: rear 12.
+
+    With these settings, no wheel is at risk.
+
+    """)
+}
+
+test "a shot that looks right isn't spoiled to make other wheels safe" with scenarios {
+  text = """
+    fps 24
+    shutter 180 deg
+    wheel rear 14 spokes circumference 3.8 m
+    wheel front 12 spokes circumference 2.8 m
+    wheel cart 16 spokes circumference 4.4 m
+    at 0 s speed 13.7 m/s
+    at 1 s speed 13.7 m/s
+    limit speed 5%
+    limit shutter 180 deg
+    drift 5%
+    """
+  expect_report(text, """
+    ORIGINAL: 24 frames at 24 fps, shutter 180 deg (1/48 s)
+
+    No wheel is misleading.
+
+    AT RISK: with a drift of 5%
+
+    wheel  frames  seconds    could look
+    rear   0-23    0.00-1.00  frozen
+    front  0-23    0.00-1.00  backward, flickering
+    cart   0-23    0.00-1.00  frozen
+
+    Frames at risk: rear 24, front 24, cart 24.
+
+    SUGGESTION: with speeds within 5% and a shutter of up to 180 deg (1/48 s)
+
+    frame  seconds  speed     suggested   change
+    0      0.00     13.7 m/s  13.015 m/s  -5.0%
+    24     1.00     13.7 m/s  13.015 m/s  -5.0%
+
+    Keep the shutter at 180 deg (1/48 s).
+
+    With these settings, no wheel is misleading.
+
+    STILL AT RISK
+
+    wheel  frames  seconds    could look
+    rear   0-23    0.00-1.00  frozen
+    cart   0-23    0.00-1.00  frozen
+
+    Frames at risk: rear 24, front 0, cart 24.
 
     """)
 }

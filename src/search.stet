@@ -1,5 +1,5 @@
-// Finds the speeds and shutter with the fewest misleading frames, counted over all the wheels, and
-// of those the ones nearest to the original.
+// Finds the speeds and shutter with the lowest score, and of those the ones nearest to the
+// original. A misleading frame scores 2 and one at risk scores 1, counted over all the wheels.
 part proofs/plans, proofs/routes
 
 import parallel
@@ -9,14 +9,20 @@ import ./ideal { Ramp, Turn, ramp_of }
 import ./look { Band, Look }
 import ./motion { Motion }
 import ./proofs/halving
+import ./risks
 import ./scene { Limits }
-import ./shot { Cue, Leg, Shot, Shutter }
+import ./shot { Cue, Leg, Percent, Shot, Shutter }
+import ./sweep
 import ./wide { Wide }
 
-// Lower is better, and the fields are compared in order.
-data Cost { misleading: Int, effort: Int }
+// Lower is better, and the fields are compared in order. If the original has no misleading frame,
+// a plan's count as `spoiled`, so no plan that has one can win.
+data Cost { spoiled: Int, score: Int, effort: Int }
 
 Cost is Ordered
+
+// What a leg's cost depends on, besides its wheels and speeds.
+data Scoring { drift: Percent?, looks_right: Bool }
 
 // `picks` has the position of each cue's speed among its choices.
 data Plan { cost: Cost, picks: List<Size> }
@@ -26,6 +32,7 @@ spec fn is_retake(other: Shot, original: Shot) -> Bool {
   other.wheels == original.wheels
     and other.fps == original.fps
     and other.tick == original.tick
+    and other.drift == original.drift
     and other.cues.size == original.cues.size
     and every at in 0..original.cues.size { other.cues[at].frame == original.cues[at].frame }
 }
@@ -48,6 +55,10 @@ spec fn is_tried(other: Shot, original: Shot, limits: Limits) -> Bool {
     }
 }
 
+spec fn is_unspoiled(other: Shot, original: Shot) -> Bool {
+  ideal.misleading_frames(original) > 0 or ideal.misleading_frames(other) == 0
+}
+
 pub fn suggest(original: Shot, limits: Limits) -> Shot {
   require original.shutter.is_at_most(limits.shutter)
 
@@ -55,6 +66,7 @@ pub fn suggest(original: Shot, limits: Limits) -> Shot {
   claim result.wheels == original.wheels
     and result.fps == original.fps
     and result.tick == original.tick
+    and result.drift == original.drift
     and result.cues.size == original.cues.size
 
   claim is_between(original.shutter, result.shutter, limits.shutter)
@@ -63,12 +75,25 @@ pub fn suggest(original: Shot, limits: Limits) -> Shot {
       and is_within(result.cues[at].speed, original.cues[at].speed, limits.speed)
   }
 
-  // Nothing is changed unless that leaves fewer misleading frames, so a good shot is left alone.
-  claim result == original or ideal.misleading_frames(result) < ideal.misleading_frames(original)
-  claim if ideal.misleading_frames(original) == 0 { result == original }
+  // Nothing is changed unless that lowers the score, so a good shot is left alone.
+  claim result == original or ideal.score(result) < ideal.score(original)
+  claim if ideal.score(original) == 0 { result == original }
+
+  // A shot that looks right is never made to mislead.
+  claim is_unspoiled(result, original)
+  claim every other: Shot {
+    if is_tried(other, original, limits) and is_unspoiled(other, original) {
+      ideal.score(result) <= ideal.score(other)
+    }
+  }
+
+  // With no drift, only misleading frames count.
+  claim if original.drift is none {
+    result == original or ideal.misleading_frames(result) < ideal.misleading_frames(original)
+  }
 
   claim every other: Shot {
-    if is_tried(other, original, limits) {
+    if original.drift is none and is_tried(other, original, limits) {
       ideal.misleading_frames(result) <= ideal.misleading_frames(other)
     }
   }
@@ -81,7 +106,8 @@ pub fn suggest(original: Shot, limits: Limits) -> Shot {
 
   speeds = original.cues.map(cue => choices.speeds_near(cue.speed, limits.speed))
   shutters = choices.shutters_from(original.shutter, limits.shutter)
-  plans = parallel.map(shutters, shutter => best_plan(original, shutter, speeds))
+  scoring = Scoring { drift: original.drift, looks_right: count_in_shot(original) == 0 }
+  plans = parallel.map(shutters, shutter => best_plan(original, scoring, shutter, speeds))
   best = plans.find_min_by(plan => plan.cost) else panic("the original shutter is a choice")
 
   cues = List.filled_by(original.cues.size, at => Cue {
@@ -91,23 +117,23 @@ pub fn suggest(original: Shot, limits: Limits) -> Shot {
 
   suggested = Shot { ..original, shutter: shutters[best].shutter, cues }
 
-  spec search = Search { original, shutter: shutters[best], speeds }
+  spec search = Search { original, scoring, shutter: shutters[best], speeds }
   prove every at in 0..shutters.size {
-    Search { original, shutter: shutters[at], speeds }.is_best(plans[at])
+    Search { original, scoring, shutter: shutters[at], speeds }.is_best(plans[at])
   }
 
   proof cost_counts_frames(search, plans[best].picks, suggested)
   proof effort_adds_up(search, plans[best].picks, speeds.size - 1)
 
   // The original is among the plans and takes no effort, so only a better shot can beat it.
-  proof original_is_free(Search { original, shutter: shutters[0], speeds }, plans[0])
+  proof original_is_free(Search { original, scoring, shutter: shutters[0], speeds }, plans[0])
   prove every other: Shot {
-    if is_tried(other, original, limits) {
-      plans[best].cost.misleading <= ideal.misleading_frames(other)
+    if is_tried(other, original, limits) and is_unspoiled(other, original) {
+      plans[best].cost.score <= ideal.score(other)
     }
   } by {
     at = shutters.find_where(choice => choice.shutter == other.shutter) else 0
-    beats_any_shot(Search { original, shutter: shutters[at], speeds }, plans[at], other)
+    beats_any_shot(Search { original, scoring, shutter: shutters[at], speeds }, plans[at], other)
   }
 
   suggested
@@ -118,20 +144,25 @@ data Route { cost: Cost, previous: Size }
 
 // A leg's frames depend only on the cues at its two ends. So the best plan is a shortest path
 // through the cues' choices, which this finds a leg at a time.
-fn best_plan(original: Shot, shutter: ShutterChoice, speeds: [List<SpeedChoice>]) -> Plan {
+fn best_plan(
+  original: Shot,
+  scoring: Scoring,
+  shutter: ShutterChoice,
+  speeds: [List<SpeedChoice>],
+) -> Plan {
   proved require speeds.size == original.cues.size
   proved require every at in 1..speeds.size {
     if original.cues[at - 1].speed == original.cues[at].speed { speeds[at - 1] == speeds[at] }
   }
 
-  spec search = Search { original, shutter, speeds }
+  spec search = Search { original, scoring, shutter, speeds }
   claim search.is_best(result)
 
   motions =
     original.wheels.map(wheel => Motion { ..Motion(original, wheel), shutter: shutter.shutter })
   var routes: List<List<Route>> = [
     speeds[0].map(choice => Route {
-      cost: Cost { misleading: 0, effort: shutter.effort + choice.effort },
+      cost: Cost { spoiled: 0, score: 0, effort: shutter.effort + choice.effort },
       previous: 0,
     }),
   ]
@@ -140,7 +171,7 @@ fn best_plan(original: Shot, shutter: ShutterChoice, speeds: [List<SpeedChoice>]
   for at, leg in original.legs() {
     invariant routes.size == at + 1, search.is_table(routes)
 
-    routes.push(extend_routes(routes[at], motions, leg, speeds[at], speeds[at + 1]))
+    routes.push(extend_routes(routes[at], motions, scoring, leg, speeds[at], speeds[at + 1]))
   }
 
   ends = routes[routes.size - 1]
@@ -171,6 +202,7 @@ fn best_plan(original: Shot, shutter: ShutterChoice, speeds: [List<SpeedChoice>]
 fn extend_routes(
   routes: [Route],
   motions: [Motion],
+  scoring: Scoring,
   leg: Leg,
   starts: [SpeedChoice],
   ends: [SpeedChoice],
@@ -178,7 +210,7 @@ fn extend_routes(
   proved require routes.size == starts.size,
     leg.first_speed != leg.last_speed or starts.size == ends.size
 
-  spec stage = Stage { views: views_of(motions), ramp: ramp_of(leg), starts, ends }
+  spec stage = Stage { views: views_of(motions), scoring, ramp: ramp_of(leg), starts, ends }
   claim result.size == ends.size and stage.extends(routes, result)
 
   // A steady speed stays steady. Both its cues have the same list of choices.
@@ -202,8 +234,16 @@ fn extend_routes(
       if best is some(route) and route.cost <= cost { continue }  // The leg can only add to it.
 
       tried = Leg { ..leg, first_speed: starts[previous].speed, last_speed: end.speed }
-      cost.misleading += count_for_all(motions, tried)
+      misleading = count_for_all(motions, tried)
+      if scoring.looks_right { cost.spoiled += misleading }
+      cost.score += 2 * misleading
       if best is some(route) and route.cost <= cost { continue }
+
+      if scoring.drift is some(drift) {
+        cost.score += count_unsafe_for_all(motions, tried, drift) - misleading
+        if best is some(route) and route.cost <= cost { continue }
+      }
+
       best = Route { cost, previous }
     }
 
@@ -211,6 +251,27 @@ fn extend_routes(
   }
 
   extended
+}
+
+fn count_in_shot(filmed: Shot) -> Int {
+  claim result == ideal.misleading_frames(filmed)
+
+  motions = filmed.wheels.map(wheel => Motion(filmed, wheel))
+  var count = 0
+  for leg in filmed.legs() { count += count_for_all(motions, leg) }
+  count
+}
+
+// Counts the frames that are misleading or at risk.
+fn count_unsafe_for_all(motions: [Motion], leg: Leg, drift: Percent) -> Int {
+  claim result
+    == misleading_in(views_of(motions), ramp_of(leg))
+      + risky_in(views_of(motions), ramp_of(leg), drift)
+
+  factors = sweep.factors_within(drift)
+  var count = 0
+  for wheel in motions { count += risks.count_unsafe(wheel, leg, factors) }
+  count
 }
 
 fn count_for_all(motions: [Motion], leg: Leg) -> Int {

@@ -1,5 +1,5 @@
 import ./fraction { Fraction }
-import ./samples { wagon, wagon_wheel }
+import ./samples { drifting, wagon, wagon_wheel }
 import ./shot { Wheel }
 
 fn limits(percent: Int, degrees: Int) -> Limits {
@@ -211,4 +211,74 @@ test "nor is one on ramps that go in and out of blur" (first: FastSpeed, last: F
 test "nor is one for seven cues with a stop and a jump, or within 60%" {
   expect_fewest([(0, 0), (5, 10), (9, 10), (9, 17), (15, 8), (19, 15), (22, 15)], 20)
   expect_fewest([(0, 10), (6, 7), (12, 16)], 60)
+}
+
+// Counts frame by frame, as the report does.
+fn score(filmed: Shot) -> Int {
+  runs = filmed.wheels.flat_map(wheel => risks.of_wheel(filmed, wheel))
+  2 * misleading_frames(filmed) + runs.sum(run => run.end - run.first)
+}
+
+test "a cure leaves room for the drift, which may go past the speed limit" {
+  expect suggest(drifting(steady(1000), 2), limits(10, 180)) == drifting(steady(1075), 2)
+  expect suggest(drifting(steady(1050), 2), limits(3, 180)) == drifting(steady(1076), 2)
+}
+
+test "a wheel is put at risk if that's all that the limits allow" {
+  expect suggest(drifting(steady(1000), 2), limits(6, 180)) == drifting(steady(1050), 2)
+}
+
+type Drift = Int where 0 <= it <= 12
+
+test "with a drift, no other choice has a lower score, or as low a one for less" (
+  paces: [Pace; 2],
+  frames: FewFrames,
+  drift: Drift,
+) {
+  original = Shot {
+    ..drifting(wagon([(0, paces[0].speed), (frames, paces[1].speed)]), drift),
+    wheels: [wagon_wheel(), Wheel { name: "front", spokes: 10, circumference: Fraction(12, 5) }],
+  }
+
+  allowed = limits(2, 190)
+  suggested = suggest(original, allowed)
+  var all_costs = List<(Int, Int)>(), suggested_cost: (Int, Int)? = none
+  for shutter in choices.shutters_from(original.shutter, allowed.shutter) {
+    for a in choices.speeds_near(paces[0].speed, allowed.speed) {
+      for b in choices.speeds_near(paces[1].speed, allowed.speed) {
+        if paces[0] == paces[1] and a != b { continue }
+
+        cues = wagon([(0, Int(a.speed)), (frames, Int(b.speed))]).cues
+        tried = Shot { ..original, shutter: shutter.shutter, cues }
+        if misleading_frames(original) == 0 and misleading_frames(tried) > 0 { continue }
+
+        cost = (score(tried), shutter.effort + a.effort + b.effort)
+        all_costs.push(cost)
+        if tried == suggested { suggested_cost = cost }
+      }
+    }
+  }
+
+  expect suggested_cost == all_costs.min()
+}
+
+test "nor has any schedule within a wide limit" (
+  speeds: [CoarseSpeed; 3],
+  lengths: [FewFrames; 2],
+  percent: WidePercent,
+  drift: Drift,
+) {
+  cues = [
+    (0, Int(speeds[0])),
+    (Int(lengths[0]), Int(speeds[1])),
+    (lengths[0] + lengths[1], Int(speeds[2])),
+  ]
+  original = drifting(coarse(cues, 180), drift)
+  suggested = suggest(original, limits(percent, 183))
+  shots = all_schedules(cues, percent)
+    .flat_map(tried => [drifting(coarse(tried, 180), drift), drifting(coarse(tried, 183), drift)])
+    .filter(filmed => misleading_frames(original) > 0 or misleading_frames(filmed) == 0)
+  expect shots.has(suggested)
+  expect shots.map(filmed => score(filmed)).min() == score(suggested)
+  expect suggested == original or score(suggested) < score(original)
 }

@@ -1,10 +1,11 @@
-// Why the cheapest plan is the shot with the fewest misleading frames.
+// Why the cheapest plan is the shot with the lowest score.
 part of search
 
 // `filmed` is the shot that these picks stand for.
 spec fn Search.describes(self, picks: [Int], filmed: Shot) -> Bool {
   @allows(picks)
     and is_retake(filmed, @original)
+    and @scoring.drift == @original.drift
     and filmed.shutter == @shutter.shutter
     and every at in 0..picks.size { filmed.cues[at].speed == @speeds[at][picks[at]].speed }
 }
@@ -12,12 +13,15 @@ spec fn Search.describes(self, picks: [Int], filmed: Shot) -> Bool {
 proof fn cost_counts_legs(search: Search, picks: [Int], filmed: Shot, legs: Int) {
   require search.describes(picks, filmed), 0 <= legs < picks.size
 
-  claim search.cost(picks, legs).misleading
-    == filmed.wheels.sum(wheel => ideal.misleading_in_legs(filmed, wheel, legs))
+  spec misleading = filmed.wheels.sum(wheel => ideal.misleading_in_legs(filmed, wheel, legs))
+  spec risky = filmed.wheels.sum(wheel => ideal.risky_in_legs(filmed, wheel, legs))
+  claim search.cost(picks, legs).spoiled == search.scoring.spoiled(misleading)
+  claim search.cost(picks, legs).score == 2 * misleading + risky
 
   if legs > 0 {
     cost_counts_legs(search, picks, filmed, legs - 1)
     leg_adds_its_frames(search, filmed, legs)
+    leg_adds_its_risks(search, filmed, legs)
   }
 }
 
@@ -43,10 +47,34 @@ proof fn leg_adds_its_frames(search: Search, filmed: Shot, legs: Int) {
   )
 }
 
+proof fn leg_adds_its_risks(search: Search, filmed: Shot, legs: Int) {
+  require is_retake(filmed, search.original),
+    filmed.shutter == search.shutter.shutter,
+    0 < legs < filmed.cues.size
+
+  spec ramp = ideal.ramp_after(filmed.cues, legs - 1)
+  claim filmed.wheels.sum(wheel => ideal.risky_in_legs(filmed, wheel, legs))
+    == filmed.wheels.sum(wheel => ideal.risky_in_legs(filmed, wheel, legs - 1))
+      + risky_in(search.views(), ramp, filmed.drift)
+
+  unfold risky_in(search.views(), ramp, filmed.drift)
+  prove every wheel in filmed.wheels {
+    ideal.risky_in_legs(filmed, wheel, legs)
+      == ideal.risky_in_legs(filmed, wheel, legs - 1)
+        + ideal.risky_in_ramp(ideal.per_tick(filmed, wheel), filmed.shutter, ramp, filmed.drift)
+  }
+
+  prove risky_in(search.views(), ramp, filmed.drift) == filmed.wheels.sum(
+    wheel => ideal.risky_in_ramp(ideal.per_tick(filmed, wheel), filmed.shutter, ramp, filmed.drift)
+  )
+}
+
 proof fn cost_counts_frames(search: Search, picks: [Int], filmed: Shot) {
   require search.describes(picks, filmed)
 
-  claim search.cost(picks, picks.size - 1).misleading == ideal.misleading_frames(filmed)
+  spec cost = search.cost(picks, picks.size - 1)
+  claim cost.spoiled == search.scoring.spoiled(ideal.misleading_frames(filmed))
+  claim cost.score == ideal.score(filmed)
 
   cost_counts_legs(search, picks, filmed, picks.size - 1)
 }
@@ -72,14 +100,20 @@ spec fn Search.starts_free(self) -> Bool {
   }
 }
 
+spec fn Search.scores_rightly(self) -> Bool {
+  @scoring.drift == @original.drift
+    and @scoring.looks_right == (ideal.misleading_frames(@original) == 0)
+}
+
 proof fn original_is_free(search: Search, plan: Plan) {
   require search.is_best(plan),
+    search.scores_rightly(),
     search.starts_free(),
     search.shutter.effort == 0,
     search.shutter.shutter == search.original.shutter
 
   claim plan.cost.total()
-    .is_at_most(Total { misleading: ideal.misleading_frames(search.original), effort: 0 })
+    .is_at_most(Total { spoiled: 0, score: ideal.score(search.original), effort: 0 })
 
   picks = search.original.cues.map(_ => 0)
   cost_counts_frames(search, picks, search.original)
@@ -102,7 +136,9 @@ spec fn pick_of(speeds: [SpeedChoice], speed: Int) -> Int {
 
 proof fn beats_any_shot(search: Search, plan: Plan, other: Shot) {
   require search.is_best(plan),
+    search.scores_rightly(),
     is_retake(other, search.original),
+    is_unspoiled(other, search.original),
     keeps_steady(other, search.original),
     other.shutter == search.shutter.shutter
   require every at in 0..other.cues.size { choices.offers(search.speeds[at], other.cues[at].speed) }
@@ -114,7 +150,7 @@ proof fn beats_any_shot(search: Search, plan: Plan, other: Shot) {
 
   require every list in search.speeds { list.size <= 1 << 56 }
 
-  claim plan.cost.misleading <= ideal.misleading_frames(other)
+  claim plan.cost.spoiled < 0 or plan.cost.spoiled == 0 and plan.cost.score <= ideal.score(other)
 
   picks = range_list(0, other.cues.size).map(at => pick_of(search.speeds[at], other.cues[at].speed))
   cost_counts_frames(search, picks, other)

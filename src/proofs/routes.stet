@@ -2,16 +2,17 @@
 part of search
 
 // A Cost whose numbers have no limit.
-spec data Total { misleading: Int, effort: Int }
+spec data Total { spoiled: Int, score: Int, effort: Int }
 
-spec fn Cost.total(self) -> Total { Total { misleading: @misleading, effort: @effort } }
+spec fn Cost.total(self) -> Total { Total { spoiled: @spoiled, score: @score, effort: @effort } }
 
-spec fn Total.plus(self, misleading: Int, effort: Int) -> Total {
-  Total { misleading: @misleading + misleading, effort: @effort + effort }
+spec fn Total.plus(self, spoiled: Int, score: Int, effort: Int) -> Total {
+  Total { spoiled: @spoiled + spoiled, score: @score + score, effort: @effort + effort }
 }
 
 spec fn Total.is_at_most(self, other: Total) -> Bool {
-  @misleading < other.misleading or @misleading == other.misleading and @effort <= other.effort
+  if @spoiled != other.spoiled { return @spoiled < other.spoiled }
+  @score < other.score or @score == other.score and @effort <= other.effort
 }
 
 // A Motion whose numbers have no limit.
@@ -29,9 +30,23 @@ spec fn misleading_in(views: [View], ramp: Ramp) -> Int {
   views.sum(view => ideal.misleading_in_ramp(view.rate, view.shutter, ramp))
 }
 
+spec fn risky_in(views: [View], ramp: Ramp, drift: Percent?) -> Int {
+  opaque
+
+  claim result >= 0
+  claim if drift is none { result == 0 }
+
+  views.sum(view => ideal.risky_in_ramp(view.rate, view.shutter, ramp, drift))
+}
+
+spec fn Scoring.spoiled(self, misleading: Int) -> Int {
+  if @looks_right { misleading } else { 0 }
+}
+
 // One leg of the search: its wheels, its original speeds, and the choices at its two ends.
 spec data Stage {
   views: List<View>,
+  scoring: Scoring,
   ramp: Ramp,
   starts: List<SpeedChoice>,
   ends: List<SpeedChoice>,
@@ -47,7 +62,9 @@ spec fn Stage.cost(self, before: Total, previous: Int, at: Int) -> Total {
   require @allows(previous, at)
 
   ramp = Ramp { ..@ramp, first_speed: @starts[previous].speed, last_speed: @ends[at].speed }
-  before.plus(misleading_in(@views, ramp), @ends[at].effort)
+  misleading = misleading_in(@views, ramp)
+  score = 2 * misleading + risky_in(@views, ramp, @scoring.drift)
+  before.plus(@scoring.spoiled(misleading), score, @ends[at].effort)
 }
 
 // The route to choice `at` costs what it says.
@@ -73,8 +90,12 @@ spec fn Stage.extends(self, routes: [Route], extended: [Route]) -> Bool {
 }
 
 // The whole search, for one shutter.
-spec data Search { original: Shot, shutter: ShutterChoice, speeds: List<List<SpeedChoice>> }
-  where speeds.size == original.cues.size
+spec data Search {
+  original: Shot,
+  scoring: Scoring,
+  shutter: ShutterChoice,
+  speeds: List<List<SpeedChoice>>,
+} where speeds.size == original.cues.size
 
 spec fn Search.views(self) -> [View] {
   @original.wheels.map(wheel => View {
@@ -88,6 +109,7 @@ spec fn Search.stage(self, at: Int) -> Stage {
 
   Stage {
     views: @views(),
+    scoring: @scoring,
     ramp: ideal.ramp_after(@original.cues, at),
     starts: @speeds[at],
     ends: @speeds[at + 1],
@@ -107,7 +129,7 @@ spec fn Search.cost(self, picks: [Int], at: Int) -> Total {
   require @allows(picks), 0 <= at < picks.size
 
   if at == 0 {
-    return Total { misleading: 0, effort: @shutter.effort + @speeds[0][picks[0]].effort }
+    return Total { spoiled: 0, score: 0, effort: @shutter.effort + @speeds[0][picks[0]].effort }
   }
 
   @stage(at - 1).cost(@cost(picks, at - 1), picks[at - 1], picks[at])
@@ -119,7 +141,7 @@ spec fn Search.is_table(self, routes: [List<Route>]) -> Bool {
     and (every at in 0..routes.size { routes[at].size == @speeds[at].size })
     and (every pick, route in routes[0] {
       route.cost.total()
-        == Total { misleading: 0, effort: @shutter.effort + @speeds[0][pick].effort }
+        == Total { spoiled: 0, score: 0, effort: @shutter.effort + @speeds[0][pick].effort }
     })
     and every at in 1..routes.size { @stage(at - 1).extends(routes[at - 1], routes[at]) }
 }
