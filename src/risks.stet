@@ -1,4 +1,5 @@
 // Finds a wheel's frames that look right as planned, but could mislead within the shot's drift.
+// Everything here goes by halving a leg, so that a long one costs little more than a short one.
 import ./fraction { Natural }
 import ./look { Look }
 import ./motion { Motion }
@@ -20,15 +21,37 @@ fn frames_at_risk(shot: Shot, wheel: Wheel, drift: Percent) -> List<Bool> {
   var found = List<Bool>()
   found.reserve(shot.frame_count())
   for leg in shot.legs() {
-    for step in 0..leg.frames {
-      found.push(
-        not turning.look(leg, step).is_misleading
-          and turning.sweep(leg, step, factors).hazard() is not none
-      )
-    }
+    if leg.frames == 0 { continue }
+
+    last = probe(turning, leg, leg.frames - 1, factors)
+    mark_before(edit found, turning, leg, factors, probe(turning, leg, 0, factors), last)
+    found.push(last.hazard is not none and not turning.look(leg, last.step).is_misleading)
   }
 
   found
+}
+
+// Adds whether each frame is at risk, from `first` up to but not including `last`.
+fn mark_before(
+  edit found: List<Bool>,
+  wheel: Motion,
+  leg: Leg,
+  factors: Factors,
+  first: Probe,
+  last: Probe,
+) {
+  frames = last.step - first.step
+  if frames <= 1 or first.agrees_with(last) {
+    for step in first.step..last.step {
+      found.push(first.hazard is not none and not wheel.look(leg, step).is_misleading)
+    }
+
+    return
+  }
+
+  middle = probe(wheel, leg, first.step + frames / 2, factors)
+  mark_before(edit found, wheel, leg, factors, first, middle)
+  mark_before(edit found, wheel, leg, factors, middle, last)
 }
 
 fn runs_of(at_risk: [Bool]) -> List<Run> {
@@ -50,16 +73,39 @@ pub fn could_look(shot: Shot, wheel: Wheel, run: Run) -> List<Look> {
   drift = shot.drift else return []
   turning = Motion(shot, wheel)
   factors = sweep.factors_within(drift)
-  var found = List<Zone>()
-  for frame in run.first..run.end {
+  var found = List<Zone>(), frame = run.first
+  while frame < run.end {
     leg = shot.leg_at(frame)
-    swept = turning.sweep(leg, frame - leg.start, factors)
+    end = min(run.end, leg.start + leg.frames)
+    first = probe(turning, leg, frame - leg.start, factors)
+    last = probe(turning, leg, end - 1 - leg.start, factors)
     for zone in Zone.all {
-      if not found.has(zone) and swept.could_look(zone) { found.push(zone) }
+      if could_look_in(turning, leg, factors, zone, first, last) { found.push_unique(zone) }
     }
+
+    frame = end
   }
 
   Zone.all.filter(zone => found.has(zone)).map(zone => zone.look)
+}
+
+// Whether any frame from `first` to `last` could, including those two.
+fn could_look_in(
+  wheel: Motion,
+  leg: Leg,
+  factors: Factors,
+  zone: Zone,
+  first: Probe,
+  last: Probe,
+) -> Bool {
+  if first.swept.could_look(zone) or last.swept.could_look(zone) { return true }
+
+  frames = last.step - first.step
+  if frames <= 1 or first.swept.avoids_until(last.swept, [zone]) { return false }
+
+  middle = probe(wheel, leg, first.step + frames / 2, factors)
+  could_look_in(wheel, leg, factors, zone, first, middle)
+    or could_look_in(wheel, leg, factors, zone, middle, last)
 }
 
 // A frame of a leg, with its sweep and a box that it touches.
@@ -67,7 +113,7 @@ data Probe { step: Natural, swept: Sweep, hazard: Hazard? }
 
 fn probe(wheel: Motion, leg: Leg, step: Natural, factors: Factors) -> Probe {
   swept = wheel.sweep(leg, step, factors)
-  hazard = swept.hazard()
+  hazard = swept.hazard(Zone.all)
   Probe { step, swept, hazard }
 }
 
@@ -77,11 +123,10 @@ fn Probe.agrees_with(self, other: Probe) -> Bool {
     return other.hazard is not none and other.swept.touches(hazard)
   }
 
-  other.hazard is none and @swept.is_clear_until(other.swept)
+  other.hazard is none and @swept.avoids_until(other.swept, Zone.all)
 }
 
-// Counts a leg's frames that are misleading or at risk. It halves the leg, as the search does for
-// the misleading ones.
+// Counts a leg's frames that are misleading or at risk.
 pub fn count_unsafe(wheel: Motion, leg: Leg, factors: Factors) -> Int {
   if leg.frames == 0 { return 0 }
 

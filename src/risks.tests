@@ -35,18 +35,41 @@ type Frames = Int where 0 <= it <= 200
 type Degrees = Int where 1 <= it <= 360
 type Drift = Int where 0 <= it <= 99
 
-test "counting by halves agrees with counting each frame" (
-  first: Speed,
-  last: Speed,
-  frames: Frames,
+// Returns the runs, and the number of unsafe frames, from each frame's own sweep.
+fn frame_by_frame(filmed: Shot, factors: Factors) -> (List<(Int, Int, List<Look>)>, Int) {
+  var runs = List<(Int, Int, List<Look>)>(), unsafe = 0
+  for frame, seen in motion.looks(filmed, wagon_wheel()) {
+    leg = filmed.leg_at(frame)
+    swept = Motion(filmed, wagon_wheel()).sweep(leg, frame - leg.start, factors)
+    if swept.hazard(Zone.all) is none { continue }
+
+    unsafe += 1
+    if seen.is_misleading { continue }
+    if runs.is_empty() or runs[runs.size - 1].1 < frame { runs.push((frame, frame, [])) }
+
+    (first, _, before) = runs.pop() else panic("there's a run")
+    zones = Zone.all.filter(zone => before.has(zone.look) or swept.could_look(zone))
+    runs.push((first, frame + 1, zones.map(zone => zone.look)))
+  }
+
+  (runs, unsafe)
+}
+
+test "halving agrees with judging each frame" (
+  speeds: [Speed; 3],
+  frames: [Frames; 2],
   degrees: Degrees,
   drift: Drift,
 ) {
+  cues = [
+    (0, Int(speeds[0])),
+    (Int(frames[0]), Int(speeds[1])),
+    (frames[0] + frames[1], Int(speeds[2])),
+  ]
   for percent in [drift, drift / 10] {
-    filmed = drifting(wagon([(0, first), (frames, last)], Fraction(degrees, 360)), percent)
-    misleading = motion.looks(filmed, wagon_wheel()).count(seen => seen.is_misleading)
+    filmed = drifting(wagon(cues, Fraction(degrees, 360)), percent)
     factors = sweep.factors_within(Fraction(percent))
-    expect count_unsafe(Motion(filmed, wagon_wheel()), filmed.legs()[0], factors)
-      == misleading + of_wheel(filmed, wagon_wheel()).sum(run => run.end - run.first)
+    counts = filmed.legs().map(leg => count_unsafe(Motion(filmed, wagon_wheel()), leg, factors))
+    expect (listed(filmed), counts.sum()) == frame_by_frame(filmed, factors)
   }
 }

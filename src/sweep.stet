@@ -32,74 +32,72 @@ pub table Sharp | low: Natural | high: Natural {
 }
 
 // One box on the chart. A frozen one goes all the way up, whatever its `sharp` is.
-pub data Hazard { zone: Zone, whole: Wide, sharp: Sharp = :under_one }
-
-// The ways that a sweep can miss a box: on one of its four sides, or past one of two corners.
-type Miss = too_slow | too_fast | too_sharp | too_smeared | passes_above | passes_below
+pub data Hazard { zone: Zone, whole: Wide, sharp: Sharp }
 
 // A place on the chart, in a sweep's own units.
 data Point { advance: Wide, smear: Wide }
 
-pub type Sweep { slowest: Point, fastest: Point, twentieth: Wide } where not twentieth.is_zero()
+pub type Sweep {
+  slowest: Point,
+  fastest: Point,
+  twentieth: Wide,
+  whole: Wide,  // the whole spokes in the slowest advance
+}
 
 // As planned, the frame advances `advance / per_spoke` spokes, and smears `smear / per_spoke`.
 pub fn Sweep.new(advance: Wide, smear: Wide, per_spoke: Wide, factors: Factors) -> Sweep {
   require not per_spoke.is_zero()
 
   (least, most) = (factors.least.times(Wide(20)), factors.most.times(Wide(20)))
-  Sweep {
-    slowest: Point { advance: advance.times(least), smear: smear.times(least) },
-    fastest: Point { advance: advance.times(most), smear: smear.times(most) },
-    twentieth: per_spoke.times(factors.per),
-  }
+  slowest = Point { advance: advance.times(least), smear: smear.times(least) }
+  fastest = Point { advance: advance.times(most), smear: smear.times(most) }
+  twentieth = per_spoke.times(factors.per)
+  whole = slowest.advance.divide(twentieth.times(Wide(20))).0
+  Sweep { slowest, fastest, twentieth, whole }
 }
 
-// Returns a box that the sweep touches, or none if the frame looks right at every factor.
-pub fn Sweep.hazard(self) -> Hazard? {
-  whole = @least_whole()
-  for frozen in [Hazard { zone: :frozen, whole }, Hazard { zone: :frozen, whole: next(whole) }] {
-    if @touches(frozen) { return frozen }
-  }
+// Returns a box in these zones that the sweep touches, or none if there's no such box.
+pub inline fn Sweep.hazard(self, zones: [Zone]) -> Hazard? {
+  if zones.has(:frozen) and @hazard_in(:frozen, :under_one) is some(hazard) { return hazard }
 
-  // So the whole sweep is between these two whole numbers.
   for sharp in Sharp.all {
-    if not @reaches(sharp) { continue }
+    if @is_too_sharp(sharp) or @is_too_smeared(sharp) { continue }
 
-    for zone in [Zone.backward, Zone.flickering, Zone.crawling] {
-      hazard = Hazard { zone, whole, sharp }
-      if @touches(hazard) { return hazard }
+    for zone in zones {
+      if zone is not :frozen and @hazard_in(zone, sharp) is some(hazard) { return hazard }
     }
   }
 
   none
 }
 
-pub fn Sweep.could_look(self, zone: Zone) -> Bool {
-  if zone is :frozen {
-    return @touches_this_or_next(Hazard { zone, whole: @least_whole() })
-  }
+pub fn Sweep.could_look(self, zone: Zone) -> Bool { @hazard([zone]) is not none }
 
-  for sharp in Sharp.all {
-    if not @reaches(sharp) { continue }
-
-    if @touches_this_or_next(Hazard { zone, whole: @least_whole_in(sharp), sharp }) { return true }
-  }
-
-  false
+// A zone has a row of boxes for each range of smears, with one box for each whole number of spokes.
+// If the sweep touches any box in a row, it touches the first one that it doesn't overshoot.
+inline fn Sweep.hazard_in(self, zone: Zone, sharp: Sharp) -> Hazard? {
+  ahead = @first_ahead(zone, sharp)
+  if @is_too_slow(ahead) or @passes_above(ahead) { none } else { ahead }
 }
 
-// Takes two sweeps of one leg that touch nothing. If they miss each box in the same way, then so
-// does the sweep of every frame between them.
-pub fn Sweep.is_clear_until(self, other: Sweep) -> Bool {
-  whole = @least_whole()
-  if other.least_whole() != whole { return false }
+pub fn Sweep.touches(self, hazard: Hazard) -> Bool {
+  (hazard.zone is :frozen or not (@is_too_sharp(hazard.sharp) or @is_too_smeared(hazard.sharp)))
+    and not (@is_too_slow(hazard) or @passes_above(hazard) or @overshoots(hazard))
+}
+
+// Takes two sweeps of one leg. If they miss each box in these zones in the same way, then so does
+// the sweep of every frame between them.
+pub fn Sweep.avoids_until(self, other: Sweep, zones: [Zone]) -> Bool {
+  if zones.has(:frozen) and not @slips_through(other, :frozen, :under_one) { return false }
 
   for sharp in Sharp.all {
-    for zone in [Zone.backward, Zone.flickering, Zone.crawling] {
-      hazard = Hazard { zone, whole: copy whole, sharp }
-      if hazard.exists()
-          and not Miss.all.any(way => @misses(hazard, way) and other.misses(hazard, way)) {
-        return false
+    if @is_too_sharp(sharp) {
+      if not other.is_too_sharp(sharp) { return false }
+    } else if @is_too_smeared(sharp) {
+      if not other.is_too_smeared(sharp) { return false }
+    } else {
+      for zone in zones {
+        if zone is not :frozen and not @slips_through(other, zone, sharp) { return false }
       }
     }
   }
@@ -107,52 +105,75 @@ pub fn Sweep.is_clear_until(self, other: Sweep) -> Bool {
   true
 }
 
-// A sweep may cross any number of spokes, but it can't get past two boxes without touching one.
-fn Sweep.touches_this_or_next(self, hazard: Hazard) -> Bool {
-  @touches(hazard) or @touches(Hazard { ..hazard, whole: next(hazard.whole) })
+// Whether both sweeps go between the same two boxes of a row.
+inline fn Sweep.slips_through(self, other: Sweep, zone: Zone, sharp: Sharp) -> Bool {
+  ahead = @first_ahead(zone, sharp)
+  both_fall_short = @is_too_slow(ahead) and other.is_too_slow(ahead)
+    or @passes_above(ahead) and other.passes_above(ahead)
+  if not both_fall_short { return false }
+  if ahead.whole.is_zero() { return true }
+
+  behind = Hazard { zone, whole: ahead.whole.minus(Wide(1)), sharp }
+  behind.is_empty()
+    or @is_too_fast(behind) and other.is_too_fast(behind)
+    or @passes_below(behind) and other.passes_below(behind)
 }
 
-fn next(whole: Wide) -> Wide { whole.plus(Wide(1)) }
+inline fn Sweep.first_ahead(self, zone: Zone, sharp: Sharp) -> Hazard {
+  // These are the whole spokes where the sweep enters the row.
+  whole = if zone is :frozen or @twentieths(sharp.low).is_below(@slowest.smear) {
+    @whole
+  } else {
+    @fastest.advance.times(Wide(sharp.low)).divide(@fastest.smear.times(Wide(20))).0
+  }
 
-fn Sweep.least_whole(self) -> Wide { @slowest.advance.divide(@twentieth.times(Wide(20))).0 }
-
-// Returns the whole spokes in the advance, where the sweep first has one of these smears.
-fn Sweep.least_whole_in(self, sharp: Sharp) -> Wide {
-  require not @fastest.smear.is_zero()
-
-  if @twentieth.times(Wide(sharp.low)).is_below(@slowest.smear) { return @least_whole() }
-  @fastest.advance.times(Wide(sharp.low)).divide(@fastest.smear.times(Wide(20))).0
+  var hazard = Hazard { zone, whole, sharp }
+  if @overshoots(hazard) { hazard.whole = hazard.whole.plus(Wide(1)) }
+  hazard
 }
 
-fn Sweep.reaches(self, sharp: Sharp) -> Bool {
-  @twentieth.times(Wide(sharp.low)).is_below(@fastest.smear)
-    and @slowest.smear.is_below(@twentieth.times(Wide(sharp.high)))
+inline fn Sweep.overshoots(self, hazard: Hazard) -> Bool {
+  hazard.is_empty() or @is_too_fast(hazard) or @passes_below(hazard)
 }
 
 // Less than a whole spoke is never frozen or crawling.
-fn Hazard.exists(self) -> Bool { @zone.low > 0 or not @whole.is_zero() }
+inline fn Hazard.is_empty(self) -> Bool { @whole.is_zero() and @zone.low == 0 }
 
-pub fn Sweep.touches(self, hazard: Hazard) -> Bool {
-  hazard.exists() and not Miss.all.any(way => @misses(hazard, way))
+// A sweep can miss a box on any of its four sides, or by passing one of two corners.
+
+inline fn Sweep.is_too_sharp(self, sharp: Sharp) -> Bool {
+  not @twentieths(sharp.low).is_below(@fastest.smear)
 }
 
-inline fn Sweep.misses(self, hazard: Hazard, way: Miss) -> Bool {
-  (zone, sharp) = (hazard.zone, hazard.sharp)
-  match way {
-    :too_slow => zone.is_apart(@fastest.advance, @twentieth.times(hazard.edge(zone.low)))
-    :too_fast => zone.is_apart(@twentieth.times(hazard.edge(zone.high)), @slowest.advance)
-    _ if zone is :frozen => false
-    :too_sharp => not @twentieth.times(Wide(sharp.low)).is_below(@fastest.smear)
-    :too_smeared => not @slowest.smear.is_below(@twentieth.times(Wide(sharp.high)))
-    :passes_above => not @fastest.smear.times(hazard.edge(zone.low))
-      .is_below(@fastest.advance.times(Wide(sharp.high)))
-    :passes_below => not @fastest.advance.times(Wide(sharp.low))
-      .is_below(@fastest.smear.times(hazard.edge(zone.high)))
-  }
+inline fn Sweep.is_too_smeared(self, sharp: Sharp) -> Bool {
+  not @slowest.smear.is_below(@twentieths(sharp.high))
 }
 
-// Returns the advance that's `past` twentieths beyond its whole spokes, in twentieths.
-inline fn Hazard.edge(self, past: Natural) -> Wide { @whole.times(Wide(20)).plus(Wide(past)) }
+inline fn Sweep.is_too_slow(self, hazard: Hazard) -> Bool {
+  hazard.zone.is_apart(@fastest.advance, @twentieth.times(hazard.left()))
+}
+
+inline fn Sweep.is_too_fast(self, hazard: Hazard) -> Bool {
+  hazard.zone.is_apart(@twentieth.times(hazard.right()), @slowest.advance)
+}
+
+inline fn Sweep.passes_above(self, hazard: Hazard) -> Bool {
+  hazard.zone is not :frozen
+    and not @fastest.smear.times(hazard.left())
+      .is_below(@fastest.advance.times(Wide(hazard.sharp.high)))
+}
+
+inline fn Sweep.passes_below(self, hazard: Hazard) -> Bool {
+  hazard.zone is not :frozen
+    and not @fastest.advance.times(Wide(hazard.sharp.low))
+      .is_below(@fastest.smear.times(hazard.right()))
+}
+
+inline fn Sweep.twentieths(self, count: Natural) -> Wide { @twentieth.times(Wide(count)) }
+
+// The advances at a box's two sides, in twentieths.
+inline fn Hazard.left(self) -> Wide { @whole.times(Wide(20)).plus(Wide(@zone.low)) }
+inline fn Hazard.right(self) -> Wide { @whole.times(Wide(20)).plus(Wide(@zone.high)) }
 
 // Whether something that ends at `end` is clear of something that starts at `start`, if one of the
 // two is this zone.

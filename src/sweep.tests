@@ -8,7 +8,12 @@ fn swept(advance: Int, smear: Int, percent: Fraction) -> Sweep {
 
 fn looks_of(sweep: Sweep) -> List<Look> {
   found = Zone.all.filter(zone => sweep.could_look(zone)).map(zone => zone.look)
-  expect if sweep.hazard() is some(hazard) { found.has(hazard.zone.look) } else { found.is_empty() }
+  expect if sweep.hazard(Zone.all) is some(hazard) {
+    found.has(hazard.zone.look)
+  } else {
+    found.is_empty()
+  }
+
   found
 }
 
