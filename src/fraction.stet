@@ -1,4 +1,5 @@
 // Exact fractions, for the numbers that a scene is written in. They are never negative.
+import ./wide { Wide }
 
 pub type Natural = Int where it >= 0
 pub type Positive = Int where it > 0
@@ -75,10 +76,17 @@ pub fn Fraction.digit_count(self) -> Int { "{@top}{@bottom}".size }
 pub fn Fraction.to_float(self) -> F64 { F64(@top) / F64(@bottom) }
 
 // Returns text that `parse` reads back exactly: a decimal if a short one is exact, or else "1/48".
-pub fn Fraction.exact_text(self) -> Text {
-  million = 1_000_000
-  if million % @bottom != 0 { return "{@top}/{@bottom}" }
+pub fn Fraction.exact_text(self) -> Text { exact_text(Wide(@top), @bottom) }
 
-  millionths = @top % @bottom * (million / @bottom)
-  "{@top / @bottom}.{millionths.zero_pad(6)}".without_trailing_zeros()
+// The same for `top / bottom`, which may be too long for a Fraction.
+pub fn exact_text(top: Wide, bottom: Positive) -> Text {
+  million = 1_000_000
+  (whole, left_over) = top.divide(Wide(bottom))
+  part = Fraction(left_over.to_int() else panic("it's below the divisor"), bottom)
+  if million % part.bottom != 0 {
+    return "{top.divide(Wide(bottom / part.bottom)).0}/{part.bottom}"
+  }
+
+  millionths = part.top * (million / part.bottom)
+  "{whole}.{millionths.zero_pad(6)}".without_trailing_zeros()
 }

@@ -608,6 +608,11 @@ test "a cure leaves room for the drift" with scenarios {
 
     With these settings, no wheel is at risk.
 
+    SAFE SPEEDS
+
+    frames  seconds    speed        slowest      fastest
+    0-47    0.00-2.00  24.408 km/h  23.847 km/h  31.319 km/h
+
     """)
 }
 
@@ -645,6 +650,11 @@ test "a shot that looks right but is at risk is changed" with scenarios {
 
     With these settings, no wheel is at risk.
 
+    SAFE SPEEDS
+
+    frames  seconds    speed        slowest      fastest
+    0-47    0.00-2.00  24.345 km/h  23.847 km/h  31.319 km/h
+
     """)
 }
 
@@ -665,6 +675,11 @@ test "with nothing at risk, there's no suggestion" with scenarios {
     AT RISK: with a drift of 10%
 
     No wheel is at risk, so nothing needs to change.
+
+    SAFE SPEEDS
+
+    frames  seconds    speed  slowest  fastest
+    0-23    0.00-1.00  7 m/s  6.3 m/s  8.699 m/s
 
     """)
 }
@@ -714,6 +729,15 @@ test "what's still at risk is listed, and the ends of the drift count" with scen
     rear   72-119  3.00-5.00  flickering, crawling
 
     Frames at risk: rear 96.
+
+    SAFE SPEEDS
+
+    frames  seconds    speed       slowest     fastest
+    0-23    0.00-1.00  11.9 m/s    10.8 m/s    11.999 m/s
+    24-47   1.00-2.00  12.5 m/s    12.001 m/s  14.699 m/s
+    48-71   2.00-3.00  12.501 m/s  12.001 m/s  14.699 m/s
+    72-95   3.00-4.00  6.3 m/s     6.3 m/s     8.699 m/s
+    96-119  4.00-5.00  2.6 m/s     0 m/s       2.699 m/s
 
     """)
 }
@@ -768,6 +792,11 @@ test "a ramp may gain a misleading frame to make three others safe" with scenari
 
     With these settings, no wheel is at risk.
 
+    SAFE SPEEDS
+
+    frames  seconds    speed      slowest   fastest
+    24-71   1.00-3.00  11.48 m/s  10.8 m/s  11.999 m/s
+
     """)
 }
 
@@ -815,6 +844,11 @@ test "a shot that looks right isn't spoiled to make other wheels safe" with scen
     cart   0-23    0.00-1.00  frozen
 
     Frames at risk: rear 24, front 0, cart 24.
+
+    SAFE SPEEDS
+
+    frames  seconds    speed       slowest    fastest
+    0-23    0.00-1.00  13.015 m/s  11.88 m/s  13.028 m/s
 
     """)
 }
@@ -871,5 +905,25 @@ test "a drift of 0% puts nothing at risk" with scenarios {
 
     With these settings, no wheel is at risk.
 
+    SAFE SPEEDS
+
+    frames  seconds    speed     slowest    fastest
+    24-47   1.00-2.00  2 m/s     0 m/s      2.699 m/s
+    48-71   2.00-3.00  4 m/s     none       none
+    72-95   3.00-4.00  17.4 m/s  17.28 m/s  17.999 m/s
+
     """)
+}
+
+test "with no steady speed above 0, there are no safe speeds" with scenarios {
+  schedule = "at 0s speed 0m/s\nat 1s speed 0m/s\nat 2s speed 2m/s\nat 2s speed 2m/s\ndrift 2%"
+  with_scene(one_wheel(schedule), () => {
+    expect run_command("scene").stdout.ends_with("at risk, so nothing needs to change.\n")
+  })
+}
+
+test "safe speeds are as fine as the scene's own" with scenarios {
+  with_scene(one_wheel("at 0s speed 7.0001m/s\nat 1s speed 7.0001m/s\ndrift 2%"), () => {
+    expect run_command("scene").stdout.ends_with("  7.0001 m/s  6.3 m/s  8.6999 m/s\n")
+  })
 }

@@ -5,6 +5,7 @@ import ./fraction { Fraction, Natural, TooManyDigits }
 import ./look { Spokes }
 import ./motion { Motion }
 import ./risks
+import ./safe_speeds
 import ./scene { Scene }
 import ./shot { Shot, Shutter, Wheel }
 import ./stretches { Stretch }
@@ -35,6 +36,10 @@ pub fn write(given: Scene, suggested: Shot) -> Text {
   }
 
   if needs_change { sections.append(suggestion(given, suggested)) }
+  if original.drift is not none and speeds_table(given, suggested) is some(speeds) {
+    sections.push("SAFE SPEEDS\n\n{speeds}")
+  }
+
   sections.join("\n")
 }
 
@@ -74,8 +79,8 @@ fn changes(given: Scene, suggested: Shot) -> Text {
     rows.push([
       "{cue.frame}",
       original.seconds_at(cue.frame).to_fixed(2),
-      given.speed_text(cue.speed),
-      given.speed_text(speed),
+      given.speed_text(Wide(cue.speed)),
+      given.speed_text(Wide(speed)),
       change_text(cue.speed, speed),
     ])
   }
@@ -162,6 +167,27 @@ fn risk_findings(filmed: Shot) -> Text? {
 
   if rows.size == 1 { return none }
   "{unicode.format_table(rows, [])}\nFrames at risk: {totals.join(", ")}.\n"
+}
+
+// Lists the speeds that each steady leg may be driven at. Returns none if there's no such leg.
+fn speeds_table(given: Scene, filmed: Shot) -> Text? {
+  var rows: List<List<Text>> = [["frames", "seconds", "speed", "slowest", "fastest"]]
+  for leg in filmed.legs() {
+    if leg.frames == 0 or leg.first_speed != leg.last_speed or leg.first_speed == 0 { continue }
+
+    end = leg.start + leg.frames
+    safe = safe_speeds.around(filmed, leg.first_speed)
+    rows.push([
+      frames_text(leg.start, end),
+      seconds_text(filmed, leg.start, end),
+      given.speed_text(Wide(leg.first_speed)),
+      safe.map(speeds => given.speed_text(speeds.slowest)) else "none",
+      safe.map(speeds => given.speed_text(speeds.fastest)) else "none",
+    ])
+  }
+
+  if rows.size == 1 { return none }
+  unicode.format_table(rows, [])
 }
 
 fn frames_text(first: Natural, end: Natural) -> Text {

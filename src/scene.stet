@@ -2,6 +2,7 @@
 import ./choices
 import ./fraction { Fraction, Natural, Positive, TooManyDigits }
 import ./shot { AboveZero, Cue, Percent, Shot, Shutter, Wheel }
+import ./wide { Wide }
 import ./words { Mistake, Quantity, Unit, Words }
 
 pub data Limits {
@@ -11,9 +12,9 @@ pub data Limits {
 
 pub data Scene { shot: Shot, limits: Limits, speed_unit: Unit, ticks_per_unit: Positive }
 
-// Returns a cue's speed as it would be written in this scene.
-pub fn Scene.speed_text(self, ticks: Natural) -> Text {
-  "{Fraction(ticks, @ticks_per_unit).exact_text()} {@speed_unit.symbol}"
+// Returns a speed as it would be written in this scene.
+pub fn Scene.speed_text(self, ticks: Wide) -> Text {
+  "{fraction.exact_text(ticks, @ticks_per_unit)} {@speed_unit.symbol}"
 }
 
 // A circle's exact size is no fraction. This is within one part in ten million.

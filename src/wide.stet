@@ -92,6 +92,10 @@ pub inline fn Wide.is_zero(self) -> Bool {
   }
 }
 
+pub fn Wide.to_int(self) -> Int? {
+  if @digits is :short(number) { Int.of(number) } else { none }
+}
+
 pub fn Wide.to_float(self) -> F64 {
   match @digits {
     :short(number) => F64(number)
