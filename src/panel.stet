@@ -6,6 +6,7 @@ import ./fraction { Fraction, Natural }
 import ./lettering
 import ./look { Look }
 import ./motion { Motion }
+import ./risks { Run }
 import ./scenery
 import ./shot { Leg, Shot, Wheel }
 import ./wheel_picture { Exposure }
@@ -22,6 +23,7 @@ const wheel_gap = 0.2  // as a part of the largest wheel's radius
 const backdrop = shading.srgb(0x16181d)
 const bright = shading.srgb(0xf4f1ea)
 const dim = shading.srgb(0xa9adb6)
+const at_risk = shading.srgb(0xff8a1f)
 
 table color_of(seen: Look) -> u32 {
   :stopped    => 0x7d828c
@@ -33,11 +35,27 @@ table color_of(seen: Look) -> u32 {
   :backward   => 0xf2554a
 }
 
+// One wheel's look in each frame, and its frames that are at risk.
+data Timeline { looks: List<Look>, runs: List<Run> }
+
+fn Timeline.has_risk(self, first: Natural, end: Natural) -> Bool {
+  @runs.get(@runs.partition_point(run => run.end <= first)) is some(run) and run.first < end
+}
+
+// In a long shot a column has several frames, and the worst of them mustn't be hidden.
+fn Timeline.color(self, first: Natural, end: Natural) -> Rgb {
+  if @looks[first..end].first_where(seen => seen.is_misleading) is some(seen) {
+    return shading.srgb(color_of(seen))
+  }
+
+  if @has_risk(first, end) { at_risk } else { shading.srgb(color_of(@looks[first])) }
+}
+
 pub type Panel {
   title: Text,
   filmed: Shot,
   speed_unit: Unit,
-  timelines: List<List<Look>>,  // for each wheel, its look in each frame
+  timelines: List<Timeline>,  // one for each wheel
 }
 
 pub fn Panel.new(title: Str, filmed: Shot, speed_unit: Unit) -> Panel {
@@ -45,7 +63,10 @@ pub fn Panel.new(title: Str, filmed: Shot, speed_unit: Unit) -> Panel {
     title,
     filmed,
     speed_unit,
-    timelines: filmed.wheels.map(wheel => motion.looks(filmed, wheel)),
+    timelines: filmed.wheels.map(wheel => Timeline {
+      looks: motion.looks(filmed, wheel),
+      runs: risks.of_wheel(filmed, wheel),
+    }),
   }
 }
 
@@ -137,12 +158,15 @@ fn Panel.paint_timelines(self, edit page: Canvas, frame: Natural) {
   top = view.bottom + 10.0
   row = min((F64(height) - top - 4.0) / F64(@timelines.size), 43.0)
   scale = if row >= 28.0 { 2.0 } else if row >= 14.0 { 1.0 } else { 0.0 }
-  for at, looks in @timelines {
+  for at, timeline in @timelines {
     y = top + F64(at) * row
     if scale > 0.0 {
-      name = @filmed.wheels[at].name.first_bytes(24)
+      // The longer label leaves less room for the name.
+      (note, room) = if timeline.has_risk(frame, frame + 1) { (" at risk", 21) } else { ("", 24) }
+      name = @filmed.wheels[at].name.first_bytes(room)
+      label = "{timeline.looks[frame].name}{note}"
       lettering.write(edit page, name, margin, y, scale, bright)
-      write_at_right(edit page, looks[frame].name, y, scale, shading.srgb(color_of(looks[frame])))
+      write_at_right(edit page, label, y, scale, timeline.color(frame, frame + 1))
     }
 
     bar = Area {
@@ -152,22 +176,21 @@ fn Panel.paint_timelines(self, edit page: Canvas, frame: Natural) {
       bottom: y + 0.8 * row,
     }
 
-    paint_timeline(edit page, bar, looks, frame)
+    paint_timeline(edit page, bar, timeline, frame)
   }
 }
 
-fn paint_timeline(edit page: Canvas, bar: Area, looks: [Look], frame: Natural) {
+fn paint_timeline(edit page: Canvas, bar: Area, timeline: Timeline, frame: Natural) {
+  frames = timeline.looks.size
   columns = (bar.right - bar.left).to_int_clamped(1, width)
   for column in 0..columns {
-    // In a long shot a column has several frames, and a misleading one mustn't be hidden.
-    first = column * looks.size / columns
-    frames = looks[first..max((column + 1) * looks.size / columns, first + 1)]
-    seen = frames.first_where(each => each.is_misleading) else frames[0]
+    first = column * frames / columns
+    end = max((column + 1) * frames / columns, first + 1)
     x = bar.left + F64(column)
-    page.fill(Area { ..bar, left: x, right: x + 1.0 }, shading.srgb(color_of(seen)))
+    page.fill(Area { ..bar, left: x, right: x + 1.0 }, timeline.color(first, end))
   }
 
-  now = bar.left + F64(columns) * (F64(frame) + 0.5) / F64(looks.size)
+  now = bar.left + F64(columns) * (F64(frame) + 0.5) / F64(frames)
   page.fill(Area { ..bar, left: now - 3.0, right: now + 3.0 }, backdrop)
   page.fill(
     Area { left: now - 1.0, top: bar.top - 2.0, right: now + 1.0, bottom: bar.bottom + 2.0 },

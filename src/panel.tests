@@ -1,4 +1,4 @@
-import ./samples { wagon, wagon_wheel }
+import ./samples { drifting, wagon, wagon_wheel }
 
 fn picture(filmed: Shot, frame: Int) -> Canvas {
   Panel("test", filmed, :meters_per_second).draw(frame)
@@ -167,4 +167,46 @@ test "any number of wheels fits in the view" {
       and wheel.x + wheel.radius < view.right
       and wheel.y - wheel.radius > view.top
   })
+}
+
+fn pixels(page: Canvas, top: Int, bottom: Int) -> List<Rgb> {
+  List.filled_by(width * (bottom - top), at => page.at(at % width, top + at / width))
+}
+
+test "a frame at risk says so after its look, clear of a long name, and is drawn as planned" {
+  (speed, name, label, color) = each(
+    (1060, "the_near_rear_wheel_o", "forward at risk", at_risk),
+    (1990, "the_near_rear_wheel_o", "blurred at risk", at_risk),
+    (1200, "the_near_rear_wheel_of_t", "forward", shading.srgb(color_of(:forward))),
+    (1040, "the_near_rear_wheel_of_t", "crawling", shading.srgb(color_of(:crawling))),
+  )
+
+  var expected = Canvas(width, height, backdrop)
+  lettering.write(edit expected, name, margin, 450.0, 2.0, bright)
+  write_at_right(edit expected, label, 450.0, 2.0, color)
+  expect lettering.width("{name} {label}", 2.0) <= F64(width) - 2.0 * margin
+
+  wheel = Wheel { ..wagon_wheel(), name: "the_near_rear_wheel_of_the_coach" }
+  planned = Shot {
+    ..wagon([(0, 440), (1, 440), (1, speed), (2, speed), (2, 440), (3, 440)]),
+    wheels: [wheel],
+  }
+
+  page = picture(drifting(planned, 3), 1)
+  expect pixels(page, 450, 465) == pixels(expected, 450, 465)
+  expect pixels(page, 0, 450) == pixels(picture(planned, 1), 0, 450)
+}
+
+test "in a column of the timeline, a misleading frame wins, and then one at risk" {
+  // Frames 3001 and 5001 are at risk, and 5002 is backward.
+  var cues: List<(Int, Int)> = [(0, 200)]
+  for (frame, speed) in [(3001, 440), (3002, 200), (5001, 440), (5002, 900), (5003, 200)] {
+    cues.extend([(frame, cues[cues.size - 1].1), (frame, speed)])
+  }
+
+  cues.push((10_000, 200))
+  bar = pixels(picture(drifting(wagon(cues), 3), 0), 475, 476)
+  expect bar.count(color => color == at_risk) == 1 and bar[150] == at_risk
+  expect bar[240] == shading.srgb(color_of(:backward))
+  expect Look.all.all(seen => shading.srgb(color_of(seen)) != at_risk)
 }
