@@ -1,6 +1,7 @@
 #!/usr/bin/env python3
 # Checks the reports of the built program, $PROGRAM, against a slow model in Python's fractions.
 # The model works from distances along the road, as README.md words the rules.
+import math
 import os
 import random
 import re
@@ -9,6 +10,7 @@ from fractions import Fraction as F
 
 SPEED_UNITS = {"m/s": F(1), "km/h": F(1000, 3600), "mph": F(1609344, 3600000)}
 NOT_MISLEADING = None
+LOOKS = ["frozen", "backward", "flickering", "crawling"]
 
 
 def misleading_look(advance, smear):
@@ -17,7 +19,8 @@ def misleading_look(advance, smear):
         return NOT_MISLEADING
     if seen == 0:
         return "frozen"
-    if F("0.9") <= smear <= F("1.1") or F("1.8") <= smear <= F("2.2") or smear >= F("2.7"):
+    tenths = 10 * smear
+    if tenths >= 27 or 9 <= tenths <= 11 or 18 <= tenths <= 22:
         return NOT_MISLEADING
     if abs(seen) == F(1, 2) or seen >= F(9, 20):
         return "flickering"
@@ -26,9 +29,23 @@ def misleading_look(advance, smear):
     return "crawling" if advance > 1 and seen < F(1, 20) else NOT_MISLEADING
 
 
-def modeled(wheels, fps, shutter, frames, speeds):
-    """Returns each misleading frame's look and advance, by wheel and frame. Speeds are in m/s."""
-    looks = {}
+def possible_looks(advance, smear, least, most):
+    """Returns the misleading looks at any factor from least to most. It tries the two ends, each
+    factor that puts the advance or the smear on an edge, and one between each two of those."""
+    if advance == 0:
+        return set()
+    wholes = range(int(advance * least), int(advance * most) + 1)
+    edges = [(whole + F(past, 20)) / advance for whole in wholes for past in [0, 1, 9, 10]]
+    edges += [F(tenths, 10) / smear for tenths in [9, 11, 18, 22, 27]]
+    factors = sorted({least, most, *(edge for edge in edges if least < edge < most)})
+    factors += [(a + b) / 2 for a, b in zip(factors, factors[1:])]
+    return {misleading_look(advance * factor, smear * factor) for factor in factors} - {None}
+
+
+def modeled(wheels, fps, shutter, frames, speeds, drift):
+    """Returns each misleading frame's look and advance, and the looks that each frame at risk could
+    take. Both are by wheel and frame. Speeds are in m/s."""
+    looks, risks = {}, {}
     for start, end, first, last in zip(frames, frames[1:], speeds, speeds[1:]):
         def distance(frame):
             time = (frame - start) / fps
@@ -40,7 +57,11 @@ def modeled(wheels, fps, shutter, frames, speeds):
             for name, gap in wheels.items():
                 if look := misleading_look(advance / gap, smear / gap):
                     looks[name, frame] = look, advance / gap
-    return looks
+                elif drift:
+                    ends = 1 - drift / 100, 1 + drift / 100
+                    if could := possible_looks(advance / gap, smear / gap, *ends):
+                        risks[name, frame] = could
+    return looks, risks
 
 
 def shows(text, amounts):
@@ -73,12 +94,50 @@ def check_section(section, frames, wheels, fps, context):
     assert (f"Misleading frames: {totals}.\n" in section) == bool(frames), context
 
 
+def check_risks(section, risks, wheels, context):
+    """Checks that the runs and totals in part of a report are those of the model's frames."""
+    runs = []
+    for name, frame in sorted(risks):
+        if (name, frame - 1) not in risks:
+            runs.append((name, [], set()))
+        runs[-1][1].append(frame)
+        runs[-1][2].update(risks[name, frame])
+
+    expected = [
+        (name, span_text(frames[0], frames[-1]), ", ".join(sorted(could, key=LOOKS.index)))
+        for name, frames, could in runs
+    ]
+    assert re.findall(r"^(w\d+) +(\S+) +\S+ +(.*)", section, re.M) == expected, context
+    totals = ", ".join(f"{name} {sum(key[0] == name for key in risks)}" for name in wheels)
+    assert (f"Frames at risk: {totals}.\n" in section) == bool(risks), context
+
+
+def span_text(first, last):
+    return f"{first}" if first == last else f"{first}-{last}"
+
+
+def check_safe_speeds(section, frames, speeds, tick, is_safe, context):
+    legs = zip(frames, frames[1:], speeds, speeds[1:])
+    steady = [(span_text(a, b - 1), v) for a, b, v, last in legs if a < b and 0 < v == last]
+    rows = [re.split("  +", row) for row in re.findall(r"^\d.*", section, re.M)]
+    assert [(row[0], F(row[2].split()[0])) for row in rows] == steady, context
+    assert bool(section) == bool(steady), context
+    for row, (_, speed) in zip(rows, steady):
+        if not is_safe(speed, speed):
+            assert row[3:] == ["none", "none"], context
+            continue
+        slowest, fastest = (F(text.split()[0]) for text in row[3:])
+        assert slowest <= speed <= fastest and slowest % tick == fastest % tick == 0, context
+        assert is_safe(slowest, fastest) and not is_safe(speed, fastest + tick), context
+        assert slowest == 0 or not is_safe(slowest - tick, speed), context
+
+
 def measured(rng, number):
     """Returns a number just below this one, to the 8 digits that a calculator would show."""
     return F(f"{float(number) * rng.uniform(0.99, 1):.8g}")
 
 
-def check(rng, leg_seconds, nudge=0, is_measured=False, is_fast=False):
+def check(rng, leg_seconds, nudge=0, is_measured=False, is_fast=False, drift=None):
     """Returns whether the scene was worked out. Only one with a nudge may be refused."""
     fps = rng.choice([F(24), F(24), F(25), F(24000, 1001)])
     unit = rng.choice(list(SPEED_UNITS))
@@ -91,6 +150,8 @@ def check(rng, leg_seconds, nudge=0, is_measured=False, is_fast=False):
         degrees = 360 * seconds * fps
     lines = [f"fps {fps}", f"shutter {seconds} s"]
     lines += [f"limit speed {percent}%", f"limit shutter {longest} deg"]
+    if drift is not None:
+        lines.append(f"drift {drift}%")
 
     wheels = {}
     for name in ["w0", "w1"][: rng.randint(1, 2)]:
@@ -107,6 +168,8 @@ def check(rng, leg_seconds, nudge=0, is_measured=False, is_fast=False):
     if is_fast:
         edges = [F(tenths, 10) * 360 / degrees for tenths in [9, 11, 18, 22, 27, 35]]
     pool = [one_spoke * edge for edge in rng.sample(edges, 2)] + [F(rng.randint(1, 3000), 100)]
+    if drift:  # Or they're where an end of the drift is.
+        pool = [speed / (1 + rng.choice([-1, 0, 1]) * drift / 100) for speed in pool]
     if nudge:
         pool = [abs(speed + rng.choice([-nudge, nudge])) for speed in pool]
     if is_measured:
@@ -127,11 +190,17 @@ def check(rng, leg_seconds, nudge=0, is_measured=False, is_fast=False):
     assert run.returncode == 0, context
 
     def model(angle, schedule):
-        return modeled(wheels, fps, angle / 360, frames, [v * SPEED_UNITS[unit] for v in schedule])
+        in_meters = [speed * SPEED_UNITS[unit] for speed in schedule]
+        return modeled(wheels, fps, angle / 360, frames, in_meters, drift)
 
-    original, _, suggestion = run.stdout.partition("SUGGESTION")
-    before = model(degrees, speeds)
+    findings, _, safe_speeds = run.stdout.partition("SAFE SPEEDS")
+    original, _, suggestion = findings.partition("SUGGESTION")
+    original, _, at_risk = original.partition("AT RISK")
+    suggestion, _, still_at_risk = suggestion.partition("STILL AT RISK")
+    before, risks_before = model(degrees, speeds)
     check_section(original, before, wheels, fps, context)
+    check_risks(at_risk, risks_before, wheels, context)
+    assert bool(suggestion) == bool(before or risks_before), context
 
     new_speeds = [F(v) for v in re.findall(rf"{unit} +(\S+) {unit}", suggestion)] or speeds
     new_degrees = degrees
@@ -141,9 +210,22 @@ def check(rng, leg_seconds, nudge=0, is_measured=False, is_fast=False):
     assert len(new_speeds) == len(speeds), context
     assert all(abs(new - old) <= old * percent / 100 for old, new in zip(speeds, new_speeds)), context
 
-    after = model(new_degrees, new_speeds)
+    after, risks_after = model(new_degrees, new_speeds)
     check_section(suggestion, after, wheels, fps, context)
-    assert len(after) < len(before) or (new_degrees, new_speeds) == (degrees, speeds), context
+    check_risks(still_at_risk, risks_after, wheels, context)
+    is_better = 2 * len(after) + len(risks_after) < 2 * len(before) + len(risks_before)
+    assert is_better or (new_degrees, new_speeds) == (degrees, speeds), context
+    assert before or not after, context
+
+    def is_safe(slowest, fastest):
+        turns = [SPEED_UNITS[unit] / fps / gap for gap in wheels.values()]
+        return not any(possible_looks(a, a * new_degrees / 360, slowest, fastest) for a in turns)
+
+    if drift is None:
+        assert not at_risk and not safe_speeds, context
+    else:
+        tick = F(1, math.lcm(1000, *(F(speed).denominator for speed in speeds)))
+        check_safe_speeds(safe_speeds, frames, new_speeds, tick, is_safe, context)
     return True
 
 
@@ -158,6 +240,13 @@ for seed in range(100):
 # Every number has 8 digits, so their products are far too long for the machine's integers.
 for seed in range(100):
     check(random.Random(seed), [F(1, 2), 0, 2], is_measured=True)
+
+# The same kinds of scene with a drift, whose ends are often just on an edge, or a hair off.
+for seed in range(160):
+    rng = random.Random(seed)
+    drift = rng.choice([F(0), F(1, 2), F(2), F(2), F(4), F(25), F(99)])
+    kind = [{}, {"is_fast": True}, {"is_measured": True}, {"nudge": F(1, 10**6)}][seed % 4]
+    assert check(rng, [F(1, 4), 0, F(1, 24), F(1, 2)], drift=drift, **kind)
 
 # A take of twenty minutes, with a cue every half minute.
 check(random.Random(1), [30] * 40)

@@ -45,6 +45,12 @@ expect_exit 0 "$PROGRAM" long.scene --out last --first 19999999
 expect_text out 'Misleading frames: rear 20000000.'
 [ -f last/frame-19999999.ppm ]
 
+# With a drift, the longest shot is at risk throughout.
+{ sed 's/6 m\/s/6.6 m\/s/' long.scene; echo 'drift 2%'; } > drifting.scene
+expect_exit 0 "$PROGRAM" drifting.scene
+expect_text out 'Frames at risk: rear 20000000.'
+expect_text out '0-19999999  0.00-800000.00  6.699 m/s  6.563 m/s  9.062 m/s'
+
 echo 'at 800000.04 s speed 6 m/s' >> long.scene
 expect_exit 1 "$PROGRAM" long.scene
 expect_text err 'long.scene:6: a shot may have 20,000,000 frames at most'
