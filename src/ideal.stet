@@ -168,6 +168,8 @@ pub spec fn Turn.times(self, factor: Factor) -> Turn {
 // Every factor from `least / per` to `most / per`, ends included.
 pub spec data Range { least: Int, most: Int, per: Int }
 
+pub spec fn Range.is_sound(self) -> Bool { 0 <= @least <= @most and @most > 0 and @per > 0 }
+
 pub spec fn Range.has(self, factor: Factor) -> Bool {
   @least * factor.bottom <= factor.top * @per <= @most * factor.bottom
 }
@@ -175,6 +177,21 @@ pub spec fn Range.has(self, factor: Factor) -> Bool {
 pub spec fn within(drift: Percent) -> Range {
   whole = 100 * drift.bottom
   Range { least: whole - drift.top, most: whole + drift.top, per: whole }
+}
+
+pub spec fn could_look(
+  rate: Turn,
+  shutter: Shutter,
+  ramp: Ramp,
+  step: Int,
+  range: Range,
+  wanted: Look,
+) -> Bool {
+  opaque
+
+  ramp.frames > 0 and any factor: Factor {
+    range.has(factor) and seen(rate.times(factor), shutter, ramp, step) == wanted
+  }
 }
 
 pub spec fn could_mislead(

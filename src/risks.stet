@@ -3,6 +3,7 @@
 import ./fraction { Natural }
 import ./look { Look }
 import ./motion { Motion }
+import ./proofs/sweeps
 import ./shot { Leg, Percent, Shot, Wheel }
 import ./sweep { Factors, Hazard, Sweep, Zone }
 
