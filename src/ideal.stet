@@ -221,6 +221,19 @@ pub spec fn is_at_risk(
     and could_mislead(rate, shutter, ramp, step, within(percent))
 }
 
+// Whether a wheel is at risk in a frame that's between cue `at` and the next.
+pub spec fn is_at_risk_in(shot: Shot, wheel: Wheel, at: Int, frame: Int) -> Bool {
+  require is_in_leg(shot, at, frame)
+
+  is_at_risk(
+    per_tick(shot, wheel),
+    shot.shutter,
+    ramp_after(shot.cues, at),
+    frame - shot.cues[at].frame,
+    shot.drift,
+  )
+}
+
 // Counts the frames at risk among the first `steps` of a ramp.
 pub spec fn risky_steps(
   rate: Turn,

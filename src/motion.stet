@@ -2,6 +2,7 @@
 import ./fraction { Fraction, Natural }
 import ./ideal { Turn, ramp_of }
 import ./look { Look, Spokes }
+import ./proofs/sweeps { Course }
 import ./shot { Leg, Shot, Shutter, Wheel }
 import ./sweep { Factors, Sweep }
 import ./wide { Wide }
@@ -55,9 +56,17 @@ pub fn Motion.smear(self, leg: Leg, step: Natural) -> Spokes {
   @turn(leg, step, @shutter)
 }
 
+pub spec fn Motion.course(self, leg: Leg, factors: Factors) -> Course {
+  require leg.frames > 0
+
+  Course { rate: @rate(), shutter: @shutter, ramp: ramp_of(leg), range: factors.range() }
+}
+
 // Returns what this frame would do if its speed were multiplied by each of the factors.
 pub fn Motion.sweep(self, leg: Leg, step: Natural, factors: Factors) -> Sweep {
   require step < leg.frames
+
+  claim result.segment() == @course(leg, factors).swept(step)
 
   // This puts the advance over the smear's denominator.
   advance = @advance(leg, step).parts.times(product(@shutter.bottom, @shutter.bottom))

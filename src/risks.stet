@@ -1,9 +1,10 @@
 // Finds a wheel's frames that look right as planned, but could mislead within the shot's drift.
 // Everything here goes by halving a leg, so that a long one costs little more than a short one.
 import ./fraction { Natural }
+import ./ideal { ramp_of }
 import ./look { Look }
 import ./motion { Motion }
-import ./proofs/sweeps
+import ./proofs/sweeps { Course }
 import ./shot { Leg, Percent, Shot, Wheel }
 import ./sweep { Factors, Hazard, Sweep, Zone }
 
@@ -112,14 +113,57 @@ fn could_look_in(
 // A frame of a leg, with its sweep and a box that it touches.
 data Probe { step: Natural, swept: Sweep, hazard: Hazard? }
 
+spec fn Probe.is_true(self, course: Course) -> Bool {
+  course.has(@step)
+    and @swept.segment() == course.swept(@step)
+    and (@hazard is not none) == course.could_mislead(@step)
+    and if @hazard is some(hazard) { course.swept(@step).touches(hazard.cell()) }
+}
+
+spec fn are_ends(wheel: Motion, leg: Leg, factors: Factors, first: Probe, last: Probe) -> Bool {
+  first.step <= last.step < leg.frames
+    and first.is_true(wheel.course(leg, factors))
+    and last.is_true(wheel.course(leg, factors))
+}
+
 fn probe(wheel: Motion, leg: Leg, step: Natural, factors: Factors) -> Probe {
+  require step < leg.frames
+
+  claim result.step == step and result.is_true(wheel.course(leg, factors))
+
   swept = wheel.sweep(leg, step, factors)
   hazard = swept.hazard(Zone.all)
+  proof sweeps.hazard_settles_it(wheel.course(leg, factors), step, hazard)
   Probe { step, swept, hazard }
+}
+
+spec fn agree(first: Probe, last: Probe) -> Bool {
+  if first.hazard is some(hazard) { return last.swept.segment().touches(hazard.cell()) }
+  sweeps.both_miss_all(first.swept.segment(), last.swept.segment())
+}
+
+proof fn alike_between(course: Course, first: Probe, last: Probe) {
+  require first.is_true(course),
+    last.is_true(course),
+    last.step - first.step <= 1 or agree(first, last)
+
+  claim every step in first.step..last.step {
+    course.could_mislead(step) == (first.hazard is not none)
+  } by {
+    if step > first.step {
+      if first.hazard is some(hazard) {
+        sweeps.touches_between(course, first.step, step, last.step, hazard.cell())
+      } else {
+        sweeps.safe_between(course, first.step, step, last.step)
+      }
+    }
+  }
 }
 
 // If two frames agree, then those between them are as safe or unsafe as they are.
 fn Probe.agrees_with(self, other: Probe) -> Bool {
+  claim if result { agree(self, other) }
+
   if @hazard is some(hazard) {
     return other.hazard is not none and other.swept.touches(hazard)
   }
@@ -128,9 +172,15 @@ fn Probe.agrees_with(self, other: Probe) -> Bool {
 }
 
 // Counts a leg's frames that are misleading or at risk.
-pub fn count_unsafe(wheel: Motion, leg: Leg, factors: Factors) -> Int {
+pub fn count_unsafe(wheel: Motion, leg: Leg, drift: Percent) -> Int {
+  claim result
+    == ideal.misleading_in_ramp(wheel.rate(), wheel.shutter, ramp_of(leg))
+      + ideal.risky_in_ramp(wheel.rate(), wheel.shutter, ramp_of(leg), drift)
+
   if leg.frames == 0 { return 0 }
 
+  factors = sweep.factors_within(drift)
+  proof sweeps.unsafe_is_misleading_or_at_risk(wheel.course(leg, factors), drift, leg.frames)
   last = probe(wheel, leg, leg.frames - 1, factors)
   count_before(wheel, leg, factors, probe(wheel, leg, 0, factors), last)
     + if last.hazard is none { 0 } else { 1 }
@@ -138,8 +188,13 @@ pub fn count_unsafe(wheel: Motion, leg: Leg, factors: Factors) -> Int {
 
 // Counts from `first` up to but not including `last`.
 fn count_before(wheel: Motion, leg: Leg, factors: Factors, first: Probe, last: Probe) -> Int {
+  proved require are_ends(wheel, leg, factors, first, last)
+
+  claim result == wheel.course(leg, factors).unsafe_steps(first.step, last.step)
+
   frames = last.step - first.step
   if frames <= 1 or first.agrees_with(last) {
+    proof alike_between(wheel.course(leg, factors), first, last)
     return if first.hazard is none { 0 } else { frames }
   }
 

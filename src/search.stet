@@ -12,7 +12,6 @@ import ./proofs/halving
 import ./risks
 import ./scene { Limits }
 import ./shot { Cue, Leg, Percent, Shot, Shutter }
-import ./sweep
 import ./wide { Wide }
 
 // Lower is better, and the fields are compared in order. If the original has no misleading frame,
@@ -158,8 +157,7 @@ fn best_plan(
   spec search = Search { original, scoring, shutter, speeds }
   claim search.is_best(result)
 
-  motions =
-    original.wheels.map(wheel => Motion { ..Motion(original, wheel), shutter: shutter.shutter })
+  motions = motions_of(Shot { ..original, shutter: shutter.shutter })
   var routes: List<List<Route>> = [
     speeds[0].map(choice => Route {
       cost: Cost { spoiled: 0, score: 0, effort: shutter.effort + choice.effort },
@@ -253,12 +251,24 @@ fn extend_routes(
   extended
 }
 
+fn motions_of(filmed: Shot) -> List<Motion> {
+  claim views_of(result) == views_in(filmed)
+
+  filmed.wheels.map(wheel => Motion(filmed, wheel))
+}
+
 fn count_in_shot(filmed: Shot) -> Int {
   claim result == ideal.misleading_frames(filmed)
 
-  motions = filmed.wheels.map(wheel => Motion(filmed, wheel))
+  motions = motions_of(filmed)
   var count = 0
-  for leg in filmed.legs() { count += count_for_all(motions, leg) }
+  for at, leg in filmed.legs() {
+    invariant count == filmed.wheels.sum(wheel => ideal.misleading_in_legs(filmed, wheel, at))
+
+    proof leg_adds_its_frames(filmed, at + 1)
+    count += count_for_all(motions, leg)
+  }
+
   count
 }
 
@@ -268,9 +278,8 @@ fn count_unsafe_for_all(motions: [Motion], leg: Leg, drift: Percent) -> Int {
     == misleading_in(views_of(motions), ramp_of(leg))
       + risky_in(views_of(motions), ramp_of(leg), drift)
 
-  factors = sweep.factors_within(drift)
   var count = 0
-  for wheel in motions { count += risks.count_unsafe(wheel, leg, factors) }
+  for wheel in motions { count += risks.count_unsafe(wheel, leg, drift) }
   count
 }
 

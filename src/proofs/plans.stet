@@ -10,6 +10,10 @@ spec fn Search.describes(self, picks: [Int], filmed: Shot) -> Bool {
     and every at in 0..picks.size { filmed.cues[at].speed == @speeds[at][picks[at]].speed }
 }
 
+spec fn views_in(filmed: Shot) -> [View] {
+  filmed.wheels.map(wheel => View { rate: ideal.per_tick(filmed, wheel), shutter: filmed.shutter })
+}
+
 proof fn cost_counts_legs(search: Search, picks: [Int], filmed: Shot, legs: Int) {
   require search.describes(picks, filmed), 0 <= legs < picks.size
 
@@ -20,51 +24,48 @@ proof fn cost_counts_legs(search: Search, picks: [Int], filmed: Shot, legs: Int)
 
   if legs > 0 {
     cost_counts_legs(search, picks, filmed, legs - 1)
-    leg_adds_its_frames(search, filmed, legs)
-    leg_adds_its_risks(search, filmed, legs)
+    prove search.views() == views_in(filmed)
+    leg_adds_its_frames(filmed, legs)
+    leg_adds_its_risks(filmed, legs)
   }
 }
 
-proof fn leg_adds_its_frames(search: Search, filmed: Shot, legs: Int) {
-  require is_retake(filmed, search.original),
-    filmed.shutter == search.shutter.shutter,
-    0 < legs < filmed.cues.size
+proof fn leg_adds_its_frames(filmed: Shot, legs: Int) {
+  require 0 < legs < filmed.cues.size
 
   spec ramp = ideal.ramp_after(filmed.cues, legs - 1)
   claim filmed.wheels.sum(wheel => ideal.misleading_in_legs(filmed, wheel, legs))
     == filmed.wheels.sum(wheel => ideal.misleading_in_legs(filmed, wheel, legs - 1))
-      + misleading_in(search.views(), ramp)
+      + misleading_in(views_in(filmed), ramp)
 
-  unfold misleading_in(search.views(), ramp)
+  unfold misleading_in(views_in(filmed), ramp)
   prove every wheel in filmed.wheels {
     ideal.misleading_in_legs(filmed, wheel, legs)
       == ideal.misleading_in_legs(filmed, wheel, legs - 1)
         + ideal.misleading_in_ramp(ideal.per_tick(filmed, wheel), filmed.shutter, ramp)
   }
 
-  prove misleading_in(search.views(), ramp) == filmed.wheels.sum(
+  prove misleading_in(views_in(filmed), ramp) == filmed.wheels.sum(
     wheel => ideal.misleading_in_ramp(ideal.per_tick(filmed, wheel), filmed.shutter, ramp)
   )
 }
 
-proof fn leg_adds_its_risks(search: Search, filmed: Shot, legs: Int) {
-  require is_retake(filmed, search.original),
-    filmed.shutter == search.shutter.shutter,
-    0 < legs < filmed.cues.size
+proof fn leg_adds_its_risks(filmed: Shot, legs: Int) {
+  require 0 < legs < filmed.cues.size
 
   spec ramp = ideal.ramp_after(filmed.cues, legs - 1)
   claim filmed.wheels.sum(wheel => ideal.risky_in_legs(filmed, wheel, legs))
     == filmed.wheels.sum(wheel => ideal.risky_in_legs(filmed, wheel, legs - 1))
-      + risky_in(search.views(), ramp, filmed.drift)
+      + risky_in(views_in(filmed), ramp, filmed.drift)
 
-  unfold risky_in(search.views(), ramp, filmed.drift)
+  unfold risky_in(views_in(filmed), ramp, filmed.drift)
   prove every wheel in filmed.wheels {
     ideal.risky_in_legs(filmed, wheel, legs)
       == ideal.risky_in_legs(filmed, wheel, legs - 1)
         + ideal.risky_in_ramp(ideal.per_tick(filmed, wheel), filmed.shutter, ramp, filmed.drift)
   }
 
-  prove risky_in(search.views(), ramp, filmed.drift) == filmed.wheels.sum(
+  prove risky_in(views_in(filmed), ramp, filmed.drift) == filmed.wheels.sum(
     wheel => ideal.risky_in_ramp(ideal.per_tick(filmed, wheel), filmed.shutter, ramp, filmed.drift)
   )
 }

@@ -2,8 +2,8 @@
 import ../chart { Cell, Segment, both_miss, both_miss_zone }
 import ../ideal { Factor, Ramp, Range, Turn }
 import ../look
-import ../shot { Shutter }
-import ../sweep { Zone }
+import ../shot { Percent, Shutter }
+import ../sweep { Hazard, Zone }
 import ./boxes { Place }
 
 // One wheel on one ramp, at every factor in a range.
@@ -119,12 +119,40 @@ pub proof fn missing_cannot_look(course: Course, step: Int, zone: Zone) {
   }
 }
 
-pub proof fn misleads_in_some_zone(course: Course, step: Int) {
+proof fn misleads_in_some_zone(course: Course, step: Int) {
   claim course.could_mislead(step)
     == (course.could_look(step, :frozen)
       or course.could_look(step, :backward)
       or course.could_look(step, :flickering)
       or course.could_look(step, :crawling))
+}
+
+pub spec fn both_miss_all(a: Segment, b: Segment) -> Bool {
+  both_miss_zone(a, b, :frozen)
+    and both_miss_zone(a, b, :backward)
+    and both_miss_zone(a, b, :flickering)
+    and both_miss_zone(a, b, :crawling)
+}
+
+pub proof fn hazard_settles_it(course: Course, step: Int, found: Hazard?) {
+  require course.has(step)
+  require if found is some(hazard) {
+    course.swept(step).touches(hazard.cell())
+  } else {
+    both_miss_all(course.swept(step), course.swept(step))
+  }
+
+  claim course.could_mislead(step) == (found is not none)
+
+  if found is some(hazard) {
+    touching_could_look(course, step, hazard.cell())
+  } else {
+    missing_cannot_look(course, step, :frozen)
+    missing_cannot_look(course, step, :backward)
+    missing_cannot_look(course, step, :flickering)
+    missing_cannot_look(course, step, :crawling)
+    misleads_in_some_zone(course, step)
+  }
 }
 
 // `middle` is `before` frames after `first`, and `after` frames before `last`.
@@ -250,4 +278,41 @@ pub proof fn misses_between(course: Course, first: Int, step: Int, last: Int, zo
   }
 
   missing_cannot_look(course, step, zone)
+}
+
+pub proof fn safe_between(course: Course, first: Int, step: Int, last: Int) {
+  require first < step <= last,
+    course.has(step),
+    both_miss_all(course.swept(first), course.swept(last))
+
+  claim not course.could_mislead(step)
+
+  misses_between(course, first, step, last, :frozen)
+  misses_between(course, first, step, last, :backward)
+  misses_between(course, first, step, last, :flickering)
+  misses_between(course, first, step, last, :crawling)
+  misleads_in_some_zone(course, step)
+}
+
+// Counts the frames that could mislead among the steps `from..to`.
+pub spec fn Course.unsafe_steps(self, from: Int, to: Int) -> Int {
+  range_list(from, to).count(step => @could_mislead(step))
+}
+
+// The planned speed is within the drift, so a misleading frame is one that could mislead.
+pub proof fn unsafe_is_misleading_or_at_risk(course: Course, drift: Percent, steps: Int) {
+  require course.range == ideal.within(drift), steps >= 0
+
+  claim course.unsafe_steps(0, steps)
+    == ideal.misleading_steps(course.rate, course.shutter, course.ramp, 0, steps)
+      + ideal.risky_steps(course.rate, course.shutter, course.ramp, steps, drift)
+
+  if steps > 0 {
+    unsafe_is_misleading_or_at_risk(course, drift, steps - 1)
+    one = Factor { top: 1, bottom: 1 }
+    prove course.range.has(one), course.rate.times(one) == course.rate
+    prove if ideal.seen(course.rate, course.shutter, course.ramp, steps - 1).is_misleading {
+      course.could_mislead(steps - 1)
+    }
+  }
 }
