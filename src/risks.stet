@@ -13,27 +13,91 @@ pub data Run { first: Size, end: Size }
 
 // Returns what the report lists for one wheel.
 pub fn of_wheel(shot: Shot, wheel: Wheel) -> List<Run> {
+  // A frame is listed just if it's at risk.
+  claim every at in 0..shot.cues.size - 1 {
+    every frame in shot.cues[at].frame..shot.cues[at + 1].frame {
+      covers(result, frame) == ideal.is_at_risk_in(shot, wheel, at, frame)
+    }
+  }
+
+  claim every run in result { run.first < run.end <= shot.frame_count() }
+  claim are_apart(result)
+  claim listed_frames(result) == ideal.risky_for(shot, wheel)
+
   drift = shot.drift else return []
   runs_of(frames_at_risk(shot, wheel, drift))
 }
 
+spec fn covers(runs: [Run], frame: Int) -> Bool {
+  any run in runs { run.first <= frame < run.end }
+}
+
+// They're in order, and no two touch.
+spec fn are_apart(runs: [Run]) -> Bool {
+  every at in 1..runs.size { runs[at - 1].end < runs[at].first }
+}
+
+spec fn listed_frames(runs: [Run]) -> Int { runs.sum(run => run.end - run.first) }
+
+// Each frame of the first `legs` legs has its own answer.
+spec fn are_marked(found: [Bool], shot: Shot, wheel: Wheel, legs: Int) -> Bool {
+  require legs < shot.cues.size
+
+  every at in 0..legs {
+    every frame in shot.cues[at].frame..shot.cues[at + 1].frame {
+      frame < found.size and found[frame] == ideal.is_at_risk_in(shot, wheel, at, frame)
+    }
+  }
+}
+
 fn frames_at_risk(shot: Shot, wheel: Wheel, drift: Percent) -> List<Bool> {
+  proved require shot.drift == drift
+
+  claim result.size == shot.frame_count()
+  claim are_marked(result, shot, wheel, shot.cues.size - 1)
+  claim result.count(is_at_risk => is_at_risk) == ideal.risky_for(shot, wheel)
+
   turning = Motion(shot, wheel)
-  factors = sweep.factors_within(drift)
   var found = List<Bool>()
   found.reserve(shot.frame_count())
-  for leg in shot.legs() {
+  for at, leg in shot.legs() {
+    invariant found.size == shot.cues[at].frame, are_marked(found, shot, wheel, at)
+    invariant found.count(is_at_risk => is_at_risk) == ideal.risky_in_legs(shot, wheel, at)
+
     if leg.frames == 0 { continue }
 
-    last = probe(turning, leg, leg.frames - 1, factors)
-    mark_before(edit found, turning, leg, factors, probe(turning, leg, 0, factors), last)
-    found.push(last.hazard is not none and not turning.look(leg, last.step).is_misleading)
+    for step, is_unsafe in unsafe_frames(turning, leg, sweep.factors_within(drift)) {
+      invariant found.size == leg.start + step, are_marked(found, shot, wheel, at)
+      invariant every frame in leg.start..found.size {
+        found[frame] == ideal.is_at_risk_in(shot, wheel, at, frame)
+      }
+
+      invariant found.count(is_at_risk => is_at_risk)
+        == ideal.risky_in_legs(shot, wheel, at)
+          + ideal.risky_steps(turning.rate(), shot.shutter, ramp_of(leg), step, drift)
+
+      found.push(is_unsafe and not turning.look(leg, step).is_misleading)
+    }
   }
 
   found
 }
 
-// Adds whether each frame is at risk, from `first` up to but not including `last`.
+// Returns whether each frame of a leg could mislead.
+fn unsafe_frames(wheel: Motion, leg: Leg, factors: Factors) -> List<Bool> {
+  require leg.frames > 0
+
+  claim result.size == leg.frames and wheel.course(leg, factors).is_marked(result)
+
+  var found = List<Bool>()
+  found.reserve(leg.frames)
+  last = probe(wheel, leg, leg.frames - 1, factors)
+  mark_before(edit found, wheel, leg, factors, probe(wheel, leg, 0, factors), last)
+  found.push(last.hazard is not none)
+  found
+}
+
+// Adds the frames from `first` up to but not including `last`.
 fn mark_before(
   edit found: List<Bool>,
   wheel: Motion,
@@ -42,12 +106,15 @@ fn mark_before(
   first: Probe,
   last: Probe,
 ) {
+  proved require are_ends(wheel, leg, factors, first, last)
+  proved require found.size == first.step, wheel.course(leg, factors).is_marked(found)
+
+  claim found.size == last.step and wheel.course(leg, factors).is_marked(found)
+
   frames = last.step - first.step
   if frames <= 1 or first.agrees_with(last) {
-    for step in first.step..last.step {
-      found.push(first.hazard is not none and not wheel.look(leg, step).is_misleading)
-    }
-
+    proof alike_between(wheel.course(leg, factors), first, last)
+    found.grow_by(frames, first.hazard is not none)
     return
   }
 
@@ -57,15 +124,43 @@ fn mark_before(
 }
 
 fn runs_of(at_risk: [Bool]) -> List<Run> {
+  claim every frame in 0..at_risk.size {
+    if at_risk[frame] { covers(result, frame) }
+  }
+
+  claim every run in result {
+    run.first < run.end <= at_risk.size and every frame in run.first..run.end { at_risk[frame] }
+  }
+
+  claim are_apart(result)
+  claim listed_frames(result) == at_risk.count(is_at_risk => is_at_risk)
+
   var found = List<Run>(), first = 0
   while first < at_risk.size {
-    var end = first + 1
-    while end < at_risk.size and at_risk[end] == at_risk[first] { end += 1 }
+    invariant listed_frames(found) == at_risk[..first].count(is_at_risk => is_at_risk)
+    invariant every run in found { run.end <= first }
+    invariant every run in found {
+      if run.end == first and first < at_risk.size { not at_risk[first] }
+    }
+
+    end = end_of_run(at_risk, first)
     if at_risk[first] { found.push(Run { first, end }) }
     first = end
   }
 
   found
+}
+
+fn end_of_run(at_risk: [Bool], first: Size) -> Size {
+  require first < at_risk.size
+
+  claim first < result <= at_risk.size
+  claim every frame in first..result { at_risk[frame] == at_risk[first] }
+  claim result == at_risk.size or at_risk[result] != at_risk[first]
+
+  var end = first + 1
+  while end < at_risk.size and at_risk[end] == at_risk[first] { end += 1 }
+  end
 }
 
 // Returns every misleading look that some frame of the run could take, in the report's order.
