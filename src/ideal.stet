@@ -234,6 +234,23 @@ pub spec fn is_at_risk_in(shot: Shot, wheel: Wheel, at: Int, frame: Int) -> Bool
   )
 }
 
+// Whether a wheel could have this look in a frame, within the shot's drift.
+pub spec fn could_look_in(shot: Shot, wheel: Wheel, frame: Int, wanted: Look) -> Bool {
+  opaque
+
+  shot.drift is some(drift) and any at in 0..shot.cues.size - 1 {
+    is_in_leg(shot, at, frame)
+      and could_look(
+        per_tick(shot, wheel),
+        shot.shutter,
+        ramp_after(shot.cues, at),
+        frame - shot.cues[at].frame,
+        within(drift),
+        wanted,
+      )
+  }
+}
+
 // Counts the frames at risk among the first `steps` of a ramp.
 pub spec fn risky_steps(
   rate: Turn,

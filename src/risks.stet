@@ -163,27 +163,99 @@ fn end_of_run(at_risk: [Bool], first: Size) -> Size {
   end
 }
 
+// Whether any of the frames `first..end` could.
+spec fn some_could_look(shot: Shot, wheel: Wheel, first: Int, end: Int, seen: Look) -> Bool {
+  any frame in first..end { ideal.could_look_in(shot, wheel, frame, seen) }
+}
+
 // Returns every misleading look that some frame of the run could take, in the report's order.
 pub fn could_look(shot: Shot, wheel: Wheel, run: Run) -> List<Look> {
   require run.end <= shot.frame_count()
 
-  drift = shot.drift else return []
-  turning = Motion(shot, wheel)
-  factors = sweep.factors_within(drift)
+  claim every seen: Look {
+    result.has(seen)
+      == (seen.is_misleading and some_could_look(shot, wheel, run.first, run.end, seen))
+  }
+
   var found = List<Zone>(), frame = run.first
   while frame < run.end {
-    leg = shot.leg_at(frame)
-    end = min(run.end, leg.start + leg.frames)
-    first = probe(turning, leg, frame - leg.start, factors)
-    last = probe(turning, leg, end - 1 - leg.start, factors)
-    for zone in Zone.all {
-      if could_look_in(turning, leg, factors, zone, first, last) { found.push_unique(zone) }
+    invariant run.first <= frame, frame <= run.end or frame == run.first
+    invariant every zone: Zone {
+      found.has(zone) == some_could_look(shot, wheel, run.first, frame, zone.look)
     }
 
+    (zones, end) = zones_in_leg(shot, wheel, frame, run.end)
+    found.append(zones)
     frame = end
   }
 
   Zone.all.filter(zone => found.has(zone)).map(zone => zone.look)
+}
+
+// Goes from frame `from` to the end of its leg, or to `limit` if that's sooner. Returns the zones
+// that those frames could be in, and where they end.
+fn zones_in_leg(shot: Shot, wheel: Wheel, from: Natural, limit: Natural) -> (List<Zone>, Natural) {
+  require from < limit <= shot.frame_count()
+
+  claim from < result.1 <= limit
+  claim every zone: Zone {
+    result.0.has(zone) == some_could_look(shot, wheel, from, result.1, zone.look)
+  }
+
+  drift = shot.drift else return ([], limit)
+  turning = Motion(shot, wheel)
+  factors = sweep.factors_within(drift)
+  leg = shot.leg_at(from)
+  end = min(limit, leg.start + leg.frames)
+  first = probe(turning, leg, from - leg.start, factors)
+  last = probe(turning, leg, end - 1 - leg.start, factors)
+  var zones = List<Zone>()
+  for at, zone in Zone.all {
+    invariant every each: Zone {
+      zones.has(each)
+        == (Int(each) < at
+          and turning.course(leg, factors).some_could_look(first.step, last.step, each))
+    }
+
+    if could_look_in(turning, leg, factors, zone, first, last) { zones.push(zone) }
+  }
+
+  prove every zone: Zone {
+    some_could_look(shot, wheel, from, end, zone.look)
+      == turning.course(leg, factors).some_could_look(first.step, last.step, zone)
+  } by {
+    steps_are_frames(shot, wheel, turning.course(leg, factors), leg, from, end, zone)
+  }
+
+  (zones, end)
+}
+
+proof fn steps_are_frames(
+  shot: Shot,
+  wheel: Wheel,
+  course: Course,
+  leg: Leg,
+  from: Int,
+  end: Int,
+  zone: Zone,
+) {
+  require leg.start <= from < end <= leg.start + leg.frames
+  require any at in 1..shot.cues.size { leg.joins(shot.cues[at - 1], shot.cues[at]) }
+  require course.rate == ideal.per_tick(shot, wheel),
+    course.shutter == shot.shutter,
+    course.ramp == ramp_of(leg)
+  require shot.drift is some(drift) and course.range == ideal.within(drift)
+
+  claim some_could_look(shot, wheel, from, end, zone.look)
+    == course.some_could_look(from - leg.start, end - 1 - leg.start, zone)
+
+  prove every frame in from..end {
+    ideal.could_look_in(shot, wheel, frame, zone.look) == course.could_look(frame - leg.start, zone)
+  }
+
+  prove every step in from - leg.start..end - leg.start {
+    ideal.could_look_in(shot, wheel, step + leg.start, zone.look) == course.could_look(step, zone)
+  }
 }
 
 // Whether any frame from `first` to `last` could, including those two.
@@ -195,10 +267,24 @@ fn could_look_in(
   first: Probe,
   last: Probe,
 ) -> Bool {
+  proved require are_ends(wheel, leg, factors, first, last)
+
+  spec course = wheel.course(leg, factors)
+  claim result == course.some_could_look(first.step, last.step, zone)
+
+  proof sweeps.looks_just_if_touching(course, first.step, zone)
+  proof sweeps.looks_just_if_touching(course, last.step, zone)
   if first.swept.could_look(zone) or last.swept.could_look(zone) { return true }
 
   frames = last.step - first.step
-  if frames <= 1 or first.swept.avoids_until(last.swept, [zone]) { return false }
+  if frames <= 1 { return false }
+  if first.swept.avoids_until(last.swept, [zone]) {
+    prove every step in first.step + 1..last.step { not course.could_look(step, zone) } by {
+      sweeps.misses_between(course, first.step, step, last.step, zone)
+    }
+
+    return false
+  }
 
   middle = probe(wheel, leg, first.step + frames / 2, factors)
   could_look_in(wheel, leg, factors, zone, first, middle)

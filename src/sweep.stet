@@ -113,7 +113,11 @@ spec fn Sweep.both_miss_rows(self, other: Sweep, zones: [Zone], sharp: Sharp) ->
   }
 }
 
-pub fn Sweep.could_look(self, zone: Zone) -> Bool { @hazard([zone]) is not none }
+pub fn Sweep.could_look(self, zone: Zone) -> Bool {
+  claim result == not both_miss_zone(@segment(), @segment(), zone)
+
+  @hazard([zone]) is not none
+}
 
 // A zone has a row of boxes for each range of smears, with one box for each whole number of spokes.
 // If the sweep touches any box in a row, it touches the first one that it doesn't overshoot.

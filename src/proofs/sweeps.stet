@@ -35,6 +35,11 @@ pub spec fn Course.could_look(self, step: Int, zone: Zone) -> Bool {
   ideal.could_look(@rate, @shutter, @ramp, step, @range, zone.look)
 }
 
+// Both ends are included.
+pub spec fn Course.some_could_look(self, first: Int, last: Int, zone: Zone) -> Bool {
+  any step in first..last + 1 { @could_look(step, zone) }
+}
+
 pub spec fn Course.could_mislead(self, step: Int) -> Bool {
   ideal.could_mislead(@rate, @shutter, @ramp, step, @range)
 }
@@ -116,6 +121,20 @@ pub proof fn missing_cannot_look(course: Course, step: Int, zone: Zone) {
     if course.place(step).times(factor).look() == zone.look {
       boxes.missing_cannot_happen(course.place(step), course.range, zone, factor)
     }
+  }
+}
+
+pub proof fn looks_just_if_touching(course: Course, step: Int, zone: Zone) {
+  require course.has(step)
+
+  spec swept = course.swept(step)
+  claim course.could_look(step, zone) == not both_miss_zone(swept, swept, zone)
+
+  if both_miss_zone(swept, swept, zone) { missing_cannot_look(course, step, zone) }
+  prove every cell: Cell {
+    if swept.touches(cell) { course.could_look(step, cell.zone) }
+  } by {
+    touching_could_look(course, step, cell)
   }
 }
 
