@@ -1,5 +1,7 @@
 // Finds a wheel's frames that look right as planned, but could mislead within the shot's drift.
 // Everything here goes by halving a leg, so that a long one costs little more than a short one.
+part proofs/probes
+
 import ./fraction { Natural }
 import ./ideal { ramp_of }
 import ./look { Look }
@@ -230,34 +232,6 @@ fn zones_in_leg(shot: Shot, wheel: Wheel, from: Natural, limit: Natural) -> (Lis
   (zones, end)
 }
 
-proof fn steps_are_frames(
-  shot: Shot,
-  wheel: Wheel,
-  course: Course,
-  leg: Leg,
-  from: Int,
-  end: Int,
-  zone: Zone,
-) {
-  require leg.start <= from < end <= leg.start + leg.frames
-  require any at in 1..shot.cues.size { leg.joins(shot.cues[at - 1], shot.cues[at]) }
-  require course.rate == ideal.per_tick(shot, wheel),
-    course.shutter == shot.shutter,
-    course.ramp == ramp_of(leg)
-  require shot.drift is some(drift) and course.range == ideal.within(drift)
-
-  claim some_could_look(shot, wheel, from, end, zone.look)
-    == course.some_could_look(from - leg.start, end - 1 - leg.start, zone)
-
-  prove every frame in from..end {
-    ideal.could_look_in(shot, wheel, frame, zone.look) == course.could_look(frame - leg.start, zone)
-  }
-
-  prove every step in from - leg.start..end - leg.start {
-    ideal.could_look_in(shot, wheel, step + leg.start, zone.look) == course.could_look(step, zone)
-  }
-}
-
 // Whether any frame from `first` to `last` could, including those two.
 fn could_look_in(
   wheel: Motion,
@@ -294,19 +268,6 @@ fn could_look_in(
 // A frame of a leg, with its sweep and a box that it touches.
 data Probe { step: Natural, swept: Sweep, hazard: Hazard? }
 
-spec fn Probe.is_true(self, course: Course) -> Bool {
-  course.has(@step)
-    and @swept.segment() == course.swept(@step)
-    and (@hazard is not none) == course.could_mislead(@step)
-    and if @hazard is some(hazard) { course.swept(@step).touches(hazard.cell()) }
-}
-
-spec fn are_ends(wheel: Motion, leg: Leg, factors: Factors, first: Probe, last: Probe) -> Bool {
-  first.step <= last.step < leg.frames
-    and first.is_true(wheel.course(leg, factors))
-    and last.is_true(wheel.course(leg, factors))
-}
-
 fn probe(wheel: Motion, leg: Leg, step: Natural, factors: Factors) -> Probe {
   require step < leg.frames
 
@@ -316,29 +277,6 @@ fn probe(wheel: Motion, leg: Leg, step: Natural, factors: Factors) -> Probe {
   hazard = swept.hazard(Zone.all)
   proof sweeps.hazard_settles_it(wheel.course(leg, factors), step, hazard)
   Probe { step, swept, hazard }
-}
-
-spec fn agree(first: Probe, last: Probe) -> Bool {
-  if first.hazard is some(hazard) { return last.swept.segment().touches(hazard.cell()) }
-  sweeps.both_miss_all(first.swept.segment(), last.swept.segment())
-}
-
-proof fn alike_between(course: Course, first: Probe, last: Probe) {
-  require first.is_true(course),
-    last.is_true(course),
-    last.step - first.step <= 1 or agree(first, last)
-
-  claim every step in first.step..last.step {
-    course.could_mislead(step) == (first.hazard is not none)
-  } by {
-    if step > first.step {
-      if first.hazard is some(hazard) {
-        sweeps.touches_between(course, first.step, step, last.step, hazard.cell())
-      } else {
-        sweeps.safe_between(course, first.step, step, last.step)
-      }
-    }
-  }
 }
 
 // If two frames agree, then those between them are as safe or unsafe as they are.
