@@ -234,6 +234,26 @@ pub spec fn is_at_risk_in(shot: Shot, wheel: Wheel, at: Int, frame: Int) -> Bool
   )
 }
 
+// A wheel that the drift could freeze is never passed as safe, however blurred it is.
+pub proof fn could_freeze_is_unsafe(shot: Shot, wheel: Wheel, at: Int, frame: Int, factor: Factor) {
+  require is_in_leg(shot, at, frame), shot.drift is some(drift) and within(drift).has(factor)
+  require spokes_per_frame(shot, wheel, at, frame).times(factor).is_whole_spokes()
+
+  claim seen_in(shot, wheel, at, frame).is_misleading or is_at_risk_in(shot, wheel, at, frame)
+
+  (rate, ramp, step) =
+    (per_tick(shot, wheel), ramp_after(shot.cues, at), frame - shot.cues[at].frame)
+  prove spokes_per_frame(shot, wheel, at, frame) == advance(rate, ramp, step)
+  prove advance(rate, ramp, step).times(factor) == advance(rate.times(factor), ramp, step)
+  prove seen(rate.times(factor), shot.shutter, ramp, step) is :frozen
+}
+
+pub proof fn a_stop_is_safe(shot: Shot, wheel: Wheel, at: Int, frame: Int) {
+  require is_in_leg(shot, at, frame), shot.cues[at].speed == 0, shot.cues[at + 1].speed == 0
+
+  claim not is_at_risk_in(shot, wheel, at, frame)
+}
+
 // Whether a wheel could have this look in a frame, within the shot's drift.
 pub spec fn could_look_in(shot: Shot, wheel: Wheel, frame: Int, wanted: Look) -> Bool {
   opaque
