@@ -112,12 +112,6 @@ pub proof fn between_two_misses_all(a: Segment, b: Segment, ahead: Cell) {
   }
 }
 
-pub proof fn off_the_row_misses_all(a: Segment, b: Segment, sharp: Sharp) {
-  claim every zone: Zone {
-    if zone is not :frozen and both_are_off_row(a, b, sharp) { both_miss_row(a, b, zone, sharp) }
-  }
-}
-
 // `cell` has the whole spokes at which the segment enters its row.
 pub proof fn overshoots_just_to_entry(a: Segment, cell: Cell) {
   require a.is_outward(), cell.zone is :frozen or not a.is_too_sharp(cell.sharp)

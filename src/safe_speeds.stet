@@ -43,14 +43,7 @@ pub fn around(shot: Shot, speed: Positive) -> SafeSpeeds? {
   if not are_safe(shot, planned, planned) { return none }
 
   safe = SafeSpeeds { slowest: slowest_safe(shot, planned), fastest: fastest_safe(shot, planned) }
-  proof ranges_join(shot, safe.slowest.value(), speed, safe.fastest.value())
   safe
-}
-
-proof fn ranges_join(shot: Shot, slowest: Int, speed: Int, fastest: Int) {
-  require not misleads_from(shot, slowest, speed), not misleads_from(shot, speed, fastest)
-
-  claim not misleads_from(shot, slowest, fastest)
 }
 
 fn slowest_safe(shot: Shot, planned: Wide) -> Wide {
@@ -64,7 +57,6 @@ fn slowest_safe(shot: Shot, planned: Wide) -> Wide {
 
   var unsafe = Wide(0), safe = copy planned
   while unsafe.plus(Wide(1)).is_below(safe) {
-    invariant unsafe.value() < safe.value() <= speed
     invariant misleads_from(shot, unsafe.value(), speed),
       not misleads_from(shot, safe.value(), speed)
 

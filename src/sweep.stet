@@ -94,7 +94,6 @@ pub inline fn Sweep.hazard(self, zones: [Zone]) -> Hazard? {
   for row, sharp in Sharp.all {
     invariant every done in Sharp.all[..row] { @both_miss_rows(self, zones, done) }
 
-    proof chart.off_the_row_misses_all(@segment(), @segment(), sharp)
     if @is_too_sharp(sharp) or @is_too_smeared(sharp) { continue }
 
     for at, zone in zones {
@@ -154,7 +153,6 @@ pub fn Sweep.avoids_until(self, other: Sweep, zones: [Zone]) -> Bool {
   for row, sharp in Sharp.all {
     invariant every done in Sharp.all[..row] { @both_miss_rows(other, zones, done) }
 
-    proof chart.off_the_row_misses_all(@segment(), other.segment(), sharp)
     if @is_too_sharp(sharp) {
       if not other.is_too_sharp(sharp) { return false }
     } else if @is_too_smeared(sharp) {

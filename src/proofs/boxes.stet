@@ -33,8 +33,6 @@ proof fn a_box_has_its_look(place: Place, cell: Cell) {
   require place.is_in(cell)
 
   claim place.look() == cell.zone.look
-
-  division_is_unique(place.advance, place.gap, cell.whole, place.advance - cell.whole * place.gap)
 }
 
 spec fn Place.cell(self, zone: Zone) -> Cell {
@@ -49,19 +47,12 @@ spec fn Place.cell(self, zone: Zone) -> Cell {
   Cell { zone, whole: @advance / @gap, sharp }
 }
 
-proof fn a_look_has_its_box(place: Place, zone: Zone) {
-  require place.is_possible(), place.look() == zone.look
-
-  claim place.is_in(place.cell(zone))
-}
-
 proof fn passing_through_touches(place: Place, range: Range, factor: Factor, cell: Cell) {
   require place.is_possible(), range.is_sound(), range.has(factor), place.times(factor).is_in(cell)
 
   claim place.swept(range).touches(cell)
 
   swept = place.swept(range)
-  prove factor.top > 0, place.advance > 0
 
   // The factor is between those that put the frame on each two opposite sides of the box.
   start = Factor { top: range.least, bottom: range.per }
@@ -149,9 +140,7 @@ proof fn touching_has_a_middle(place: Place, range: Range, cell: Cell) {
   prove meets.start <= meets.end
   prove not is_apart(cell.zone, meets.end, meets.left)
   prove not is_apart(cell.zone, meets.right, meets.start)
-  if cell.zone is :frozen {
-    prove meets.left == meets.right
-  } else {
+  if cell.zone is not :frozen {
     prove meets.left < meets.right, meets.low < meets.high
     prove meets.low < meets.end, meets.start < meets.high
     rescale(
@@ -166,7 +155,6 @@ proof fn touching_has_a_middle(place: Place, range: Range, cell: Cell) {
       20 * range.most,
       place.gap * range.per,
     )
-    prove meets.left < meets.high, meets.low < meets.right
   }
 }
 
@@ -195,8 +183,6 @@ pub proof fn touching_can_happen(place: Place, range: Range, cell: Cell) {
 
   claim place.could_look(range, cell.zone.look)
 
-  prove place.advance > 0
-
   twice = place.meetings(range, cell).middle(cell.zone)
   touching_has_a_middle(place, range, cell)
   the_middle_is_inside(place, range, cell, twice)
@@ -209,8 +195,5 @@ pub proof fn missing_cannot_happen(place: Place, range: Range, zone: Zone, facto
 
   claim not both_miss_zone(place.swept(range), place.swept(range), zone)
 
-  prove factor.top >= 0
-
-  a_look_has_its_box(place.times(factor), zone)
   passing_through_touches(place, range, factor, place.times(factor).cell(zone))
 }

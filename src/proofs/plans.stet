@@ -24,7 +24,6 @@ proof fn cost_counts_legs(search: Search, picks: [Int], filmed: Shot, legs: Int)
 
   if legs > 0 {
     cost_counts_legs(search, picks, filmed, legs - 1)
-    prove search.views() == views_in(filmed)
     leg_adds_its_frames(filmed, legs)
     leg_adds_its_risks(filmed, legs)
   }
@@ -39,15 +38,6 @@ proof fn leg_adds_its_frames(filmed: Shot, legs: Int) {
       + misleading_in(views_in(filmed), ramp)
 
   unfold misleading_in(views_in(filmed), ramp)
-  prove every wheel in filmed.wheels {
-    ideal.misleading_in_legs(filmed, wheel, legs)
-      == ideal.misleading_in_legs(filmed, wheel, legs - 1)
-        + ideal.misleading_in_ramp(ideal.per_tick(filmed, wheel), filmed.shutter, ramp)
-  }
-
-  prove misleading_in(views_in(filmed), ramp) == filmed.wheels.sum(
-    wheel => ideal.misleading_in_ramp(ideal.per_tick(filmed, wheel), filmed.shutter, ramp)
-  )
 }
 
 proof fn leg_adds_its_risks(filmed: Shot, legs: Int) {
@@ -57,17 +47,6 @@ proof fn leg_adds_its_risks(filmed: Shot, legs: Int) {
   claim filmed.wheels.sum(wheel => ideal.risky_in_legs(filmed, wheel, legs))
     == filmed.wheels.sum(wheel => ideal.risky_in_legs(filmed, wheel, legs - 1))
       + risky_in(views_in(filmed), ramp, filmed.drift)
-
-  unfold risky_in(views_in(filmed), ramp, filmed.drift)
-  prove every wheel in filmed.wheels {
-    ideal.risky_in_legs(filmed, wheel, legs)
-      == ideal.risky_in_legs(filmed, wheel, legs - 1)
-        + ideal.risky_in_ramp(ideal.per_tick(filmed, wheel), filmed.shutter, ramp, filmed.drift)
-  }
-
-  prove risky_in(views_in(filmed), ramp, filmed.drift) == filmed.wheels.sum(
-    wheel => ideal.risky_in_ramp(ideal.per_tick(filmed, wheel), filmed.shutter, ramp, filmed.drift)
-  )
 }
 
 proof fn cost_counts_frames(search: Search, picks: [Int], filmed: Shot) {

@@ -59,8 +59,4 @@ proof fn steps_are_frames(
   prove every frame in from..end {
     ideal.could_look_in(shot, wheel, frame, zone.look) == course.could_look(frame - leg.start, zone)
   }
-
-  prove every step in from - leg.start..end - leg.start {
-    ideal.could_look_in(shot, wheel, step + leg.start, zone.look) == course.could_look(step, zone)
-  }
 }

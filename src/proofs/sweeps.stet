@@ -50,7 +50,6 @@ proof fn moves_or_stands(course: Course, step: Int) {
   claim course.place(step).is_possible()
 
   shutter = course.shutter
-  turns_unless_still(course, step, 1, 1)
   turns_unless_still(course, step, shutter.top, shutter.bottom)
 }
 
@@ -62,12 +61,11 @@ proof fn turns_unless_still(course: Course, step: Int, open: Int, slices: Int) {
   claim (top == 0)
     == (course.rate.top == 0 or course.ramp.first_speed + course.ramp.last_speed == 0)
 
+  // The average speed is a mix of the ramp's two ends, with some of each.
   middle = 2 * slices * step + open
   rest = 2 * slices * course.ramp.frames - middle
-  prove middle > 0, rest > 0
-  speed = course.ramp.first_speed * rest + course.ramp.last_speed * middle
-  prove top == course.rate.top * open * speed
-  prove speed >= 0, (speed == 0) == (course.ramp.first_speed + course.ramp.last_speed == 0)
+  prove top
+    == course.rate.top * open * (course.ramp.first_speed * rest + course.ramp.last_speed * middle)
 }
 
 proof fn looks_as_its_place(course: Course, step: Int, factor: Factor) {
@@ -270,7 +268,6 @@ pub proof fn touches_between(course: Course, first: Int, step: Int, last: Int, c
 
   claim course.could_mislead(step)
 
-  sweeps_change_evenly(course, first, step, last)
   crosses_once(
     course.swept(first),
     course.swept(step),
@@ -335,8 +332,5 @@ pub proof fn unsafe_is_misleading_or_at_risk(course: Course, drift: Percent, ste
     unsafe_is_misleading_or_at_risk(course, drift, steps - 1)
     one = Factor { top: 1, bottom: 1 }
     prove course.range.has(one), course.rate.times(one) == course.rate
-    prove if ideal.seen(course.rate, course.shutter, course.ramp, steps - 1).is_misleading {
-      course.could_mislead(steps - 1)
-    }
   }
 }
