@@ -25,6 +25,7 @@ The exit code is 0 even if misleading stretches remain. It's 1 for a mistake in 
 
     limit speed 12%                             # each cue's, either way; 10% if left out
     limit shutter 270 deg                       # the longest; 1.5 times yours if left out
+    drift 2%                                    # how far the real speed may be off; optional
 
 Any number may be a decimal or a fraction, and means exactly what's written. A cue's time goes to the nearest frame, and two cues on one frame make a jump in speed.
 
@@ -46,20 +47,35 @@ Spokes are all alike, so the eye sees only what's left of each frame's advance a
 
 The ranges for blurred include their ends, and leave about a tenth of the spokes' contrast, or less. Between them the spokes show again. So a ramp can go in and out of blur several times, and a longer shutter can make a wheel worse.
 
-The search tries each cue's speed in steps of 0.5% and longer shutters in steps of 5 degrees, and the limits themselves. It never suggests a shorter shutter than yours, even where that would help, since it costs light and sharpens everything else. Each speed that it tries is rounded toward yours, to a thousandth of the unit, or finer if your own speeds are. It picks the combination with the fewest misleading frames, added up over the wheels, and of those the smallest change. A wagon that speeds up from a stop has to pass through the backward range, so some stretches often remain. They're listed under STILL MISLEADING.
+The search tries each cue's speed in steps of 0.5% and longer shutters in steps of 5 degrees, and the limits themselves. It never suggests a shorter shutter than yours, even where that would help, since it costs light and sharpens everything else. Each speed that it tries is rounded toward yours, to a thousandth of the unit, or finer if your own speeds are. Without a drift, it picks the combination with the fewest misleading frames, added up over the wheels, and of those the smallest change. A wagon that speeds up from a stop has to pass through the backward range, so some stretches often remain. They're listed under STILL MISLEADING.
+
+## Drift
+
+No driver holds a speed exactly. With `drift 2%`, the real speed may be off by 2% either way. A drift is from 0 to below 100%.
+
+A wheel's frame is **at risk** if it isn't misleading as planned, but would be if its speed were multiplied by some factor within the drift, ends included. So a blurred wheel that could reach a whole number of spokes is at risk of freezing. AT RISK and STILL AT RISK list each wheel's runs of such frames, with every misleading look that they could take.
+
+The search then scores 2 for a misleading frame and 1 for one at risk, and picks the lowest score, and of those the smallest change. So it may change a shot that looks right, or add a misleading frame to make three others safe. But if your shot has no misleading frame, neither has the suggestion. The speed limit bounds the suggested speed, and drift may go past it.
+
+SAFE SPEEDS is for the driver. For each steady speed above 0 in the suggestion, or in your shot if nothing changes, it gives the unbroken range of speeds around it at which no wheel misleads. The ends are rounded inward, as finely as suggested speeds are, and neither the drift nor the speed limit bounds them. They're "none" if the speed itself misleads.
+
+Wheels are drawn at the planned speed. A frame at risk says so after its look, and is orange on the timeline. Where frames share a column, a misleading one wins, and then one at risk.
 
 ## What's proved, and what's only tested
 
-The proofs start from the shot as it was read, and end at the looks, stretches, positions and settings, before they're printed or painted. They compare the code with src/ideal.stet, which works from the distance v t + a t²/2. They cover every run that gets an answer, and don't rule out a panic, running out of memory, or a refusal while the scene is read.
+The proofs start from the shot as it was read, and end at the looks, stretches, runs, safe speeds, positions and settings, before they're printed or painted. They compare the code with src/ideal.stet, which works from the distance v t + a t²/2. They cover every run that gets an answer, and don't rule out a panic, running out of memory, or a refusal while the scene is read.
 
 Proved:
 - Each frame gets one look. It's the one that the table gives for that frame's exact advance and blur, whether the speed is steady or changing.
 - A frame is judged frozen exactly when the wheel advances a whole number of spokes, other than 0.
 - A wheel is called blurred only if its smear misses a whole number of spokes by at most a seventh of its length. The rest of the smear evens out.
 - A wheel's stretches cover every misleading frame, with its look, and no other frame. They're in order, don't overlap, and add up to its number of misleading frames.
-- A suggestion keeps every speed and the shutter within the limits, and doesn't change the wheels, the frame rate or the cues' frames. A steady speed stays steady, a stop stays a stop, and a cue that isn't a stop doesn't become one.
-- A suggestion is either the original, or has fewer misleading frames over all the wheels. So a shot that looks right is left alone.
-- No combination of the search's steps that keeps steady speeds steady has fewer misleading frames, even on a ramp that goes in and out of blur. A cure between two steps can be missed.
+- A wheel's runs cover every frame at risk, and no other. So a frame that's in neither a stretch nor a run looks right at every speed within the drift, and one that's in a run really can mislead. A stop is never at risk.
+- The runs are in order, don't touch, and add up to the wheel's number of frames at risk. A run's looks are just the misleading ones that some frame of it could take.
+- No steady speed in a range of safe speeds misleads on any wheel, even between two thousandths. Each end is as far out as rounding inward allows. There's no range just if the speed itself misleads.
+- A suggestion keeps every speed and the shutter within the limits, and doesn't change the wheels, the frame rate, the drift or the cues' frames. A steady speed stays steady, a stop stays a stop, and a cue that isn't a stop doesn't become one.
+- A suggestion is either the original, or has a lower score over all the wheels, which without a drift means fewer misleading frames. So a shot with nothing misleading or at risk is left alone. If a shot has no misleading frame, neither has its suggestion.
+- No combination of the search's steps that keeps steady speeds steady has a lower score, even on a ramp that goes in and out of blur. That leaves out those that would make a shot that looks right mislead. A cure between two steps can be missed.
 - From one frame to the next, a wheel's exact position gains just the advance that its look was judged by, even across a jump in speed.
 - Judging a frame and placing a wheel are exact and never give up, however many digits they take.
 - Once a scene has been read, neither the search nor the report refuses it.
@@ -67,9 +83,10 @@ Proved:
 
 Only tested:
 - Reading the scene: its numbers, units, times and limits, and the reasons for refusing one. That includes which line is named, and that a shot of just 20,000,000 frames is accepted.
-- Printing the report. On generated scenes, the built program's stretches, totals and suggested settings are checked against a separate model in exact fractions (test/reference.py).
+- Printing the report, including the order of a run's looks and which speeds get a row under SAFE SPEEDS. On generated scenes, the built program's stretches, runs, totals, suggested settings and safe speeds are checked against a separate model in exact fractions (test/reference.py).
 - That ordinary scenes aren't refused, including those whose numbers all have a calculator's 8 digits. Some are tried with speeds of up to 19 decimal places, which have to be judged exactly or refused.
 - That of equally good combinations, the suggestion is the smallest change, measured in millionths of a speed. It's compared with trying every one, on small shots.
+- The labels and timelines, including how frames at risk are marked.
 - Turning the positions into pictures, which uses floats. The spokes of several wheels are measured on ramps and across jumps, and in both halves of the built program's frames (test/frames.py). A blurred wheel's contrast is measured at many sizes and numbers of spokes, and is at most 0.11 of a sharp one's.
 
 Checked as it runs:
@@ -77,4 +94,4 @@ Checked as it runs:
 - A shot has at most 20,000,000 frames. It's proved that no longer one gets past the check.
 - A shot's cues start at frame 0 and are in order, which the proofs rely on. A scene that breaks this is refused as it's read.
 
-The report takes about a byte of memory for each frame, and a few hundred for each stretch that it lists. On four cores, the report for an hour with four wheels and 60 changes of speed takes about 10 seconds, and the longest shot with four wheels and two ramps about 30.
+The report takes about a byte of memory for each frame, or two with a drift, and a few hundred for each stretch or run that it lists. On four cores, the report for an hour with four wheels and 60 changes of speed takes about 10 seconds, and the longest shot with four wheels and two ramps about 30. With a drift, a long shot takes up to about four times as long.
