@@ -131,6 +131,12 @@ spec fn Meetings.surround(self, twice: Int, zone: Zone) -> Bool {
     and (zone is :frozen or 2 * @low < twice < 2 * @high)
 }
 
+proof fn stays_close(zone: Zone, end: Int, start: Int, scale: Int) {
+  require scale > 0, not is_apart(zone, end, start)
+
+  claim not is_apart(zone, end * scale, start * scale)
+}
+
 proof fn touching_has_a_middle(place: Place, range: Range, cell: Cell) {
   require place.advance > 0, place.smear > 0, range.is_sound(), place.swept(range).touches(cell)
 
@@ -138,10 +144,17 @@ proof fn touching_has_a_middle(place: Place, range: Range, cell: Cell) {
   claim meets.surround(meets.middle(cell.zone), cell.zone)
 
   prove meets.start <= meets.end
+
+  // Without the lemma calls here, the proof takes a long search.
+  swept = place.swept(range)
+  stays_close(cell.zone, swept.advance, swept.twentieth * cell.left(), place.smear)
+  stays_close(cell.zone, swept.twentieth * cell.right(), swept.slow_advance, place.smear)
   prove not is_apart(cell.zone, meets.end, meets.left)
   prove not is_apart(cell.zone, meets.right, meets.start)
   if cell.zone is not :frozen {
     prove meets.left < meets.right, meets.low < meets.high
+    rescale(swept.twentieth * cell.sharp.low, swept.smear, 1, place.advance)
+    rescale(swept.slow_smear, swept.twentieth * cell.sharp.high, 1, place.advance)
     prove meets.low < meets.end, meets.start < meets.high
     rescale(
       place.smear * cell.left(),
