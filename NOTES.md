@@ -1,7 +1,8 @@
 # Notes
 
 ## Open questions about the spec
-None.
+- The nearest mark on a speedometer can be past the speed limit, as 24 km/h is for 21.6 km/h and 10%. Rule 3 wins, so that mark isn't tried, and no other is tried in its place. Should the limit give way?
+- Rule 10 is taken to mean the speeds that the report prints. A frame's caption rounds its speed to hundredths, so a mark of 23.875 reads 23.88 there. Should a finer step get a third place?
 
 ## Rules that must always hold
 1. A wheel that advances a whole number of spokes per frame is reported as frozen, however blurred it is, and no rounding changes which way a wheel is said to turn.
@@ -12,6 +13,8 @@ None.
 6. A scene that can't be worked out exactly is refused with the reason and the line of a number to shorten, and never guessed at.
 7. With a drift, a frame that's listed as neither misleading nor at risk looks right at every speed within the drift, and each one at risk really can mislead.
 8. No steady speed from a row's slowest to its fastest, under SAFE SPEEDS, misleads on any wheel.
+9. With a speedometer, every speed in a suggestion is either my own for that cue or a multiple of the step.
+10. What the report and the frames show of the suggestion is true of its speeds just as they're printed.
 
 ## Other rules
 - A frame's look is about the turn from that frame to the next, and frames count from 0.
@@ -29,6 +32,8 @@ None.
 - Only the total counts, so a suggestion may spoil a few frames, or one wheel, to cure more. Those are listed too.
 - Cues keep their times, so a change of speed also changes how far the wagon goes.
 - Suggested speeds are printed exactly, in thousandths of the scene's unit, or finer if its own speeds are. So a limit that falls between two isn't quite reached.
+- A speedometer's marks start at 0. Its step may be a fraction such as 1/8, and may be so large that no mark is within the limit, which leaves only the shutter to change.
+- A speed of mine that's between marks isn't moved onto one unless that lowers the score.
 - A drift of 0% is still a drift. Nothing is at risk, but the report has AT RISK and SAFE SPEEDS.
 - A run of frames at risk goes on across cues and jumps, and whatever its frames look like as planned.
 - SAFE SPEEDS goes by the suggested speeds, so a ramp whose two ends are moved to the same speed gets a row.
