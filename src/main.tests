@@ -927,3 +927,16 @@ test "safe speeds are as fine as the scene's own" with scenarios {
     expect run_command("scene").stdout.ends_with("  7.0001 m/s  6.3 m/s  8.6999 m/s\n")
   })
 }
+
+test "a wrong or second speedometer is a mistake in the scene" with scenarios {
+  (lines, complaint) = each(
+    ("speedometer 1 mph", "6: the speedometer's step has to be in km/h, as the speeds are"),
+    ("speedometer 0 km/h", "6: the speedometer's step has to be above 0"),
+    ("speedometer 1 km/h\nspeedometer 0.5 km/h", "7: speedometer is given twice"),
+  )
+
+  with_scene(one_wheel("at 0 s speed 20 km/h\nat 2 s speed 20 km/h\n{lines}"), () => {
+    expect run_command("scene")
+      == CommandResult { exit_code: 1, stderr: "wheels: scene:{complaint}\n" }
+  })
+}

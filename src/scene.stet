@@ -1,13 +1,14 @@
 // Reads a scene file: a shot, and the limits on changing it. README.md describes the format.
-import ./choices
+import ./choices { Step }
 import ./fraction { Fraction, Natural, Positive, TooManyDigits }
 import ./shot { AboveZero, Cue, Percent, Shot, Shutter, Wheel }
 import ./wide { Wide }
 import ./words { Mistake, Quantity, Unit, Words }
 
 pub data Limits {
-  speed: Percent,    // how far each cue's speed may move, either way
-  shutter: Shutter,  // the longest allowed. The shortest is the shot's own.
+  speed: Percent,      // how far each cue's speed may move, either way
+  shutter: Shutter,    // the longest allowed. The shortest is the shot's own.
+  step: Step? = none,  // with a speedometer, a changed speed is a multiple of this
 }
 
 pub data Scene { shot: Shot, limits: Limits, speed_unit: Unit, ticks_per_unit: Positive }
@@ -35,6 +36,9 @@ data ShutterLine { length: Quantity, line_number: Int }
 
 data CueLine { seconds: Fraction, speed: Quantity, line_number: Int }
 
+// It takes the cues, which may come later, to check its unit.
+data SpeedometerLine { step: AboveZero, unit: Unit, line_number: Int }
+
 // What the lines so far have said.
 data Draft {
   fps: FpsLine? = none,
@@ -44,6 +48,7 @@ data Draft {
   speed_limit: Percent? = none,
   shutter_limit: ShutterLine? = none,
   drift: Percent? = none,
+  speedometer: SpeedometerLine? = none,
 }
 
 // Only a Mistake gets out, so every refusal for too many digits has been given its line.
@@ -71,12 +76,15 @@ fn too_many_digits(line_number: Int) -> Mistake {
 fn Draft.read(edit self, take words: Words, line_number: Int) {
   if words.is_empty() { return }
 
-  match words.keyword(["fps", "shutter", "wheel", "at", "limit", "drift"])[..] {
+  match words.keyword(["fps", "shutter", "wheel", "at", "limit", "drift", "speedometer"])[..] {
     "fps" => set_once(edit @fps, "fps", read_fps(edit words, line_number))
     "shutter" => set_once(edit @shutter, "shutter", read_shutter(edit words, line_number))
     "wheel" => @add_wheel(read_wheel(edit words))
     "at" => @add_cue(read_cue(edit words, line_number))
     "drift" => set_once(edit @drift, "drift", read_percent(edit words, "the drift"))
+    "speedometer" => {
+      set_once(edit @speedometer, "speedometer", read_speedometer(edit words, line_number))
+    }
     else => if words.keyword(["speed", "shutter"]) == "speed" {
       set_once(edit @speed_limit, "limit speed", read_percent(edit words, "the speed limit"))
     } else {
@@ -107,6 +115,16 @@ fn read_shutter(edit words: Words, line_number: Int) -> ShutterLine {
 fn read_percent(edit words: Words, name: Str) -> Percent {
   Percent.of(words.quantity([:percentage]).amount)
     else fail Mistake { message: "{name} has to be below 100%" }
+}
+
+fn read_speedometer(edit words: Words, line_number: Int) -> SpeedometerLine {
+  written = words.quantity([:speed])
+  step = above_zero(written.amount, "the speedometer's step")
+  if least_ticks_per_unit % step.bottom != 0 {
+    fail Mistake { message: "the speedometer's step has to be a whole number of thousandths" }
+  }
+
+  SpeedometerLine { step, unit: written.unit, line_number }
 }
 
 fn read_wheel(edit words: Words) -> Wheel {
@@ -186,7 +204,8 @@ fn Draft.finish(self) -> Scene {
     fail shutter_line.too_long(fps)
   }
 
-  limits = Limits { speed: speed_limit, shutter: longest }
+  step = @speedometer.map(line => line.ticks(speed_unit, per_unit))
+  limits = Limits { speed: speed_limit, shutter: longest, step }
   Scene { shot: filmed, limits, speed_unit, ticks_per_unit: per_unit }
 }
 
@@ -267,6 +286,18 @@ fn Draft.ticks(self, cue: CueLine, per_unit: Positive, limit: Percent) -> Natura
 fn Draft.too_many_ticks(self, cue: CueLine, per_unit: Positive) -> Mistake {
   if cue.speed.amount.is_at_most(Fraction(per_unit, least_ticks_per_unit)) { return @too_fine() }
   too_many_digits(cue.line_number)
+}
+
+fn SpeedometerLine.ticks(self, speed_unit: Unit, per_unit: Positive) -> Step {
+  if @unit != speed_unit {
+    fail Mistake {
+      message: "the speedometer's step has to be in {speed_unit.symbol}, as the speeds are",
+      line_number: @line_number,
+    }
+  }
+
+  // This is exact, since a thousandth is a whole number of ticks.
+  i128(@step.top) * per_unit / @step.bottom
 }
 
 fn ShutterLine.too_long(self, fps: FpsLine) -> Mistake {

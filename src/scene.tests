@@ -11,6 +11,7 @@ const sample = """
   limit speed 7.5%
   limit shutter 240 deg
   drift 2.5%
+  speedometer 0.5 km/h
   """
 
 test "every kind of line is read" {
@@ -30,7 +31,7 @@ test "every kind of line is read" {
       ],
       drift: Fraction(5, 2),
     },
-    limits: Limits { speed: Fraction(15, 2), shutter: Fraction(2, 3) },
+    limits: Limits { speed: Fraction(15, 2), shutter: Fraction(2, 3), step: 1500 },
     speed_unit: :kilometers_per_hour,
     ticks_per_unit: 3000,
   }
@@ -41,7 +42,7 @@ test "a file from Windows reads the same" {
 }
 
 test "the limits have defaults, and the shutter's stops at a whole frame" {
-  unlimited = sample.replace("limit", "#")
+  unlimited = sample.replace("limit", "#").replace("speedometer", "#")
   expect parse(unlimited).limits == Limits { speed: Fraction(10), shutter: Fraction(3, 4) }
   expect parse(unlimited.replace("1/48 s", "300 deg")).limits.shutter == Fraction(1)
 }
@@ -57,7 +58,7 @@ fn complaint(before: Str, after: Str) -> Text {
 
 test "a mistake on a line is refused with its number" {
   expect complaint("fps", "fsp")
-    == "3: expected fps, shutter, wheel, at, limit or drift, but found 'fsp'"
+    == "3: expected fps, shutter, wheel, at, limit, drift or speedometer, but found 'fsp'"
   expect complaint("fps 24", "fps 0") == "3: fps has to be above 0"
   expect complaint("fps 24", "fps 24 25") == "3: expected the end of the line, but found '25'"
   expect complaint("fps 24", "fps 24\nfps 25") == "4: fps is given twice"
@@ -87,6 +88,33 @@ test "a drift is from 0 to below 100%, and is given once at most" {
   expect complaint("2.5%", "2.5%\ndrift 2.5%") == "13: drift is given twice"
   expect complaint("2.5%", "2.00000000000000000001%")
     == "12: a number has too many digits to keep exact"
+}
+
+test "a speedometer's step is above 0, in thousandths of the cues' unit, and given once at most" {
+  expect parse(sample.replace("0.5 km/h", "0.001km/h")).limits.step == 3
+  expect parse(sample.replace("0.5 km/h", "1/8 km/h")).limits.step == 375
+  expect complaint("0.5 km/h", "0 km/h") == "13: the speedometer's step has to be above 0"
+  expect complaint("0.5 km/h", "-1 km/h")
+    == "13: expected a number such as 12, 0.75 or 1/48, but found '-1'"
+
+  // A third is refused even here, where it's a whole number of ticks.
+  expect complaint("0.5 km/h", each("0.0005 km/h", "1.0001 km/h", "1/3 km/h"))
+    == "13: the speedometer's step has to be a whole number of thousandths"
+  expect complaint("0.5 km/h", each("0.5 mph", "5 m/s"))
+    == "13: the speedometer's step has to be in km/h, as the speeds are"
+  expect complaint("0.5 km/h", "0.5") == "13: expected a unit (m/s, km/h or mph), but the line ends"
+  expect complaint("0.5 km/h", "0.5 km/h\nspeedometer 0.5 km/h") == "14: speedometer is given twice"
+}
+
+test "a speedometer may come before the cues, and it's still the line that's named" {
+  rest = sample.replace("speedometer", "#")
+  expect parse("speedometer 0.5 km/h\n{rest}") == parse(sample)
+  expect parse("speedometer 0.5 mph\n{rest}") fails Mistake { line_number: 1, .. }
+}
+
+test "a step isn't refused for having more ticks than an Int holds" {
+  expect parse(sample.replace("0.5 km/h", "9000000000000000000 km/h")).limits.step
+    == 27_000_000_000_000_000_000_000
 }
 
 test "of two numbers that are too long together, the longer is named" {
