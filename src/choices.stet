@@ -88,13 +88,48 @@ pub fn speeds_near(original: Natural, limit: Percent) -> List<SpeedChoice> {
     change = min(Int(i128(original) * next / speed_notches), reach)
     if change == last_change { continue }
 
-    effort = max(Int(i128(change) * whole_speed_effort / original), 1)
+    effort = speed_effort(original, change)
     choices.push(SpeedChoice { speed: original - change, effort })
     choices.push(SpeedChoice { speed: original + change, effort })
     last_change = change
   }
 
   choices
+}
+
+// Returns the speeds that the search tries for a cue, with a speedometer or without.
+pub fn speeds_for(original: Natural, limit: Percent, speedometer: Step?) -> List<SpeedChoice> {
+  step = speedometer else return speeds_near(original, limit)
+  marks_near(original, limit, step)
+}
+
+// Returns the original speed, and then the mark that each of the speeds near it is rounded to.
+fn marks_near(original: Natural, limit: Percent, step: Step) -> List<SpeedChoice> {
+  near = speeds_near(original, limit)
+  reach = furthest_change(original, limit)
+  var choices: List<SpeedChoice> = [near[0]]
+  for at in 1..near.size {
+    mark = nearest_mark(near[at].speed, original, step)
+    change = max(mark - original, original - mark)
+
+    // Rounding can take a speed past the limit, or to a mark that's already a choice.
+    if change > reach or choices.any(choice => choice.speed == mark) { continue }
+
+    choices.push(SpeedChoice { speed: Int(mark), effort: speed_effort(original, Int(change)) })
+  }
+
+  choices
+}
+
+// A speed that's just halfway between two marks goes toward the original.
+fn nearest_mark(speed: Natural, original: Natural, step: Step) -> i128 {
+  down = speed % step
+  up = step - down
+  if down < up or (down == up and original < speed) { speed - down } else { speed + up }
+}
+
+fn speed_effort(original: Natural, change: Natural) -> Natural {
+  max(Int(i128(change) * whole_speed_effort / original), 1)
 }
 
 // Returns the original shutter, each multiple of 5 degrees above it, and the longest allowed.

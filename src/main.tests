@@ -940,3 +940,217 @@ test "a wrong or second speedometer is a mistake in the scene" with scenarios {
       == CommandResult { exit_code: 1, stderr: "wheels: scene:{complaint}\n" }
   })
 }
+
+test "the suggested speed is on a mark of the speedometer" with scenarios {
+  text = """
+    fps 24
+    shutter 1/48 s
+    wheel rear 14 spokes circumference 3.68 m
+    wheel front 12 spokes circumference 3 m
+    at 0 s speed 21.6 km/h
+    at 2 s speed 21.6 km/h
+    limit speed 12.5%
+    limit shutter 270 deg
+    speedometer 1 km/h
+    """
+  expect_report(text, """
+    ORIGINAL: 48 frames at 24 fps, shutter 180 deg (1/48 s)
+
+    wheel  frames  seconds    looks     spokes per frame  seen as
+    rear   0-47    0.00-2.00  backward  175/184           -9/184
+    front  0-47    0.00-2.00  frozen    1                 0
+
+    Misleading frames: rear 48, front 48.
+
+    SUGGESTION: with speeds within 12.5%, in steps of 1 km/h, and a shutter of up to 270 deg (1/32 s)
+
+    frame  seconds  speed      suggested  change
+    0      0.00     21.6 km/h  24 km/h    +11.1%
+    48     2.00     21.6 km/h  24 km/h    +11.1%
+
+    Keep the shutter at 180 deg (1/48 s).
+
+    With these settings, no wheel is misleading.
+
+    """)
+}
+
+test "a stop stays a stop with a speedometer, and a mark just on the limit is tried"
+    with scenarios {
+  text = """
+    speedometer 0.5 mph
+    fps 24
+    shutter 180 deg
+    wheel rear 14 spokes diameter 54 in
+    wheel front 12 spokes diameter 42 in
+    at 0 s speed 0 mph
+    at 1 s speed 15 mph
+    at 3 s speed 15 mph
+    limit speed 20%
+    limit shutter 180 deg
+    """
+  expect_report(text, """
+    ORIGINAL: 72 frames at 24 fps, shutter 180 deg (1/48 s)
+
+    wheel  frames  seconds    looks       spokes per frame  seen as
+    rear   12      0.50-0.54  flickering  about 0.473       about 0.473
+    rear   13-71   0.54-3.00  backward    0.511 to 0.908    -0.092 to -0.489
+    front  11      0.46-0.50  flickering  about 0.479       about 0.479
+    front  12-23   0.50-1.00  backward    0.521 to 0.980    -0.020 to -0.479
+    front  24-71   1.00-3.00  crawling    about 1.000       about 0.000
+
+    Misleading frames: rear 60, front 61.
+
+    SUGGESTION: with speeds within 20%, in steps of 0.5 mph, and a shutter of up to 180 deg (1/48 s)
+
+    frame  seconds  speed   suggested  change
+    0      0.00     0 mph   0 mph      none
+    24     1.00     15 mph  18 mph     +20.0%
+    72     3.00     15 mph  18 mph     +20.0%
+
+    Keep the shutter at 180 deg (1/48 s).
+
+    STILL MISLEADING
+
+    wheel  frames  seconds    looks       spokes per frame  seen as
+    rear   10      0.42-0.46  flickering  about 0.477       about 0.477
+    rear   11-21   0.46-0.92  backward    0.522 to 0.976    -0.024 to -0.478
+    rear   22      0.92-0.96  crawling    about 1.021       about 0.021
+    front  9       0.38-0.42  flickering  about 0.475       about 0.475
+    front  10-19   0.42-0.83  backward    0.525 to 0.975    -0.025 to -0.475
+    front  20      0.83-0.88  crawling    about 1.025       about 0.025
+
+    Misleading frames: rear 13, front 12.
+
+    """)
+}
+
+test "a mark is chosen that leaves room for the drift, and safe speeds stay in thousandths"
+    with scenarios {
+  text = """
+    fps 24
+    shutter 180 deg
+    wheel rear 14 spokes circumference 3.68 m
+    wheel front 12 spokes circumference 3 m
+    at 0 s speed 24 km/h
+    at 2 s speed 24 km/h
+    limit speed 12.5%
+    drift 2%
+    speedometer 0.5 km/h
+    """
+  expect_report(text, """
+    ORIGINAL: 48 frames at 24 fps, shutter 180 deg (1/48 s)
+
+    No wheel is misleading.
+
+    AT RISK: with a drift of 2%
+
+    wheel  frames  seconds    could look
+    rear   0-47    0.00-2.00  crawling
+
+    Frames at risk: rear 48, front 0.
+
+    SUGGESTION: with speeds within 12.5%, in steps of 0.5 km/h, and a shutter of up to 270 deg (1/32 s)
+
+    frame  seconds  speed    suggested  change
+    0      0.00     24 km/h  24.5 km/h  +2.1%
+    48     2.00     24 km/h  24.5 km/h  +2.1%
+
+    Keep the shutter at 180 deg (1/48 s).
+
+    With these settings, no wheel is misleading.
+
+    With these settings, no wheel is at risk.
+
+    SAFE SPEEDS
+
+    frames  seconds    speed      slowest      fastest
+    0-47    0.00-2.00  24.5 km/h  23.847 km/h  31.319 km/h
+
+    """)
+}
+
+test "a cue that's left alone keeps its speed, though it's between marks" with scenarios {
+  text = """
+    fps 24
+    shutter 180 deg
+    wheel rear 14 spokes circumference 3.68 m
+    wheel front 12 spokes circumference 3 m
+    at 0 s speed 8.1 km/h
+    at 1 s speed 8.1 km/h
+    at 1 s speed 34 km/h
+    at 3 s speed 34 km/h
+    limit speed 15%
+    limit shutter 180 deg
+    speedometer 1 km/h
+    """
+  expect_report(text, """
+    ORIGINAL: 72 frames at 24 fps, shutter 180 deg (1/48 s)
+
+    wheel  frames  seconds    looks       spokes per frame  seen as
+    rear   24-71   1.00-3.00  flickering  about 1.497       about 0.497
+    front  24-71   1.00-3.00  backward    85/54             -23/54
+
+    Misleading frames: rear 48, front 48.
+
+    SUGGESTION: with speeds within 15%, in steps of 1 km/h, and a shutter of up to 180 deg (1/48 s)
+
+    frame  seconds  speed     suggested  change
+    0      0.00     8.1 km/h  8.1 km/h   none
+    24     1.00     8.1 km/h  8.1 km/h   none
+    24     1.00     34 km/h   31 km/h    -8.8%
+    72     3.00     34 km/h   31 km/h    -8.8%
+
+    Keep the shutter at 180 deg (1/48 s).
+
+    With these settings, no wheel is misleading.
+
+    """)
+}
+
+test "with no other mark within the limit, no change of speed is suggested" with scenarios {
+  text = """
+    fps 24
+    shutter 180 deg
+    wheel rear 14 spokes circumference 3.68 m
+    wheel front 12 spokes circumference 3 m
+    at 0 s speed 35 km/h
+    at 2 s speed 35 km/h
+    limit speed 7%
+    limit shutter 180 deg
+    speedometer 5 km/h
+    """
+  expect_report(text, """
+    ORIGINAL: 48 frames at 24 fps, shutter 180 deg (1/48 s)
+
+    wheel  frames  seconds    looks     spokes per frame  seen as
+    rear   0-47    0.00-2.00  backward  about 1.541       about -0.459
+    front  0-47    0.00-2.00  backward  175/108           -41/108
+
+    Misleading frames: rear 48, front 48.
+
+    SUGGESTION: with speeds within 7%, in steps of 5 km/h, and a shutter of up to 180 deg (1/48 s)
+
+    None of the changes that were tried helps.
+
+    STILL MISLEADING
+
+    wheel  frames  seconds    looks     spokes per frame  seen as
+    rear   0-47    0.00-2.00  backward  about 1.541       about -0.459
+    front  0-47    0.00-2.00  backward  175/108           -41/108
+
+    Misleading frames: rear 48, front 48.
+
+    """)
+}
+
+test "a cure isn't suggested if rounding takes it past the limit" with scenarios {
+  // The fastest speed that's tried is 6.48 m/s, and 6.5 m/s would cure it.
+  schedule = "at 0s speed 6m/s\nat 1s speed 6m/s\nlimit speed 8%\nspeedometer 0.5m/s"
+  with_scene(one_wheel(schedule), () => {
+    expect run_command("scene").stdout.contains("\nNone of the changes that were tried helps.\n")
+
+    write_file("scene", one_wheel(schedule.replace("8%", "25/3%")))
+    expect run_command("scene").stdout.contains("  6 m/s  6.5 m/s    +8.3%\n")
+  })
+}

@@ -46,9 +46,10 @@ pub fn write(given: Scene, suggested: Shot) -> Text {
 fn suggestion(given: Scene, suggested: Shot) -> List<Text> {
   original = given.shot
   percent = given.limits.speed.exact_text()
+  steps = given.limits.step.map(step => ", in steps of {given.speed_text(Wide(step))},") else ""
   longest = shutter_text(given.limits.shutter, original.fps)
   var sections: List<Text> = [
-    "SUGGESTION: with speeds within {percent}% and a shutter of up to {longest}\n",
+    "SUGGESTION: with speeds within {percent}%{steps} and a shutter of up to {longest}\n",
     if suggested == original {
       "None of the changes that were tried helps.\n"
     } else {

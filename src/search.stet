@@ -103,7 +103,7 @@ pub fn suggest(original: Shot, limits: Limits) -> Shot {
     (result.cues[at].speed == 0) == (original.cues[at].speed == 0)
   }
 
-  speeds = original.cues.map(cue => choices.speeds_near(cue.speed, limits.speed))
+  speeds = original.cues.map(cue => choices.speeds_for(cue.speed, limits.speed, limits.step))
   shutters = choices.shutters_from(original.shutter, limits.shutter)
   scoring = Scoring { drift: original.drift, looks_right: count_in_shot(original) == 0 }
   plans = parallel.map(shutters, shutter => best_plan(original, scoring, shutter, speeds))
