@@ -1154,3 +1154,22 @@ test "a cure isn't suggested if rounding takes it past the limit" with scenarios
     expect run_command("scene").stdout.contains("  6 m/s  6.5 m/s    +8.3%\n")
   })
 }
+
+// Returns the pixels in one half of a frame, below its title.
+fn below_title(path: Str, half: Int) -> List<List<u8>> {
+  file = read_file_bytes(path) else panic("{path} is missing")
+  pixels = file.last_items(960 * (540 - 36) * 3)
+  List.filled_by(540 - 36, row => copy pixels[(2 * row + half) * 480 * 3..][..480 * 3])
+}
+
+test "a suggestion's frames are those of its printed speeds, typed back in" with scenarios {
+  schedule = "at 0s speed 21.6km/h\nat 2s speed 21.6km/h\nspeedometer 1km/h"
+  with_scene(one_wheel(schedule), () => {
+    expect run_command("scene --out a --first 47").stdout.contains("  21.6 km/h  23 km/h  ")
+
+    write_file("retake", one_wheel(schedule.replace("21.6", "23")))
+    expect run_command("retake --out b --first 47").stdout.ends_with("nothing needs to change.\n")
+    expect below_title("a/frame-00047.ppm", 1) == below_title("b/frame-00047.ppm", 1)
+    expect below_title("a/frame-00047.ppm", 0) != below_title("b/frame-00047.ppm", 0)
+  })
+}

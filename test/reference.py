@@ -1,6 +1,7 @@
 #!/usr/bin/env python3
 # Checks the reports of the built program, $PROGRAM, against a slow model in Python's fractions.
 # The model works from distances along the road, as README.md words the rules.
+import itertools
 import math
 import os
 import random
@@ -132,18 +133,54 @@ def check_safe_speeds(section, frames, speeds, tick, is_safe, context):
         assert slowest == 0 or not is_safe(slowest - tick, speed), context
 
 
+def dial_speeds(own, percent, step, tick):
+    """Returns the speeds that a cue may take with a speedometer."""
+    changes = {own * min(F(halves, 2), percent) / 100 // tick * tick for halves in range(201)}
+    marks = {own}
+    for tried in (own + way * change for change in changes - {0} for way in [-1, 1]):
+        around = [tried // step * step, (tried // step + 1) * step]
+        marks.add(min(around, key=lambda mark: (abs(mark - tried), abs(mark - own))))
+    return [mark for mark in marks if abs(mark - own) <= own * percent / 100]
+
+
+def check_best(original, suggested, longest, choices, model, context):
+    """Checks that the suggestion is one of the combinations of these choices, that none has a
+    lower score, and that none has as low a one for less. A shot is its shutter and its speeds."""
+    degrees, speeds = original
+    angles = {degrees, longest, *(angle for angle in range(5, 360, 5) if degrees < angle < longest)}
+    held = [(speed, len(list(cues))) for speed, cues in itertools.groupby(speeds)]
+    schedules = [[]]
+    for speed, cues in held:
+        schedules = [before + [new] * cues for before in schedules for new in choices(speed)]
+    assert suggested[0] in angles and suggested[1] in schedules, context
+    may_mislead = bool(model(*original)[0])
+
+    def cost(angle, schedule):
+        looks, risks = model(angle, schedule)
+        size = (angle - degrees) / F(5)
+        size += sum(100 * abs(new - old) / old for old, new in zip(speeds, schedule) if old)
+        return bool(looks) and not may_mislead, 2 * len(looks) + len(risks), size
+
+    *score, size = cost(*suggested)
+    *lowest, least = min(cost(angle, schedule) for angle in angles for schedule in schedules)
+    # Each part of a change is measured to within a millionth.
+    assert score == lowest and size - least <= F(len(speeds) + 1, 10000), context
+
+
 def measured(rng, number):
     """Returns a number just below this one, to the 8 digits that a calculator would show."""
     return F(f"{float(number) * rng.uniform(0.99, 1):.8g}")
 
 
-def check(rng, leg_seconds, nudge=0, is_measured=False, is_fast=False, drift=None):
+def check(rng, leg_seconds, nudge=0, is_measured=False, is_fast=False, drift=None, step=None):
     """Returns whether the scene was worked out. Only one with a nudge may be refused."""
     fps = rng.choice([F(24), F(24), F(25), F(24000, 1001)])
     unit = rng.choice(list(SPEED_UNITS))
     degrees = rng.choice([F(90), F(864, 5), F(180), F(360)])
     longest = min(degrees + rng.choice([0, 17, 90]), 360)
     percent = rng.choice([F(0), F(13, 4), F(10)])
+    if step:  # Every combination is tried, so there are few shutters. There's always room to move.
+        longest, percent = min(longest, degrees + 7), percent or F(7)
     seconds = degrees / 360 / fps
     if is_measured:
         fps, seconds = measured(rng, fps), measured(rng, seconds)
@@ -177,6 +214,8 @@ def check(rng, leg_seconds, nudge=0, is_measured=False, is_fast=False, drift=Non
     times = [sum(leg_seconds[:at]) for at in range(len(leg_seconds) + 1)]
     speeds = [rng.choice(pool) for _ in times]
     lines += [f"at {time} s speed {speed} {unit}" for time, speed in zip(times, speeds)]
+    if step:
+        lines.insert(rng.randint(0, len(lines)), f"speedometer {step} {unit}")
     frames = [int(time * fps + F(1, 2)) for time in times]
 
     with open("scene", "w") as file:
@@ -217,6 +256,13 @@ def check(rng, leg_seconds, nudge=0, is_measured=False, is_fast=False, drift=Non
     assert is_better or (new_degrees, new_speeds) == (degrees, speeds), context
     assert before or not after, context
 
+    tick = F(1, math.lcm(1000, *(F(speed).denominator for speed in speeds)))
+    if step:
+        assert not suggestion or f"%, in steps of {float(step):g} {unit}, and" in suggestion, context
+        assert all(new == old or new % step == 0 for old, new in zip(speeds, new_speeds)), context
+        shots = (degrees, speeds), (new_degrees, new_speeds)
+        check_best(*shots, longest, lambda v: dial_speeds(v, percent, step, tick), model, context)
+
     def is_safe(slowest, fastest):
         turns = [SPEED_UNITS[unit] / fps / gap for gap in wheels.values()]
         return not any(possible_looks(a, a * new_degrees / 360, slowest, fastest) for a in turns)
@@ -224,7 +270,6 @@ def check(rng, leg_seconds, nudge=0, is_measured=False, is_fast=False, drift=Non
     if drift is None:
         assert not at_risk and not safe_speeds, context
     else:
-        tick = F(1, math.lcm(1000, *(F(speed).denominator for speed in speeds)))
         check_safe_speeds(safe_speeds, frames, new_speeds, tick, is_safe, context)
     return True
 
@@ -247,6 +292,14 @@ for seed in range(160):
     drift = rng.choice([F(0), F(1, 2), F(2), F(2), F(4), F(25), F(99)])
     kind = [{}, {"is_fast": True}, {"is_measured": True}, {"nudge": F(1, 10**6)}][seed % 4]
     assert check(rng, [F(1, 4), 0, F(1, 24), F(1, 2)], drift=drift, **kind)
+
+# With a speedometer, whose step is finer than the search's, coarser, or wider than the limit.
+for seed in range(100):
+    rng = random.Random(seed)
+    step = rng.choice([F(1, 1000), F(1, 50), F(1, 8), F(3, 10), F(1, 2), F(1), F(1), F(5)])
+    kind = [{}, {"is_fast": True}, {"is_measured": True}, {"drift": F(2)}][seed % 4]
+    legs = [F(1, 8), 0] if step >= 1 else [F(1, 12)]
+    assert check(rng, legs, step=step, **kind)
 
 # A take of twenty minutes, with a cue every half minute.
 check(random.Random(1), [30] * 40)
