@@ -26,7 +26,7 @@ pub spec fn is_between(shortest: Shutter, shutter: Shutter, longest: Shutter) ->
 }
 
 // README.md's steps of 0.5%, in whole ticks, and the limit itself.
-pub spec fn is_speed_tried(speed: Int, original: Int, limit: Percent) -> Bool {
+spec fn is_on_notch(speed: Int, original: Int, limit: Percent) -> Bool {
   any notch in 0..201 {
     max(speed - original, original - speed) == change_at(notch, original, limit)
   }
@@ -34,6 +34,25 @@ pub spec fn is_speed_tried(speed: Int, original: Int, limit: Percent) -> Bool {
 
 spec fn change_at(notch: Int, original: Int, limit: Percent) -> Int {
   min(original * notch / 200, original * limit.top / (100 * limit.bottom))
+}
+
+// `mark` is the multiple of the step that's nearest to `speed`, or of two, the one that's nearer
+// to the original.
+spec fn rounds_to(speed: Int, mark: Int, original: Int, step: Step) -> Bool {
+  moved = (mark - speed).abs()
+  is_nearer = (mark - original).abs() < (2 * speed - mark - original).abs()
+  mark % step == 0 and (2 * moved < step or (2 * moved == step and is_nearer))
+}
+
+// With a speedometer, each speed but the original is rounded, and has to stay within the limit.
+pub spec fn is_speed_tried(speed: Int, original: Int, limit: Percent, speedometer: Step?) -> Bool {
+  step = speedometer else return is_on_notch(speed, original, limit)
+  speed == original
+    or (is_within(speed, original, limit) and any near: Natural {
+      near != original
+        and is_on_notch(near, original, limit)
+        and rounds_to(near, speed, original, step)
+    })
 }
 
 // README.md's steps of 5 degrees, and the two ends.
@@ -70,13 +89,18 @@ pub fn speeds_near(original: Natural, limit: Percent) -> List<SpeedChoice> {
   claim every at, choice in result { (choice.effort == 0) == (at == 0) }
 
   claim every choice in result { (choice.speed == 0) == (original == 0) }
+  claim every choice in result { is_on_notch(choice.speed, original, limit) }
+  claim every at in 1..result.size { result[at].speed != original }
   claim every speed: Natural {
-    if is_speed_tried(speed, original, limit) { offers(result, speed) }
+    if is_on_notch(speed, original, limit) { offers(result, speed) }
   }
 
   reach = furthest_change(original, limit)
+  prove change_at(0, original, limit) == 0
+  prove is_on_notch(original, original, limit)
   var choices: List<SpeedChoice> = [SpeedChoice { speed: original, effort: 0 }], last_change = 0
   for next in 1..speed_notches + 1 {
+    invariant every choice in choices { is_on_notch(choice.speed, original, limit) }
     invariant offers(choices, original - last_change), offers(choices, original + last_change)
 
     // Every step so far is offered, both ways.
@@ -88,6 +112,9 @@ pub fn speeds_near(original: Natural, limit: Percent) -> List<SpeedChoice> {
     change = min(Int(i128(original) * next / speed_notches), reach)
     if change == last_change { continue }
 
+    prove change == change_at(next, original, limit)
+    prove is_on_notch(original - change, original, limit),
+      is_on_notch(original + change, original, limit)
     effort = speed_effort(original, change)
     choices.push(SpeedChoice { speed: original - change, effort })
     choices.push(SpeedChoice { speed: original + change, effort })
@@ -99,16 +126,47 @@ pub fn speeds_near(original: Natural, limit: Percent) -> List<SpeedChoice> {
 
 // Returns the speeds that the search tries for a cue, with a speedometer or without.
 pub fn speeds_for(original: Natural, limit: Percent, speedometer: Step?) -> List<SpeedChoice> {
+  claim every choice in result { is_within(choice.speed, original, limit) }
+
+  // The original comes first, and is the only choice that takes no effort.
+  claim result.size > 0, result[0].speed == original
+  claim every at, choice in result { (choice.effort == 0) == (at == 0) }
+
+  claim every choice in result { (choice.speed == 0) == (original == 0) }
+  claim every choice in result { is_speed_tried(choice.speed, original, limit, speedometer) }
+  claim every speed: Natural {
+    if is_speed_tried(speed, original, limit, speedometer) { offers(result, speed) }
+  }
+
   step = speedometer else return speeds_near(original, limit)
   marks_near(original, limit, step)
 }
 
 // Returns the original speed, and then the mark that each of the speeds near it is rounded to.
 fn marks_near(original: Natural, limit: Percent, step: Step) -> List<SpeedChoice> {
+  claim result.size > 0, result[0].speed == original
+  claim every at, choice in result { (choice.effort == 0) == (at == 0) }
+  claim every choice in result { is_speed_tried(choice.speed, original, limit, step) }
+  claim every speed: Natural {
+    if is_speed_tried(speed, original, limit, step) { offers(result, speed) }
+  }
+
   near = speeds_near(original, limit)
   reach = furthest_change(original, limit)
   var choices: List<SpeedChoice> = [near[0]]
   for at in 1..near.size {
+    invariant every choice in choices { is_speed_tried(choice.speed, original, limit, step) }
+
+    // The mark of every speed so far is offered, unless it's past the limit.
+    invariant every done in 1..at {
+      every speed: Natural {
+        if rounds_to(near[done].speed, speed, original, step)
+            and is_within(speed, original, limit) {
+          offers(choices, speed)
+        }
+      }
+    }
+
     mark = nearest_mark(near[at].speed, original, step)
     change = max(mark - original, original - mark)
 
@@ -123,6 +181,13 @@ fn marks_near(original: Natural, limit: Percent, step: Step) -> List<SpeedChoice
 
 // A speed that's just halfway between two marks goes toward the original.
 fn nearest_mark(speed: Natural, original: Natural, step: Step) -> i128 {
+  proved require speed != original
+
+  claim rounds_to(speed, result, original, step)
+  claim every mark: Natural {
+    if rounds_to(speed, mark, original, step) { mark == result }
+  }
+
   down = speed % step
   up = step - down
   if down < up or (down == up and original < speed) { speed - down } else { speed + up }

@@ -50,7 +50,12 @@ spec fn is_tried(other: Shot, original: Shot, limits: Limits) -> Bool {
     and keeps_steady(other, original)
     and choices.is_shutter_tried(other.shutter, original.shutter, limits.shutter)
     and every at in 0..original.cues.size {
-      choices.is_speed_tried(other.cues[at].speed, original.cues[at].speed, limits.speed)
+      choices.is_speed_tried(
+        other.cues[at].speed,
+        original.cues[at].speed,
+        limits.speed,
+        limits.step,
+      )
     }
 }
 
@@ -72,6 +77,17 @@ pub fn suggest(original: Shot, limits: Limits) -> Shot {
   claim every at in 0..original.cues.size {
     result.cues[at].frame == original.cues[at].frame
       and is_within(result.cues[at].speed, original.cues[at].speed, limits.speed)
+  }
+
+  // With a speedometer, a speed that's changed is on one of its marks.
+  claim if limits.step is some(step) {
+    every at, cue in result.cues {
+      cue.speed == original.cues[at].speed or cue.speed % step == 0
+    }
+  }
+
+  claim every at, cue in result.cues {
+    choices.is_speed_tried(cue.speed, original.cues[at].speed, limits.speed, limits.step)
   }
 
   // Nothing is changed unless that lowers the score, so a good shot is left alone.
