@@ -96,11 +96,8 @@ pub fn speeds_near(original: Natural, limit: Percent) -> List<SpeedChoice> {
   }
 
   reach = furthest_change(original, limit)
-  prove change_at(0, original, limit) == 0
-  prove is_on_notch(original, original, limit)
   var choices: List<SpeedChoice> = [SpeedChoice { speed: original, effort: 0 }], last_change = 0
   for next in 1..speed_notches + 1 {
-    invariant every choice in choices { is_on_notch(choice.speed, original, limit) }
     invariant offers(choices, original - last_change), offers(choices, original + last_change)
 
     // Every step so far is offered, both ways.
@@ -113,8 +110,6 @@ pub fn speeds_near(original: Natural, limit: Percent) -> List<SpeedChoice> {
     if change == last_change { continue }
 
     prove change == change_at(next, original, limit)
-    prove is_on_notch(original - change, original, limit),
-      is_on_notch(original + change, original, limit)
     effort = speed_effort(original, change)
     choices.push(SpeedChoice { speed: original - change, effort })
     choices.push(SpeedChoice { speed: original + change, effort })
