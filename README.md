@@ -26,6 +26,7 @@ The exit code is 0 even if misleading stretches remain. It's 1 for a mistake in 
     limit speed 12%                             # each cue's, either way; 10% if left out
     limit shutter 270 deg                       # the longest; 1.5 times yours if left out
     drift 2%                                    # how far the real speed may be off; optional
+    speedometer 0.5 km/h                        # the step between its marks; optional
 
 Any number may be a decimal or a fraction, and means exactly what's written. A cue's time goes to the nearest frame, and two cues on one frame make a jump in speed.
 
@@ -61,6 +62,14 @@ SAFE SPEEDS is for the driver. For each steady speed above 0 in the suggestion, 
 
 Wheels are drawn at the planned speed. A frame at risk says so after its look, and is orange on the timeline. Where frames share a column, a misleading one wins, and then one at risk.
 
+## A speedometer
+
+No speedometer shows 23.868 km/h, and rounding it by hand can undo the cure. With `speedometer 0.5 km/h`, every suggested speed is either your own for that cue or a multiple of 0.5 km/h. The step is above 0, is a whole number of thousandths, and is in the cues' unit.
+
+Each speed that the search would try, other than yours, is rounded to the nearest mark before it's judged, and one that's just halfway goes toward yours. A mark that's past the speed limit is left out. The search then picks as usual, and measures a change from your speed to the mark. So a step that's finer than 0.5% of the speed has marks that aren't tried.
+
+Your own speeds needn't be on a mark, and the slowest and fastest under SAFE SPEEDS aren't rounded to one.
+
 ## What's proved, and what's only tested
 
 The proofs start from the shot as it was read, and end at the looks, stretches, runs, safe speeds, positions and settings, before they're printed or painted. They compare the code with src/ideal.stet, which works from the distance v t + a t²/2. They cover every run that gets an answer, and don't rule out a panic, running out of memory, or a refusal while the scene is read.
@@ -74,16 +83,18 @@ Proved:
 - The runs are in order, don't touch, and add up to the wheel's number of frames at risk. A run's looks are just the misleading ones that some frame of it could take.
 - No steady speed in a range of safe speeds misleads on any wheel, even between two thousandths. Each end is as far out as rounding inward allows. There's no range just if the speed itself misleads.
 - A suggestion keeps every speed and the shutter within the limits, and doesn't change the wheels, the frame rate, the drift or the cues' frames. A steady speed stays steady, a stop stays a stop, and a cue that isn't a stop doesn't become one.
+- With a speedometer, each suggested speed is your own or a multiple of the step. One that's changed is the mark nearest to one of the search's steps, with a tie going toward yours.
 - A suggestion is either the original, or has a lower score over all the wheels, which without a drift means fewer misleading frames. So a shot with nothing misleading or at risk is left alone. If a shot has no misleading frame, neither has its suggestion.
-- No combination of the search's steps that keeps steady speeds steady has a lower score, even on a ramp that goes in and out of blur. That leaves out those that would make a shot that looks right mislead. A cure between two steps can be missed.
+- No combination of the search's steps that keeps steady speeds steady has a lower score, even on a ramp that goes in and out of blur. With a speedometer, the steps are your own speed and the rounded ones that are within the limit. It leaves out combinations that would make a shot that looks right mislead. A cure between two steps can be missed.
 - From one frame to the next, a wheel's exact position gains just the advance that its look was judged by, even across a jump in speed.
 - Judging a frame and placing a wheel are exact and never give up, however many digits they take.
 - Once a scene has been read, neither the search nor the report refuses it.
 - Fractions are multiplied and divided exactly. Where one has to be whole, as a cue's frame does, it goes to the nearest.
 
 Only tested:
-- Reading the scene: its numbers, units, times and limits, and the reasons for refusing one. That includes which line is named, and that a shot of just 20,000,000 frames is accepted.
+- Reading the scene: its numbers, units, times, limits and speedometer, and the reasons for refusing one. That includes which line is named, and that a shot of just 20,000,000 frames is accepted.
 - Printing the report, including the order of a run's looks and which speeds get a row under SAFE SPEEDS. On generated scenes, the built program's stretches, runs, totals, suggested settings and safe speeds are checked against a separate model in exact fractions (test/reference.py).
+- That the report and the frames are true of a speedometer's speeds as they're printed. The model judges the printed speeds, and tries every combination on short shots. One suggestion is typed back in, and its frame compared.
 - That ordinary scenes aren't refused, including those whose numbers all have a calculator's 8 digits. Some are tried with speeds of up to 19 decimal places, which have to be judged exactly or refused.
 - That of equally good combinations, the suggestion is the smallest change, measured in millionths of a speed. It's compared with trying every one, on small shots.
 - The labels and timelines, including how frames at risk are marked.
