@@ -72,7 +72,9 @@ Your own speeds needn't be on a mark, and the slowest and fastest under SAFE SPE
 
 ## What's proved, and what's only tested
 
-The proofs start from the shot as it was read, and end at the looks, stretches, runs, safe speeds, positions and settings, before they're printed or painted. They compare the code with src/ideal.stet, which works from the distance v t + a t²/2. They cover every run that gets an answer, and don't rule out a panic, running out of memory, or a refusal while the scene is read.
+The proofs cover what's worked out after the scene is read, and before it's printed or painted. They compare the code with src/ideal.stet, which works from the distance v t + a t²/2. They hold whenever there's an answer, but don't rule out a panic, a long wait, running out of memory, or a refusal while the scene is read.
+
+Below, a wheel's advance is its turn from one frame to the next, and its smear is its turn while the shutter is open. A stretch is a row of misleading frames in the report, and a run is a row of frames at risk.
 
 Proved:
 - Each frame gets one look. It's the one that the table gives for that frame's exact advance and blur, whether the speed is steady or changing.
@@ -81,20 +83,20 @@ Proved:
 - A wheel's stretches cover every misleading frame, with its look, and no other frame. They're in order, don't overlap, and add up to its number of misleading frames.
 - A wheel's runs cover every frame at risk, and no other. So a frame that's in neither a stretch nor a run looks right at every speed within the drift, and one that's in a run really can mislead. A stop is never at risk.
 - The runs are in order, don't touch, and add up to the wheel's number of frames at risk. A run's looks are just the misleading ones that some frame of it could take.
-- No steady speed in a range of safe speeds misleads on any wheel, even between two thousandths. Each end is as far out as rounding inward allows. There's no range just if the speed itself misleads.
+- No steady speed in a range of safe speeds misleads on any wheel, even between two thousandths. Each end is as far out as rounding inward allows. The range is "none" exactly when the speed itself misleads.
 - A suggestion keeps every speed and the shutter within the limits, and doesn't change the wheels, the frame rate, the drift or the cues' frames. A steady speed stays steady, a stop stays a stop, and a cue that isn't a stop doesn't become one.
-- With a speedometer, each suggested speed is your own or a multiple of the step. One that's changed is the mark nearest to one of the search's steps, with a tie going toward yours.
+- With a speedometer, each suggested speed is your own or a multiple of the step. One that's changed is the mark nearest to a speed that the search would try without it, with a tie going toward yours.
 - A suggestion is either the original, or has a lower score over all the wheels, which without a drift means fewer misleading frames. So a shot with nothing misleading or at risk is left alone. If a shot has no misleading frame, neither has its suggestion.
-- No combination of the search's steps that keeps steady speeds steady has a lower score, even on a ramp that goes in and out of blur. With a speedometer, the steps are your own speed and the rounded ones that are within the limit. It leaves out combinations that would make a shot that looks right mislead. A cure between two steps can be missed.
+- No combination of the speeds and shutters that are tried has a lower score than the suggestion, unless it makes a steady speed unsteady, or makes a shot that looks right mislead. A cure at a speed or shutter that isn't tried can be missed, even on a speedometer's mark within the limit.
 - From one frame to the next, a wheel's exact position gains just the advance that its look was judged by, even across a jump in speed.
 - Judging a frame and placing a wheel are exact and never give up, however many digits they take.
 - Once a scene has been read, neither the search nor the report refuses it.
-- Fractions are multiplied and divided exactly. Where one has to be whole, as a cue's frame does, it goes to the nearest.
+- Fractions are multiplied and divided exactly.
 
 Only tested:
-- Reading the scene: its numbers, units, times, limits and speedometer, and the reasons for refusing one. That includes which line is named, and that a shot of just 20,000,000 frames is accepted.
+- Reading the scene: its numbers, units, times, limits and speedometer, and the reasons for refusing one. That includes that a cue's time goes to the nearest frame, which line is named, and that a shot of just 20,000,000 frames is accepted.
 - Printing the report, including the order of a run's looks and which speeds get a row under SAFE SPEEDS. On generated scenes, the built program's stretches, runs, totals, suggested settings and safe speeds are checked against a separate model in exact fractions (test/reference.py).
-- That the report and the frames are true of a speedometer's speeds as they're printed. The model judges the printed speeds, and tries every combination on short shots. One suggestion is typed back in, and its frame compared.
+- That the report and the frames are true of a speedometer's speeds as the report prints them. The model judges the printed speeds, and tries every combination on short shots. One suggestion is typed back in, and its frame compared. A frame's caption rounds the speed to hundredths, which can undo a cure, so take speeds from the report.
 - That ordinary scenes aren't refused, including those whose numbers all have a calculator's 8 digits. Some are tried with speeds of up to 19 decimal places, which have to be judged exactly or refused.
 - That of equally good combinations, the suggestion is the smallest change, measured in millionths of a speed. It's compared with trying every one, on small shots.
 - The labels and timelines, including how frames at risk are marked.
