@@ -1173,3 +1173,28 @@ test "a suggestion's frames are those of its printed speeds, typed back in" with
     expect below_title("a/frame-00047.ppm", 0) != below_title("b/frame-00047.ppm", 0)
   })
 }
+
+test "ten minutes that are already right are left alone at once, though the limits are wide"
+    with scenarios {
+  var text = """
+    fps 24
+    shutter 180 deg
+    wheel rear 14 spokes diameter 54 in
+    wheel front 12 spokes diameter 42 in
+    drift 1%
+    limit speed 50%
+    limit shutter 360 deg
+
+    """
+  for at in 0..=120 { text.add("at {5 * at} s speed {30 + at % 2} km/h\n") }
+  expect_report(text, """
+    ORIGINAL: 14,400 frames at 24 fps, shutter 180 deg (1/48 s)
+
+    No wheel is misleading.
+
+    AT RISK: with a drift of 1%
+
+    No wheel is at risk, so nothing needs to change.
+
+    """)
+}
