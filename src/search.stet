@@ -94,6 +94,11 @@ pub fn suggest(original: Shot, limits: Limits) -> Shot {
   claim result == original or ideal.score(result) < ideal.score(original)
   claim if ideal.score(original) == 0 { result == original }
 
+  // No choices are even listed for a good shot, so its limits can't make it slow.
+  claim if ideal.score(original) == 0 {
+    choices.speeds_for never called and choices.shutters_from never called
+  }
+
   // A shot that looks right is never made to mislead.
   claim is_unspoiled(result, original)
   claim every other: Shot {
