@@ -124,9 +124,12 @@ pub fn suggest(original: Shot, limits: Limits) -> Shot {
     (result.cues[at].speed == 0) == (original.cues[at].speed == 0)
   }
 
+  before = tally(original)
+  if before.score == 0 { return original }
+
   speeds = original.cues.map(cue => choices.speeds_for(cue.speed, limits.speed, limits.step))
   shutters = choices.shutters_from(original.shutter, limits.shutter)
-  scoring = Scoring { drift: original.drift, looks_right: count_in_shot(original) == 0 }
+  scoring = Scoring { drift: original.drift, looks_right: before.misleading == 0 }
   plans = parallel.map(shutters, shutter => best_plan(original, scoring, shutter, speeds))
   best = plans.find_min_by(plan => plan.cost) else panic("the original shutter is a choice")
 
@@ -278,19 +281,27 @@ fn motions_of(filmed: Shot) -> List<Motion> {
   filmed.wheels.map(wheel => Motion(filmed, wheel))
 }
 
-fn count_in_shot(filmed: Shot) -> Int {
-  claim result == ideal.misleading_frames(filmed)
+// A shot's totals, over all its wheels.
+data Tally { misleading: Int, score: Int }
+
+fn tally(filmed: Shot) -> Tally {
+  claim result.misleading == ideal.misleading_frames(filmed)
+  claim result.score == ideal.score(filmed)
 
   motions = motions_of(filmed)
-  var count = 0
+  var misleading = 0, at_risk = 0
   for at, leg in filmed.legs() {
-    invariant count == filmed.wheels.sum(wheel => ideal.misleading_in_legs(filmed, wheel, at))
+    invariant misleading == filmed.wheels.sum(wheel => ideal.misleading_in_legs(filmed, wheel, at))
+    invariant at_risk == filmed.wheels.sum(wheel => ideal.risky_in_legs(filmed, wheel, at))
 
     proof leg_adds_its_frames(filmed, at + 1)
-    count += count_for_all(motions, leg)
+    proof leg_adds_its_risks(filmed, at + 1)
+    count = count_for_all(motions, leg)
+    misleading += count
+    if filmed.drift is some(drift) { at_risk += count_unsafe_for_all(motions, leg, drift) - count }
   }
 
-  count
+  Tally { misleading, score: 2 * misleading + at_risk }
 }
 
 // Counts the frames that are misleading or at risk.
