@@ -129,6 +129,11 @@ pub proof fn whole_spokes_freeze(shot: Shot, wheel: Wheel, at: Int, frame: Int) 
     == advance(per_tick(shot, wheel), ramp_after(shot.cues, at), frame - shot.cues[at].frame)
 }
 
+// `found` is the whole `total`, or else a part of it that's enough.
+pub spec fn counts(found: Int, total: Int, enough: Int) -> Bool {
+  0 <= found <= total and (found == total or found >= enough)
+}
+
 // Counts the misleading frames among the steps `from..to` of a ramp.
 pub spec fn misleading_steps(rate: Turn, shutter: Shutter, ramp: Ramp, from: Int, to: Int) -> Int {
   range_list(from, to)

@@ -3,7 +3,7 @@
 part proofs/probes
 
 import ./fraction { Natural }
-import ./ideal { ramp_of }
+import ./ideal { counts, ramp_of }
 import ./look { Look }
 import ./motion { Motion }
 import ./proofs/sweeps { Course }
@@ -290,33 +290,53 @@ fn Probe.agrees_with(self, other: Probe) -> Bool {
   other.hazard is none and @swept.avoids_until(other.swept, Zone.all)
 }
 
-// Counts a leg's frames that are misleading or at risk.
-pub fn count_unsafe(wheel: Motion, leg: Leg, drift: Percent) -> Int {
-  claim result
-    == ideal.misleading_in_ramp(wheel.rate(), wheel.shutter, ramp_of(leg))
-      + ideal.risky_in_ramp(wheel.rate(), wheel.shutter, ramp_of(leg), drift)
+fn Probe.count(self) -> Int {
+  if @hazard is none { 0 } else { 1 }
+}
 
-  if leg.frames == 0 { return 0 }
+// Counts a leg's frames that are misleading or at risk. It may stop once it has found `enough`.
+pub fn count_unsafe(wheel: Motion, leg: Leg, drift: Percent, enough: Int) -> Int {
+  claim counts(
+    result,
+    ideal.misleading_in_ramp(wheel.rate(), wheel.shutter, ramp_of(leg))
+      + ideal.risky_in_ramp(wheel.rate(), wheel.shutter, ramp_of(leg), drift),
+    enough,
+  )
+
+  if leg.frames == 0 or enough <= 0 { return 0 }
 
   factors = sweep.factors_within(drift)
   proof sweeps.unsafe_is_misleading_or_at_risk(wheel.course(leg, factors), drift, leg.frames)
   last = probe(wheel, leg, leg.frames - 1, factors)
-  count_before(wheel, leg, factors, probe(wheel, leg, 0, factors), last)
-    + if last.hazard is none { 0 } else { 1 }
+  if leg.frames == 1 or last.count() >= enough { return last.count() }
+
+  first = probe(wheel, leg, 0, factors)
+  ends = first.count() + last.count()
+  ends + count_between(wheel, leg, factors, first, last, enough - ends)
 }
 
-// Counts from `first` up to but not including `last`.
-fn count_before(wheel: Motion, leg: Leg, factors: Factors, first: Probe, last: Probe) -> Int {
-  proved require are_ends(wheel, leg, factors, first, last)
+// Counts the frames after `first` and before `last`.
+fn count_between(
+  wheel: Motion,
+  leg: Leg,
+  factors: Factors,
+  first: Probe,
+  last: Probe,
+  enough: Int,
+) -> Int {
+  proved require are_ends(wheel, leg, factors, first, last), first.step < last.step
 
-  claim result == wheel.course(leg, factors).unsafe_steps(first.step, last.step)
+  claim counts(result, wheel.course(leg, factors).unsafe_steps(first.step + 1, last.step), enough)
 
-  frames = last.step - first.step
-  if frames <= 1 or first.agrees_with(last) {
+  frames = last.step - first.step - 1
+  if frames == 0 or enough <= 0 { return 0 }
+  if first.agrees_with(last) {
     proof alike_between(wheel.course(leg, factors), first, last)
-    return if first.hazard is none { 0 } else { frames }
+    return frames * first.count()
   }
 
-  middle = probe(wheel, leg, first.step + frames / 2, factors)
-  count_before(wheel, leg, factors, first, middle) + count_before(wheel, leg, factors, middle, last)
+  middle = probe(wheel, leg, (first.step + last.step) / 2, factors)
+  count =
+    middle.count() + count_between(wheel, leg, factors, first, middle, enough - middle.count())
+  count + count_between(wheel, leg, factors, middle, last, enough - count)
 }

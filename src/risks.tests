@@ -69,8 +69,8 @@ test "halving agrees with judging each frame" (
   for percent in [drift, drift / 10] {
     filmed = drifting(wagon(cues, Fraction(degrees, 360)), percent)
     factors = sweep.factors_within(Fraction(percent))
-    counts =
-      filmed.legs().map(leg => count_unsafe(Motion(filmed, wagon_wheel()), leg, Fraction(percent)))
+    counts = filmed.legs()
+      .map(leg => count_unsafe(Motion(filmed, wagon_wheel()), leg, Fraction(percent), leg.frames))
     expect (listed(filmed), counts.sum()) == frame_by_frame(filmed, factors)
   }
 }

@@ -5,7 +5,7 @@ part proofs/plans, proofs/routes
 import parallel
 import ./choices { ShutterChoice, SpeedChoice, is_between, is_within }
 import ./fraction { Natural }
-import ./ideal { Ramp, Turn, ramp_of }
+import ./ideal { Ramp, Turn, counts, ramp_of }
 import ./look { Band, Look }
 import ./motion { Motion }
 import ./proofs/halving
@@ -251,28 +251,49 @@ fn extend_routes(
         previous == from
       }
 
-      var cost = routes[previous].cost
-      cost.effort += end.effort
-      if best is some(route) and route.cost <= cost { continue }  // The leg can only add to it.
-
+      var before = routes[previous].cost
+      before.effort += end.effort
       tried = Leg { ..leg, first_speed: starts[previous].speed, last_speed: end.speed }
-      misleading = count_for_all(motions, tried)
-      if scoring.looks_right { cost.spoiled += misleading }
-      cost.score += 2 * misleading
-      if best is some(route) and route.cost <= cost { continue }
-
-      if scoring.drift is some(drift) {
-        cost.score += count_unsafe_for_all(motions, tried, drift) - misleading
-        if best is some(route) and route.cost <= cost { continue }
+      if add_leg(before, motions, scoring, tried, best?.cost) is some(cost) {
+        best = Route { cost, previous }
       }
-
-      best = Route { cost, previous }
     }
 
     extended.push(best else panic("the original speed is a choice"))
   }
 
   extended
+}
+
+// Returns the cost with this leg's frames added, or none if that's no lower than `to_beat`. Most
+// legs are out of the running after a frame or two, so the rest of their frames aren't counted.
+fn add_leg(before: Cost, motions: [Motion], scoring: Scoring, leg: Leg, to_beat: Cost?) -> Cost? {
+  spec total = scoring.add(before.total(), views_of(motions), ramp_of(leg))
+  claim (result is none) == (to_beat is some(best) and best.total().is_at_most(total))
+  claim if result is some(cost) { cost.total() == total }
+
+  // A leg that scores `enough` can't win. With no score to beat, that's more than any leg does.
+  var enough = 2 * motions.size * leg.frames + 1
+  proof frames_are_the_most(views_of(motions), ramp_of(leg), scoring.drift)
+  if to_beat is some(best) {
+    if best <= before { return none }  // The leg can only add to it.
+    if best.spoiled == before.spoiled {
+      enough = best.score - before.score + if before.effort < best.effort { 1 } else { 0 }
+    }
+  }
+
+  misleading = count_for_all(motions, leg, enough.ceil_div(2))
+  var cost = before
+  if scoring.looks_right { cost.spoiled += misleading }
+  cost.score += 2 * misleading
+  if to_beat is some(best) and best <= cost { return none }
+
+  if scoring.drift is some(drift) {
+    cost.score += count_unsafe_for_all(motions, leg, drift, enough - misleading) - misleading
+    if to_beat is some(best) and best <= cost { return none }
+  }
+
+  cost
 }
 
 fn motions_of(filmed: Shot) -> List<Motion> {
@@ -296,30 +317,53 @@ fn tally(filmed: Shot) -> Tally {
 
     proof leg_adds_its_frames(filmed, at + 1)
     proof leg_adds_its_risks(filmed, at + 1)
-    count = count_for_all(motions, leg)
+    proof frames_are_the_most(views_of(motions), ramp_of(leg), filmed.drift)
+    all = motions.size * leg.frames
+    count = count_for_all(motions, leg, all)
     misleading += count
-    if filmed.drift is some(drift) { at_risk += count_unsafe_for_all(motions, leg, drift) - count }
+    if filmed.drift is some(drift) {
+      at_risk += count_unsafe_for_all(motions, leg, drift, all) - count
+    }
   }
 
   Tally { misleading, score: 2 * misleading + at_risk }
 }
 
-// Counts the frames that are misleading or at risk.
-fn count_unsafe_for_all(motions: [Motion], leg: Leg, drift: Percent) -> Int {
-  claim result
-    == misleading_in(views_of(motions), ramp_of(leg))
-      + risky_in(views_of(motions), ramp_of(leg), drift)
+// Counts the frames that are misleading or at risk. Here and below, a count may stop once it has
+// found `enough`.
+fn count_unsafe_for_all(motions: [Motion], leg: Leg, drift: Percent, enough: Int) -> Int {
+  spec views = views_of(motions)
+  claim counts(
+    result,
+    misleading_in(views, ramp_of(leg)) + risky_in(views, ramp_of(leg), drift),
+    enough,
+  )
 
   var count = 0
-  for wheel in motions { count += risks.count_unsafe(wheel, leg, drift) }
+  for at, wheel in motions {
+    invariant counts(
+      count,
+      misleading_in(views[..at], ramp_of(leg)) + risky_in(views[..at], ramp_of(leg), drift),
+      enough,
+    )
+
+    count += risks.count_unsafe(wheel, leg, drift, enough - count)
+  }
+
   count
 }
 
-fn count_for_all(motions: [Motion], leg: Leg) -> Int {
-  claim result == misleading_in(views_of(motions), ramp_of(leg))
+fn count_for_all(motions: [Motion], leg: Leg, enough: Int) -> Int {
+  spec views = views_of(motions)
+  claim counts(result, misleading_in(views, ramp_of(leg)), enough)
 
   var count = 0
-  for wheel in motions { count += count_misleading(wheel, leg) }
+  for at, wheel in motions {
+    invariant counts(count, misleading_in(views[..at], ramp_of(leg)), enough)
+
+    count += count_misleading(wheel, leg, enough - count)
+  }
+
   count
 }
 
@@ -327,6 +371,10 @@ fn count_for_all(motions: [Motion], leg: Leg) -> Int {
 // speed only goes one way in a leg, so if two frames agree on those, then so do all the frames
 // between them.
 data Probe { step: Natural, look: Look, whole: Wide, band: Band }
+
+fn Probe.count(self) -> Int {
+  if @look.is_misleading { 1 } else { 0 }
+}
 
 fn Probe.agrees_with(self, other: Probe) -> Bool {
   @look == other.look and @whole == other.whole and @band == other.band
@@ -349,37 +397,43 @@ fn probe(wheel: Motion, leg: Leg, step: Natural) -> Probe {
 }
 
 // Counts by halving the leg, so that a long one costs little more than a short one.
-fn count_misleading(wheel: Motion, leg: Leg) -> Int {
+fn count_misleading(wheel: Motion, leg: Leg, enough: Int) -> Int {
   claim succeeds
-  claim result == ideal.misleading_in_ramp(wheel.rate(), wheel.shutter, ramp_of(leg))
+  claim counts(result, ideal.misleading_in_ramp(wheel.rate(), wheel.shutter, ramp_of(leg)), enough)
 
-  if leg.frames == 0 { return 0 }
+  if leg.frames == 0 or enough <= 0 { return 0 }
 
   last = probe(wheel, leg, leg.frames - 1)
-  before = if leg.frames == 1 { 0 } else { count_before(wheel, leg, probe(wheel, leg, 0), last) }
-  before + if last.look.is_misleading { 1 } else { 0 }
+  if leg.frames == 1 or last.count() >= enough { return last.count() }
+
+  first = probe(wheel, leg, 0)
+  ends = first.count() + last.count()
+  ends + count_between(wheel, leg, first, last, enough - ends)
 }
 
-// Counts from `first` up to but not including `last`.
-fn count_before(wheel: Motion, leg: Leg, first: Probe, last: Probe) -> Int {
-  proved require first.step <= last.step, first.is_true(wheel, leg), last.is_true(wheel, leg)
+// Counts the frames after `first` and before `last`.
+fn count_between(wheel: Motion, leg: Leg, first: Probe, last: Probe, enough: Int) -> Int {
+  proved require first.step < last.step, first.is_true(wheel, leg), last.is_true(wheel, leg)
 
-  claim result
-    == ideal.misleading_steps(wheel.rate(), wheel.shutter, ramp_of(leg), first.step, last.step)
+  claim counts(
+    result,
+    ideal.misleading_steps(wheel.rate(), wheel.shutter, ramp_of(leg), first.step + 1, last.step),
+    enough,
+  )
 
-  frames = last.step - first.step
-  if frames <= 1 or first.agrees_with(last) {
-    prove every step in first.step..last.step {
+  frames = last.step - first.step - 1
+  if frames == 0 or enough <= 0 { return 0 }
+  if first.agrees_with(last) {
+    prove every step in first.step + 1..last.step {
       ideal.seen(wheel.rate(), wheel.shutter, ramp_of(leg), step) == first.look
     } by {
-      if frames > 1 {
-        halving.same_between(wheel.rate(), wheel.shutter, ramp_of(leg), first.step, step, last.step)
-      }
+      halving.same_between(wheel.rate(), wheel.shutter, ramp_of(leg), first.step, step, last.step)
     }
 
-    return if first.look.is_misleading { frames } else { 0 }
+    return frames * first.count()
   }
 
-  middle = probe(wheel, leg, first.step + frames / 2)
-  count_before(wheel, leg, first, middle) + count_before(wheel, leg, middle, last)
+  middle = probe(wheel, leg, (first.step + last.step) / 2)
+  count = middle.count() + count_between(wheel, leg, first, middle, enough - middle.count())
+  count + count_between(wheel, leg, middle, last, enough - count)
 }

@@ -54,7 +54,7 @@ test "counting by halves agrees with counting each frame" (
   degrees: Degrees,
 ) {
   filmed = wagon([(0, first), (frames, last)], Fraction(degrees, 360))
-  expect count_misleading(Motion(filmed, wagon_wheel()), filmed.legs()[0])
+  expect count_misleading(Motion(filmed, wagon_wheel()), filmed.legs()[0], filmed.frame_count())
     == misleading_frames(filmed)
 }
 
@@ -70,7 +70,7 @@ test "and on a ramp whose two ends look the same, but whose middle doesn't" {
   looks = motion.looks(filmed, wagon_wheel())
   expect looks[0] == ends and looks[99] == ends
   expect 0 < misleading_frames(filmed) < 100
-  expect count_misleading(Motion(filmed, wagon_wheel()), filmed.legs()[0])
+  expect count_misleading(Motion(filmed, wagon_wheel()), filmed.legs()[0], filmed.frame_count())
     == misleading_frames(filmed)
 }
 

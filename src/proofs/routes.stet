@@ -39,8 +39,40 @@ spec fn risky_in(views: [View], ramp: Ramp, drift: Percent?) -> Int {
   views.sum(view => ideal.risky_in_ramp(view.rate, view.shutter, ramp, drift))
 }
 
+// No frame is both misleading and at risk.
+proof fn frames_are_the_most(views: [View], ramp: Ramp, drift: Percent?) {
+  require ramp.frames >= 0
+
+  claim misleading_in(views, ramp) + risky_in(views, ramp, drift) <= views.size * ramp.frames
+
+  unfold misleading_in(views, ramp)
+  unfold risky_in(views, ramp, drift)
+  if views.last() is some(view) {
+    rest = views[..views.size - 1]
+    frames_are_the_most(rest, ramp, drift)
+    unfold misleading_in(rest, ramp)
+    unfold risky_in(rest, ramp, drift)
+    steps_are_the_most(view, ramp, ramp.frames, drift)
+  }
+}
+
+proof fn steps_are_the_most(view: View, ramp: Ramp, steps: Int, drift: Percent?) {
+  require steps >= 0
+
+  claim ideal.misleading_steps(view.rate, view.shutter, ramp, 0, steps)
+      + ideal.risky_steps(view.rate, view.shutter, ramp, steps, drift)
+    <= steps
+
+  if steps > 0 { steps_are_the_most(view, ramp, steps - 1, drift) }
+}
+
 spec fn Scoring.spoiled(self, misleading: Int) -> Int {
   if @looks_right { misleading } else { 0 }
+}
+
+spec fn Scoring.add(self, before: Total, views: [View], ramp: Ramp) -> Total {
+  misleading = misleading_in(views, ramp)
+  before.plus(@spoiled(misleading), 2 * misleading + risky_in(views, ramp, @drift), 0)
 }
 
 // One leg of the search: its wheels, its original speeds, and the choices at its two ends.
@@ -62,9 +94,7 @@ spec fn Stage.cost(self, before: Total, previous: Int, at: Int) -> Total {
   require @allows(previous, at)
 
   ramp = Ramp { ..@ramp, first_speed: @starts[previous].speed, last_speed: @ends[at].speed }
-  misleading = misleading_in(@views, ramp)
-  score = 2 * misleading + risky_in(@views, ramp, @scoring.drift)
-  before.plus(@scoring.spoiled(misleading), score, @ends[at].effort)
+  @scoring.add(before.plus(0, 0, @ends[at].effort), @views, ramp)
 }
 
 // The route to choice `at` costs what it says.
