@@ -23,8 +23,9 @@ Cost is Ordered
 // What a leg's cost depends on, besides its wheels and speeds.
 data Scoring { drift: Percent?, looks_right: Bool }
 
-// `picks` has the position of each cue's speed among its choices.
-data Plan { cost: Cost, picks: List<Size> }
+// `picks` has the position of each cue's speed among its choices. If it's none, all that's known is
+// that no plan with this shutter costs less.
+data Plan { cost: Cost, picks: List<Size>? }
 
 // The two differ in nothing but their speeds and their shutters.
 spec fn is_retake(other: Shot, original: Shot) -> Bool {
@@ -130,23 +131,20 @@ pub fn suggest(original: Shot, limits: Limits) -> Shot {
   speeds = original.cues.map(cue => choices.speeds_for(cue.speed, limits.speed, limits.step))
   shutters = choices.shutters_from(original.shutter, limits.shutter)
   scoring = Scoring { drift: original.drift, looks_right: before.misleading == 0 }
-  plans = parallel.map(shutters, shutter => best_plan(original, scoring, shutter, speeds))
+  plans = plans_for(original, scoring, shutters, speeds)
   best = plans.find_min_by(plan => plan.cost) else panic("the original shutter is a choice")
+  picks = plans[best].picks else panic("the widest margin cuts off no plan")
 
   cues = List.filled_by(original.cues.size, at => Cue {
     frame: original.cues[at].frame,
-    speed: speeds[at][plans[best].picks[at]].speed,
+    speed: speeds[at][picks[at]].speed,
   })
 
   suggested = Shot { ..original, shutter: shutters[best].shutter, cues }
 
   spec search = Search { original, scoring, shutter: shutters[best], speeds }
-  prove every at in 0..shutters.size {
-    Search { original, scoring, shutter: shutters[at], speeds }.is_best(plans[at])
-  }
-
-  proof cost_counts_frames(search, plans[best].picks, suggested)
-  proof effort_adds_up(search, plans[best].picks, speeds.size - 1)
+  proof cost_counts_frames(search, picks, suggested)
+  proof effort_adds_up(search, picks, speeds.size - 1)
 
   // The original is among the plans and takes no effort, so only a better shot can beat it.
   proof original_is_free(Search { original, scoring, shutter: shutters[0], speeds }, plans[0])
@@ -162,8 +160,49 @@ pub fn suggest(original: Shot, limits: Limits) -> Shot {
   suggested
 }
 
-// The best way to reach one choice of speed at a cue, and the choice at the cue before.
-data Route { cost: Cost, previous: Size }
+// Returns a plan for each shutter. Trying every pair of speeds is slow, so this starts with small
+// changes, and only looks further for a shutter that might still win. The margins can change how
+// long that takes, but never which plan is the cheapest.
+fn plans_for(
+  original: Shot,
+  scoring: Scoring,
+  shutters: [ShutterChoice],
+  speeds: [List<SpeedChoice>],
+) -> List<Plan> {
+  proved require are_choices(speeds, original)
+
+  claim result.size == shutters.size and every at in 0..shutters.size {
+    Search { original, scoring, shutter: shutters[at], speeds }.is_best(result[at])
+  }
+
+  small_change = Cost { spoiled: 0, score: 0, effort: 160_000 }  // 16% of one cue's speed
+  any_change = Cost { spoiled: 0, score: 1, effort: 0 }
+  any_plan = Cost {
+    spoiled: original.wheels.size * original.frame_count() + 1,
+    score: 0,
+    effort: 0,
+  }
+
+  var plans =
+    parallel.map(shutters, shutter => best_plan(original, scoring, shutter, speeds, small_change))
+  for margin in [any_change, any_plan] {
+    invariant plans.size == shutters.size and every at in 0..shutters.size {
+      Search { original, scoring, shutter: shutters[at], speeds }.is_best(plans[at])
+    }
+
+    plans = parallel.filled_by(shutters.size, at => {
+      is_beaten = plans.any(plan => plan.picks is not none and plan.cost < plans[at].cost)
+      if is_beaten or plans[at].picks is not none { return plans[at] }
+      best_plan(original, scoring, shutters[at], speeds, margin)
+    })
+  }
+
+  plans
+}
+
+// The best way to reach one choice of speed at a cue, and the choice at the cue before. If that's
+// none, the route was cut off, and all that's known is that no way costs less.
+data Route { cost: Cost, previous: Size? }
 
 // A leg's frames depend only on the cues at its two ends. So the best plan is a shortest path
 // through the cues' choices, which this finds a leg at a time.
@@ -172,11 +211,9 @@ fn best_plan(
   scoring: Scoring,
   shutter: ShutterChoice,
   speeds: [List<SpeedChoice>],
+  margin: Cost,
 ) -> Plan {
-  proved require speeds.size == original.cues.size
-  proved require every at in 1..speeds.size {
-    if original.cues[at - 1].speed == original.cues[at].speed { speeds[at - 1] == speeds[at] }
-  }
+  proved require are_choices(speeds, original)
 
   spec search = Search { original, scoring, shutter, speeds }
   claim search.is_best(result)
@@ -193,22 +230,13 @@ fn best_plan(
   for at, leg in original.legs() {
     invariant routes.size == at + 1, search.is_table(routes)
 
-    routes.push(extend_routes(routes[at], motions, scoring, leg, speeds[at], speeds[at + 1]))
+    routes.push(
+      extend_routes(routes[at], motions, scoring, leg, speeds[at], speeds[at + 1], margin)
+    )
   }
 
   ends = routes[routes.size - 1]
   last = ends.find_min_by(route => route.cost) else panic("the original speed is a choice")
-  var picks: List<Size> = List.filled(routes.size, last)
-  for at in reverse 1..routes.size {
-    invariant picks.size == routes.size,
-      picks[routes.size - 1] == last,
-      is_traced(routes, picks, at - 1)
-
-    picks[at - 1] = routes[at][picks[at]].previous
-  }
-
-  proof traced_picks_are_allowed(search, routes, picks)
-  proof traced_picks_cost_the_same(search, routes, picks, routes.size - 1)
   prove every other: List<Size> {
     if search.allows(other) {
       ends[last].cost.total().is_at_most(search.cost(other, routes.size - 1))
@@ -217,10 +245,23 @@ fn best_plan(
     no_picks_are_cheaper(search, routes, other, routes.size - 1)
   }
 
-  Plan { cost: ends[last].cost, picks }
+  cost = ends[last].cost
+  var picks: List<Size> = List.filled(routes.size, last)
+  for at in reverse 1..routes.size {
+    invariant picks.size == routes.size,
+      picks[routes.size - 1] == last,
+      is_traced(routes, picks, at - 1)
+
+    picks[at - 1] = routes[at][picks[at]].previous else return Plan { cost, picks: none }
+  }
+
+  proof traced_picks_are_allowed(search, routes, picks)
+  proof traced_picks_cost_the_same(search, routes, picks, routes.size - 1)
+  Plan { cost, picks }
 }
 
-// Takes the routes to a leg's first cue, and returns those to its last.
+// Takes the routes to a leg's first cue, and returns those to its last. One that would cost
+// `margin` more than the cheapest that it's given is cut off.
 fn extend_routes(
   routes: [Route],
   motions: [Motion],
@@ -228,6 +269,7 @@ fn extend_routes(
   leg: Leg,
   starts: [SpeedChoice],
   ends: [SpeedChoice],
+  margin: Cost,
 ) -> List<Route> {
   proved require routes.size == starts.size,
     leg.first_speed != leg.last_speed or starts.size == ends.size
@@ -237,29 +279,32 @@ fn extend_routes(
 
   // A steady speed stays steady. Both its cues have the same list of choices.
   is_steady = leg.first_speed == leg.last_speed
+  cheapest = routes.map(route => route.cost).min() else panic("the original speed is a choice")
   var extended = List<Route>()
   for at, end in ends {
     // Each choice so far has the cheapest route that reaches it.
     invariant extended.size == at, stage.extends(routes, extended)
 
-    var best: Route? = none
+    ceiling = Cost {
+      spoiled: cheapest.spoiled + margin.spoiled,
+      score: cheapest.score + margin.score,
+      effort: cheapest.effort + max(margin.effort, end.effort),
+    }
+
+    var best = Route { cost: ceiling, previous: none }
     (from, to) = if is_steady { (at, at + 1) } else { (0, starts.size) }
     for previous in from..to {
-      invariant if best is some(route) {
-        stage.is_priced(routes, route, at) and stage.is_best(routes, route, at, previous)
-      } else {
-        previous == from
-      }
+      invariant stage.is_priced(routes, best, at) and stage.is_best(routes, best, at, previous)
 
       var before = routes[previous].cost
       before.effort += end.effort
       tried = Leg { ..leg, first_speed: starts[previous].speed, last_speed: end.speed }
-      if add_leg(before, motions, scoring, tried, best?.cost) is some(cost) {
+      if add_leg(before, motions, scoring, tried, best.cost) is some(cost) {
         best = Route { cost, previous }
       }
     }
 
-    extended.push(best else panic("the original speed is a choice"))
+    extended.push(best)
   }
 
   extended
@@ -267,33 +312,30 @@ fn extend_routes(
 
 // Returns the cost with this leg's frames added, or none if that's no lower than `to_beat`. Most
 // legs are out of the running after a frame or two, so the rest of their frames aren't counted.
-fn add_leg(before: Cost, motions: [Motion], scoring: Scoring, leg: Leg, to_beat: Cost?) -> Cost? {
+fn add_leg(before: Cost, motions: [Motion], scoring: Scoring, leg: Leg, to_beat: Cost) -> Cost? {
   spec total = scoring.add(before.total(), views_of(motions), ramp_of(leg))
-  claim (result is none) == (to_beat is some(best) and best.total().is_at_most(total))
+  claim (result is none) == to_beat.total().is_at_most(total)
   claim if result is some(cost) { cost.total() == total }
 
-  // A leg that scores `enough` can't win. With no score to beat, that's more than any leg does.
-  var enough = 2 * motions.size * leg.frames + 1
+  if to_beat <= before { return none }  // The leg can only add to it.
+
+  // A leg that scores `enough` can't win. If fewer frames are spoiled, no score is that high.
   proof frames_are_the_most(views_of(motions), ramp_of(leg), scoring.drift)
-  if to_beat is some(best) {
-    if best <= before { return none }  // The leg can only add to it.
-    if best.spoiled == before.spoiled {
-      enough = best.score - before.score + if before.effort < best.effort { 1 } else { 0 }
-    }
+  enough = if before.spoiled < to_beat.spoiled {
+    2 * motions.size * leg.frames + 1
+  } else {
+    to_beat.score - before.score + if before.effort < to_beat.effort { 1 } else { 0 }
   }
 
   misleading = count_for_all(motions, leg, enough.ceil_div(2))
   var cost = before
   if scoring.looks_right { cost.spoiled += misleading }
   cost.score += 2 * misleading
-  if to_beat is some(best) and best <= cost { return none }
-
-  if scoring.drift is some(drift) {
+  if cost < to_beat and scoring.drift is some(drift) {
     cost.score += count_unsafe_for_all(motions, leg, drift, enough - misleading) - misleading
-    if to_beat is some(best) and best <= cost { return none }
   }
 
-  cost
+  if cost < to_beat { cost } else { none }
 }
 
 fn motions_of(filmed: Shot) -> List<Motion> {

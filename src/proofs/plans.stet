@@ -122,12 +122,7 @@ proof fn beats_any_shot(search: Search, plan: Plan, other: Shot) {
     keeps_steady(other, search.original),
     other.shutter == search.shutter.shutter
   require every at in 0..other.cues.size { choices.offers(search.speeds[at], other.cues[at].speed) }
-  require every at in 1..search.speeds.size {
-    if search.original.cues[at - 1].speed == search.original.cues[at].speed {
-      search.speeds[at - 1] == search.speeds[at]
-    }
-  }
-
+  require are_choices(search.speeds, search.original)
   require every list in search.speeds { list.size <= 1 << 56 }
 
   claim plan.cost.spoiled < 0 or plan.cost.spoiled == 0 and plan.cost.score <= ideal.score(other)

@@ -97,11 +97,12 @@ spec fn Stage.cost(self, before: Total, previous: Int, at: Int) -> Total {
   @scoring.add(before.plus(0, 0, @ends[at].effort), @views, ramp)
 }
 
-// The route to choice `at` costs what it says.
+// The route to choice `at` costs what it says, unless it was cut off.
 spec fn Stage.is_priced(self, routes: [Route], route: Route, at: Int) -> Bool {
+  previous = route.previous else return true
   routes.size == @starts.size
-    and @allows(route.previous, at)
-    and route.cost.total() == @cost(routes[route.previous].cost.total(), route.previous, at)
+    and @allows(previous, at)
+    and route.cost.total() == @cost(routes[previous].cost.total(), previous, at)
 }
 
 // No route through the choices before `limit` is cheaper.
@@ -116,6 +117,13 @@ spec fn Stage.is_best(self, routes: [Route], route: Route, at: Int, limit: Int) 
 spec fn Stage.extends(self, routes: [Route], extended: [Route]) -> Bool {
   every at, route in extended {
     @is_priced(routes, route, at) and @is_best(routes, route, at, @starts.size)
+  }
+}
+
+// Each cue has a list of choices, and the two cues of a steady speed have the same list.
+spec fn are_choices(speeds: [List<SpeedChoice>], original: Shot) -> Bool {
+  speeds.size == original.cues.size and every at in 1..speeds.size {
+    if original.cues[at - 1].speed == original.cues[at].speed { speeds[at - 1] == speeds[at] }
   }
 }
 
@@ -176,9 +184,11 @@ spec fn Search.is_table(self, routes: [List<Route>]) -> Bool {
     and every at in 1..routes.size { @stage(at - 1).extends(routes[at - 1], routes[at]) }
 }
 
+// No picks are cheaper than the plan, and its own, if it has them, cost what it says.
 spec fn Search.is_best(self, plan: Plan) -> Bool {
-  @allows(plan.picks)
-    and plan.cost.total() == @cost(plan.picks, @speeds.size - 1)
+  (if plan.picks is some(own) {
+    @allows(own) and plan.cost.total() == @cost(own, @speeds.size - 1)
+  })
     and every picks: List<Size> {
       if @allows(picks) { plan.cost.total().is_at_most(@cost(picks, @speeds.size - 1)) }
     }
@@ -201,7 +211,7 @@ spec fn is_traced(routes: [List<Route>], picks: [Int], from: Int) -> Bool {
   require 0 <= from, picks.size == routes.size
 
   (every at in from..picks.size { 0 <= picks[at] < routes[at].size })
-    and every at in from + 1..picks.size { picks[at - 1] == routes[at][picks[at]].previous }
+    and every at in from + 1..picks.size { routes[at][picks[at]].previous == picks[at - 1] }
 }
 
 proof fn traced_picks_are_allowed(search: Search, routes: [List<Route>], picks: [Int]) {
