@@ -1273,3 +1273,79 @@ test "a small cure is found quickly, though the limits are wide" with scenarios 
 
     """)
 }
+
+test "a wagon that speeds up isn't told to slow down" with scenarios {
+  text = """
+    fps 24
+    shutter 180 deg
+    wheel rear 14 spokes diameter 47 in
+    wheel front 12 spokes diameter 43 in
+    at 0 s speed 60 km/h
+    at 4 s speed 62 km/h
+    """
+  expect_report(text, """
+    ORIGINAL: 96 frames at 24 fps, shutter 180 deg (1/48 s)
+
+    wheel  frames  seconds    looks       spokes per frame  seen as
+    rear   0-95    0.00-4.00  backward    2.593 to 2.678    -0.322 to -0.407
+    front  25-84   1.04-3.54  flickering  2.450 to 2.500    0.450 to 0.500
+    front  85-95   3.54-4.00  backward    2.501 to 2.509    -0.491 to -0.499
+
+    Misleading frames: rear 96, front 71.
+
+    SUGGESTION: with speeds within 10% and a shutter of up to 270 deg (1/32 s)
+
+    frame  seconds  speed    suggested   change
+    0      0.00     60 km/h  56.4 km/h   -6.0%
+    96     4.00     62 km/h  56.42 km/h  -9.0%
+
+    Keep the shutter at 180 deg (1/48 s).
+
+    With these settings, no wheel is misleading.
+
+    """)
+}
+
+test "a jump down may level off, but doesn't become a jump up" with scenarios {
+  text = """
+    fps 24
+    shutter 180 deg
+    wheel rear 14 spokes diameter 46 in
+    wheel front 12 spokes diameter 37 in
+    limit shutter 180 deg
+    speedometer 0.5 km/h
+    at 0 s speed 24 km/h
+    at 0.5 s speed 24 km/h
+    at 0.5 s speed 23 km/h
+    at 1 s speed 21 km/h
+    """
+  expect_report(text, """
+    ORIGINAL: 24 frames at 24 fps, shutter 180 deg (1/48 s)
+
+    wheel  frames  seconds    looks     spokes per frame  seen as
+    rear   12-13   0.50-0.58  crawling  1.004 to 1.012    0.004 to 0.012
+    rear   14-23   0.58-1.00  backward  0.931 to 0.997    -0.003 to -0.069
+    front  16-21   0.67-0.92  crawling  1.007 to 1.047    0.007 to 0.047
+    front  22-23   0.92-1.00  backward  0.992 to 1.000    -0.000 to -0.008
+
+    Misleading frames: rear 12, front 8.
+
+    SUGGESTION: with speeds within 10%, in steps of 0.5 km/h, and a shutter of up to 180 deg (1/48 s)
+
+    frame  seconds  speed    suggested  change
+    0      0.00     24 km/h  25 km/h    +4.2%
+    12     0.50     24 km/h  25 km/h    +4.2%
+    12     0.50     23 km/h  25 km/h    +8.7%
+    24     1.00     21 km/h  23 km/h    +9.5%
+
+    Keep the shutter at 180 deg (1/48 s).
+
+    STILL MISLEADING
+
+    wheel  frames  seconds    looks     spokes per frame  seen as
+    rear   19-23   0.79-1.00  crawling  1.019 to 1.048    0.019 to 0.048
+
+    Misleading frames: rear 5, front 0.
+
+    """)
+}
