@@ -45,6 +45,18 @@ spec fn keeps_steady(other: Shot, original: Shot) -> Bool {
   }
 }
 
+// Where the original's speed rises, the other's never falls, and where it falls, it never rises.
+spec fn keeps_direction(other: Shot, original: Shot) -> Bool {
+  other.cues.size == original.cues.size and every at in 1..original.cues.size {
+    (if original.cues[at - 1].speed < original.cues[at].speed {
+      other.cues[at - 1].speed <= other.cues[at].speed
+    })
+      and if original.cues[at - 1].speed > original.cues[at].speed {
+        other.cues[at - 1].speed >= other.cues[at].speed
+      }
+  }
+}
+
 // One of the combinations that README.md says are tried.
 spec fn is_tried(other: Shot, original: Shot, limits: Limits) -> Bool {
   is_retake(other, original)
@@ -124,6 +136,9 @@ pub fn suggest(original: Shot, limits: Limits) -> Shot {
   claim every at in 0..original.cues.size {
     (result.cues[at].speed == 0) == (original.cues[at].speed == 0)
   }
+
+  // It never slows down where the original speeds up, or the reverse, even in a jump.
+  claim keeps_direction(result, original)
 
   before = tally(original)
   if before.score == 0 { return original }

@@ -143,6 +143,11 @@ def dial_speeds(own, percent, step, tick):
     return [mark for mark in marks if abs(mark - own) <= own * percent / 100]
 
 
+def keeps_direction(speeds, schedule):
+    legs = zip(speeds, speeds[1:], schedule, schedule[1:])
+    return all((b - a) * (new_b - new_a) >= 0 for a, b, new_a, new_b in legs)
+
+
 def check_best(original, suggested, longest, choices, model, context):
     """Checks that the suggestion is one of the combinations of these choices, that none has a
     lower score, and that none has as low a one for less. A shot is its shutter and its speeds."""
@@ -248,6 +253,7 @@ def check(rng, leg_seconds, nudge=0, is_measured=False, is_fast=False, drift=Non
     assert degrees <= new_degrees <= longest, context
     assert len(new_speeds) == len(speeds), context
     assert all(abs(new - old) <= old * percent / 100 for old, new in zip(speeds, new_speeds)), context
+    assert keeps_direction(speeds, new_speeds), context
 
     after, risks_after = model(new_degrees, new_speeds)
     check_section(suggestion, after, wheels, fps, context)
