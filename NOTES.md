@@ -15,6 +15,7 @@
 8. No steady speed from a row's slowest to its fastest, under SAFE SPEEDS, misleads on any wheel.
 9. With a speedometer, every speed in a suggestion is either my own for that cue or a multiple of the step.
 10. What the report and the frames show of the suggestion is true of its speeds just as they're printed.
+11. A suggestion never slows down where I speed up, or speeds up where I slow down, even in a jump. Either may level off.
 
 ## Other rules
 - A frame's look is about the turn from that frame to the next, and frames count from 0.
@@ -27,7 +28,7 @@
 - Speeds can't be negative, so a wagon that backs up is entered by its speed alone.
 - A suggestion keeps a stop a stop, and a steady speed steady. A moving wagon never stops, since the speed limit has to be below 100%.
 - A shutter limit below the scene's own shutter is refused.
-- Each cue moves by itself, apart from steady speeds, so one may move by 10% more than the next.
+- Each cue moves by itself, apart from steady speeds and rule 11, so one may move by 10% more than the next.
 - In sizing a change, 5 degrees of shutter counts the same as 1% of one cue's speed, and a part of either counts in proportion.
 - Only the total counts, so a suggestion may spoil a few frames, or one wheel, to cure more. Those are listed too.
 - Cues keep their times, so a change of speed also changes how far the wagon goes.

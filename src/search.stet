@@ -61,6 +61,7 @@ spec fn keeps_direction(other: Shot, original: Shot) -> Bool {
 spec fn is_tried(other: Shot, original: Shot, limits: Limits) -> Bool {
   is_retake(other, original)
     and keeps_steady(other, original)
+    and keeps_direction(other, original)
     and choices.is_shutter_tried(other.shutter, original.shutter, limits.shutter)
     and every at in 0..original.cues.size {
       choices.is_speed_tried(
@@ -311,9 +312,11 @@ fn extend_routes(
     for previous in from..to {
       invariant stage.is_priced(routes, best, at) and stage.is_best(routes, best, at, previous)
 
+      tried = Leg { ..leg, first_speed: starts[previous].speed, last_speed: end.speed }
+      if is_reversed(tried, leg) { continue }
+
       var before = routes[previous].cost
       before.effort += end.effort
-      tried = Leg { ..leg, first_speed: starts[previous].speed, last_speed: end.speed }
       if add_leg(before, motions, scoring, tried, best.cost) is some(cost) {
         best = Route { cost, previous }
       }
@@ -323,6 +326,11 @@ fn extend_routes(
   }
 
   extended
+}
+
+// Whether one leg speeds up and the other slows down.
+fn is_reversed(tried: Leg, leg: Leg) -> Bool {
+  (tried.last_speed - tried.first_speed).sign() * (leg.last_speed - leg.first_speed).sign() < 0
 }
 
 // Returns the cost with this leg's frames added, or none if that's no lower than `to_beat`. Most

@@ -13,6 +13,16 @@ fn misleading_frames(filmed: Shot) -> Int {
   filmed.wheels.flat_map(wheel => motion.looks(filmed, wheel)).count(seen => seen.is_misleading)
 }
 
+// Whether it speeds up anywhere that the original slows down, or the reverse.
+fn turns_around(tried: Shot, original: Shot) -> Bool {
+  for at in 1..original.cues.size {
+    gain = original.cues[at].speed - original.cues[at - 1].speed
+    if gain * (tried.cues[at].speed - tried.cues[at - 1].speed) < 0 { return true }
+  }
+
+  false
+}
+
 test "a frozen wheel is sped up just past crawling" {
   expect suggest(steady(1000), limits(10, 270)) == steady(1050)
   expect suggest(steady(1000), limits(5, 180)) == steady(1050)
@@ -106,6 +116,8 @@ test "no other choice of speeds and shutter is better" (paces: [Pace; 3], length
 
           cues = [(frames[0], Int(a.speed)), (frames[1], Int(b.speed)), (frames[2], Int(c.speed))]
           tried = Shot { ..wagon(cues, shutter.shutter), wheels: original.wheels }
+          if turns_around(tried, original) { continue }
+
           cost = (misleading_frames(tried), shutter.effort + a.effort + b.effort + c.effort)
           all_costs.push(cost)
           if tried == suggested { suggested_cost = cost }
@@ -184,7 +196,9 @@ fn all_schedules(cues: [(Int, Int)], percent: Int) -> List<List<(Int, Int)>> {
 fn expect_fewest(cues: [(Int, Int)], percent: Int) {
   original = coarse(cues, 180)
   suggested = suggest(original, limits(percent, 183))
-  shots = all_schedules(cues, percent).flat_map(tried => [coarse(tried, 180), coarse(tried, 183)])
+  shots = all_schedules(cues, percent)
+    .flat_map(tried => [coarse(tried, 180), coarse(tried, 183)])
+    .filter(filmed => not turns_around(filmed, original))
   expect shots.has(suggested)
   expect shots.map(filmed => misleading_frames(filmed)).min() == misleading_frames(suggested)
   expect suggested == original or misleading_frames(suggested) < misleading_frames(original)
@@ -250,6 +264,7 @@ test "with a drift, no other choice has a lower score, or as low a one for less"
 
         cues = wagon([(0, Int(a.speed)), (frames, Int(b.speed))]).cues
         tried = Shot { ..original, shutter: shutter.shutter, cues }
+        if turns_around(tried, original) { continue }
         if misleading_frames(original) == 0 and misleading_frames(tried) > 0 { continue }
 
         cost = (score(tried), shutter.effort + a.effort + b.effort)
@@ -277,6 +292,7 @@ test "nor has any schedule within a wide limit" (
   suggested = suggest(original, limits(percent, 183))
   shots = all_schedules(cues, percent)
     .flat_map(tried => [drifting(coarse(tried, 180), drift), drifting(coarse(tried, 183), drift)])
+    .filter(filmed => not turns_around(filmed, original))
     .filter(filmed => misleading_frames(original) > 0 or misleading_frames(filmed) == 0)
   expect shots.has(suggested)
   expect shots.map(filmed => score(filmed)).min() == score(suggested)

@@ -157,6 +157,7 @@ def check_best(original, suggested, longest, choices, model, context):
     schedules = [[]]
     for speed, cues in held:
         schedules = [before + [new] * cues for before in schedules for new in choices(speed)]
+    schedules = [schedule for schedule in schedules if keeps_direction(speeds, schedule)]
     assert suggested[0] in angles and suggested[1] in schedules, context
     may_mislead = bool(model(*original)[0])
 

@@ -120,6 +120,7 @@ proof fn beats_any_shot(search: Search, plan: Plan, other: Shot) {
     is_retake(other, search.original),
     is_unspoiled(other, search.original),
     keeps_steady(other, search.original),
+    keeps_direction(other, search.original),
     other.shutter == search.shutter.shutter
   require every at in 0..other.cues.size { choices.offers(search.speeds[at], other.cues[at].speed) }
   require are_choices(search.speeds, search.original)

@@ -75,6 +75,11 @@ spec fn Scoring.add(self, before: Total, views: [View], ramp: Ramp) -> Total {
   before.plus(@spoiled(misleading), 2 * misleading + risky_in(views, ramp, @drift), 0)
 }
 
+// From `start` to `end`, the speed levels off, or goes the same way as from `first` to `last`.
+spec fn goes_along(start: SpeedChoice, end: SpeedChoice, first: Int, last: Int) -> Bool {
+  (first >= last or start.speed <= end.speed) and (first <= last or start.speed >= end.speed)
+}
+
 // One leg of the search: its wheels, its original speeds, and the choices at its two ends.
 spec data Stage {
   views: List<View>,
@@ -88,6 +93,7 @@ spec fn Stage.allows(self, previous: Int, at: Int) -> Bool {
   0 <= previous < @starts.size
     and 0 <= at < @ends.size
     and (@ramp.first_speed != @ramp.last_speed or previous == at)
+    and goes_along(@starts[previous], @ends[at], @ramp.first_speed, @ramp.last_speed)
 }
 
 spec fn Stage.cost(self, before: Total, previous: Int, at: Int) -> Total {
@@ -158,7 +164,9 @@ spec fn Search.allows(self, picks: [Int]) -> Bool {
   picks.size == @speeds.size
     and (every at in 0..picks.size { 0 <= picks[at] < @speeds[at].size })
     and every at in 0..picks.size - 1 {
-      if @original.cues[at].speed == @original.cues[at + 1].speed { picks[at] == picks[at + 1] }
+      (first, last) = (@original.cues[at].speed, @original.cues[at + 1].speed)
+      (first != last or picks[at] == picks[at + 1])
+        and goes_along(@speeds[at][picks[at]], @speeds[at + 1][picks[at + 1]], first, last)
     }
 }
 
