@@ -1349,3 +1349,127 @@ test "a jump down may level off, but doesn't become a jump up" with scenarios {
 
     """)
 }
+
+test "a nearly clean shot isn't ruined to make its other frames safe" with scenarios {
+  text = """
+    fps 24
+    shutter 360 deg
+    wheel rear 14 spokes diameter 45 in
+    wheel front 12 spokes diameter 44 in
+    drift 5%
+    at 0 s speed 60 km/h
+    at 4 s speed 62 km/h
+    """
+  expect_report(text, """
+    ORIGINAL: 96 frames at 24 fps, shutter 360 deg (1/24 s)
+
+    wheel  frames  seconds    looks       spokes per frame  seen as
+    front  93-95   3.88-4.00  flickering  2.451 to 2.452    0.451 to 0.452
+
+    Misleading frames: rear 0, front 3.
+
+    AT RISK: with a drift of 5%
+
+    wheel  frames  seconds    could look
+    rear   0-95    0.00-4.00  backward
+    front  0-92    0.00-3.88  backward, flickering
+
+    Frames at risk: rear 96, front 93.
+
+    SUGGESTION: with speeds within 10% and a shutter of up to 360 deg (1/24 s)
+
+    frame  seconds  speed    suggested   change
+    0      0.00     60 km/h  60 km/h     none
+    96     4.00     62 km/h  61.69 km/h  -0.5%
+
+    Keep the shutter at 360 deg (1/24 s).
+
+    With these settings, no wheel is misleading.
+
+    STILL AT RISK
+
+    wheel  frames  seconds    could look
+    rear   0-95    0.00-4.00  backward
+    front  0-95    0.00-4.00  backward, flickering
+
+    Frames at risk: rear 96, front 96.
+
+    """)
+}
+
+test "a shot stays as it is if the fewest misleading frames don't lower its score" with scenarios {
+  text = """
+    fps 24
+    shutter 180 deg
+    wheel rear 14 spokes diameter 54 in
+    wheel front 12 spokes diameter 35 in
+    limit shutter 180 deg
+    drift 5%
+    at 0 s speed 0 km/h
+    at 1 s speed 49 km/h
+    at 2 s speed 49 km/h
+    """
+  expect_report(text, """
+    ORIGINAL: 48 frames at 24 fps, shutter 180 deg (1/48 s)
+
+    wheel  frames  seconds    looks       spokes per frame  seen as
+    rear   6       0.25-0.29  flickering  about 0.499       about 0.499
+    rear   7-12    0.29-0.54  backward    0.576 to 0.960    -0.040 to -0.424
+    rear   13      0.54-0.58  crawling    about 1.036       about 0.036
+    rear   19      0.79-0.83  flickering  about 1.497       about 0.497
+    rear   20-23   0.83-1.00  backward    1.574 to 1.804    -0.196 to -0.426
+    front  4       0.17-0.21  flickering  about 0.457       about 0.457
+    front  5-9     0.21-0.42  backward    0.558 to 0.965    -0.035 to -0.442
+    front  14      0.58-0.63  flickering  about 1.472       about 0.472
+    front  15-17   0.63-0.75  backward    1.574 to 1.777    -0.223 to -0.426
+
+    Misleading frames: rear 13, front 10.
+
+    AT RISK: with a drift of 5%
+
+    wheel  frames  seconds    could look
+    rear   18      0.75-0.79  flickering
+    rear   24-47   1.00-2.00  backward
+    front  10      0.42-0.46  crawling
+    front  18-20   0.75-0.88  frozen, backward
+    front  23-47   0.96-2.00  backward, flickering
+
+    Frames at risk: rear 25, front 29.
+
+    SUGGESTION: with speeds within 10% and a shutter of up to 180 deg (1/48 s)
+
+    None of the changes that were tried helps.
+
+    STILL MISLEADING
+
+    wheel  frames  seconds    looks       spokes per frame  seen as
+    rear   6       0.25-0.29  flickering  about 0.499       about 0.499
+    rear   7-12    0.29-0.54  backward    0.576 to 0.960    -0.040 to -0.424
+    rear   13      0.54-0.58  crawling    about 1.036       about 0.036
+    rear   19      0.79-0.83  flickering  about 1.497       about 0.497
+    rear   20-23   0.83-1.00  backward    1.574 to 1.804    -0.196 to -0.426
+    front  4       0.17-0.21  flickering  about 0.457       about 0.457
+    front  5-9     0.21-0.42  backward    0.558 to 0.965    -0.035 to -0.442
+    front  14      0.58-0.63  flickering  about 1.472       about 0.472
+    front  15-17   0.63-0.75  backward    1.574 to 1.777    -0.223 to -0.426
+
+    Misleading frames: rear 13, front 10.
+
+    STILL AT RISK
+
+    wheel  frames  seconds    could look
+    rear   18      0.75-0.79  flickering
+    rear   24-47   1.00-2.00  backward
+    front  10      0.42-0.46  crawling
+    front  18-20   0.75-0.88  frozen, backward
+    front  23-47   0.96-2.00  backward, flickering
+
+    Frames at risk: rear 25, front 29.
+
+    SAFE SPEEDS
+
+    frames  seconds    speed    slowest      fastest
+    24-47   1.00-2.00  49 km/h  47.867 km/h  49.266 km/h
+
+    """)
+}
