@@ -113,7 +113,8 @@ pub fn suggest(original: Shot, limits: Limits) -> Shot {
     choices.speeds_for never called and choices.shutters_from never called
   }
 
-  // A shot that looks right is never made to mislead.
+  // Misleading frames grow by a quarter at most, so a shot that looks right never gets one.
+  claim 4 * ideal.misleading_frames(result) <= 5 * ideal.misleading_frames(original)
   claim is_unspoiled(result, original)
   claim every other: Shot {
     if is_tried(other, original, limits) and is_unspoiled(other, original) {

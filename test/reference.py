@@ -261,7 +261,7 @@ def check(rng, leg_seconds, nudge=0, is_measured=False, is_fast=False, drift=Non
     check_risks(still_at_risk, risks_after, wheels, context)
     is_better = 2 * len(after) + len(risks_after) < 2 * len(before) + len(risks_before)
     assert is_better or (new_degrees, new_speeds) == (degrees, speeds), context
-    assert before or not after, context
+    assert 4 * len(after) <= 5 * len(before), context
 
     tick = F(1, math.lcm(1000, *(F(speed).denominator for speed in speeds)))
     if step:
