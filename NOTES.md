@@ -6,9 +6,9 @@
 
 ## Rules that must always hold
 1. A wheel that advances a whole number of spokes per frame is reported as frozen, however blurred it is, and no rounding changes which way a wheel is said to turn.
-2. Every misleading frame is in a listed stretch, before the suggestion and after it, and no other frame is. The suggestion has the lowest score that the search's steps allow, also on a ramp that goes in and out of blur. A misleading frame scores 2 and one at risk 1, so without a drift that's the fewest misleading frames.
+2. Every misleading frame is in a listed stretch, before the suggestion and after it, and no other frame is. The suggestion has the lowest score that the search's steps and rule 11 allow, also on a ramp that goes in and out of blur, unless that would break rule 4. A misleading frame scores 2 and one at risk 1, so without a drift that's the fewest misleading frames.
 3. A suggestion stays within my limits, and changes nothing but speeds and the shutter.
-4. A suggestion is either my own shot or has a lower score, over all the wheels. If my shot has no misleading frame, neither has the suggestion, and if none is at risk either, it's left alone.
+4. A suggestion is either my own shot or has a lower score, over all the wheels. It never has more than a quarter more misleading frames than my shot. So if my shot has no misleading frame, neither has the suggestion, and if none is at risk either, it's left alone.
 5. The frames show what the report says: a frozen wheel stands still, a backward one slips back, and a blurred one shows no more than a faint trace of its spokes.
 6. A scene that can't be worked out exactly is refused with the reason and the line of a number to shorten, and never guessed at.
 7. With a drift, a frame that's listed as neither misleading nor at risk looks right at every speed within the drift, and each one at risk really can mislead.
@@ -30,7 +30,7 @@
 - A shutter limit below the scene's own shutter is refused.
 - Each cue moves by itself, apart from steady speeds and rule 11, so one may move by 10% more than the next.
 - In sizing a change, 5 degrees of shutter counts the same as 1% of one cue's speed, and a part of either counts in proportion.
-- Only the total counts, so a suggestion may spoil a few frames, or one wheel, to cure more. Those are listed too.
+- Only the total counts, so a suggestion may spoil a few frames, or one wheel, to cure more, as far as rule 4 allows. Those are listed too.
 - Cues keep their times, so a change of speed also changes how far the wagon goes.
 - Suggested speeds are printed exactly, in thousandths of the scene's unit, or finer if its own speeds are. So a limit that falls between two isn't quite reached.
 - A speedometer's marks start at 0. Its step may be a fraction such as 1/8, and may be so large that no mark is within the limit, which leaves only the shutter to change.

@@ -197,6 +197,7 @@ pub fn shutters_from(original: Shutter, longest: Shutter) -> List<ShutterChoice>
   require original.is_at_most(longest)
 
   claim every choice in result { is_between(original, choice.shutter, longest) }
+  claim every choice in result { is_shutter_tried(choice.shutter, original, longest) }
 
   // The original comes first, and is the only choice that takes no effort.
   claim result.size > 0, result[0].shutter == original

@@ -1,5 +1,6 @@
 // Finds the speeds and shutter with the lowest score, and of those the ones nearest to the
-// original. A misleading frame scores 2 and one at risk scores 1, counted over all the wheels.
+// original. A misleading frame scores 2 and one at risk scores 1, counted over all the wheels. If
+// that would add too many misleading frames, it goes by the fewest of those instead.
 part proofs/plans, proofs/routes
 
 import parallel
@@ -14,14 +15,14 @@ import ./scene { Limits }
 import ./shot { Cue, Leg, Percent, Shot, Shutter }
 import ./wide { Wide }
 
-// Lower is better, and the fields are compared in order. If the original has no misleading frame,
-// a plan's count as `spoiled`, so no plan that has one can win.
+// Lower is better, and the fields are compared in order. With `misleading_first`, a plan's
+// misleading frames count as `spoiled`, so the fewest wins whatever its score.
 data Cost { spoiled: Int, score: Int, effort: Int }
 
 Cost is Ordered
 
 // What a leg's cost depends on, besides its wheels and speeds.
-data Scoring { drift: Percent?, looks_right: Bool }
+data Scoring { drift: Percent?, misleading_first: Bool }
 
 // `picks` has the position of each cue's speed among its choices. If it's none, all that's known is
 // that no plan with this shutter costs less.
@@ -77,6 +78,25 @@ spec fn is_unspoiled(other: Shot, original: Shot) -> Bool {
   ideal.misleading_frames(original) > 0 or ideal.misleading_frames(other) == 0
 }
 
+spec fn has_lowest_score(filmed: Shot, original: Shot, limits: Limits) -> Bool {
+  is_tried(filmed, original, limits) and every other: Shot {
+    if is_tried(other, original, limits) and is_unspoiled(other, original) {
+      ideal.score(filmed) <= ideal.score(other)
+    }
+  }
+}
+
+// It has the fewest misleading frames, and of those the fewest at risk.
+spec fn misleads_least(filmed: Shot, original: Shot, limits: Limits) -> Bool {
+  is_tried(filmed, original, limits) and every other: Shot {
+    if is_tried(other, original, limits) {
+      ideal.misleading_frames(filmed) < ideal.misleading_frames(other)
+        or ideal.misleading_frames(filmed) == ideal.misleading_frames(other)
+          and ideal.risky_frames(filmed) <= ideal.risky_frames(other)
+    }
+  }
+}
+
 pub fn suggest(original: Shot, limits: Limits) -> Shot {
   require original.shutter.is_at_most(limits.shutter)
 
@@ -116,11 +136,19 @@ pub fn suggest(original: Shot, limits: Limits) -> Shot {
   // Misleading frames grow by a quarter at most, so a shot that looks right never gets one.
   claim 4 * ideal.misleading_frames(result) <= 5 * ideal.misleading_frames(original)
   claim is_unspoiled(result, original)
-  claim every other: Shot {
-    if is_tried(other, original, limits) and is_unspoiled(other, original) {
-      ideal.score(result) <= ideal.score(other)
-    }
-  }
+
+  // It has the lowest score, unless a shot with that score adds more than a quarter. Then it's the
+  // one that misleads least, or the original if that one doesn't lower the score.
+  claim has_lowest_score(result, original, limits)
+    or (any dropped: Shot {
+      has_lowest_score(dropped, original, limits)
+        and 4 * ideal.misleading_frames(dropped) > 5 * ideal.misleading_frames(original)
+    })
+      and any clearest: Shot {
+        misleads_least(clearest, original, limits)
+          and result
+            == if ideal.score(clearest) < ideal.score(original) { clearest } else { original }
+      }
 
   // With no drift, only misleading frames count.
   claim if original.drift is none {
@@ -145,9 +173,34 @@ pub fn suggest(original: Shot, limits: Limits) -> Shot {
   before = tally(original)
   if before.score == 0 { return original }
 
+  lowest = best_shot(original, limits, misleading_first: before.misleading == 0)
+  prove has_lowest_score(lowest, original, limits)
+  if 4 * tally(lowest).misleading <= 5 * before.misleading { return lowest }
+
+  clearest = best_shot(original, limits, misleading_first: true)
+  prove misleads_least(clearest, original, limits)
+  if tally(clearest).score < before.score { clearest } else { original }
+}
+
+// Returns the combination that costs least.
+fn best_shot(original: Shot, limits: Limits, misleading_first: Bool) -> Shot {
+  require original.shutter.is_at_most(limits.shutter)
+
+  claim is_tried(result, original, limits)
+  claim is_between(original.shutter, result.shutter, limits.shutter)
+  claim every at, cue in original.cues {
+    is_within(result.cues[at].speed, cue.speed, limits.speed)
+      and (result.cues[at].speed == 0) == (cue.speed == 0)
+  }
+
+  claim result == original or is_better(result, original, misleading_first)
+  claim every other: Shot {
+    if is_tried(other, original, limits) { not is_better(other, result, misleading_first) }
+  }
+
   speeds = original.cues.map(cue => choices.speeds_for(cue.speed, limits.speed, limits.step))
   shutters = choices.shutters_from(original.shutter, limits.shutter)
-  scoring = Scoring { drift: original.drift, looks_right: before.misleading == 0 }
+  scoring = Scoring { drift: original.drift, misleading_first }
   plans = plans_for(original, scoring, shutters, speeds)
   best = plans.find_min_by(plan => plan.cost) else panic("the original shutter is a choice")
   picks = plans[best].picks else panic("the widest margin cuts off no plan")
@@ -166,9 +219,7 @@ pub fn suggest(original: Shot, limits: Limits) -> Shot {
   // The original is among the plans and takes no effort, so only a better shot can beat it.
   proof original_is_free(Search { original, scoring, shutter: shutters[0], speeds }, plans[0])
   prove every other: Shot {
-    if is_tried(other, original, limits) and is_unspoiled(other, original) {
-      plans[best].cost.score <= ideal.score(other)
-    }
+    if is_tried(other, original, limits) { not is_better(other, suggested, misleading_first) }
   } by {
     at = shutters.find_where(choice => choice.shutter == other.shutter) else 0
     beats_any_shot(Search { original, scoring, shutter: shutters[at], speeds }, plans[at], other)
@@ -353,7 +404,7 @@ fn add_leg(before: Cost, motions: [Motion], scoring: Scoring, leg: Leg, to_beat:
 
   misleading = count_for_all(motions, leg, enough.ceil_div(2))
   var cost = before
-  if scoring.looks_right { cost.spoiled += misleading }
+  if scoring.misleading_first { cost.spoiled += misleading }
   cost.score += 2 * misleading
   if cost < to_beat and scoring.drift is some(drift) {
     cost.score += count_unsafe_for_all(motions, leg, drift, enough - misleading) - misleading

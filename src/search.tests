@@ -244,7 +244,47 @@ test "a wheel is put at risk if that's all that the limits allow" {
 
 type Drift = Int where 0 <= it <= 12
 
-test "with a drift, no other choice has a lower score, or as low a one for less" (
+data Outcome { misleading: Int, score: Int, effort: Int }
+
+// Measures a change in millionths of one cue's speed, of which a degree of shutter is 2,000.
+fn outcome(filmed: Shot, original: Shot) -> Outcome {
+  var effort = 720_000 * filmed.shutter.top / filmed.shutter.bottom
+    - 720_000 * original.shutter.top / original.shutter.bottom
+  for at, cue in original.cues {
+    if cue.speed > 0 {
+      effort += 1_000_000 * (filmed.cues[at].speed - cue.speed).abs() / cue.speed
+    }
+  }
+
+  Outcome { misleading: misleading_frames(filmed), score: score(filmed), effort }
+}
+
+// Picks among these shots as README.md says to, and checks that the suggestion is such a pick.
+// Returns whether the one with the lowest score had to be dropped.
+fn expect_best(original: Shot, suggested: Shot, shots: [Shot]) -> Bool {
+  own = outcome(original, original)
+  tried = shots.filter(filmed => not turns_around(filmed, original))
+  outcomes = tried
+    .map(filmed => outcome(filmed, original))
+    .filter(each => own.misleading > 0 or each.misleading == 0)
+
+  clearest = outcomes.min_by(
+    each => (each.misleading, each.score - 2 * each.misleading, each.effort)
+  ) else panic("the original is tried")
+  in_its_place = if clearest.score < own.score { clearest } else { own }
+
+  // Shots with the same score and effort may differ in their misleading frames.
+  lowest = outcomes.map(each => (each.score, each.effort)).min()
+  picks = outcomes.filter(each => (each.score, each.effort) == lowest)
+  right =
+    picks.map(pick => if 4 * pick.misleading > 5 * own.misleading { in_its_place } else { pick })
+  expect tried.has(suggested)
+  expect right.has(outcome(suggested, original))
+  expect suggested == original or score(suggested) < own.score
+  not picks.has(outcome(suggested, original))
+}
+
+test "with a drift, no other choice is better, or as good for less" (
   paces: [Pace; 2],
   frames: FewFrames,
   drift: Drift,
@@ -255,29 +295,29 @@ test "with a drift, no other choice has a lower score, or as low a one for less"
   }
 
   allowed = limits(2, 190)
-  suggested = suggest(original, allowed)
-  var all_costs = List<(Int, Int)>(), suggested_cost: (Int, Int)? = none
+  var shots = List<Shot>()
   for shutter in choices.shutters_from(original.shutter, allowed.shutter) {
     for a in choices.speeds_near(paces[0].speed, allowed.speed) {
       for b in choices.speeds_near(paces[1].speed, allowed.speed) {
         if paces[0] == paces[1] and a != b { continue }
 
         cues = wagon([(0, Int(a.speed)), (frames, Int(b.speed))]).cues
-        tried = Shot { ..original, shutter: shutter.shutter, cues }
-        if turns_around(tried, original) { continue }
-        if misleading_frames(original) == 0 and misleading_frames(tried) > 0 { continue }
-
-        cost = (score(tried), shutter.effort + a.effort + b.effort)
-        all_costs.push(cost)
-        if tried == suggested { suggested_cost = cost }
+        shots.push(Shot { ..original, shutter: shutter.shutter, cues })
       }
     }
   }
 
-  expect suggested_cost == all_costs.min()
+  _ = expect_best(original, suggest(original, allowed), shots)
 }
 
-test "nor has any schedule within a wide limit" (
+fn expect_best_within(cues: [(Int, Int)], percent: Int, drift: Int) -> Bool {
+  original = drifting(coarse(cues, 180), drift)
+  shots = all_schedules(cues, percent)
+    .flat_map(tried => [drifting(coarse(tried, 180), drift), drifting(coarse(tried, 183), drift)])
+  expect_best(original, suggest(original, limits(percent, 183)), shots)
+}
+
+test "nor is any schedule within a wide limit" (
   speeds: [CoarseSpeed; 3],
   lengths: [FewFrames; 2],
   percent: WidePercent,
@@ -288,13 +328,23 @@ test "nor has any schedule within a wide limit" (
     (Int(lengths[0]), Int(speeds[1])),
     (lengths[0] + lengths[1], Int(speeds[2])),
   ]
-  original = drifting(coarse(cues, 180), drift)
-  suggested = suggest(original, limits(percent, 183))
-  shots = all_schedules(cues, percent)
-    .flat_map(tried => [drifting(coarse(tried, 180), drift), drifting(coarse(tried, 183), drift)])
-    .filter(filmed => not turns_around(filmed, original))
-    .filter(filmed => misleading_frames(original) > 0 or misleading_frames(filmed) == 0)
-  expect shots.has(suggested)
-  expect shots.map(filmed => score(filmed)).min() == score(suggested)
-  expect suggested == original or score(suggested) < score(original)
+  _ = expect_best_within(cues, percent, drift)
+}
+
+test "nor is one for a start from a stop, where the lowest score can mislead too much" {
+  var dropped = 0
+  for speed in 10..=60 {
+    for ramp in [2, 4, 7] {
+      for drift in [3, 5, 8, 12] {
+        cues = [(0, 0), (ramp, speed), (12, speed)]
+        if expect_best_within(cues, 10, drift) { dropped += 1 }
+      }
+    }
+  }
+
+  expect dropped > 0  // Drawn shots seldom get there.
+}
+
+test "nor is one that takes more than a small change" (speeds: [CoarseSpeed; 2], drift: Drift) {
+  _ = expect_best_within([(0, Int(speeds[0])), (6, Int(speeds[1])), (8, Int(speeds[1]))], 40, drift)
 }

@@ -7,11 +7,14 @@ import os
 import random
 import re
 import subprocess
+from collections import namedtuple
 from fractions import Fraction as F
 
 SPEED_UNITS = {"m/s": F(1), "km/h": F(1000, 3600), "mph": F(1609344, 3600000)}
 NOT_MISLEADING = None
 LOOKS = ["frozen", "backward", "flickering", "crawling"]
+
+Outcome = namedtuple("Outcome", "misleading score size")
 
 
 def misleading_look(advance, smear):
@@ -149,8 +152,8 @@ def keeps_direction(speeds, schedule):
 
 
 def check_best(original, suggested, longest, choices, model, context):
-    """Checks that the suggestion is one of the combinations of these choices, that none has a
-    lower score, and that none has as low a one for less. A shot is its shutter and its speeds."""
+    """Checks that the suggestion is the combination of these choices that README.md says is
+    picked. A shot is its shutter and its speeds."""
     degrees, speeds = original
     angles = {degrees, longest, *(angle for angle in range(5, 360, 5) if degrees < angle < longest)}
     held = [(speed, len(list(cues))) for speed, cues in itertools.groupby(speeds)]
@@ -159,18 +162,25 @@ def check_best(original, suggested, longest, choices, model, context):
         schedules = [before + [new] * cues for before in schedules for new in choices(speed)]
     schedules = [schedule for schedule in schedules if keeps_direction(speeds, schedule)]
     assert suggested[0] in angles and suggested[1] in schedules, context
-    may_mislead = bool(model(*original)[0])
 
-    def cost(angle, schedule):
+    def outcome(angle, schedule):
         looks, risks = model(angle, schedule)
         size = (angle - degrees) / F(5)
         size += sum(100 * abs(new - old) / old for old, new in zip(speeds, schedule) if old)
-        return bool(looks) and not may_mislead, 2 * len(looks) + len(risks), size
+        return Outcome(len(looks), 2 * len(looks) + len(risks), size)
 
-    *score, size = cost(*suggested)
-    *lowest, least = min(cost(angle, schedule) for angle in angles for schedule in schedules)
+    own, found = outcome(*original), outcome(*suggested)
+    tried = [outcome(angle, schedule) for angle in angles for schedule in schedules]
+    tried = [each for each in tried if own.misleading or not each.misleading]
+    in_its_place = min(tried) if min(tried).score < own.score else own
+
     # Each part of a change is measured to within a millionth.
-    assert score == lowest and size - least <= F(len(speeds) + 1, 10000), context
+    error = F(len(speeds) + 1, 10000)
+    lowest, least = min((each.score, each.size) for each in tried)
+    picks = [each for each in tried if each.score == lowest and each.size - least <= error]
+    is_dropped = any(4 * pick.misleading > 5 * own.misleading for pick in picks)
+    is_in_its_place = found[:2] == in_its_place[:2] and found.size - in_its_place.size <= error
+    assert found in picks or is_dropped and is_in_its_place, context
 
 
 def measured(rng, number):

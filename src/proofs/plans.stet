@@ -80,20 +80,24 @@ spec fn Search.starts_free(self) -> Bool {
   }
 }
 
-spec fn Search.scores_rightly(self) -> Bool {
-  @scoring.drift == @original.drift
-    and @scoring.looks_right == (ideal.misleading_frames(@original) == 0)
+// What a shot costs, apart from the size of its change.
+spec fn total_of(filmed: Shot, misleading_first: Bool) -> Total {
+  spoiled = if misleading_first { ideal.misleading_frames(filmed) } else { 0 }
+  Total { spoiled, score: ideal.score(filmed), effort: 0 }
+}
+
+spec fn is_better(filmed: Shot, other: Shot, misleading_first: Bool) -> Bool {
+  not total_of(other, misleading_first).is_at_most(total_of(filmed, misleading_first))
 }
 
 proof fn original_is_free(search: Search, plan: Plan) {
   require search.is_best(plan),
-    search.scores_rightly(),
+    search.scoring.drift == search.original.drift,
     search.starts_free(),
     search.shutter.effort == 0,
     search.shutter.shutter == search.original.shutter
 
-  claim plan.cost.total()
-    .is_at_most(Total { spoiled: 0, score: ideal.score(search.original), effort: 0 })
+  claim plan.cost.total().is_at_most(total_of(search.original, search.scoring.misleading_first))
 
   picks = search.original.cues.map(_ => 0)
   cost_counts_frames(search, picks, search.original)
@@ -116,9 +120,8 @@ spec fn pick_of(speeds: [SpeedChoice], speed: Int) -> Int {
 
 proof fn beats_any_shot(search: Search, plan: Plan, other: Shot) {
   require search.is_best(plan),
-    search.scores_rightly(),
+    search.scoring.drift == search.original.drift,
     is_retake(other, search.original),
-    is_unspoiled(other, search.original),
     keeps_steady(other, search.original),
     keeps_direction(other, search.original),
     other.shutter == search.shutter.shutter
@@ -126,7 +129,9 @@ proof fn beats_any_shot(search: Search, plan: Plan, other: Shot) {
   require are_choices(search.speeds, search.original)
   require every list in search.speeds { list.size <= 1 << 56 }
 
-  claim plan.cost.spoiled < 0 or plan.cost.spoiled == 0 and plan.cost.score <= ideal.score(other)
+  claim Total { ..plan.cost.total(), effort: 0 }.is_at_most(
+    total_of(other, search.scoring.misleading_first)
+  )
 
   picks = range_list(0, other.cues.size).map(at => pick_of(search.speeds[at], other.cues[at].speed))
   cost_counts_frames(search, picks, other)

@@ -67,7 +67,7 @@ proof fn steps_are_the_most(view: View, ramp: Ramp, steps: Int, drift: Percent?)
 }
 
 spec fn Scoring.spoiled(self, misleading: Int) -> Int {
-  if @looks_right { misleading } else { 0 }
+  if @misleading_first { misleading } else { 0 }
 }
 
 spec fn Scoring.add(self, before: Total, views: [View], ramp: Ramp) -> Total {
