@@ -1473,3 +1473,93 @@ test "a shot stays as it is if the fewest misleading frames don't lower its scor
 
     """)
 }
+
+test "speeds from a spreadsheet come back as decimals" with scenarios {
+  text = """
+    fps 24
+    shutter 180 deg
+    wheel rear 14 spokes circumference 3.68 m
+    wheel front 12 spokes circumference 3 m
+    drift 3%
+    at 0 s speed 6.7055556 m/s
+    at 2 s speed 6.7055556 m/s
+    """
+  expect_report(text, """
+    ORIGINAL: 48 frames at 24 fps, shutter 180 deg (1/48 s)
+
+    No wheel is misleading.
+
+    AT RISK: with a drift of 3%
+
+    wheel  frames  seconds    could look
+    rear   0-47    0.00-2.00  crawling
+
+    Frames at risk: rear 48, front 0.
+
+    SUGGESTION: with speeds within 10% and a shutter of up to 270 deg (1/32 s)
+
+    frame  seconds  speed          suggested      change
+    0      0.00     6.7055556 m/s  6.8396664 m/s  +2.0%
+    48     2.00     6.7055556 m/s  6.8396664 m/s  +2.0%
+
+    Keep the shutter at 180 deg (1/48 s).
+
+    With these settings, no wheel is misleading.
+
+    With these settings, no wheel is at risk.
+
+    SAFE SPEEDS
+
+    frames  seconds    speed          slowest    fastest
+    0-47    0.00-2.00  6.8396664 m/s  6.624 m/s  8.6999996 m/s
+
+    """)
+}
+
+test "so do a frame rate, an angle and percentages, but 20/3 stays a fraction" with scenarios {
+  text = """
+    fps 23.976023976
+    shutter 172.8000001 deg
+    wheel front 12 spokes circumference 3 m
+    drift 1.0000001%
+    limit speed 10.0000001%
+    limit shutter 200 deg
+    at 0 s speed 20/3 m/s
+    at 1 s speed 20/3 m/s
+    at 1 s speed 5.9 m/s
+    at 2 s speed 5.9 m/s
+    """
+  expect_report(text, """
+    ORIGINAL: 48 frames at 23.976023976 fps, shutter 172.8000001 deg (about 1/49.95 s)
+
+    wheel  frames  seconds    looks     spokes per frame  seen as
+    front  24-47   1.00-2.00  backward  about 0.984       about -0.016
+
+    Misleading frames: front 24.
+
+    AT RISK: with a drift of 1.0000001%
+
+    No wheel is at risk.
+
+    SUGGESTION: with speeds within 10.0000001% and a shutter of up to 200 deg (about 1/43.16 s)
+
+    frame  seconds  speed     suggested  change
+    0      0.00     20/3 m/s  20/3 m/s   none
+    24     1.00     20/3 m/s  20/3 m/s   none
+    24     1.00     5.9 m/s   6.372 m/s  +8.0%
+    48     2.00     5.9 m/s   6.372 m/s  +8.0%
+
+    Keep the shutter at 172.8000001 deg (about 1/49.95 s).
+
+    With these settings, no wheel is misleading.
+
+    With these settings, no wheel is at risk.
+
+    SAFE SPEEDS
+
+    frames  seconds    speed      slowest    fastest
+    0-23    0.00-1.00  20/3 m/s   6.294 m/s  8.691 m/s
+    24-47   1.00-2.00  6.372 m/s  6.294 m/s  8.691 m/s
+
+    """)
+}
