@@ -26,6 +26,31 @@ test "what's printed reads back the same" (top: u32, bottom: u16) {
   expect parse(value.exact_text()) == value
 }
 
+type Digits = Int where 0 <= it < 1_000_000_000_000_000_000
+type Places = Int where 0 <= it <= 18
+
+test "a decimal of up to 18 digits is printed as it's written, but for trailing zeros" (
+  digits: Digits,
+  places: Places,
+) {
+  unit = 10.pow(places)
+  written = "{digits / unit}.{(digits % unit).zero_pad(places)}".without_trailing_zeros()
+  expect Fraction(digits, unit).exact_text() == written
+  expect exact_text(Wide(3 * digits), 3 * unit) == written
+}
+
+test "a number with no such decimal stays a fraction" {
+  text = each(
+    "20/3",
+    "24000/1001",
+    "1/524288",                        // 19 places
+    "262145/262144",                   // 18 places, after a 1
+    "1234567890123456789/1000000000",  // 19 digits
+  )
+
+  expect parse(text)?.exact_text() == text
+}
+
 expect Fraction(108, 5).exact_text() == "21.6"
 expect Fraction(100).exact_text() == "100"
 expect Fraction(1, 48).exact_text() == "1/48"

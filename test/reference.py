@@ -183,6 +183,13 @@ def check_best(original, suggested, longest, choices, model, context):
     assert found in picks or is_dropped and is_in_its_place, context
 
 
+def check_decimals(report, context):
+    """Checks that no setting is printed as a fraction if it has a decimal of up to 18 digits."""
+    for text in re.findall(r"(\d+/\d+)(?:%| fps| deg| m/s| km/h| mph)", report):
+        whole_digits = len(str(int(F(text))).lstrip("0"))
+        assert (F(text) * F(10) ** (18 - whole_digits)).denominator > 1, context
+
+
 def measured(rng, number):
     """Returns a number just below this one, to the 8 digits that a calculator would show."""
     return F(f"{float(number) * rng.uniform(0.99, 1):.8g}")
@@ -243,6 +250,7 @@ def check(rng, leg_seconds, nudge=0, is_measured=False, is_fast=False, drift=Non
         assert re.search(r"\d{10}", lines[int(refusal[1]) - 1]), context
         return False
     assert run.returncode == 0, context
+    check_decimals(run.stdout, context)
 
     def model(angle, schedule):
         in_meters = [speed * SPEED_UNITS[unit] for speed in schedule]
