@@ -33,6 +33,7 @@
 - Only the total counts, so a suggestion may spoil a few frames, or one wheel, to cure more, as far as rule 4 allows. Those are listed too.
 - Cues keep their times, so a change of speed also changes how far the wagon goes.
 - Suggested speeds are printed exactly, in thousandths of the scene's unit, or finer if its own speeds are. So a limit that falls between two isn't quite reached.
+- A speed, frame rate, shutter angle or percentage is printed as a decimal if it has an exact one of up to 18 digits, or of up to six places, and otherwise as a fraction. The digits on both sides of the point count, apart from a lone 0 before it. A shutter's time in seconds is a fraction beyond six places.
 - A speedometer's marks start at 0. Its step may be a fraction such as 1/8, and may be so large that no mark is within the limit, which leaves only the shutter to change.
 - A speed of mine that's between marks isn't moved onto one unless that lowers the score.
 - A drift of 0% is still a drift. Nothing is at risk, but the report has AT RISK and SAFE SPEEDS.

@@ -75,18 +75,34 @@ pub fn Fraction.digit_count(self) -> Int { "{@top}{@bottom}".size }
 
 pub fn Fraction.to_float(self) -> F64 { F64(@top) / F64(@bottom) }
 
-// Returns text that `parse` reads back exactly: a decimal if a short one is exact, or else "1/48".
+// `parse` reads back any decimal with this many digits. A lone 0 before the point isn't counted.
+const most_digits = 18
+
+// A decimal with this many places is short, however long its whole part is.
+const short_places = 6
+
+// Returns text that `parse` reads back exactly: a decimal if it has an exact one, or else "1/48".
 pub fn Fraction.exact_text(self) -> Text { exact_text(Wide(@top), @bottom) }
 
-// The same for `top / bottom`, which may be too long for a Fraction.
+// The same, but a decimal only if a short one is exact.
+pub fn Fraction.short_text(self) -> Text { text_with_places(Wide(@top), @bottom, short_places) }
+
+// The exact text of `top / bottom`, which may be too long for a Fraction.
 pub fn exact_text(top: Wide, bottom: Positive) -> Text {
-  million = 1_000_000
+  whole = top.divide(Wide(bottom)).0
+  whole_digits = if whole.is_zero() { 0 } else { "{whole}".size }
+  text_with_places(top, bottom, max(most_digits - whole_digits, short_places))
+}
+
+// Returns a decimal if this many places are enough, or else a fraction.
+fn text_with_places(top: Wide, bottom: Positive, places: Natural) -> Text {
+  scale = 10.pow(places)
   (whole, left_over) = top.divide(Wide(bottom))
   part = Fraction(left_over.to_int() else panic("it's below the divisor"), bottom)
-  if million % part.bottom != 0 {
+  if scale % part.bottom != 0 {
     return "{top.divide(Wide(bottom / part.bottom)).0}/{part.bottom}"
   }
 
-  millionths = part.top * (million / part.bottom)
-  "{whole}.{millionths.zero_pad(6)}".without_trailing_zeros()
+  after_point = part.top * (scale / part.bottom)
+  "{whole}.{after_point.zero_pad(places)}".without_trailing_zeros()
 }

@@ -116,7 +116,7 @@ fn shutter_text(shutter: Shutter, fps: Fraction) -> Text {
       return "{360 * i128(shutter.top)}/{shutter.bottom} deg {about_time}"
     }
 
-    return "{seconds.exact_text()} s {about_degrees}"
+    return "{seconds.short_text()} s {about_degrees}"
   }
 
   per_second = fps.over(shutter) catch TooManyDigits(_) {
