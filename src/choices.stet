@@ -13,7 +13,7 @@ pub data ShutterChoice { shutter: Shutter, effort: Natural }
 const speed_notches = 200   // in 100%
 const shutter_notches = 72  // in 360 degrees, so each is 5
 
-const whole_speed_effort = 1_000_000
+pub const whole_speed_effort = 1_000_000
 const whole_shutter_effort = 720_000  // So 5 degrees count the same as 1% of a speed.
 
 pub spec fn is_within(speed: Int, original: Int, limit: Percent) -> Bool {

@@ -5,7 +5,7 @@ part proofs/plans, proofs/routes
 
 import parallel
 import ./choices { ShutterChoice, SpeedChoice, is_between, is_within }
-import ./fraction { Natural }
+import ./fraction { Fraction, Natural }
 import ./ideal { Ramp, Turn, counts, ramp_of }
 import ./look { Band, Look }
 import ./motion { Motion }
@@ -201,9 +201,9 @@ fn best_shot(original: Shot, limits: Limits, misleading_first: Bool) -> Shot {
   speeds = original.cues.map(cue => choices.speeds_for(cue.speed, limits.speed, limits.step))
   shutters = choices.shutters_from(original.shutter, limits.shutter)
   scoring = Scoring { drift: original.drift, misleading_first }
-  plans = plans_for(original, scoring, shutters, speeds)
+  plans = plans_for(original, scoring, shutters, speeds, passes(limits.speed))
   best = plans.find_min_by(plan => plan.cost) else panic("the original shutter is a choice")
-  picks = plans[best].picks else panic("the widest margin cuts off no plan")
+  picks = plans[best].picks else panic("the last pass cuts off no plan")
 
   cues = List.filled_by(original.cues.size, at => Cue {
     frame: original.cues[at].frame,
@@ -228,14 +228,38 @@ fn best_shot(original: Shot, limits: Limits, misleading_first: Bool) -> Shot {
   suggested
 }
 
+// Which routes a pass of the search follows. It cuts off the rest.
+type Reach =
+  | near(Natural)  // those that score 0, and take less than this much more effort than the cheapest
+  | cures          // those that score 0
+  | everything
+
+// Each pass follows more routes than the last. A margin that's past the speed limit would save
+// little time, so it gets no pass.
+fn passes(limit: Percent) -> List<Reach> {
+  margins = [16, 32, 64].filter(percent => not limit.is_at_most(Fraction(percent)))
+  margins.map(percent => Reach.near(percent * choices.whole_speed_effort / 100))
+    + [:cures, :everything]
+}
+
+// Returns the cost at which a route to `end` is cut off.
+fn Reach.ceiling(self, cheapest: Cost, end: SpeedChoice) -> Cost {
+  match self {
+    :near(margin) => Cost { ..cheapest, effort: cheapest.effort + max(margin, end.effort) }
+    :cures => Cost { spoiled: 0, score: 1, effort: 0 }
+    :everything => Cost { spoiled: Int.max_value(), score: 0, effort: 0 }
+  }
+}
+
 // Returns a plan for each shutter. Trying every pair of speeds is slow, so this starts with small
-// changes, and only looks further for a shutter that might still win. The margins can change how
-// long that takes, but never which plan is the cheapest.
+// cures, and only looks further for a shutter that might still win. The passes before the last can
+// change how long that takes, but never which plan is the cheapest.
 fn plans_for(
   original: Shot,
   scoring: Scoring,
   shutters: [ShutterChoice],
   speeds: [List<SpeedChoice>],
+  reaches: [Reach],
 ) -> List<Plan> {
   proved require are_choices(speeds, original)
 
@@ -243,17 +267,9 @@ fn plans_for(
     Search { original, scoring, shutter: shutters[at], speeds }.is_best(result[at])
   }
 
-  small_change = Cost { spoiled: 0, score: 0, effort: 160_000 }  // 16% of one cue's speed
-  any_change = Cost { spoiled: 0, score: 1, effort: 0 }
-  any_plan = Cost {
-    spoiled: original.wheels.size * original.frame_count() + 1,
-    score: 0,
-    effort: 0,
-  }
-
   var plans =
-    parallel.map(shutters, shutter => best_plan(original, scoring, shutter, speeds, small_change))
-  for margin in [any_change, any_plan] {
+    parallel.map(shutters, shutter => best_plan(original, scoring, shutter, speeds, reaches[0]))
+  for reach in reaches[1..] {
     invariant plans.size == shutters.size and every at in 0..shutters.size {
       Search { original, scoring, shutter: shutters[at], speeds }.is_best(plans[at])
     }
@@ -261,7 +277,7 @@ fn plans_for(
     plans = parallel.filled_by(shutters.size, at => {
       is_beaten = plans.any(plan => plan.picks is not none and plan.cost < plans[at].cost)
       if is_beaten or plans[at].picks is not none { return plans[at] }
-      best_plan(original, scoring, shutters[at], speeds, margin)
+      best_plan(original, scoring, shutters[at], speeds, reach)
     })
   }
 
@@ -279,7 +295,7 @@ fn best_plan(
   scoring: Scoring,
   shutter: ShutterChoice,
   speeds: [List<SpeedChoice>],
-  margin: Cost,
+  reach: Reach,
 ) -> Plan {
   proved require are_choices(speeds, original)
 
@@ -298,9 +314,7 @@ fn best_plan(
   for at, leg in original.legs() {
     invariant routes.size == at + 1, search.is_table(routes)
 
-    routes.push(
-      extend_routes(routes[at], motions, scoring, leg, speeds[at], speeds[at + 1], margin)
-    )
+    routes.push(extend_routes(routes[at], motions, scoring, leg, speeds[at], speeds[at + 1], reach))
   }
 
   ends = routes[routes.size - 1]
@@ -328,8 +342,7 @@ fn best_plan(
   Plan { cost, picks }
 }
 
-// Takes the routes to a leg's first cue, and returns those to its last. One that would cost
-// `margin` more than the cheapest that it's given is cut off.
+// Takes the routes to a leg's first cue, and returns those to its last.
 fn extend_routes(
   routes: [Route],
   motions: [Motion],
@@ -337,7 +350,7 @@ fn extend_routes(
   leg: Leg,
   starts: [SpeedChoice],
   ends: [SpeedChoice],
-  margin: Cost,
+  reach: Reach,
 ) -> List<Route> {
   proved require routes.size == starts.size,
     leg.first_speed != leg.last_speed or starts.size == ends.size
@@ -347,22 +360,19 @@ fn extend_routes(
 
   // A steady speed stays steady. Both its cues have the same list of choices.
   is_steady = leg.first_speed == leg.last_speed
-  cheapest = routes.map(route => route.cost).min() else panic("the original speed is a choice")
+  cheapest = routes.min_by(route => route.cost)?.cost else panic("the original speed is a choice")
   var extended = List<Route>()
   for at, end in ends {
     // Each choice so far has the cheapest route that reaches it.
     invariant extended.size == at, stage.extends(routes, extended)
 
-    ceiling = Cost {
-      spoiled: cheapest.spoiled + margin.spoiled,
-      score: cheapest.score + margin.score,
-      effort: cheapest.effort + max(margin.effort, end.effort),
-    }
-
-    var best = Route { cost: ceiling, previous: none }
+    var best = Route { cost: reach.ceiling(cheapest, end), previous: none }
+    least = Cost { ..cheapest, effort: cheapest.effort + end.effort }
     (from, to) = if is_steady { (at, at + 1) } else { (0, starts.size) }
     for previous in from..to {
       invariant stage.is_priced(routes, best, at) and stage.is_best(routes, best, at, previous)
+
+      if best.cost <= least { break }  // No route can beat it.
 
       tried = Leg { ..leg, first_speed: starts[previous].speed, last_speed: end.speed }
       if is_reversed(tried, leg) { continue }
