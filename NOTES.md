@@ -1,8 +1,7 @@
 # Notes
 
 ## Open questions about the spec
-- The nearest mark on a speedometer can be past the speed limit, as 24 km/h is for 21.6 km/h and 10%. Rule 3 wins, so that mark isn't tried, and no other is tried in its place. Should the limit give way?
-- Rule 10 is taken to mean the speeds that the report prints. A frame's caption rounds its speed to hundredths, so a mark of 23.875 reads 23.88 there. Should a finer step get a third place?
+- "A decimal of up to 18 digits" is taken to count the digits on both sides of the point, apart from a lone 0 before it, so that it can be typed back in. So 1/524288, which has 19 places but 14 significant digits, stays a fraction. Should leading zeros be free?
 
 ## Rules that must always hold
 1. A wheel that advances a whole number of spokes per frame is reported as frozen, however blurred it is, and no rounding changes which way a wheel is said to turn.
@@ -14,8 +13,9 @@
 7. With a drift, a frame that's listed as neither misleading nor at risk looks right at every speed within the drift, and each one at risk really can mislead.
 8. No steady speed from a row's slowest to its fastest, under SAFE SPEEDS, misleads on any wheel.
 9. With a speedometer, every speed in a suggestion is either my own for that cue or a multiple of the step.
-10. What the report and the frames show of the suggestion is true of its speeds just as they're printed.
+10. What the report and the frames show of the suggestion is true of its speeds just as the report prints them. A frame's caption may round a speed to hundredths.
 11. A suggestion never slows down where I speed up, or speeds up where I slow down, even in a jump. Either may level off.
+12. No suggestion gets worse, or becomes a larger change, for the sake of a quicker answer.
 
 ## Other rules
 - A frame's look is about the turn from that frame to the next, and frames count from 0.
@@ -33,8 +33,9 @@
 - Only the total counts, so a suggestion may spoil a few frames, or one wheel, to cure more, as far as rule 4 allows. Those are listed too.
 - Cues keep their times, so a change of speed also changes how far the wagon goes.
 - Suggested speeds are printed exactly, in thousandths of the scene's unit, or finer if its own speeds are. So a limit that falls between two isn't quite reached.
-- A speed, frame rate, shutter angle or percentage is printed as a decimal if it has an exact one of up to 18 digits, or of up to six places, and otherwise as a fraction. The digits on both sides of the point count, apart from a lone 0 before it. A shutter's time in seconds is a fraction beyond six places.
+- A number with up to six places is printed as a decimal even if it has more than 18 digits. A shutter's time in seconds is a fraction beyond six places.
 - A speedometer's marks start at 0. Its step may be a fraction such as 1/8, and may be so large that no mark is within the limit, which leaves only the shutter to change.
+- The speed limit wins over a mark. One that's past the limit isn't tried, and no other is tried in its place.
 - A speed of mine that's between marks isn't moved onto one unless that lowers the score.
 - A drift of 0% is still a drift. Nothing is at risk, but the report has AT RISK and SAFE SPEEDS.
 - A run of frames at risk goes on across cues and jumps, and whatever its frames look like as planned.

@@ -28,7 +28,7 @@ The exit code is 0 even if misleading stretches remain. It's 1 for a mistake in 
     drift 2%                                    # how far the real speed may be off; optional
     speedometer 0.5 km/h                        # the step between its marks; optional
 
-Any number may be a decimal or a fraction, and means exactly what's written. A cue's time goes to the nearest frame, and two cues on one frame make a jump in speed.
+Any number may be a decimal or a fraction, and means exactly what's written. The report gives a speed, frame rate, shutter angle or percentage as a decimal if it has an exact one of up to 18 digits. None of your settings is rounded, so 20/3 stays a fraction. A cue's time goes to the nearest frame, and two cues on one frame make a jump in speed.
 
 A shot may have 20,000,000 frames at most, which is over 9 days at 24 fps. A longer one is a mistake in the scene, and the message names the first cue past the limit.
 
@@ -48,7 +48,7 @@ Spokes are all alike, so the eye sees only what's left of each frame's advance a
 
 The ranges for blurred include their ends, and leave about a tenth of the spokes' contrast, or less. Between them the spokes show again. So a ramp can go in and out of blur several times, and a longer shutter can make a wheel worse.
 
-The search tries each cue's speed in steps of 0.5% and longer shutters in steps of 5 degrees, and the limits themselves. It never suggests a shorter shutter than yours, even where that would help, since it costs light and sharpens everything else. Each speed that it tries is rounded toward yours, to a thousandth of the unit, or finer if your own speeds are. Without a drift, it picks the combination with the fewest misleading frames, added up over the wheels, and of those the smallest change. A wagon that speeds up from a stop has to pass through the backward range, so some stretches often remain. They're listed under STILL MISLEADING.
+The search tries each cue's speed in steps of 0.5% and longer shutters in steps of 5 degrees, and the limits themselves. It never suggests a shorter shutter than yours, even where that would help, since it costs light and sharpens everything else. Each speed that it tries is rounded toward yours, to a thousandth of the unit, or finer if your own speeds are. Where your speed rises from one cue to the next, even in a jump, the suggested speed never falls, and where yours falls, it never rises. Either may level off. Without a drift, it picks the remaining combination with the fewest misleading frames, added up over the wheels, and of those the smallest change. A wagon that speeds up from a stop has to pass through the backward range, so some stretches often remain. They're listed under STILL MISLEADING.
 
 ## Drift
 
@@ -57,6 +57,8 @@ No driver holds a speed exactly. With `drift 2%`, the real speed may be off by 2
 A wheel's frame is **at risk** if it isn't misleading as planned, but would be if its speed were multiplied by some factor within the drift, ends included. So a blurred wheel that could reach a whole number of spokes is at risk of freezing. AT RISK and STILL AT RISK list each wheel's runs of such frames, with every misleading look that they could take.
 
 The search then scores 2 for a misleading frame and 1 for one at risk, and picks the lowest score, and of those the smallest change. So it may change a shot that looks right, or add a misleading frame to make three others safe. But if your shot has no misleading frame, neither has the suggestion. The speed limit bounds the suggested speed, and drift may go past it.
+
+That pick is dropped if it has more than a quarter more misleading frames than your shot, over all the wheels. In its place comes the combination with the fewest misleading frames, then the fewest at risk, then the smallest change. If that one doesn't lower your score, your shot stays as it is.
 
 SAFE SPEEDS is for the driver. For each steady speed above 0 in the suggestion, or in your shot if nothing changes, it gives the unbroken range of speeds around it at which no wheel misleads. The ends are rounded inward, as finely as suggested speeds are, and neither the drift nor the speed limit bounds them. They're "none" if the speed itself misleads.
 
@@ -85,9 +87,11 @@ Proved:
 - The runs are in order, don't touch, and add up to the wheel's number of frames at risk. A run's looks are just the misleading ones that some frame of it could take.
 - No steady speed in a range of safe speeds misleads on any wheel, even between two thousandths. Each end is as far out as rounding inward allows. The range is "none" exactly when the speed itself misleads.
 - A suggestion keeps every speed and the shutter within the limits, and doesn't change the wheels, the frame rate, the drift or the cues' frames. A steady speed stays steady, a stop stays a stop, and a cue that isn't a stop doesn't become one.
+- A suggestion never slows down from one cue to the next where you speed up, or speeds up where you slow down.
 - With a speedometer, each suggested speed is your own or a multiple of the step. One that's changed is the mark nearest to a speed that the search would try without it, with a tie going toward yours.
-- A suggestion is either the original, or has a lower score over all the wheels, which without a drift means fewer misleading frames. So a shot with nothing misleading or at risk is left alone. If a shot has no misleading frame, neither has its suggestion.
-- No combination of the speeds and shutters that are tried has a lower score than the suggestion, unless it makes a steady speed unsteady, or makes a shot that looks right mislead. A cure at a speed or shutter that isn't tried can be missed, even on a speedometer's mark within the limit.
+- A suggestion is either the original, or has a lower score over all the wheels, which without a drift means fewer misleading frames. So a shot with nothing misleading or at risk is left alone, and no other speed or shutter is tried for it.
+- A suggestion never has more than a quarter more misleading frames than the original. So if a shot has none, neither has its suggestion.
+- The suggestion has the lowest score of all the combinations that are tried, unless one with that score has over a quarter more misleading frames. Then it may instead be one with the fewest misleading frames, and of those the fewest at risk, or the original if that doesn't lower the score. A combination isn't tried if it makes a steady speed unsteady, reverses a change of speed, or makes a shot that looks right mislead. A cure at a speed or shutter that isn't tried can be missed, even on a speedometer's mark within the limit.
 - From one frame to the next, a wheel's exact position gains just the advance that its look was judged by, even across a jump in speed.
 - Judging a frame and placing a wheel are exact and never give up, however many digits they take.
 - Once a scene has been read, neither the search nor the report refuses it.
@@ -95,10 +99,11 @@ Proved:
 
 Only tested:
 - Reading the scene: its numbers, units, times, limits and speedometer, and the reasons for refusing one. That includes that a cue's time goes to the nearest frame, which line is named, and that a shot of just 20,000,000 frames is accepted.
-- Printing the report, including the order of a run's looks and which speeds get a row under SAFE SPEEDS. On generated scenes, the built program's stretches, runs, totals, suggested settings and safe speeds are checked against a separate model in exact fractions (test/reference.py).
+- Printing the report, including which numbers are decimals, the order of a run's looks and which speeds get a row under SAFE SPEEDS. On generated scenes, the built program's stretches, runs, totals, suggested settings and safe speeds are checked against a separate model in exact fractions (test/reference.py).
 - That the report and the frames are true of a speedometer's speeds as the report prints them. The model judges the printed speeds, and tries every combination on short shots. One suggestion is typed back in, and its frame compared. A frame's caption rounds the speed to hundredths, which can undo a cure, so take speeds from the report.
 - That ordinary scenes aren't refused, including those whose numbers all have a calculator's 8 digits. Some are tried with speeds of up to 19 decimal places, which have to be judged exactly or refused.
 - That of equally good combinations, the suggestion is the smallest change, measured in millionths of a speed. It's compared with trying every one, on small shots.
+- How long the search takes. Generated shots that small changes cure are run again with wide limits, and have to be cured in seconds, by no larger a change (test/wide_limits.py).
 - The labels and timelines, including how frames at risk are marked.
 - Turning the positions into pictures, which uses floats. The spokes of several wheels are measured on ramps and across jumps, and in both halves of the built program's frames (test/frames.py). A blurred wheel's contrast is measured at many sizes and numbers of spokes, and is at most 0.11 of a sharp one's.
 
@@ -107,4 +112,8 @@ Checked as it runs:
 - A shot has at most 20,000,000 frames. It's proved that no longer one gets past the check.
 - A shot's cues start at frame 0 and are in order, which the proofs rely on. A scene that breaks this is refused as it's read.
 
-The report takes about a byte of memory for each frame, or two with a drift, and a few hundred for each stretch or run that it lists. On four cores, the report for an hour with four wheels and 60 changes of speed takes about 10 seconds, and the longest shot with four wheels and two ramps about 30. With a drift, a long shot takes up to about four times as long.
+The report takes about a byte of memory for each frame, or two with a drift, and a few hundred for each stretch or run that it lists. On four cores, the report for an hour with four wheels and 60 changes of speed takes about 6 seconds, and the longest shot with four wheels and two ramps about 25. With a drift, a long shot takes up to about four times as long.
+
+Wide limits cost no time if nothing misleads or is at risk, and little if small changes cure the shot completely. Two minutes with two wheels, 13 cues and a drift take 0.2 seconds with limits of 90% and 360 deg. With a cue every second, most such shots take a second or so, and the slowest that was found took 10.
+
+**Where stretches or frames at risk remain, wide limits can still be slow.** If those two minutes start from a stop, they take 1.5 seconds with a speed limit of 10%, 23 with 50% and 63 with 80%. Nothing is printed meanwhile.
