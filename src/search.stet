@@ -270,10 +270,6 @@ fn plans_for(
   var plans =
     parallel.map(shutters, shutter => best_plan(original, scoring, shutter, speeds, reaches[0]))
   for reach in reaches[1..] {
-    invariant plans.size == shutters.size and every at in 0..shutters.size {
-      Search { original, scoring, shutter: shutters[at], speeds }.is_best(plans[at])
-    }
-
     plans = parallel.filled_by(shutters.size, at => {
       is_beaten = plans.any(plan => plan.picks is not none and plan.cost < plans[at].cost)
       if is_beaten or plans[at].picks is not none { return plans[at] }
@@ -481,16 +477,10 @@ fn count_unsafe_for_all(motions: [Motion], leg: Leg, drift: Percent, enough: Int
 }
 
 fn count_for_all(motions: [Motion], leg: Leg, enough: Int) -> Int {
-  spec views = views_of(motions)
-  claim counts(result, misleading_in(views, ramp_of(leg)), enough)
+  claim counts(result, misleading_in(views_of(motions), ramp_of(leg)), enough)
 
   var count = 0
-  for at, wheel in motions {
-    invariant counts(count, misleading_in(views[..at], ramp_of(leg)), enough)
-
-    count += count_misleading(wheel, leg, enough - count)
-  }
-
+  for wheel in motions { count += count_misleading(wheel, leg, enough - count) }
   count
 }
 

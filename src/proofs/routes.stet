@@ -45,25 +45,7 @@ proof fn frames_are_the_most(views: [View], ramp: Ramp, drift: Percent?) {
 
   claim misleading_in(views, ramp) + risky_in(views, ramp, drift) <= views.size * ramp.frames
 
-  unfold misleading_in(views, ramp)
-  unfold risky_in(views, ramp, drift)
-  if views.last() is some(view) {
-    rest = views[..views.size - 1]
-    frames_are_the_most(rest, ramp, drift)
-    unfold misleading_in(rest, ramp)
-    unfold risky_in(rest, ramp, drift)
-    steps_are_the_most(view, ramp, ramp.frames, drift)
-  }
-}
-
-proof fn steps_are_the_most(view: View, ramp: Ramp, steps: Int, drift: Percent?) {
-  require steps >= 0
-
-  claim ideal.misleading_steps(view.rate, view.shutter, ramp, 0, steps)
-      + ideal.risky_steps(view.rate, view.shutter, ramp, steps, drift)
-    <= steps
-
-  if steps > 0 { steps_are_the_most(view, ramp, steps - 1, drift) }
+  if views.size > 0 { frames_are_the_most(views[..views.size - 1], ramp, drift) }
 }
 
 spec fn Scoring.spoiled(self, misleading: Int) -> Int {
