@@ -1,0 +1,7 @@
+drift 2%
+fps 24
+shutter 180 deg
+wheel rear 14 spokes circumference 3.68 m
+wheel front 12 spokes circumference 3 m
+at 0 s speed 23.868 km/h
+at 2 s speed 23.868 km/h

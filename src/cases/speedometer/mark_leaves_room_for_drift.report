@@ -1,0 +1,27 @@
+ORIGINAL: 48 frames at 24 fps, shutter 180 deg (1/48 s)
+
+No wheel is misleading.
+
+AT RISK: with a drift of 2%
+
+wheel  frames  seconds    could look
+rear   0-47    0.00-2.00  crawling
+
+Frames at risk: rear 48, front 0.
+
+SUGGESTION: with speeds within 12.5%, in steps of 0.5 km/h, and a shutter of up to 270 deg (1/32 s)
+
+frame  seconds  speed    suggested  change
+0      0.00     24 km/h  24.5 km/h  +2.1%
+48     2.00     24 km/h  24.5 km/h  +2.1%
+
+Keep the shutter at 180 deg (1/48 s).
+
+With these settings, no wheel is misleading.
+
+With these settings, no wheel is at risk.
+
+SAFE SPEEDS
+
+frames  seconds    speed      slowest      fastest
+0-47    0.00-2.00  24.5 km/h  23.847 km/h  31.319 km/h

@@ -1,0 +1,9 @@
+fps 24
+shutter 1/48 s
+wheel rear 14 spokes circumference 3.68 m
+wheel front 12 spokes circumference 3 m
+at 0 s speed 21.6 km/h
+at 2 s speed 21.6 km/h
+limit speed 12.5%
+limit shutter 270 deg
+speedometer 1 km/h

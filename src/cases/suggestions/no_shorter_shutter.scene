@@ -1,0 +1,7 @@
+fps 24
+shutter 180 deg
+wheel rear 12 spokes circumference 3 m
+at 0 s speed 17.4 m/s
+at 1 s speed 17.4 m/s
+limit speed 0%
+limit shutter 220 deg
