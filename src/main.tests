@@ -6,6 +6,8 @@ import server/scenarios {
 const wagon: [u8] = embed "../examples/wagon.scene"
 const chase: [u8] = embed "../examples/chase.scene"
 
+const cases = embed "cases/"
+
 fn with_scene(text: [u8], commands: fn()) {
   scenarios.run(main, autostart: false, files: [("scene", text)], commands)
 }
@@ -15,7 +17,11 @@ fn one_wheel(schedule: Str) -> Text {
   "fps 24\nshutter 1/48 s\nwheel rear 12 spokes circumference 3 m\n{schedule}"
 }
 
-const cases = embed "cases/"
+fn expect_report(text: Str, report: Str) {
+  with_scene(text, () => {
+    expect run_command("scene") == CommandResult { stdout: report }
+  })
+}
 
 // Runs cases/NAME.scene, which has to print just what's in cases/NAME.report.
 fn expect_case(name: Str) {
@@ -25,6 +31,8 @@ fn expect_case(name: Str) {
 fn case_file(path: Str) -> Text {
   cases.first_where(file => file.0 == path)?.1.utf8_lossy() else panic("{path} is missing")
 }
+
+// Misleading stretches
 
 test "the wagon's report" with scenarios {
   with_scene(wagon, () => {
@@ -52,6 +60,37 @@ test "the wagon's report" with scenarios {
     }
   })
 }
+
+test "a shot that looks right has no stretches" with scenarios {
+  expect_case("looks/right_throughout")
+}
+
+test "a stretch whose speed changes shows its whole range" with scenarios {
+  schedule = "at 0s speed 3.6m/s\nat 1s speed 5.4m/s\nat 2s speed 5.4m/s\nat 3s speed 3.6m/s"
+  with_scene(one_wheel(schedule), () => {
+    expect run_command("scene").stdout
+      .contains("0-71    0.00-3.00  backward  0.606 to 0.900    -0.100 to -0.394\n")
+  })
+}
+
+test "a wheel whose spokes show through the smear is backward, and a longer shutter cures it"
+    with scenarios {
+  expect_case("looks/spokes_show_through_smear")
+}
+
+test "a wheel that smears just short of a whole spoke is blurred" with scenarios {
+  expect_case("looks/smear_just_short_of_a_spoke")
+}
+
+test "the ends of the blurred ranges are judged exactly" with scenarios {
+  expect_case("looks/ends_of_blurred_ranges")
+}
+
+test "a ramp goes in and out of blur" with scenarios {
+  expect_case("looks/ramp_in_and_out_of_blur")
+}
+
+// Suggestions
 
 test "what the suggestion can't cure is listed" with scenarios {
   with_scene(chase, () => {
@@ -103,42 +142,6 @@ test "a little more shutter is preferred to twice as large a change of speed" wi
   })
 }
 
-test "a shutter is shown in the form that's exact" with scenarios {
-  text = one_wheel("at 0s speed 1m/s\nat 1s speed 1m/s").replace("fps 24", "fps 24000/1001")
-  with_scene(text, () => {
-    expect run_command("scene").stdout.contains("shutter 1/48 s (about 179.82 deg)\n")
-  })
-}
-
-test "a stretch whose speed changes shows its whole range" with scenarios {
-  schedule = "at 0s speed 3.6m/s\nat 1s speed 5.4m/s\nat 2s speed 5.4m/s\nat 3s speed 3.6m/s"
-  with_scene(one_wheel(schedule), () => {
-    expect run_command("scene").stdout
-      .contains("0-71    0.00-3.00  backward  0.606 to 0.900    -0.100 to -0.394\n")
-  })
-}
-
-test "a shot that looks right has no stretches" with scenarios {
-  expect_case("looks/right_throughout")
-}
-
-test "a wheel whose spokes show through the smear is backward, and a longer shutter cures it"
-    with scenarios {
-  expect_case("looks/spokes_show_through_smear")
-}
-
-test "a wheel that smears just short of a whole spoke is blurred" with scenarios {
-  expect_case("looks/smear_just_short_of_a_spoke")
-}
-
-test "the ends of the blurred ranges are judged exactly" with scenarios {
-  expect_case("looks/ends_of_blurred_ranges")
-}
-
-test "a ramp goes in and out of blur" with scenarios {
-  expect_case("looks/ramp_in_and_out_of_blur")
-}
-
 test "one shutter is found that blurs both wheels" with scenarios {
   expect_case("suggestions/one_shutter_for_two_wheels")
 }
@@ -147,45 +150,141 @@ test "a shorter shutter isn't suggested, though it would blur the wheel" with sc
   expect_case("suggestions/no_shorter_shutter")
 }
 
-test "a wrong scene exits with 1, and one that can't be read with 2" with scenarios {
-  with_scene(one_wheel("at 0s speed fast"), () => {
-    expect run_command("scene") == CommandResult {
-      exit_code: 1,
-      stderr: "wheels: scene:4: expected a number such as 12, 0.75 or 1/48, but found 'fast'\n",
-    }
-
-    expect run_command("x")
-      == CommandResult { exit_code: 2, stderr: "wheels: \"x\": no such file or folder\n" }
-    expect run_command("").exit_code == 2
-  })
+test "a wagon that speeds up isn't told to slow down" with scenarios {
+  expect_case("suggestions/rise_stays_a_rise")
 }
 
-test "a drift of 100% is a mistake in the scene" with scenarios {
-  with_scene(one_wheel("drift 100%\nat 0 s speed 7 m/s\nat 1 s speed 7 m/s"), () => {
-    expect run_command("scene")
-      == CommandResult { exit_code: 1, stderr: "wheels: scene:4: the drift has to be below 100%\n" }
-  })
+test "a jump down may level off, but doesn't become a jump up" with scenarios {
+  expect_case("suggestions/jump_levels_off")
 }
 
-test "a scene of long numbers is worked out, or refused if it can't be read exactly"
+test "a small cure is found quickly, though the limits are wide" with scenarios {
+  expect_case("suggestions/small_cure_in_wide_limits")
+}
+
+test "ten minutes that are already right are left alone at once, though the limits are wide"
     with scenarios {
-  text = """
-    fps 23.976023976023978
-    shutter 172.8 deg
-    wheel rear 12 spokes circumference 3.141592653589793 m
-    at 0 s speed 21.6000001 mph
-    at 9 s speed 21.6000001 mph
-    """
-  with_scene(text, () => {
-    expect run_command("scene").stdout.contains("rear   0-215   0.00-9.01  backward  about 1.538 ")
+  var text = """
+    fps 24
+    shutter 180 deg
+    wheel rear 14 spokes diameter 54 in
+    wheel front 12 spokes diameter 42 in
+    drift 1%
+    limit speed 50%
+    limit shutter 360 deg
 
-    // The shutter's part of a frame is this time times the frame rate, which takes 31 digits.
-    write_file("scene", text.replace("172.8 deg", "0.0208333333333333 s"))
-    expect run_command("scene") == CommandResult {
-      exit_code: 1,
-      stderr: "wheels: scene:2: a number has too many digits to keep exact\n",
-    }
+    """
+  for at in 0..=120 { text.add("at {5 * at} s speed {30 + at % 2} km/h\n") }
+  expect_report(text, """
+    ORIGINAL: 14,400 frames at 24 fps, shutter 180 deg (1/48 s)
+
+    No wheel is misleading.
+
+    AT RISK: with a drift of 1%
+
+    No wheel is at risk, so nothing needs to change.
+
+    """)
+}
+
+// Drift and safe speeds
+
+test "with nothing at risk, there's no suggestion" with scenarios {
+  expect_case("drift/nothing_at_risk")
+}
+
+test "a drift of 0% puts nothing at risk" with scenarios { expect_case("drift/zero_percent") }
+
+test "a cure leaves room for the drift" with scenarios { expect_case("drift/cure_leaves_room") }
+
+test "a shot that looks right but is at risk is changed" with scenarios {
+  expect_case("drift/right_but_at_risk")
+}
+
+test "what's still at risk is listed, and the ends of the drift count" with scenarios {
+  expect_case("drift/still_at_risk")
+}
+
+test "a ramp may gain a misleading frame to make three others safe" with scenarios {
+  expect_case("drift/one_misleading_for_three_safe")
+}
+
+test "a shot that looks right isn't spoiled to make other wheels safe" with scenarios {
+  expect_case("drift/right_shot_stays_right")
+}
+
+test "a nearly clean shot isn't ruined to make its other frames safe" with scenarios {
+  expect_case("drift/nearly_clean_shot")
+}
+
+test "a shot stays as it is if the fewest misleading frames don't lower its score" with scenarios {
+  expect_case("drift/fewest_misleading_is_no_better")
+}
+
+test "with no steady speed above 0, there are no safe speeds" with scenarios {
+  schedule = "at 0s speed 0m/s\nat 1s speed 0m/s\nat 2s speed 2m/s\nat 2s speed 2m/s\ndrift 2%"
+  with_scene(one_wheel(schedule), () => {
+    expect run_command("scene").stdout.ends_with("at risk, so nothing needs to change.\n")
   })
+}
+
+test "safe speeds are as fine as the scene's own" with scenarios {
+  with_scene(one_wheel("at 0s speed 7.0001m/s\nat 1s speed 7.0001m/s\ndrift 2%"), () => {
+    expect run_command("scene").stdout.ends_with("  7.0001 m/s  6.3 m/s  8.6999 m/s\n")
+  })
+}
+
+// A speedometer
+
+test "the suggested speed is on a mark of the speedometer" with scenarios {
+  expect_case("speedometer/on_a_mark")
+}
+
+test "a stop stays a stop with a speedometer, and a mark just on the limit is tried"
+    with scenarios {
+  expect_case("speedometer/stop_and_mark_on_the_limit")
+}
+
+test "a mark is chosen that leaves room for the drift, and safe speeds stay in thousandths"
+    with scenarios {
+  expect_case("speedometer/mark_leaves_room_for_drift")
+}
+
+test "a cue that's left alone keeps its speed, though it's between marks" with scenarios {
+  expect_case("speedometer/own_speed_between_marks")
+}
+
+test "with no other mark within the limit, no change of speed is suggested" with scenarios {
+  expect_case("speedometer/no_mark_within_limit")
+}
+
+test "a cure isn't suggested if rounding takes it past the limit" with scenarios {
+  // The fastest speed that's tried is 6.48 m/s, and 6.5 m/s would cure it.
+  schedule = "at 0s speed 6m/s\nat 1s speed 6m/s\nlimit speed 8%\nspeedometer 0.5m/s"
+  with_scene(one_wheel(schedule), () => {
+    expect run_command("scene").stdout.contains("\nNone of the changes that were tried helps.\n")
+
+    write_file("scene", one_wheel(schedule.replace("8%", "25/3%")))
+    expect run_command("scene").stdout.contains("  6 m/s  6.5 m/s    +8.3%\n")
+  })
+}
+
+// Printing numbers
+
+test "a shutter is shown in the form that's exact" with scenarios {
+  text = one_wheel("at 0s speed 1m/s\nat 1s speed 1m/s").replace("fps 24", "fps 24000/1001")
+  with_scene(text, () => {
+    expect run_command("scene").stdout.contains("shutter 1/48 s (about 179.82 deg)\n")
+  })
+}
+
+test "speeds from a spreadsheet come back as decimals" with scenarios {
+  expect_case("numbers/speeds_from_a_spreadsheet")
+}
+
+test "a frame rate, an angle and percentages come back as decimals, but 20/3 stays a fraction"
+    with scenarios {
+  expect_case("numbers/long_decimals_and_a_fraction")
 }
 
 test "a shutter time from a calculator is accepted" with scenarios {
@@ -203,7 +302,8 @@ test "a shutter time from a calculator is accepted" with scenarios {
   })
 }
 
-test "so is one from a spreadsheet, though its angle is too long to print" with scenarios {
+test "a shutter time from a spreadsheet is accepted, though its angle has too many digits"
+    with scenarios {
   text = one_wheel("at 0s speed 5m/s\nat 1s speed 5m/s")
     .replace("fps 24", "fps 23.976")
     .replace("1/48", "0.0208333333333333")
@@ -214,21 +314,7 @@ test "so is one from a spreadsheet, though its angle is too long to print" with 
   })
 }
 
-test "a scene that gets a report gets its last frame too" with scenarios {
-  text = """
-    fps 23.976023976024
-    shutter 180 deg
-    limit shutter 180 deg
-    wheel rear 14 spokes diameter 46.2598 in
-    at 0 s speed 15.53428 mph
-    at 60 s speed 15.53428 mph
-    """
-  with_scene(text, () => {
-    result = run_command("scene --out frames --first 1438")
-    expect result.stdout.ends_with("No wheel is misleading, so nothing needs to change.\n")
-    expect (result.exit_code, result.stderr) == (0, "wheels: wrote 1 frame\n")
-  })
-}
+// Frames
 
 // Returns some pixels in the spokes of the front wheel, in one half of one of the wagon's frames.
 fn front_spokes(path: Str, half: Int) -> List<u8> {
@@ -260,12 +346,115 @@ test "a frame is the same wherever the run starts" with scenarios {
   })
 }
 
+// Returns the pixels in one half of a frame, below its title.
+fn below_title(path: Str, half: Int) -> List<List<u8>> {
+  file = read_file_bytes(path) else panic("{path} is missing")
+  pixels = file.last_items(960 * (540 - 36) * 3)
+  List.filled_by(540 - 36, row => copy pixels[(2 * row + half) * 480 * 3..][..480 * 3])
+}
+
+test "a suggestion's frames are those of its printed speeds, typed back in" with scenarios {
+  schedule = "at 0s speed 21.6km/h\nat 2s speed 21.6km/h\nspeedometer 1km/h"
+  with_scene(one_wheel(schedule), () => {
+    expect run_command("scene --out a --first 47").stdout.contains("  21.6 km/h  23 km/h  ")
+
+    write_file("retake", one_wheel(schedule.replace("21.6", "23")))
+    expect run_command("retake --out b --first 47").stdout.ends_with("nothing needs to change.\n")
+    expect below_title("a/frame-00047.ppm", 1) == below_title("b/frame-00047.ppm", 1)
+    expect below_title("a/frame-00047.ppm", 0) != below_title("b/frame-00047.ppm", 0)
+  })
+}
+
+test "a scene that gets a report gets its last frame too" with scenarios {
+  text = """
+    fps 23.976023976024
+    shutter 180 deg
+    limit shutter 180 deg
+    wheel rear 14 spokes diameter 46.2598 in
+    at 0 s speed 15.53428 mph
+    at 60 s speed 15.53428 mph
+    """
+  with_scene(text, () => {
+    result = run_command("scene --out frames --first 1438")
+    expect result.stdout.ends_with("No wheel is misleading, so nothing needs to change.\n")
+    expect (result.exit_code, result.stderr) == (0, "wheels: wrote 1 frame\n")
+  })
+}
+
 test "frames from an earlier run are kept, and pointed out" with scenarios {
   with_scene(wagon, () => {
     write_file("frame-00900.ppm", "old")
     expect run_command("scene --out . --last 0").stderr
       == "wheels: wrote 1 frame\nwheels: the folder also has 1 frame from an earlier run\n"
     expect read_file("frame-00900.ppm") == "old"
+  })
+}
+
+// Mistakes and exit codes
+
+test "a wrong scene exits with 1, and one that can't be read with 2" with scenarios {
+  with_scene(one_wheel("at 0s speed fast"), () => {
+    expect run_command("scene") == CommandResult {
+      exit_code: 1,
+      stderr: "wheels: scene:4: expected a number such as 12, 0.75 or 1/48, but found 'fast'\n",
+    }
+
+    expect run_command("x")
+      == CommandResult { exit_code: 2, stderr: "wheels: \"x\": no such file or folder\n" }
+    expect run_command("").exit_code == 2
+  })
+}
+
+test "a drift of 100% is a mistake in the scene" with scenarios {
+  with_scene(one_wheel("drift 100%\nat 0 s speed 7 m/s\nat 1 s speed 7 m/s"), () => {
+    expect run_command("scene")
+      == CommandResult { exit_code: 1, stderr: "wheels: scene:4: the drift has to be below 100%\n" }
+  })
+}
+
+test "a wrong or second speedometer is a mistake in the scene" with scenarios {
+  (lines, complaint) = each(
+    ("speedometer 1 mph", "6: the speedometer's step has to be in km/h, as the speeds are"),
+    ("speedometer 0 km/h", "6: the speedometer's step has to be above 0"),
+    ("speedometer 1 km/h\nspeedometer 0.5 km/h", "7: speedometer is given twice"),
+  )
+
+  with_scene(one_wheel("at 0 s speed 20 km/h\nat 2 s speed 20 km/h\n{lines}"), () => {
+    expect run_command("scene")
+      == CommandResult { exit_code: 1, stderr: "wheels: scene:{complaint}\n" }
+  })
+}
+
+const too_long = "a shot may have 20,000,000 frames at most, and this time is past that"
+
+test "a shot that's too long is refused at the first cue past the limit" with scenarios {
+  text = """
+    fps 25
+    shutter 180 deg
+    wheel rear 12 spokes circumference 3 m
+    at 0 s speed 6 m/s
+    at 800000.04 s speed 6 m/s
+    at 99999999999 s speed 6 m/s
+    """
+  with_scene(text, () => {
+    expect run_command("scene")
+      == CommandResult { exit_code: 1, stderr: "wheels: scene:5: {too_long}\n" }
+
+    write_file("scene", text.replace("800000.04", "800000"))
+    expect run_command("scene")
+      == CommandResult { exit_code: 1, stderr: "wheels: scene:6: {too_long}\n" }
+  })
+}
+
+test "a shot that is billions of years long is refused for its length, and nothing overflows"
+    with scenarios {
+  // Its misleading frames wouldn't fit in an Int, across two wheels in one leg or across two legs.
+  cues = each("at 0s speed 6m/s", "at 0s speed 6m/s\nat 150000000000000000s speed 6m/s")
+  text =
+    one_wheel("wheel front 12 spokes circumference 3 m\n{cues}\nat 300000000000000000s speed 6m/s")
+  with_scene(text, () => {
+    expect run_command("scene")
+      == CommandResult { exit_code: 1, stderr: "wheels: scene:6: {too_long}\n" }
   })
 }
 
@@ -291,41 +480,32 @@ test "a reader that goes away ends the tool with 141" with scenarios {
   })
 }
 
-const too_long = "a shot may have 20,000,000 frames at most, and this time is past that"
-
-test "a shot with too many misleading frames to count is refused" with scenarios {
-  // The count would overflow across two wheels in one leg, or across two legs.
-  cues = each("at 0s speed 6m/s", "at 0s speed 6m/s\nat 150000000000000000s speed 6m/s")
-  text =
-    one_wheel("wheel front 12 spokes circumference 3 m\n{cues}\nat 300000000000000000s speed 6m/s")
-  with_scene(text, () => {
-    expect run_command("scene")
-      == CommandResult { exit_code: 1, stderr: "wheels: scene:6: {too_long}\n" }
-  })
-}
-
-test "a shot that's too long is refused at the first cue past the limit" with scenarios {
-  text = """
-    fps 25
-    shutter 180 deg
-    wheel rear 12 spokes circumference 3 m
-    at 0 s speed 6 m/s
-    at 800000.04 s speed 6 m/s
-    at 99999999999 s speed 6 m/s
-    """
-  with_scene(text, () => {
-    expect run_command("scene")
-      == CommandResult { exit_code: 1, stderr: "wheels: scene:5: {too_long}\n" }
-
-    write_file("scene", text.replace("800000.04", "800000"))
-    expect run_command("scene")
-      == CommandResult { exit_code: 1, stderr: "wheels: scene:6: {too_long}\n" }
-  })
-}
+// Numbers with too many digits
 
 const too_many_digits = "a number has too many digits to keep exact"
 
-test "a shutter time that's too long to multiply by the frame rate is named" with scenarios {
+test "a scene of long numbers is worked out, or refused if it can't be read exactly"
+    with scenarios {
+  text = """
+    fps 23.976023976023978
+    shutter 172.8 deg
+    wheel rear 12 spokes circumference 3.141592653589793 m
+    at 0 s speed 21.6000001 mph
+    at 9 s speed 21.6000001 mph
+    """
+  with_scene(text, () => {
+    expect run_command("scene").stdout.contains("rear   0-215   0.00-9.01  backward  about 1.538 ")
+
+    // The shutter's part of a frame is this time times the frame rate, which takes 31 digits.
+    write_file("scene", text.replace("172.8 deg", "0.0208333333333333 s"))
+    expect run_command("scene") == CommandResult {
+      exit_code: 1,
+      stderr: "wheels: scene:2: a number has too many digits to keep exact\n",
+    }
+  })
+}
+
+test "a shutter time with too many digits to multiply by the frame rate is named" with scenarios {
   text = one_wheel("at 0 s speed 6.25 m/s\nat 1 s speed 6.25 m/s")
     .replace("fps 24", "fps 23.976023976024")
     .replace("1/48", "0.0208333333333333")
@@ -401,173 +581,11 @@ test "every refusal for too many digits names a number that has to be shortened"
 
   with_scene("", () => {
     if refused_line([first, second]) is some(number) {
-      // Of two that are multiplied, either will do. Otherwise it has to be too long by itself.
+      // Of two that are multiplied, either will do. Otherwise it has too many digits by itself.
       named = if number == first.line.line_number { first } else { second }
       expect first.line.multiplies(second.line)
         or second.line.multiplies(first.line)
         or refused_line([named]) == number
     }
   })
-}
-
-fn expect_report(text: Str, report: Str) {
-  with_scene(text, () => {
-    expect run_command("scene") == CommandResult { stdout: report }
-  })
-}
-
-test "a cure leaves room for the drift" with scenarios { expect_case("drift/cure_leaves_room") }
-
-test "a shot that looks right but is at risk is changed" with scenarios {
-  expect_case("drift/right_but_at_risk")
-}
-
-test "with nothing at risk, there's no suggestion" with scenarios {
-  expect_case("drift/nothing_at_risk")
-}
-
-test "what's still at risk is listed, and the ends of the drift count" with scenarios {
-  expect_case("drift/still_at_risk")
-}
-
-test "a ramp may gain a misleading frame to make three others safe" with scenarios {
-  expect_case("drift/one_misleading_for_three_safe")
-}
-
-test "a shot that looks right isn't spoiled to make other wheels safe" with scenarios {
-  expect_case("drift/right_shot_stays_right")
-}
-
-test "a drift of 0% puts nothing at risk" with scenarios { expect_case("drift/zero_percent") }
-
-test "with no steady speed above 0, there are no safe speeds" with scenarios {
-  schedule = "at 0s speed 0m/s\nat 1s speed 0m/s\nat 2s speed 2m/s\nat 2s speed 2m/s\ndrift 2%"
-  with_scene(one_wheel(schedule), () => {
-    expect run_command("scene").stdout.ends_with("at risk, so nothing needs to change.\n")
-  })
-}
-
-test "safe speeds are as fine as the scene's own" with scenarios {
-  with_scene(one_wheel("at 0s speed 7.0001m/s\nat 1s speed 7.0001m/s\ndrift 2%"), () => {
-    expect run_command("scene").stdout.ends_with("  7.0001 m/s  6.3 m/s  8.6999 m/s\n")
-  })
-}
-
-test "a wrong or second speedometer is a mistake in the scene" with scenarios {
-  (lines, complaint) = each(
-    ("speedometer 1 mph", "6: the speedometer's step has to be in km/h, as the speeds are"),
-    ("speedometer 0 km/h", "6: the speedometer's step has to be above 0"),
-    ("speedometer 1 km/h\nspeedometer 0.5 km/h", "7: speedometer is given twice"),
-  )
-
-  with_scene(one_wheel("at 0 s speed 20 km/h\nat 2 s speed 20 km/h\n{lines}"), () => {
-    expect run_command("scene")
-      == CommandResult { exit_code: 1, stderr: "wheels: scene:{complaint}\n" }
-  })
-}
-
-test "the suggested speed is on a mark of the speedometer" with scenarios {
-  expect_case("speedometer/on_a_mark")
-}
-
-test "a stop stays a stop with a speedometer, and a mark just on the limit is tried"
-    with scenarios {
-  expect_case("speedometer/stop_and_mark_on_the_limit")
-}
-
-test "a mark is chosen that leaves room for the drift, and safe speeds stay in thousandths"
-    with scenarios {
-  expect_case("speedometer/mark_leaves_room_for_drift")
-}
-
-test "a cue that's left alone keeps its speed, though it's between marks" with scenarios {
-  expect_case("speedometer/own_speed_between_marks")
-}
-
-test "with no other mark within the limit, no change of speed is suggested" with scenarios {
-  expect_case("speedometer/no_mark_within_limit")
-}
-
-test "a cure isn't suggested if rounding takes it past the limit" with scenarios {
-  // The fastest speed that's tried is 6.48 m/s, and 6.5 m/s would cure it.
-  schedule = "at 0s speed 6m/s\nat 1s speed 6m/s\nlimit speed 8%\nspeedometer 0.5m/s"
-  with_scene(one_wheel(schedule), () => {
-    expect run_command("scene").stdout.contains("\nNone of the changes that were tried helps.\n")
-
-    write_file("scene", one_wheel(schedule.replace("8%", "25/3%")))
-    expect run_command("scene").stdout.contains("  6 m/s  6.5 m/s    +8.3%\n")
-  })
-}
-
-// Returns the pixels in one half of a frame, below its title.
-fn below_title(path: Str, half: Int) -> List<List<u8>> {
-  file = read_file_bytes(path) else panic("{path} is missing")
-  pixels = file.last_items(960 * (540 - 36) * 3)
-  List.filled_by(540 - 36, row => copy pixels[(2 * row + half) * 480 * 3..][..480 * 3])
-}
-
-test "a suggestion's frames are those of its printed speeds, typed back in" with scenarios {
-  schedule = "at 0s speed 21.6km/h\nat 2s speed 21.6km/h\nspeedometer 1km/h"
-  with_scene(one_wheel(schedule), () => {
-    expect run_command("scene --out a --first 47").stdout.contains("  21.6 km/h  23 km/h  ")
-
-    write_file("retake", one_wheel(schedule.replace("21.6", "23")))
-    expect run_command("retake --out b --first 47").stdout.ends_with("nothing needs to change.\n")
-    expect below_title("a/frame-00047.ppm", 1) == below_title("b/frame-00047.ppm", 1)
-    expect below_title("a/frame-00047.ppm", 0) != below_title("b/frame-00047.ppm", 0)
-  })
-}
-
-test "ten minutes that are already right are left alone at once, though the limits are wide"
-    with scenarios {
-  var text = """
-    fps 24
-    shutter 180 deg
-    wheel rear 14 spokes diameter 54 in
-    wheel front 12 spokes diameter 42 in
-    drift 1%
-    limit speed 50%
-    limit shutter 360 deg
-
-    """
-  for at in 0..=120 { text.add("at {5 * at} s speed {30 + at % 2} km/h\n") }
-  expect_report(text, """
-    ORIGINAL: 14,400 frames at 24 fps, shutter 180 deg (1/48 s)
-
-    No wheel is misleading.
-
-    AT RISK: with a drift of 1%
-
-    No wheel is at risk, so nothing needs to change.
-
-    """)
-}
-
-test "a small cure is found quickly, though the limits are wide" with scenarios {
-  expect_case("suggestions/small_cure_in_wide_limits")
-}
-
-test "a wagon that speeds up isn't told to slow down" with scenarios {
-  expect_case("suggestions/rise_stays_a_rise")
-}
-
-test "a jump down may level off, but doesn't become a jump up" with scenarios {
-  expect_case("suggestions/jump_levels_off")
-}
-
-test "a nearly clean shot isn't ruined to make its other frames safe" with scenarios {
-  expect_case("drift/nearly_clean_shot")
-}
-
-test "a shot stays as it is if the fewest misleading frames don't lower its score" with scenarios {
-  expect_case("drift/fewest_misleading_is_no_better")
-}
-
-test "speeds from a spreadsheet come back as decimals" with scenarios {
-  expect_case("numbers/speeds_from_a_spreadsheet")
-}
-
-test "a frame rate, an angle and percentages come back as decimals, but 20/3 stays a fraction"
-    with scenarios {
-  expect_case("numbers/long_decimals_and_a_fraction")
 }
