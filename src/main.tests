@@ -1,4 +1,6 @@
 // These tests run the real main on a simulated machine.
+import codec
+import sha256
 import server/scenarios {
   CommandResult, read_file, read_file_bytes, run_command, start_command, write_file,
 }
@@ -162,6 +164,10 @@ test "a small cure is found quickly, though the limits are wide" with scenarios 
   expect_case("suggestions/small_cure_in_wide_limits")
 }
 
+test "a cure is found that takes far more than a small change" with scenarios {
+  expect_case("suggestions/large_cure")
+}
+
 test "ten minutes that are already right are left alone at once, though the limits are wide"
     with scenarios {
   var text = """
@@ -213,6 +219,10 @@ test "a shot that looks right isn't spoiled to make other wheels safe" with scen
   expect_case("drift/right_shot_stays_right")
 }
 
+test "a suggestion may have just a quarter more misleading frames" with scenarios {
+  expect_case("drift/just_a_quarter_more")
+}
+
 test "a nearly clean shot isn't ruined to make its other frames safe" with scenarios {
   expect_case("drift/nearly_clean_shot")
 }
@@ -258,6 +268,11 @@ test "with no other mark within the limit, no change of speed is suggested" with
   expect_case("speedometer/no_mark_within_limit")
 }
 
+test "a mark that cures one wheel is suggested, if the one that cures both is past the limit"
+    with scenarios {
+  expect_case("speedometer/cure_past_the_limit")
+}
+
 test "a cure isn't suggested if rounding takes it past the limit" with scenarios {
   // The fastest speed that's tried is 6.48 m/s, and 6.5 m/s would cure it.
   schedule = "at 0s speed 6m/s\nat 1s speed 6m/s\nlimit speed 8%\nspeedometer 0.5m/s"
@@ -278,6 +293,11 @@ test "a shutter is shown in the form that's exact" with scenarios {
   })
 }
 
+test "a scene in feet and milliseconds at 24000/1001 fps keeps its shutter as a time"
+    with scenarios {
+  expect_case("numbers/feet_and_milliseconds")
+}
+
 test "speeds from a spreadsheet come back as decimals" with scenarios {
   expect_case("numbers/speeds_from_a_spreadsheet")
 }
@@ -285,6 +305,10 @@ test "speeds from a spreadsheet come back as decimals" with scenarios {
 test "a frame rate, an angle and percentages come back as decimals, but 20/3 stays a fraction"
     with scenarios {
   expect_case("numbers/long_decimals_and_a_fraction")
+}
+
+test "a percentage with 18 places is a decimal, and one with 19 stays a fraction" with scenarios {
+  expect_case("numbers/eighteen_digits")
 }
 
 test "a shutter time from a calculator is accepted" with scenarios {
@@ -334,6 +358,29 @@ test "the frames show a frozen wheel beside a turning one" with scenarios {
     expect read_file_bytes("frames/frame-00045.ppm") is none
     expect front_spokes("frames/frame-00046.ppm", 0) == front_spokes("frames/frame-00047.ppm", 0)
     expect front_spokes("frames/frame-00046.ppm", 1) != front_spokes("frames/frame-00047.ppm", 1)
+  })
+}
+
+// Returns the number and the SHA-256 of each of the wagon's frames that's in the folder.
+fn saved_frames(folder: Str) -> List<(Int, Text)> {
+  var saved = List<(Int, Text)>()
+  for frame in 0..=48 {
+    file = read_file_bytes("{folder}/frame-{frame.zero_pad(5)}.ppm") else continue
+    saved.push((frame, codec.hex(sha256.sha256(file))))
+  }
+
+  saved
+}
+
+// If the drawing is meant to change, look at the new frames before you change these hashes.
+test "just the chosen frames are written, and their bytes are as they were" with scenarios {
+  with_scene(wagon, () => {
+    expect run_command("scene --out frames --first 2 --last 3")
+      == CommandResult { stdout: run_command("scene").stdout, stderr: "wheels: wrote 2 frames\n" }
+    expect saved_frames("frames") == [
+      (2, "390cab3338659dd64b0ea88df49b52fc5215f61bd350d05a9bf96d0efa27c4fe"),
+      (3, "3fc2297eb35d60eda1275da052bcb7d1f2cda535042619d35dd9c51f25dcb6a5"),
+    ]
   })
 }
 
@@ -467,6 +514,7 @@ test "frames that aren't in the shot exit with 2, and ones that can't be saved w
         stderr: "wheels: --first and --last have to be in order, from 0 to 47\n",
       }
 
+    expect saved_frames("frames").is_empty()
     expect run_command("scene --last 3").exit_code == 2
     expect run_command("scene --out scene").exit_code == 3
   })
@@ -512,6 +560,22 @@ test "a shutter time with too many digits to multiply by the frame rate is named
   with_scene(text, () => {
     expect run_command("scene")
       == CommandResult { exit_code: 1, stderr: "wheels: scene:2: {too_many_digits}\n" }
+  })
+}
+
+test "a speed that's too fine is named, and not the ordinary ones around it" with scenarios {
+  text = """
+    fps 24
+    shutter 180 deg
+    wheel rear 14 spokes circumference 3.68 m
+    wheel front 12 spokes circumference 3 m
+    at 0 s speed 21.6 km/h
+    at 1 s speed 0.000000000000000001 km/h
+    at 2 s speed 21.6 km/h
+    """
+  with_scene(text, () => {
+    expect run_command("scene")
+      == CommandResult { exit_code: 1, stderr: "wheels: scene:6: {too_many_digits}\n" }
   })
 }
 
