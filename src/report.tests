@@ -21,14 +21,14 @@ test "a long stretch takes only a few bytes for each frame" {
   )
 }
 
-test "so does a long run of frames at risk" {
+test "a long run of frames at risk takes only a few bytes for each frame" {
   expect write_in_little_memory(drifting(wagon([(0, 1060), (20_000, 1060)]), 2))
     .contains("rear   0-19999  0.00-833.33  crawling\n\nFrames at risk: rear 20000.\n")
 }
 
 type Speed = Int where 0 <= it <= 2500
 
-test "so does any schedule, whatever its looks" (speeds: [Speed; 3]) {
+test "any schedule takes only a few bytes for each frame, whatever its looks" (speeds: [Speed; 3]) {
   filmed = wagon([(0, Int(speeds[0])), (2000, Int(speeds[1])), (4000, Int(speeds[2]))])
   expect write_in_little_memory(filmed).starts_with("ORIGINAL: 4,000 frames")
 }

@@ -78,7 +78,7 @@ type SpokeCount = Int where 1 <= it <= 200
 type Radius = Int where 5 <= it <= 105
 type PercentOut = Int where 17 <= it <= 87  // The spokes show between the hub and the rim.
 
-test "so is a wheel of any size, with any number of spokes, all along them" (
+test "a blurred wheel of any size, with any number of spokes, is faint all along them" (
   spokes: SpokeCount,
   radius: Radius,
   out: PercentOut,
