@@ -8,6 +8,7 @@ import random
 import re
 import subprocess
 from collections import namedtuple
+from dataclasses import dataclass
 from fractions import Fraction as F
 
 SPEED_UNITS = {"m/s": F(1), "km/h": F(1000, 3600), "mph": F(1609344, 3600000)}
@@ -15,6 +16,31 @@ NOT_MISLEADING = None
 LOOKS = ["frozen", "backward", "flickering", "crawling"]
 
 Outcome = namedtuple("Outcome", "misleading score size")
+
+# The text of each section, and the suggested shot. A shot is its shutter's degrees and its speeds.
+Report = namedtuple("Report", "original at_risk suggestion still_at_risk safe_speeds suggested")
+
+
+@dataclass
+class Scene:
+    lines: list  # as the program reads it
+    fps: F
+    unit: str
+    wheels: dict  # each one's meters from spoke to spoke, by its name
+    frames: list  # each cue's
+    original: tuple  # the shot as planned
+    percent: F  # the speed limit
+    longest: F  # the shutter limit, in degrees
+    drift: F  # or None
+    step: F  # the speedometer's, or None
+
+    def tick(self):
+        """Returns how finely a speed may be suggested."""
+        return F(1, math.lcm(1000, *(F(speed).denominator for speed in self.original[1])))
+
+    def model(self, degrees, speeds):
+        in_meters = [speed * SPEED_UNITS[self.unit] for speed in speeds]
+        return modeled(self.wheels, self.fps, degrees / 360, self.frames, in_meters, self.drift)
 
 
 def misleading_look(advance, smear):
@@ -120,7 +146,13 @@ def span_text(first, last):
     return f"{first}" if first == last else f"{first}-{last}"
 
 
-def check_safe_speeds(section, frames, speeds, tick, is_safe, context):
+def check_safe_speeds(section, scene, suggested, context):
+    (degrees, speeds), frames, tick = suggested, scene.frames, scene.tick()
+
+    def is_safe(slowest, fastest):
+        turns = [SPEED_UNITS[scene.unit] / scene.fps / gap for gap in scene.wheels.values()]
+        return not any(possible_looks(a, a * degrees / 360, slowest, fastest) for a in turns)
+
     legs = zip(frames, frames[1:], speeds, speeds[1:])
     steady = [(span_text(a, b - 1), v) for a, b, v, last in legs if a < b and 0 < v == last]
     rows = [re.split("  +", row) for row in re.findall(r"^\d.*", section, re.M)]
@@ -151,25 +183,26 @@ def keeps_direction(speeds, schedule):
     return all((b - a) * (new_b - new_a) >= 0 for a, b, new_a, new_b in legs)
 
 
-def check_best(original, suggested, longest, choices, model, context):
-    """Checks that the suggestion is the combination of these choices that README.md says is
-    picked. A shot is its shutter and its speeds."""
-    degrees, speeds = original
+def check_best(scene, suggested, context):
+    """Checks that the suggestion is the combination of a shutter and a speedometer's marks that
+    README.md says is picked."""
+    (degrees, speeds), longest = scene.original, scene.longest
     angles = {degrees, longest, *(angle for angle in range(5, 360, 5) if degrees < angle < longest)}
     held = [(speed, len(list(cues))) for speed, cues in itertools.groupby(speeds)]
     schedules = [[]]
     for speed, cues in held:
-        schedules = [before + [new] * cues for before in schedules for new in choices(speed)]
+        choices = dial_speeds(speed, scene.percent, scene.step, scene.tick())
+        schedules = [before + [new] * cues for before in schedules for new in choices]
     schedules = [schedule for schedule in schedules if keeps_direction(speeds, schedule)]
     assert suggested[0] in angles and suggested[1] in schedules, context
 
     def outcome(angle, schedule):
-        looks, risks = model(angle, schedule)
+        looks, risks = scene.model(angle, schedule)
         size = (angle - degrees) / F(5)
         size += sum(100 * abs(new - old) / old for old, new in zip(speeds, schedule) if old)
         return Outcome(len(looks), 2 * len(looks) + len(risks), size)
 
-    own, found = outcome(*original), outcome(*suggested)
+    own, found = outcome(*scene.original), outcome(*suggested)
     tried = [outcome(angle, schedule) for angle in angles for schedule in schedules]
     tried = [each for each in tried if own.misleading or not each.misleading]
     in_its_place = min(tried) if min(tried).score < own.score else own
@@ -195,8 +228,7 @@ def measured(rng, number):
     return F(f"{float(number) * rng.uniform(0.99, 1):.8g}")
 
 
-def check(rng, leg_seconds, nudge=0, is_measured=False, is_fast=False, drift=None, step=None):
-    """Returns whether the scene was worked out. Only one with a nudge may be refused."""
+def drawn_scene(rng, leg_seconds, nudge=0, is_measured=False, is_fast=False, drift=None, step=None):
     fps = rng.choice([F(24), F(24), F(25), F(24000, 1001)])
     unit = rng.choice(list(SPEED_UNITS))
     degrees = rng.choice([F(90), F(864, 5), F(180), F(360)])
@@ -240,62 +272,77 @@ def check(rng, leg_seconds, nudge=0, is_measured=False, is_fast=False, drift=Non
     if step:
         lines.insert(rng.randint(0, len(lines)), f"speedometer {step} {unit}")
     frames = [int(time * fps + F(1, 2)) for time in times]
+    return Scene(lines, fps, unit, wheels, frames, (degrees, speeds), percent, longest, drift, step)
 
+
+def run_program(scene):
     with open("scene", "w") as file:
-        file.write("\n".join(lines))
-    run = subprocess.run([os.environ["PROGRAM"], "scene"], capture_output=True, text=True)
-    context = "\n".join(lines + [run.stdout, run.stderr])
-    refusal = re.search(r"scene:(\d+): .*too many digits", run.stderr)
-    if nudge and run.returncode == 1 and refusal and not run.stdout:
-        assert re.search(r"\d{10}", lines[int(refusal[1]) - 1]), context
-        return False
-    assert run.returncode == 0, context
-    check_decimals(run.stdout, context)
+        file.write("\n".join(scene.lines))
+    return subprocess.run([os.environ["PROGRAM"], "scene"], capture_output=True, text=True)
 
-    def model(angle, schedule):
-        in_meters = [speed * SPEED_UNITS[unit] for speed in schedule]
-        return modeled(wheels, fps, angle / 360, frames, in_meters, drift)
 
-    findings, _, safe_speeds = run.stdout.partition("SAFE SPEEDS")
+def read_report(text, scene):
+    """Splits a report into its sections, and reads the shot that it suggests."""
+    findings, _, safe_speeds = text.partition("SAFE SPEEDS")
     original, _, suggestion = findings.partition("SUGGESTION")
     original, _, at_risk = original.partition("AT RISK")
     suggestion, _, still_at_risk = suggestion.partition("STILL AT RISK")
-    before, risks_before = model(degrees, speeds)
-    check_section(original, before, wheels, fps, context)
-    check_risks(at_risk, risks_before, wheels, context)
-    assert bool(suggestion) == bool(before or risks_before), context
 
-    new_speeds = [F(v) for v in re.findall(rf"{unit} +(\S+) {unit}", suggestion)] or speeds
-    new_degrees = degrees
+    degrees, speeds = scene.original
+    speeds = [F(v) for v in re.findall(rf"{scene.unit} +(\S+) {scene.unit}", suggestion)] or speeds
     if found := re.search(r"Open the shutter to (\S+) (deg|s)", suggestion):
-        new_degrees = F(found[1]) if found[2] == "deg" else 360 * fps / F(found[1][2:])
-    assert degrees <= new_degrees <= longest, context
-    assert len(new_speeds) == len(speeds), context
-    assert all(abs(new - old) <= old * percent / 100 for old, new in zip(speeds, new_speeds)), context
-    assert keeps_direction(speeds, new_speeds), context
+        degrees = F(found[1]) if found[2] == "deg" else 360 * scene.fps / F(found[1][2:])
+    return Report(original, at_risk, suggestion, still_at_risk, safe_speeds, (degrees, speeds))
 
-    after, risks_after = model(new_degrees, new_speeds)
-    check_section(suggestion, after, wheels, fps, context)
-    check_risks(still_at_risk, risks_after, wheels, context)
+
+def check_limits(scene, suggested, context):
+    (degrees, speeds), (new_degrees, new_speeds) = scene.original, suggested
+    assert degrees <= new_degrees <= scene.longest, context
+    assert len(new_speeds) == len(speeds), context
+    assert keeps_direction(speeds, new_speeds), context
+    for old, new in zip(speeds, new_speeds):
+        assert abs(new - old) <= old * scene.percent / 100, context
+        assert not scene.step or new == old or new % scene.step == 0, context
+
+
+def check_report(scene, report, context):
+    before, risks_before = scene.model(*scene.original)
+    check_section(report.original, before, scene.wheels, scene.fps, context)
+    check_risks(report.at_risk, risks_before, scene.wheels, context)
+    assert bool(report.suggestion) == bool(before or risks_before), context
+
+    check_limits(scene, report.suggested, context)
+    after, risks_after = scene.model(*report.suggested)
+    check_section(report.suggestion, after, scene.wheels, scene.fps, context)
+    check_risks(report.still_at_risk, risks_after, scene.wheels, context)
     is_better = 2 * len(after) + len(risks_after) < 2 * len(before) + len(risks_before)
-    assert is_better or (new_degrees, new_speeds) == (degrees, speeds), context
+    assert is_better or report.suggested == scene.original, context
     assert 4 * len(after) <= 5 * len(before), context
 
-    tick = F(1, math.lcm(1000, *(F(speed).denominator for speed in speeds)))
-    if step:
-        assert not suggestion or f"%, in steps of {float(step):g} {unit}, and" in suggestion, context
-        assert all(new == old or new % step == 0 for old, new in zip(speeds, new_speeds)), context
-        shots = (degrees, speeds), (new_degrees, new_speeds)
-        check_best(*shots, longest, lambda v: dial_speeds(v, percent, step, tick), model, context)
+    if scene.step:
+        steps = f"%, in steps of {float(scene.step):g} {scene.unit}, and"
+        assert not report.suggestion or steps in report.suggestion, context
+        check_best(scene, report.suggested, context)
 
-    def is_safe(slowest, fastest):
-        turns = [SPEED_UNITS[unit] / fps / gap for gap in wheels.values()]
-        return not any(possible_looks(a, a * new_degrees / 360, slowest, fastest) for a in turns)
-
-    if drift is None:
-        assert not at_risk and not safe_speeds, context
+    if scene.drift is None:
+        assert not report.at_risk and not report.safe_speeds, context
     else:
-        check_safe_speeds(safe_speeds, frames, new_speeds, tick, is_safe, context)
+        check_safe_speeds(report.safe_speeds, scene, report.suggested, context)
+
+
+def check(rng, leg_seconds, **kind):
+    """Returns whether a drawn scene was worked out. Only one with a nudge may be refused."""
+    scene = drawn_scene(rng, leg_seconds, **kind)
+    run = run_program(scene)
+    context = "\n".join(scene.lines + [run.stdout, run.stderr])
+    refusal = re.search(r"scene:(\d+): .*too many digits", run.stderr)
+    if kind.get("nudge") and run.returncode == 1 and refusal and not run.stdout:
+        assert re.search(r"\d{10}", scene.lines[int(refusal[1]) - 1]), context
+        return False
+
+    assert run.returncode == 0, context
+    check_decimals(run.stdout, context)
+    check_report(scene, read_report(run.stdout, scene), context)
     return True
 
 
@@ -305,7 +352,7 @@ for seed in range(200):
 
 # These speeds are on the ends of the blurred ranges, or a hair off, and ramps cross several.
 for seed in range(100):
-    assert check(random.Random(seed), [F(1, 2), 0, 2], F(seed % 2, 10**8), is_fast=True)
+    assert check(random.Random(seed), [F(1, 2), 0, 2], nudge=F(seed % 2, 10**8), is_fast=True)
 
 # Every number has 8 digits, so their products are far too long for the machine's integers.
 for seed in range(100):
@@ -332,7 +379,8 @@ check(random.Random(1), [30] * 40)
 
 def with_places(places):
     """A speed that misses an edge by a hair is judged exactly or refused, and never rounded."""
-    return [check(random.Random(seed), [F(1, 2), 1], F(1, 10**places)) for seed in range(20)]
+    nudge = F(1, 10**places)
+    return [check(random.Random(seed), [F(1, 2), 1], nudge=nudge) for seed in range(20)]
 
 
 assert all(with_places(3) + with_places(8))
