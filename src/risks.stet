@@ -1,8 +1,8 @@
 // Finds a wheel's frames that look right as planned, but could mislead within the shot's drift.
-// Everything here goes by halving a leg, so that a long one costs little more than a short one.
 part proofs/probes
 
 import ./fraction { Natural }
+import ./halves { Probe, Question }
 import ./ideal { counts, ramp_of }
 import ./look { Look }
 import ./motion { Motion }
@@ -60,6 +60,7 @@ fn frames_at_risk(shot: Shot, wheel: Wheel, drift: Percent) -> List<Bool> {
   claim result.count(is_at_risk => is_at_risk) == ideal.risky_for(shot, wheel)
 
   turning = Motion(shot, wheel)
+  factors = sweep.factors_within(drift)
   var found = List<Bool>()
   found.reserve(shot.frame_count())
   for at, leg in shot.legs() {
@@ -68,7 +69,8 @@ fn frames_at_risk(shot: Shot, wheel: Wheel, drift: Percent) -> List<Bool> {
 
     if leg.frames == 0 { continue }
 
-    for step, is_unsafe in unsafe_frames(turning, leg, sweep.factors_within(drift)) {
+    question = CouldMislead { wheel: turning, leg, factors }
+    for step, is_unsafe in halves.answers(question, leg.frames) {
       invariant found.size == leg.start + step, are_marked(found, shot, wheel, at)
       invariant every frame in leg.start..found.size {
         found[frame] == ideal.is_at_risk_in(shot, wheel, at, frame)
@@ -83,46 +85,6 @@ fn frames_at_risk(shot: Shot, wheel: Wheel, drift: Percent) -> List<Bool> {
   }
 
   found
-}
-
-// Returns whether each frame of a leg could mislead.
-fn unsafe_frames(wheel: Motion, leg: Leg, factors: Factors) -> List<Bool> {
-  require leg.frames > 0
-
-  claim result.size == leg.frames and wheel.course(leg, factors).is_marked(result)
-
-  var found = List<Bool>()
-  found.reserve(leg.frames)
-  last = probe(wheel, leg, leg.frames - 1, factors)
-  mark_before(edit found, wheel, leg, factors, probe(wheel, leg, 0, factors), last)
-  found.push(last.hazard is not none)
-  found
-}
-
-// Adds the frames from `first` up to but not including `last`.
-fn mark_before(
-  edit found: List<Bool>,
-  wheel: Motion,
-  leg: Leg,
-  factors: Factors,
-  first: Probe,
-  last: Probe,
-) {
-  proved require are_ends(wheel, leg, factors, first, last)
-  proved require found.size == first.step, wheel.course(leg, factors).is_marked(found)
-
-  claim found.size == last.step and wheel.course(leg, factors).is_marked(found)
-
-  frames = last.step - first.step
-  if frames <= 1 or first.agrees_with(last) {
-    proof alike_between(wheel.course(leg, factors), first, last)
-    found.grow_by(frames, first.hazard is not none)
-    return
-  }
-
-  middle = probe(wheel, leg, first.step + frames / 2, factors)
-  mark_before(edit found, wheel, leg, factors, first, middle)
-  mark_before(edit found, wheel, leg, factors, middle, last)
 }
 
 fn runs_of(at_risk: [Bool]) -> List<Run> {
@@ -209,24 +171,24 @@ fn zones_in_leg(shot: Shot, wheel: Wheel, from: Natural, limit: Natural) -> (Lis
   factors = sweep.factors_within(drift)
   leg = shot.leg_at(from)
   end = min(limit, leg.start + leg.frames)
-  first = probe(turning, leg, from - leg.start, factors)
-  last = probe(turning, leg, end - 1 - leg.start, factors)
+  question = CouldMislead { wheel: turning, leg, factors }
+  first = question.probe(from - leg.start)
+  last = question.probe(end - 1 - leg.start)
   var zones = List<Zone>()
   for at, zone in Zone.all {
     invariant every each: Zone {
       zones.has(each)
-        == (Int(each) < at
-          and turning.course(leg, factors).some_could_look(first.step, last.step, each))
+        == (Int(each) < at and question.course().some_could_look(first.step, last.step, each))
     }
 
-    if could_look_in(turning, leg, factors, zone, first, last) { zones.push(zone) }
+    if could_look_in(question, zone, first, last) { zones.push(zone) }
   }
 
   prove every zone: Zone {
     some_could_look(shot, wheel, from, end, zone.look)
-      == turning.course(leg, factors).some_could_look(first.step, last.step, zone)
+      == question.course().some_could_look(first.step, last.step, zone)
   } by {
-    steps_are_frames(shot, wheel, turning.course(leg, factors), leg, from, end, zone)
+    steps_are_frames(shot, wheel, question.course(), leg, from, end, zone)
   }
 
   (zones, end)
@@ -234,25 +196,23 @@ fn zones_in_leg(shot: Shot, wheel: Wheel, from: Natural, limit: Natural) -> (Lis
 
 // Whether any frame from `first` to `last` could, including those two.
 fn could_look_in(
-  wheel: Motion,
-  leg: Leg,
-  factors: Factors,
+  question: CouldMislead,
   zone: Zone,
-  first: Probe,
-  last: Probe,
+  first: Probe<Contact>,
+  last: Probe<Contact>,
 ) -> Bool {
-  proved require are_ends(wheel, leg, factors, first, last)
+  proved require first.step <= last.step, question.is_true(first), question.is_true(last)
 
-  spec course = wheel.course(leg, factors)
+  spec course = question.course()
   claim result == course.some_could_look(first.step, last.step, zone)
 
   proof sweeps.looks_just_if_touching(course, first.step, zone)
   proof sweeps.looks_just_if_touching(course, last.step, zone)
-  if first.swept.could_look(zone) or last.swept.could_look(zone) { return true }
+  if first.clue.swept.could_look(zone) or last.clue.swept.could_look(zone) { return true }
 
   frames = last.step - first.step
   if frames <= 1 { return false }
-  if first.swept.avoids_until(last.swept, [zone]) {
+  if first.clue.swept.avoids_until(last.clue.swept, [zone]) {
     prove every step in first.step + 1..last.step { not course.could_look(step, zone) } by {
       sweeps.misses_between(course, first.step, step, last.step, zone)
     }
@@ -260,38 +220,8 @@ fn could_look_in(
     return false
   }
 
-  middle = probe(wheel, leg, first.step + frames / 2, factors)
-  could_look_in(wheel, leg, factors, zone, first, middle)
-    or could_look_in(wheel, leg, factors, zone, middle, last)
-}
-
-// A frame of a leg, with its sweep and a box that it touches.
-data Probe { step: Natural, swept: Sweep, hazard: Hazard? }
-
-fn probe(wheel: Motion, leg: Leg, step: Natural, factors: Factors) -> Probe {
-  require step < leg.frames
-
-  claim result.step == step and result.is_true(wheel.course(leg, factors))
-
-  swept = wheel.sweep(leg, step, factors)
-  hazard = swept.hazard(Zone.all)
-  proof sweeps.hazard_settles_it(wheel.course(leg, factors), step, hazard)
-  Probe { step, swept, hazard }
-}
-
-// If two frames agree, then those between them are as safe or unsafe as they are.
-fn Probe.agrees_with(self, other: Probe) -> Bool {
-  claim if result { agree(self, other) }
-
-  if @hazard is some(hazard) {
-    return other.hazard is not none and other.swept.touches(hazard)
-  }
-
-  other.hazard is none and @swept.avoids_until(other.swept, Zone.all)
-}
-
-fn Probe.count(self) -> Int {
-  if @hazard is none { 0 } else { 1 }
+  middle = question.probe(first.step + frames / 2)
+  could_look_in(question, zone, first, middle) or could_look_in(question, zone, middle, last)
 }
 
 // Counts a leg's frames that are misleading or at risk. It may stop once it has found `enough`.
@@ -307,36 +237,44 @@ pub fn count_unsafe(wheel: Motion, leg: Leg, drift: Percent, enough: Int) -> Int
 
   factors = sweep.factors_within(drift)
   proof sweeps.unsafe_is_misleading_or_at_risk(wheel.course(leg, factors), drift, leg.frames)
-  last = probe(wheel, leg, leg.frames - 1, factors)
-  if leg.frames == 1 or last.count() >= enough { return last.count() }
-
-  first = probe(wheel, leg, 0, factors)
-  ends = first.count() + last.count()
-  ends + count_between(wheel, leg, factors, first, last, enough - ends)
+  halves.count(CouldMislead { wheel, leg, factors }, leg.frames, enough)
 }
 
-// Counts the frames after `first` and before `last`.
-fn count_between(
-  wheel: Motion,
-  leg: Leg,
-  factors: Factors,
-  first: Probe,
-  last: Probe,
-  enough: Int,
-) -> Int {
-  proved require are_ends(wheel, leg, factors, first, last), first.step < last.step
+// Whether a frame misleads at any of the factors, which it does if it's misleading or at risk.
+data CouldMislead { wheel: read Motion, leg: Leg, factors: read Factors } where leg.frames > 0
 
-  claim counts(result, wheel.course(leg, factors).unsafe_steps(first.step + 1, last.step), enough)
+// A frame's sweep, and a box that it touches.
+data Contact { swept: Sweep, hazard: Hazard? }
 
-  frames = last.step - first.step - 1
-  if frames == 0 or enough <= 0 { return 0 }
-  if first.agrees_with(last) {
-    proof alike_between(wheel.course(leg, factors), first, last)
-    return frames * first.count()
+CouldMislead is Question {
+  Clue = Contact
+
+  spec fn is_yes(self, step: Int) -> Bool { @course().could_mislead(step) }
+
+  spec fn is_true(self, probe: Probe<Contact>) -> Bool { probe.clue.is_true(@course(), probe.step) }
+
+  fn probe(self, step: Natural) -> Probe<Contact> {
+    swept = @wheel.sweep(@leg, step, @factors)
+    hazard = swept.hazard(Zone.all)
+    proof sweeps.hazard_settles_it(@course(), step, hazard)
+    Probe { step, is_yes: hazard is not none, clue: Contact { swept, hazard } }
   }
 
-  middle = probe(wheel, leg, (first.step + last.step) / 2, factors)
-  count =
-    middle.count() + count_between(wheel, leg, factors, first, middle, enough - middle.count())
-  count + count_between(wheel, leg, factors, middle, last, enough - count)
+  fn are_alike(self, first: Probe<Contact>, last: Probe<Contact>) -> Bool {
+    if not first.clue.agrees_with(last.clue) { return false }
+
+    proof alike_between(@course(), first, last)
+    true
+  }
+}
+
+// Both touch the same box, or both miss every box in the same way.
+fn Contact.agrees_with(self, other: Contact) -> Bool {
+  claim if result { agree(self, other) }
+
+  if @hazard is some(hazard) {
+    return other.hazard is not none and other.swept.touches(hazard)
+  }
+
+  other.hazard is none and @swept.avoids_until(other.swept, Zone.all)
 }

@@ -7,13 +7,11 @@ import parallel
 import ./choices { ShutterChoice, SpeedChoice, is_between, is_within }
 import ./fraction { Fraction, Natural }
 import ./ideal { Ramp, Turn, counts, ramp_of }
-import ./look { Band, Look }
 import ./motion { Motion }
-import ./proofs/halving
 import ./risks
 import ./scene { Limits }
 import ./shot { Cue, Leg, Percent, Shot, Shutter }
-import ./wide { Wide }
+import ./stretches
 
 // Lower is better, and the fields are compared in order. With `misleading_first`, a plan's
 // misleading frames count as `spoiled`, so the fewest wins whatever its score.
@@ -480,77 +478,9 @@ fn count_for_all(motions: [Motion], leg: Leg, enough: Int) -> Int {
   claim counts(result, misleading_in(views_of(motions), ramp_of(leg)), enough)
 
   var count = 0
-  for wheel in motions { count += count_misleading(wheel, leg, enough - count) }
-  count
-}
-
-// A frame of a leg, with its look, the whole spokes in its advance and the band of its smear. The
-// speed only goes one way in a leg, so if two frames agree on those, then so do all the frames
-// between them.
-data Probe { step: Natural, look: Look, whole: Wide, band: Band }
-
-fn Probe.count(self) -> Int {
-  if @look.is_misleading { 1 } else { 0 }
-}
-
-fn Probe.agrees_with(self, other: Probe) -> Bool {
-  @look == other.look and @whole == other.whole and @band == other.band
-}
-
-spec fn Probe.is_true(self, wheel: Motion, leg: Leg) -> Bool {
-  @step < leg.frames
-    and @look == ideal.seen(wheel.rate(), wheel.shutter, ramp_of(leg), @step)
-    and @whole.value() == ideal.advance(wheel.rate(), ramp_of(leg), @step).whole()
-    and @band == ideal.smear(wheel.rate(), wheel.shutter, ramp_of(leg), @step).band()
-    and ideal.advance(wheel.rate(), ramp_of(leg), @step).top >= 0
-}
-
-fn probe(wheel: Motion, leg: Leg, step: Natural) -> Probe {
-  claim result.step == step and result.is_true(wheel, leg)
-
-  advance = wheel.advance(leg, step)
-  smear = wheel.smear(leg, step)
-  Probe { step, look: look.judge(advance, smear), whole: advance.whole(), band: look.band(smear) }
-}
-
-// Counts by halving the leg, so that a long one costs little more than a short one.
-fn count_misleading(wheel: Motion, leg: Leg, enough: Int) -> Int {
-  claim succeeds
-  claim counts(result, ideal.misleading_in_ramp(wheel.rate(), wheel.shutter, ramp_of(leg)), enough)
-
-  if leg.frames == 0 or enough <= 0 { return 0 }
-
-  last = probe(wheel, leg, leg.frames - 1)
-  if leg.frames == 1 or last.count() >= enough { return last.count() }
-
-  first = probe(wheel, leg, 0)
-  ends = first.count() + last.count()
-  ends + count_between(wheel, leg, first, last, enough - ends)
-}
-
-// Counts the frames after `first` and before `last`.
-fn count_between(wheel: Motion, leg: Leg, first: Probe, last: Probe, enough: Int) -> Int {
-  proved require first.step < last.step, first.is_true(wheel, leg), last.is_true(wheel, leg)
-
-  claim counts(
-    result,
-    ideal.misleading_steps(wheel.rate(), wheel.shutter, ramp_of(leg), first.step + 1, last.step),
-    enough,
-  )
-
-  frames = last.step - first.step - 1
-  if frames == 0 or enough <= 0 { return 0 }
-  if first.agrees_with(last) {
-    prove every step in first.step + 1..last.step {
-      ideal.seen(wheel.rate(), wheel.shutter, ramp_of(leg), step) == first.look
-    } by {
-      halving.same_between(wheel.rate(), wheel.shutter, ramp_of(leg), first.step, step, last.step)
-    }
-
-    return frames * first.count()
+  for wheel in motions {
+    count += stretches.count_misleading(wheel, leg, enough - count)
   }
 
-  middle = probe(wheel, leg, (first.step + last.step) / 2)
-  count = middle.count() + count_between(wheel, leg, first, middle, enough - middle.count())
-  count + count_between(wheel, leg, middle, last, enough - count)
+  count
 }

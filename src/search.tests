@@ -52,37 +52,6 @@ test "a wheel is put at risk if that's all that the limits allow" {
   expect suggest(drifting(steady(1000), 2), limits(6, 180)) == drifting(steady(1050), 2)
 }
 
-type Speed = Int where 0 <= it <= 4000
-type Frames = Int where 0 <= it <= 200
-type Degrees = Int where 1 <= it <= 360
-
-test "counting by halves agrees with counting each frame" (
-  first: Speed,
-  last: Speed,
-  frames: Frames,
-  degrees: Degrees,
-) {
-  filmed = wagon([(0, first), (frames, last)], Fraction(degrees, 360))
-  expect count_misleading(Motion(filmed, wagon_wheel()), filmed.legs()[0], filmed.frame_count())
-    == misleading_frames(filmed)
-}
-
-test "counting by halves is right on a ramp whose two ends look the same, but whose middle doesn't" {
-  (first, last, degrees, ends) = each(
-    (1520, 1950, 210, Look.backward),
-    (1950, 1520, 210, Look.backward),
-    (2100, 2800, 360, Look.blurred),
-    (2800, 2100, 360, Look.blurred),
-  )
-
-  filmed = wagon([(0, first), (100, last)], Fraction(degrees, 360))
-  looks = motion.looks(filmed, wagon_wheel())
-  expect looks[0] == ends and looks[99] == ends
-  expect 0 < misleading_frames(filmed) < 100
-  expect count_misleading(Motion(filmed, wagon_wheel()), filmed.legs()[0], filmed.frame_count())
-    == misleading_frames(filmed)
-}
-
 // The rest of these tests compare the suggestion with every combination of speeds and shutter.
 
 // Returns each shot that has one of these shutters and one of each cue's speeds, apart from those

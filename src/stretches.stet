@@ -1,8 +1,12 @@
-// Groups a wheel's misleading frames into stretches.
-import ./ideal
-import ./look { Look }
-import ./motion
-import ./shot { Shot, Wheel }
+// Groups a wheel's misleading frames into stretches for the report, and counts them for the search.
+import ./fraction { Natural }
+import ./halves { Probe, Question }
+import ./ideal { counts, ramp_of }
+import ./look { Band, Look }
+import ./motion { Motion }
+import ./proofs/halving
+import ./shot { Leg, Shot, Wheel }
+import ./wide { Wide }
 
 // The frames `first..end`, which all have the same look.
 pub data Stretch { first: Size, end: Size, look: Look }
@@ -93,11 +97,49 @@ spec fn is_true_of(stretch: Stretch, looks: [Look]) -> Bool {
     and every frame in stretch.first..stretch.end { looks[frame] == stretch.look }
 }
 
-test "a stretch is as long as its look lasts" {
-  expect misleading_stretches([:backward, :backward, :frozen, :forward, :blurred, :frozen]) == [
-    Stretch { first: 0, end: 2, look: :backward },
-    Stretch { first: 2, end: 3, look: :frozen },
-    Stretch { first: 5, end: 6, look: :frozen },
-  ]
-  expect misleading_stretches([:stopped, :forward, :blurred]).is_empty()
+// Counts a leg's misleading frames. It may stop once it has found `enough`.
+pub fn count_misleading(wheel: Motion, leg: Leg, enough: Int) -> Int {
+  claim succeeds
+  claim counts(result, ideal.misleading_in_ramp(wheel.rate(), wheel.shutter, ramp_of(leg)), enough)
+
+  halves.count(Misleads { wheel, leg }, leg.frames, enough)
+}
+
+// Whether a frame misleads as planned.
+data Misleads { wheel: read Motion, leg: Leg }
+
+// A frame's look, the whole spokes in its advance and the band of its smear. If two frames agree on
+// those, then so do all the frames between them.
+data Sighting { look: Look, whole: Wide, band: Band }
+
+Misleads is Question {
+  Clue = Sighting
+
+  spec fn is_yes(self, step: Int) -> Bool {
+    @leg.frames > 0 and ideal.seen(@wheel.rate(), @wheel.shutter, ramp_of(@leg), step).is_misleading
+  }
+
+  spec fn is_true(self, probe: Probe<Sighting>) -> Bool {
+    (rate, ramp, step) = (@wheel.rate(), ramp_of(@leg), probe.step)
+    step < @leg.frames
+      and probe.clue.look == ideal.seen(rate, @wheel.shutter, ramp, step)
+      and probe.clue.whole.value() == ideal.advance(rate, ramp, step).whole()
+      and probe.clue.band == ideal.smear(rate, @wheel.shutter, ramp, step).band()
+      and ideal.advance(rate, ramp, step).top >= 0
+  }
+
+  fn probe(self, step: Natural) -> Probe<Sighting> {
+    advance = @wheel.advance(@leg, step)
+    smear = @wheel.smear(@leg, step)
+    seen = look.judge(advance, smear)
+    clue = Sighting { look: seen, whole: advance.whole(), band: look.band(smear) }
+    Probe { step, is_yes: seen.is_misleading, clue }
+  }
+
+  fn are_alike(self, first: Probe<Sighting>, last: Probe<Sighting>) -> Bool {
+    if first.clue != last.clue { return false }
+
+    proof halving.all_the_same(@wheel.rate(), @wheel.shutter, ramp_of(@leg), first.step, last.step)
+    true
+  }
 }

@@ -14,14 +14,18 @@ pub spec fn agree(rate: Turn, shutter: Shutter, ramp: Ramp, first: Int, last: In
 }
 
 // The speed only goes one way in a ramp, so between two frames that agree, all look the same.
-pub proof fn same_between(
-  rate: Turn,
-  shutter: Shutter,
-  ramp: Ramp,
-  first: Int,
-  step: Int,
-  last: Int,
-) {
+pub proof fn all_the_same(rate: Turn, shutter: Shutter, ramp: Ramp, first: Int, last: Int) {
+  require ramp.frames > 0, agree(rate, shutter, ramp, first, last)
+  require advance(rate, ramp, first).top >= 0, advance(rate, ramp, last).top >= 0
+
+  claim every step in first..last {
+    seen(rate, shutter, ramp, step) == seen(rate, shutter, ramp, first)
+  } by {
+    same_between(rate, shutter, ramp, first, step, last)
+  }
+}
+
+proof fn same_between(rate: Turn, shutter: Shutter, ramp: Ramp, first: Int, step: Int, last: Int) {
   require first <= step <= last, ramp.frames > 0, agree(rate, shutter, ramp, first, last)
   require advance(rate, ramp, first).top >= 0, advance(rate, ramp, last).top >= 0
 

@@ -1,34 +1,30 @@
 // What a probe says about its frame, and two that agree about the frames between them.
 part of risks
 
-spec fn Probe.is_true(self, course: Course) -> Bool {
-  course.has(@step)
-    and @swept.segment() == course.swept(@step)
-    and (@hazard is not none) == course.could_mislead(@step)
-    and if @hazard is some(hazard) { course.swept(@step).touches(hazard.cell()) }
+spec fn CouldMislead.course(self) -> Course { @wheel.course(@leg, @factors) }
+
+spec fn Contact.is_true(self, course: Course, step: Int) -> Bool {
+  course.has(step)
+    and @swept.segment() == course.swept(step)
+    and (@hazard is not none) == course.could_mislead(step)
+    and if @hazard is some(hazard) { course.swept(step).touches(hazard.cell()) }
 }
 
-spec fn are_ends(wheel: Motion, leg: Leg, factors: Factors, first: Probe, last: Probe) -> Bool {
-  first.step <= last.step < leg.frames
-    and first.is_true(wheel.course(leg, factors))
-    and last.is_true(wheel.course(leg, factors))
-}
-
-spec fn agree(first: Probe, last: Probe) -> Bool {
+spec fn agree(first: Contact, last: Contact) -> Bool {
   if first.hazard is some(hazard) { return last.swept.segment().touches(hazard.cell()) }
   sweeps.both_miss_all(first.swept.segment(), last.swept.segment())
 }
 
-proof fn alike_between(course: Course, first: Probe, last: Probe) {
-  require first.is_true(course),
-    last.is_true(course),
-    last.step - first.step <= 1 or agree(first, last)
+proof fn alike_between(course: Course, first: Probe<Contact>, last: Probe<Contact>) {
+  require first.clue.is_true(course, first.step),
+    last.clue.is_true(course, last.step),
+    agree(first.clue, last.clue)
 
   claim every step in first.step..last.step {
-    course.could_mislead(step) == (first.hazard is not none)
+    course.could_mislead(step) == (first.clue.hazard is not none)
   } by {
     if step > first.step {
-      if first.hazard is some(hazard) {
+      if first.clue.hazard is some(hazard) {
         sweeps.touches_between(course, first.step, step, last.step, hazard.cell())
       } else {
         sweeps.safe_between(course, first.step, step, last.step)

@@ -310,11 +310,6 @@ pub proof fn safe_between(course: Course, first: Int, step: Int, last: Int) {
   misleads_in_some_zone(course, step)
 }
 
-// `found` says whether each frame could mislead, as far as it goes.
-pub spec fn Course.is_marked(self, found: [Bool]) -> Bool {
-  every step, is_unsafe in found { is_unsafe == @could_mislead(step) }
-}
-
 // Counts the frames that could mislead among the steps `from..to`.
 pub spec fn Course.unsafe_steps(self, from: Int, to: Int) -> Int {
   range_list(from, to).count(step => @could_mislead(step))
