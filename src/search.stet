@@ -6,12 +6,12 @@ part proofs/plans, proofs/routes
 import parallel
 import ./choices { ShutterChoice, SpeedChoice, is_between, is_within }
 import ./fraction { Fraction, Natural }
-import ./ideal { Ramp, Turn, counts, ramp_of }
+import ./ideal { Ramp, ramp_of }
 import ./motion { Motion }
-import ./risks
+import ./proofs/views { View, misleading_in, risky_in, views_in, views_of }
 import ./scene { Limits }
 import ./shot { Cue, Leg, Percent, Shot, Shutter }
-import ./stretches
+import ./tally { Tally }
 
 // Lower is better, and the fields are compared in order. With `misleading_first`, a plan's
 // misleading frames count as `spoiled`, so the fewest wins whatever its score.
@@ -168,16 +168,16 @@ pub fn suggest(original: Shot, limits: Limits) -> Shot {
   // It never slows down where the original speeds up, or the reverse, even in a jump.
   claim keeps_direction(result, original)
 
-  before = tally(original)
-  if before.score == 0 { return original }
+  before = tally.of_shot(original)
+  if before.score() == 0 { return original }
 
   lowest = best_shot(original, limits, misleading_first: before.misleading == 0)
   prove has_lowest_score(lowest, original, limits)
-  if 4 * tally(lowest).misleading <= 5 * before.misleading { return lowest }
+  if 4 * tally.of_shot(lowest).misleading <= 5 * before.misleading { return lowest }
 
   clearest = best_shot(original, limits, misleading_first: true)
   prove misleads_least(clearest, original, limits)
-  if tally(clearest).score < before.score { clearest } else { original }
+  if tally.of_shot(clearest).score() < before.score() { clearest } else { original }
 }
 
 // Returns the combination that costs least.
@@ -296,7 +296,7 @@ fn best_plan(
   spec search = Search { original, scoring, shutter, speeds }
   claim search.is_best(result)
 
-  motions = motions_of(Shot { ..original, shutter: shutter.shutter })
+  motions = tally.motions_of(Shot { ..original, shutter: shutter.shutter })
   var routes: List<List<Route>> = [
     speeds[0].map(choice => Route {
       cost: Cost { spoiled: 0, score: 0, effort: shutter.effort + choice.effort },
@@ -399,88 +399,23 @@ fn add_leg(before: Cost, motions: [Motion], scoring: Scoring, leg: Leg, to_beat:
   if to_beat <= before { return none }  // The leg can only add to it.
 
   // A leg that scores `enough` can't win. If fewer frames are spoiled, no score is that high.
-  proof frames_are_the_most(views_of(motions), ramp_of(leg), scoring.drift)
   enough = if before.spoiled < to_beat.spoiled {
-    2 * motions.size * leg.frames + 1
+    tally.unreachable_score(motions, leg)
   } else {
     to_beat.score - before.score + if before.effort < to_beat.effort { 1 } else { 0 }
   }
 
-  misleading = count_for_all(motions, leg, enough.ceil_div(2))
-  var cost = before
-  if scoring.misleading_first { cost.spoiled += misleading }
-  cost.score += 2 * misleading
+  // Frames at risk are much slower to count, so they're left until the leg might still win.
+  planned = tally.as_planned(motions, leg, enough)
+  var cost = before.plus(planned, scoring)
   if cost < to_beat and scoring.drift is some(drift) {
-    cost.score += count_unsafe_for_all(motions, leg, drift, enough - misleading) - misleading
+    cost = before.plus(planned.with_drift(motions, leg, drift, enough), scoring)
   }
 
   if cost < to_beat { cost } else { none }
 }
 
-fn motions_of(filmed: Shot) -> List<Motion> {
-  claim views_of(result) == views_in(filmed)
-
-  filmed.wheels.map(wheel => Motion(filmed, wheel))
-}
-
-// A shot's totals, over all its wheels.
-data Tally { misleading: Int, score: Int }
-
-fn tally(filmed: Shot) -> Tally {
-  claim result.misleading == ideal.misleading_frames(filmed)
-  claim result.score == ideal.score(filmed)
-
-  motions = motions_of(filmed)
-  var misleading = 0, at_risk = 0
-  for at, leg in filmed.legs() {
-    invariant misleading == filmed.wheels.sum(wheel => ideal.misleading_in_legs(filmed, wheel, at))
-    invariant at_risk == filmed.wheels.sum(wheel => ideal.risky_in_legs(filmed, wheel, at))
-
-    proof leg_adds_its_frames(filmed, at + 1)
-    proof leg_adds_its_risks(filmed, at + 1)
-    proof frames_are_the_most(views_of(motions), ramp_of(leg), filmed.drift)
-    all = motions.size * leg.frames
-    count = count_for_all(motions, leg, all)
-    misleading += count
-    if filmed.drift is some(drift) {
-      at_risk += count_unsafe_for_all(motions, leg, drift, all) - count
-    }
-  }
-
-  Tally { misleading, score: 2 * misleading + at_risk }
-}
-
-// Counts the frames that are misleading or at risk. Here and below, a count may stop once it has
-// found `enough`.
-fn count_unsafe_for_all(motions: [Motion], leg: Leg, drift: Percent, enough: Int) -> Int {
-  spec views = views_of(motions)
-  claim counts(
-    result,
-    misleading_in(views, ramp_of(leg)) + risky_in(views, ramp_of(leg), drift),
-    enough,
-  )
-
-  var count = 0
-  for at, wheel in motions {
-    invariant counts(
-      count,
-      misleading_in(views[..at], ramp_of(leg)) + risky_in(views[..at], ramp_of(leg), drift),
-      enough,
-    )
-
-    count += risks.count_unsafe(wheel, leg, drift, enough - count)
-  }
-
-  count
-}
-
-fn count_for_all(motions: [Motion], leg: Leg, enough: Int) -> Int {
-  claim counts(result, misleading_in(views_of(motions), ramp_of(leg)), enough)
-
-  var count = 0
-  for wheel in motions {
-    count += stretches.count_misleading(wheel, leg, enough - count)
-  }
-
-  count
+fn Cost.plus(self, found: Tally, scoring: Scoring) -> Cost {
+  spoiled = if scoring.misleading_first { found.misleading } else { 0 }
+  Cost { ..self, spoiled: @spoiled + spoiled, score: @score + found.score() }
 }

@@ -1,6 +1,7 @@
 import ./fraction { Fraction }
 import ./samples { drifting, wagon, wagon_wheel }
 import ./shot { Wheel }
+import ./risks
 
 fn limits(percent: Int, degrees: Int) -> Limits {
   Limits { speed: Fraction(percent), shutter: Fraction(degrees, 360) }

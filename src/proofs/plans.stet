@@ -10,10 +10,6 @@ spec fn Search.describes(self, picks: [Int], filmed: Shot) -> Bool {
     and every at in 0..picks.size { filmed.cues[at].speed == @speeds[at][picks[at]].speed }
 }
 
-spec fn views_in(filmed: Shot) -> [View] {
-  filmed.wheels.map(wheel => View { rate: ideal.per_tick(filmed, wheel), shutter: filmed.shutter })
-}
-
 proof fn cost_counts_legs(search: Search, picks: [Int], filmed: Shot, legs: Int) {
   require search.describes(picks, filmed), 0 <= legs < picks.size
 
@@ -24,29 +20,9 @@ proof fn cost_counts_legs(search: Search, picks: [Int], filmed: Shot, legs: Int)
 
   if legs > 0 {
     cost_counts_legs(search, picks, filmed, legs - 1)
-    leg_adds_its_frames(filmed, legs)
-    leg_adds_its_risks(filmed, legs)
+    views.leg_adds_its_frames(filmed, legs)
+    views.leg_adds_its_risks(filmed, legs)
   }
-}
-
-proof fn leg_adds_its_frames(filmed: Shot, legs: Int) {
-  require 0 < legs < filmed.cues.size
-
-  spec ramp = ideal.ramp_after(filmed.cues, legs - 1)
-  claim filmed.wheels.sum(wheel => ideal.misleading_in_legs(filmed, wheel, legs))
-    == filmed.wheels.sum(wheel => ideal.misleading_in_legs(filmed, wheel, legs - 1))
-      + misleading_in(views_in(filmed), ramp)
-
-  unfold misleading_in(views_in(filmed), ramp)
-}
-
-proof fn leg_adds_its_risks(filmed: Shot, legs: Int) {
-  require 0 < legs < filmed.cues.size
-
-  spec ramp = ideal.ramp_after(filmed.cues, legs - 1)
-  claim filmed.wheels.sum(wheel => ideal.risky_in_legs(filmed, wheel, legs))
-    == filmed.wheels.sum(wheel => ideal.risky_in_legs(filmed, wheel, legs - 1))
-      + risky_in(views_in(filmed), ramp, filmed.drift)
 }
 
 proof fn cost_counts_frames(search: Search, picks: [Int], filmed: Shot) {

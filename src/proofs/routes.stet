@@ -15,39 +15,6 @@ spec fn Total.is_at_most(self, other: Total) -> Bool {
   @score < other.score or @score == other.score and @effort <= other.effort
 }
 
-// A Motion whose numbers have no limit.
-spec data View { rate: Turn, shutter: Shutter }
-
-spec fn views_of(motions: [Motion]) -> [View] {
-  motions.map(wheel => View { rate: wheel.rate(), shutter: wheel.shutter })
-}
-
-spec fn misleading_in(views: [View], ramp: Ramp) -> Int {
-  opaque
-
-  claim result >= 0
-
-  views.sum(view => ideal.misleading_in_ramp(view.rate, view.shutter, ramp))
-}
-
-spec fn risky_in(views: [View], ramp: Ramp, drift: Percent?) -> Int {
-  opaque
-
-  claim result >= 0
-  claim if drift is none { result == 0 }
-
-  views.sum(view => ideal.risky_in_ramp(view.rate, view.shutter, ramp, drift))
-}
-
-// No frame is both misleading and at risk.
-proof fn frames_are_the_most(views: [View], ramp: Ramp, drift: Percent?) {
-  require ramp.frames >= 0
-
-  claim misleading_in(views, ramp) + risky_in(views, ramp, drift) <= views.size * ramp.frames
-
-  if views.size > 0 { frames_are_the_most(views[..views.size - 1], ramp, drift) }
-}
-
 spec fn Scoring.spoiled(self, misleading: Int) -> Int {
   if @misleading_first { misleading } else { 0 }
 }
