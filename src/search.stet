@@ -5,22 +5,14 @@ part proofs/plans, proofs/routes
 
 import parallel
 import ./choices { ShutterChoice, SpeedChoice, is_between, is_within }
+import ./cost { Cost, Scoring, Total }
 import ./fraction { Fraction, Natural }
 import ./ideal { Ramp, ramp_of }
 import ./motion { Motion }
-import ./proofs/views { View, misleading_in, risky_in, views_in, views_of }
+import ./proofs/views { View, views_of }
 import ./scene { Limits }
 import ./shot { Cue, Leg, Percent, Shot, Shutter }
-import ./tally { Tally }
-
-// Lower is better, and the fields are compared in order. With `misleading_first`, a plan's
-// misleading frames count as `spoiled`, so the fewest wins whatever its score.
-data Cost { spoiled: Int, score: Int, effort: Int }
-
-Cost is Ordered
-
-// What a leg's cost depends on, besides its wheels and speeds.
-data Scoring { drift: Percent?, misleading_first: Bool }
+import ./tally
 
 // `picks` has the position of each cue's speed among its choices. If it's none, all that's known is
 // that no plan with this shutter costs less.
@@ -244,8 +236,8 @@ fn passes(limit: Percent) -> List<Reach> {
 fn Reach.ceiling(self, cheapest: Cost, end: SpeedChoice) -> Cost {
   match self {
     :near(margin) => Cost { ..cheapest, effort: cheapest.effort + max(margin, end.effort) }
-    :cures => Cost { spoiled: 0, score: 1, effort: 0 }
-    :everything => Cost { spoiled: Int.max_value(), score: 0, effort: 0 }
+    :cures => Cost { misleading: 0, score: 1, effort: 0 }
+    :everything => Cost { misleading: Int.max_value(), score: 0, effort: 0 }
   }
 }
 
@@ -299,7 +291,7 @@ fn best_plan(
   motions = tally.motions_of(Shot { ..original, shutter: shutter.shutter })
   var routes: List<List<Route>> = [
     speeds[0].map(choice => Route {
-      cost: Cost { spoiled: 0, score: 0, effort: shutter.effort + choice.effort },
+      cost: Cost { misleading: 0, score: 0, effort: shutter.effort + choice.effort },
       previous: 0,
     }),
   ]
@@ -373,7 +365,7 @@ fn extend_routes(
 
       var before = routes[previous].cost
       before.effort += end.effort
-      if add_leg(before, motions, scoring, tried, best.cost) is some(cost) {
+      if before.with_leg(motions, scoring, tried, best.cost) is some(cost) {
         best = Route { cost, previous }
       }
     }
@@ -387,35 +379,4 @@ fn extend_routes(
 // Whether one leg speeds up and the other slows down.
 fn is_reversed(tried: Leg, leg: Leg) -> Bool {
   (tried.last_speed - tried.first_speed).sign() * (leg.last_speed - leg.first_speed).sign() < 0
-}
-
-// Returns the cost with this leg's frames added, or none if that's no lower than `to_beat`. Most
-// legs are out of the running after a frame or two, so the rest of their frames aren't counted.
-fn add_leg(before: Cost, motions: [Motion], scoring: Scoring, leg: Leg, to_beat: Cost) -> Cost? {
-  spec total = scoring.add(before.total(), views_of(motions), ramp_of(leg))
-  claim (result is none) == to_beat.total().is_at_most(total)
-  claim if result is some(cost) { cost.total() == total }
-
-  if to_beat <= before { return none }  // The leg can only add to it.
-
-  // A leg that scores `enough` can't win. If fewer frames are spoiled, no score is that high.
-  enough = if before.spoiled < to_beat.spoiled {
-    tally.unreachable_score(motions, leg)
-  } else {
-    to_beat.score - before.score + if before.effort < to_beat.effort { 1 } else { 0 }
-  }
-
-  // Frames at risk are much slower to count, so they're left until the leg might still win.
-  planned = tally.as_planned(motions, leg, enough)
-  var cost = before.plus(planned, scoring)
-  if cost < to_beat and scoring.drift is some(drift) {
-    cost = before.plus(planned.with_drift(motions, leg, drift, enough), scoring)
-  }
-
-  if cost < to_beat { cost } else { none }
-}
-
-fn Cost.plus(self, found: Tally, scoring: Scoring) -> Cost {
-  spoiled = if scoring.misleading_first { found.misleading } else { 0 }
-  Cost { ..self, spoiled: @spoiled + spoiled, score: @score + found.score() }
 }

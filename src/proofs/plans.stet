@@ -15,7 +15,7 @@ proof fn cost_counts_legs(search: Search, picks: [Int], filmed: Shot, legs: Int)
 
   spec misleading = filmed.wheels.sum(wheel => ideal.misleading_in_legs(filmed, wheel, legs))
   spec risky = filmed.wheels.sum(wheel => ideal.risky_in_legs(filmed, wheel, legs))
-  claim search.cost(picks, legs).spoiled == search.scoring.spoiled(misleading)
+  claim search.cost(picks, legs).misleading == search.scoring.counted(misleading)
   claim search.cost(picks, legs).score == 2 * misleading + risky
 
   if legs > 0 {
@@ -29,7 +29,7 @@ proof fn cost_counts_frames(search: Search, picks: [Int], filmed: Shot) {
   require search.describes(picks, filmed)
 
   spec cost = search.cost(picks, picks.size - 1)
-  claim cost.spoiled == search.scoring.spoiled(ideal.misleading_frames(filmed))
+  claim cost.misleading == search.scoring.counted(ideal.misleading_frames(filmed))
   claim cost.score == ideal.score(filmed)
 
   cost_counts_legs(search, picks, filmed, picks.size - 1)
@@ -58,8 +58,8 @@ spec fn Search.starts_free(self) -> Bool {
 
 // What a shot costs, apart from the size of its change.
 spec fn total_of(filmed: Shot, misleading_first: Bool) -> Total {
-  spoiled = if misleading_first { ideal.misleading_frames(filmed) } else { 0 }
-  Total { spoiled, score: ideal.score(filmed), effort: 0 }
+  misleading = if misleading_first { ideal.misleading_frames(filmed) } else { 0 }
+  Total { misleading, score: ideal.score(filmed), effort: 0 }
 }
 
 spec fn is_better(filmed: Shot, other: Shot, misleading_first: Bool) -> Bool {

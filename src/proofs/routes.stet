@@ -1,29 +1,6 @@
 // Why the shortest path through the cues' choices is the best plan.
 part of search
 
-// A Cost whose numbers have no limit.
-spec data Total { spoiled: Int, score: Int, effort: Int }
-
-spec fn Cost.total(self) -> Total { Total { spoiled: @spoiled, score: @score, effort: @effort } }
-
-spec fn Total.plus(self, spoiled: Int, score: Int, effort: Int) -> Total {
-  Total { spoiled: @spoiled + spoiled, score: @score + score, effort: @effort + effort }
-}
-
-spec fn Total.is_at_most(self, other: Total) -> Bool {
-  if @spoiled != other.spoiled { return @spoiled < other.spoiled }
-  @score < other.score or @score == other.score and @effort <= other.effort
-}
-
-spec fn Scoring.spoiled(self, misleading: Int) -> Int {
-  if @misleading_first { misleading } else { 0 }
-}
-
-spec fn Scoring.add(self, before: Total, views: [View], ramp: Ramp) -> Total {
-  misleading = misleading_in(views, ramp)
-  before.plus(@spoiled(misleading), 2 * misleading + risky_in(views, ramp, @drift), 0)
-}
-
 // From `start` to `end`, the speed levels off, or goes the same way as from `first` to `last`.
 spec fn goes_along(start: SpeedChoice, end: SpeedChoice, first: Int, last: Int) -> Bool {
   (first >= last or start.speed <= end.speed) and (first <= last or start.speed >= end.speed)
@@ -124,7 +101,7 @@ spec fn Search.cost(self, picks: [Int], at: Int) -> Total {
   require @allows(picks), 0 <= at < picks.size
 
   if at == 0 {
-    return Total { spoiled: 0, score: 0, effort: @shutter.effort + @speeds[0][picks[0]].effort }
+    return Total { misleading: 0, score: 0, effort: @shutter.effort + @speeds[0][picks[0]].effort }
   }
 
   @stage(at - 1).cost(@cost(picks, at - 1), picks[at - 1], picks[at])
@@ -136,7 +113,7 @@ spec fn Search.is_table(self, routes: [List<Route>]) -> Bool {
     and (every at in 0..routes.size { routes[at].size == @speeds[at].size })
     and (every pick, route in routes[0] {
       route.cost.total()
-        == Total { spoiled: 0, score: 0, effort: @shutter.effort + @speeds[0][pick].effort }
+        == Total { misleading: 0, score: 0, effort: @shutter.effort + @speeds[0][pick].effort }
     })
     and every at in 1..routes.size { @stage(at - 1).extends(routes[at - 1], routes[at]) }
 }
