@@ -1,22 +1,17 @@
 // Finds the speeds and shutter with the lowest score, and of those the ones nearest to the
 // original. A misleading frame scores 2 and one at risk scores 1, counted over all the wheels. If
 // that would add too many misleading frames, it goes by the fewest of those instead.
-part proofs/plans, proofs/routes
+part proofs/plans
 
-import parallel
-import ./choices { ShutterChoice, SpeedChoice, is_between, is_within }
-import ./cost { Cost, Scoring, Total }
-import ./fraction { Fraction, Natural }
-import ./ideal { Ramp, ramp_of }
-import ./motion { Motion }
-import ./proofs/views { View, views_of }
+import ./choices { SpeedChoice, is_between, is_within }
+import ./cost { Scoring, Total }
+import ./ideal
+import ./passes
+import ./proofs/views
+import ./routes { Plan, Search, are_choices }
 import ./scene { Limits }
-import ./shot { Cue, Leg, Percent, Shot, Shutter }
+import ./shot { Cue, Shot }
 import ./tally
-
-// `picks` has the position of each cue's speed among its choices. If it's none, all that's known is
-// that no plan with this shutter costs less.
-data Plan { cost: Cost, picks: List<Size>? }
 
 // The two differ in nothing but their speeds and their shutters.
 spec fn is_retake(other: Shot, original: Shot) -> Bool {
@@ -191,7 +186,7 @@ fn best_shot(original: Shot, limits: Limits, misleading_first: Bool) -> Shot {
   speeds = original.cues.map(cue => choices.speeds_for(cue.speed, limits.speed, limits.step))
   shutters = choices.shutters_from(original.shutter, limits.shutter)
   scoring = Scoring { drift: original.drift, misleading_first }
-  plans = plans_for(original, scoring, shutters, speeds, passes(limits.speed))
+  plans = passes.plans_for(original, scoring, shutters, speeds, passes.reaches_within(limits.speed))
   best = plans.find_min_by(plan => plan.cost) else panic("the original shutter is a choice")
   picks = plans[best].picks else panic("the last pass cuts off no plan")
 
@@ -216,167 +211,4 @@ fn best_shot(original: Shot, limits: Limits, misleading_first: Bool) -> Shot {
   }
 
   suggested
-}
-
-// Which routes a pass of the search follows. It cuts off the rest.
-type Reach =
-  | near(Natural)  // those that score 0, and take less than this much more effort than the cheapest
-  | cures          // those that score 0
-  | everything
-
-// Each pass follows more routes than the last. A margin that's past the speed limit would save
-// little time, so it gets no pass.
-fn passes(limit: Percent) -> List<Reach> {
-  margins = [16, 32, 64].filter(percent => not limit.is_at_most(Fraction(percent)))
-  margins.map(percent => Reach.near(percent * choices.whole_speed_effort / 100))
-    + [:cures, :everything]
-}
-
-// Returns the cost at which a route to `end` is cut off.
-fn Reach.ceiling(self, cheapest: Cost, end: SpeedChoice) -> Cost {
-  match self {
-    :near(margin) => Cost { ..cheapest, effort: cheapest.effort + max(margin, end.effort) }
-    :cures => Cost { misleading: 0, score: 1, effort: 0 }
-    :everything => Cost { misleading: Int.max_value(), score: 0, effort: 0 }
-  }
-}
-
-// Returns a plan for each shutter. Trying every pair of speeds is slow, so this starts with small
-// cures, and only looks further for a shutter that might still win. The passes before the last can
-// change how long that takes, but never which plan is the cheapest.
-fn plans_for(
-  original: Shot,
-  scoring: Scoring,
-  shutters: [ShutterChoice],
-  speeds: [List<SpeedChoice>],
-  reaches: [Reach],
-) -> List<Plan> {
-  proved require are_choices(speeds, original)
-
-  claim result.size == shutters.size and every at in 0..shutters.size {
-    Search { original, scoring, shutter: shutters[at], speeds }.is_best(result[at])
-  }
-
-  var plans =
-    parallel.map(shutters, shutter => best_plan(original, scoring, shutter, speeds, reaches[0]))
-  for reach in reaches[1..] {
-    plans = parallel.filled_by(shutters.size, at => {
-      is_beaten = plans.any(plan => plan.picks is not none and plan.cost < plans[at].cost)
-      if is_beaten or plans[at].picks is not none { return plans[at] }
-      best_plan(original, scoring, shutters[at], speeds, reach)
-    })
-  }
-
-  plans
-}
-
-// The best way to reach one choice of speed at a cue, and the choice at the cue before. If that's
-// none, the route was cut off, and all that's known is that no way costs less.
-data Route { cost: Cost, previous: Size? }
-
-// A leg's frames depend only on the cues at its two ends. So the best plan is a shortest path
-// through the cues' choices, which this finds a leg at a time.
-fn best_plan(
-  original: Shot,
-  scoring: Scoring,
-  shutter: ShutterChoice,
-  speeds: [List<SpeedChoice>],
-  reach: Reach,
-) -> Plan {
-  proved require are_choices(speeds, original)
-
-  spec search = Search { original, scoring, shutter, speeds }
-  claim search.is_best(result)
-
-  motions = tally.motions_of(Shot { ..original, shutter: shutter.shutter })
-  var routes: List<List<Route>> = [
-    speeds[0].map(choice => Route {
-      cost: Cost { misleading: 0, score: 0, effort: shutter.effort + choice.effort },
-      previous: 0,
-    }),
-  ]
-
-  prove views_of(motions) == search.views()
-  for at, leg in original.legs() {
-    invariant routes.size == at + 1, search.is_table(routes)
-
-    routes.push(extend_routes(routes[at], motions, scoring, leg, speeds[at], speeds[at + 1], reach))
-  }
-
-  ends = routes[routes.size - 1]
-  last = ends.find_min_by(route => route.cost) else panic("the original speed is a choice")
-  prove every other: List<Size> {
-    if search.allows(other) {
-      ends[last].cost.total().is_at_most(search.cost(other, routes.size - 1))
-    }
-  } by {
-    no_picks_are_cheaper(search, routes, other, routes.size - 1)
-  }
-
-  cost = ends[last].cost
-  var picks: List<Size> = List.filled(routes.size, last)
-  for at in reverse 1..routes.size {
-    invariant picks.size == routes.size,
-      picks[routes.size - 1] == last,
-      is_traced(routes, picks, at - 1)
-
-    picks[at - 1] = routes[at][picks[at]].previous else return Plan { cost, picks: none }
-  }
-
-  proof traced_picks_are_allowed(search, routes, picks)
-  proof traced_picks_cost_the_same(search, routes, picks, routes.size - 1)
-  Plan { cost, picks }
-}
-
-// Takes the routes to a leg's first cue, and returns those to its last.
-fn extend_routes(
-  routes: [Route],
-  motions: [Motion],
-  scoring: Scoring,
-  leg: Leg,
-  starts: [SpeedChoice],
-  ends: [SpeedChoice],
-  reach: Reach,
-) -> List<Route> {
-  proved require routes.size == starts.size,
-    leg.first_speed != leg.last_speed or starts.size == ends.size
-
-  spec stage = Stage { views: views_of(motions), scoring, ramp: ramp_of(leg), starts, ends }
-  claim result.size == ends.size and stage.extends(routes, result)
-
-  // A steady speed stays steady. Both its cues have the same list of choices.
-  is_steady = leg.first_speed == leg.last_speed
-  cheapest = routes.min_by(route => route.cost)?.cost else panic("the original speed is a choice")
-  var extended = List<Route>()
-  for at, end in ends {
-    // Each choice so far has the cheapest route that reaches it.
-    invariant extended.size == at, stage.extends(routes, extended)
-
-    var best = Route { cost: reach.ceiling(cheapest, end), previous: none }
-    least = Cost { ..cheapest, effort: cheapest.effort + end.effort }
-    (from, to) = if is_steady { (at, at + 1) } else { (0, starts.size) }
-    for previous in from..to {
-      invariant stage.is_priced(routes, best, at) and stage.is_best(routes, best, at, previous)
-
-      if best.cost <= least { break }  // No route can beat it.
-
-      tried = Leg { ..leg, first_speed: starts[previous].speed, last_speed: end.speed }
-      if is_reversed(tried, leg) { continue }
-
-      var before = routes[previous].cost
-      before.effort += end.effort
-      if before.with_leg(motions, scoring, tried, best.cost) is some(cost) {
-        best = Route { cost, previous }
-      }
-    }
-
-    extended.push(best)
-  }
-
-  extended
-}
-
-// Whether one leg speeds up and the other slows down.
-fn is_reversed(tried: Leg, leg: Leg) -> Bool {
-  (tried.last_speed - tried.first_speed).sign() * (leg.last_speed - leg.first_speed).sign() < 0
 }

@@ -1,7 +1,8 @@
 import ./fraction { Fraction }
-import ./samples { drifting, wagon, wagon_wheel }
-import ./shot { Wheel }
+import ./motion
 import ./risks
+import ./samples { drifting, wagon, wagon_wheel }
+import ./shot { Shutter, Wheel }
 
 fn limits(percent: Int, degrees: Int) -> Limits {
   Limits { speed: Fraction(percent), shutter: Fraction(degrees, 360) }

@@ -2,16 +2,16 @@
 part of search
 
 // `filmed` is the shot that these picks stand for.
-spec fn Search.describes(self, picks: [Int], filmed: Shot) -> Bool {
-  @allows(picks)
-    and is_retake(filmed, @original)
-    and @scoring.drift == @original.drift
-    and filmed.shutter == @shutter.shutter
-    and every at in 0..picks.size { filmed.cues[at].speed == @speeds[at][picks[at]].speed }
+spec fn describes(search: Search, picks: [Int], filmed: Shot) -> Bool {
+  search.allows(picks)
+    and is_retake(filmed, search.original)
+    and search.scoring.drift == search.original.drift
+    and filmed.shutter == search.shutter.shutter
+    and every at in 0..picks.size { filmed.cues[at].speed == search.speeds[at][picks[at]].speed }
 }
 
 proof fn cost_counts_legs(search: Search, picks: [Int], filmed: Shot, legs: Int) {
-  require search.describes(picks, filmed), 0 <= legs < picks.size
+  require describes(search, picks, filmed), 0 <= legs < picks.size
 
   spec misleading = filmed.wheels.sum(wheel => ideal.misleading_in_legs(filmed, wheel, legs))
   spec risky = filmed.wheels.sum(wheel => ideal.risky_in_legs(filmed, wheel, legs))
@@ -26,7 +26,7 @@ proof fn cost_counts_legs(search: Search, picks: [Int], filmed: Shot, legs: Int)
 }
 
 proof fn cost_counts_frames(search: Search, picks: [Int], filmed: Shot) {
-  require search.describes(picks, filmed)
+  require describes(search, picks, filmed)
 
   spec cost = search.cost(picks, picks.size - 1)
   claim cost.misleading == search.scoring.counted(ideal.misleading_frames(filmed))
@@ -48,11 +48,11 @@ proof fn effort_adds_up(search: Search, picks: [Int], last: Int) {
 }
 
 // Each cue's choices start with its own speed, which is the only one that's free.
-spec fn Search.starts_free(self) -> Bool {
-  every at in 0..@speeds.size {
-    @speeds[at].size > 0
-      and @speeds[at][0].speed == @original.cues[at].speed
-      and every pick, choice in @speeds[at] { (choice.effort == 0) == (pick == 0) }
+spec fn starts_free(search: Search) -> Bool {
+  every at in 0..search.speeds.size {
+    search.speeds[at].size > 0
+      and search.speeds[at][0].speed == search.original.cues[at].speed
+      and every pick, choice in search.speeds[at] { (choice.effort == 0) == (pick == 0) }
   }
 }
 
@@ -69,7 +69,7 @@ spec fn is_better(filmed: Shot, other: Shot, misleading_first: Bool) -> Bool {
 proof fn original_is_free(search: Search, plan: Plan) {
   require search.is_best(plan),
     search.scoring.drift == search.original.drift,
-    search.starts_free(),
+    starts_free(search),
     search.shutter.effort == 0,
     search.shutter.shutter == search.original.shutter
 

@@ -1,5 +1,5 @@
 // Why the shortest path through the cues' choices is the best plan.
-part of search
+part of routes
 
 // From `start` to `end`, the speed levels off, or goes the same way as from `first` to `last`.
 spec fn goes_along(start: SpeedChoice, end: SpeedChoice, first: Int, last: Int) -> Bool {
@@ -53,14 +53,14 @@ spec fn Stage.extends(self, routes: [Route], extended: [Route]) -> Bool {
 }
 
 // Each cue has a list of choices, and the two cues of a steady speed have the same list.
-spec fn are_choices(speeds: [List<SpeedChoice>], original: Shot) -> Bool {
+pub spec fn are_choices(speeds: [List<SpeedChoice>], original: Shot) -> Bool {
   speeds.size == original.cues.size and every at in 1..speeds.size {
     if original.cues[at - 1].speed == original.cues[at].speed { speeds[at - 1] == speeds[at] }
   }
 }
 
 // The whole search, for one shutter.
-spec data Search {
+pub spec data Search {
   original: Shot,
   scoring: Scoring,
   shutter: ShutterChoice,
@@ -86,7 +86,7 @@ spec fn Search.stage(self, at: Int) -> Stage {
   }
 }
 
-spec fn Search.allows(self, picks: [Int]) -> Bool {
+pub spec fn Search.allows(self, picks: [Int]) -> Bool {
   picks.size == @speeds.size
     and (every at in 0..picks.size { 0 <= picks[at] < @speeds[at].size })
     and every at in 0..picks.size - 1 {
@@ -97,7 +97,7 @@ spec fn Search.allows(self, picks: [Int]) -> Bool {
 }
 
 // The cost of these picks, as far as cue `at`.
-spec fn Search.cost(self, picks: [Int], at: Int) -> Total {
+pub spec fn Search.cost(self, picks: [Int], at: Int) -> Total {
   require @allows(picks), 0 <= at < picks.size
 
   if at == 0 {
@@ -119,7 +119,7 @@ spec fn Search.is_table(self, routes: [List<Route>]) -> Bool {
 }
 
 // No picks are cheaper than the plan, and its own, if it has them, cost what it says.
-spec fn Search.is_best(self, plan: Plan) -> Bool {
+pub spec fn Search.is_best(self, plan: Plan) -> Bool {
   (if plan.picks is some(own) {
     @allows(own) and plan.cost.total() == @cost(own, @speeds.size - 1)
   })
