@@ -29,9 +29,13 @@ fn Reach.ceiling(self, cheapest: Cost, end: SpeedChoice) -> Cost {
   }
 }
 
-// The best way to reach one choice of speed at a cue, and the choice at the cue before. If that's
-// none, the route was cut off, and all that's known is that no way costs less.
-data Route { cost: Cost, previous: Size? }
+// The best way to reach one choice of speed at a cue.
+data Route { cost: Cost, origin: Origin }
+
+type Origin =
+  | first_cue    // It starts here.
+  | after(Size)  // It comes through this choice at the cue before.
+  | cut_off      // It wasn't followed, and all that's known is that no way costs less.
 
 // A leg's frames depend only on the cues at its two ends. So the best plan is a shortest path
 // through the cues' choices, which this finds a leg at a time.
@@ -51,7 +55,7 @@ pub fn best_plan(
   var routes: List<List<Route>> = [
     speeds[0].map(choice => Route {
       cost: Cost { misleading: 0, score: 0, effort: shutter.effort + choice.effort },
-      previous: 0,
+      origin: :first_cue,
     }),
   ]
 
@@ -79,7 +83,11 @@ pub fn best_plan(
       picks[routes.size - 1] == last,
       is_traced(routes, picks, at - 1)
 
-    picks[at - 1] = routes[at][picks[at]].previous else return Plan { cost, picks: none }
+    picks[at - 1] = match routes[at][picks[at]].origin {
+      :after(previous) => previous
+      :cut_off => return Plan { cost, picks: none }
+      :first_cue => panic("only the first cue's routes start there")
+    }
   }
 
   proof traced_picks_are_allowed(search, routes, picks)
@@ -111,7 +119,7 @@ fn extend_routes(
     // Each choice so far has the cheapest route that reaches it.
     invariant extended.size == at, stage.extends(routes, extended)
 
-    var best = Route { cost: reach.ceiling(cheapest, end), previous: none }
+    var best = Route { cost: reach.ceiling(cheapest, end), origin: :cut_off }
     least = Cost { ..cheapest, effort: cheapest.effort + end.effort }
     (from, to) = if is_steady { (at, at + 1) } else { (0, starts.size) }
     for previous in from..to {
@@ -125,7 +133,7 @@ fn extend_routes(
       var before = routes[previous].cost
       before.effort += end.effort
       if before.with_leg(motions, scoring, tried, best.cost) is some(cost) {
-        best = Route { cost, previous }
+        best = Route { cost, origin: :after(previous) }
       }
     }
 

@@ -31,7 +31,7 @@ spec fn Stage.cost(self, before: Total, previous: Int, at: Int) -> Total {
 
 // The route to choice `at` costs what it says, unless it was cut off.
 spec fn Stage.is_priced(self, routes: [Route], route: Route, at: Int) -> Bool {
-  previous = route.previous else return true
+  :after(previous) = route.origin else return route.origin is :cut_off
   routes.size == @starts.size
     and @allows(previous, at)
     and route.cost.total() == @cost(routes[previous].cost.total(), previous, at)
@@ -145,7 +145,9 @@ spec fn is_traced(routes: [List<Route>], picks: [Int], from: Int) -> Bool {
   require 0 <= from, picks.size == routes.size
 
   (every at in from..picks.size { 0 <= picks[at] < routes[at].size })
-    and every at in from + 1..picks.size { routes[at][picks[at]].previous == picks[at - 1] }
+    and every at in from + 1..picks.size {
+      routes[at][picks[at]].origin is :after(previous) and previous == picks[at - 1]
+    }
 }
 
 proof fn traced_picks_are_allowed(search: Search, routes: [List<Route>], picks: [Int]) {
