@@ -6,7 +6,7 @@ import ./fraction { Fraction, Natural }
 import ./lettering
 import ./look { Look }
 import ./motion { Motion }
-import ./risks { Run }
+import ./risks { Risk }
 import ./scenery
 import ./shot { Leg, Shot, Wheel }
 import ./wheel_picture { Exposure }
@@ -36,7 +36,7 @@ table color_of(seen: Look) -> u32 {
 }
 
 // One wheel's look in each frame, and its frames that are at risk.
-data Timeline { looks: List<Look>, runs: List<Run> }
+data Timeline { looks: List<Look>, runs: List<Risk> }
 
 fn Timeline.has_risk(self, first: Natural, end: Natural) -> Bool {
   @runs.get(@runs.partition_point(run => run.end <= first)) is some(run) and run.first < end

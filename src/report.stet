@@ -215,9 +215,9 @@ fn stretch_row(filmed: Shot, wheel: Wheel, stretch: Stretch) -> List<Text> {
     wheel.name,
     frames_text(stretch.first, stretch.end),
     seconds_text(filmed, stretch.first, stretch.end),
-    stretch.look.name,
+    stretch.value.name,
     span_text(real, sign: ""),
-    span_text(seeming, sign: if stretch.look is :backward { "-" } else { "" }),
+    span_text(seeming, sign: if stretch.value is :backward { "-" } else { "" }),
   ]
 }
 

@@ -7,14 +7,15 @@ import ./ideal { counts, ramp_of }
 import ./look { Look }
 import ./motion { Motion }
 import ./proofs/sweeps { Course }
+import ./runs { Run, covers, listed_frames }
 import ./shot { Leg, Percent, Shot, Wheel }
 import ./sweep { Factors, Hazard, Sweep, Zone }
 
-// The frames `first..end`, which are all at risk.
-pub data Run { first: Size, end: Size }
+// Frames that are all at risk, so its value is always true.
+pub type Risk = Run<Bool>
 
 // Returns what the report lists for one wheel.
-pub fn of_wheel(shot: Shot, wheel: Wheel) -> List<Run> {
+pub fn of_wheel(shot: Shot, wheel: Wheel) -> List<Risk> {
   // A frame is listed just if it's at risk.
   claim every at in 0..shot.cues.size - 1 {
     every frame in shot.cues[at].frame..shot.cues[at + 1].frame {
@@ -23,23 +24,15 @@ pub fn of_wheel(shot: Shot, wheel: Wheel) -> List<Run> {
   }
 
   claim every run in result { run.first < run.end <= shot.frame_count() }
-  claim are_apart(result)
+
+  // They're in order, and no two touch.
+  claim every at in 1..result.size { result[at - 1].end < result[at].first }
+
   claim listed_frames(result) == ideal.risky_for(shot, wheel)
 
   drift = shot.drift else return []
-  runs_of(frames_at_risk(shot, wheel, drift))
+  runs.find(frames_at_risk(shot, wheel, drift), is_at_risk => is_at_risk)
 }
-
-spec fn covers(runs: [Run], frame: Int) -> Bool {
-  any run in runs { run.first <= frame < run.end }
-}
-
-// They're in order, and no two touch.
-spec fn are_apart(runs: [Run]) -> Bool {
-  every at in 1..runs.size { runs[at - 1].end < runs[at].first }
-}
-
-spec fn listed_frames(runs: [Run]) -> Int { runs.sum(run => run.end - run.first) }
 
 // Each frame of the first `legs` legs has its own answer.
 spec fn are_marked(found: [Bool], shot: Shot, wheel: Wheel, legs: Int) -> Bool {
@@ -87,53 +80,13 @@ fn frames_at_risk(shot: Shot, wheel: Wheel, drift: Percent) -> List<Bool> {
   found
 }
 
-fn runs_of(at_risk: [Bool]) -> List<Run> {
-  claim every frame in 0..at_risk.size {
-    if at_risk[frame] { covers(result, frame) }
-  }
-
-  claim every run in result {
-    run.first < run.end <= at_risk.size and every frame in run.first..run.end { at_risk[frame] }
-  }
-
-  claim are_apart(result)
-  claim listed_frames(result) == at_risk.count(is_at_risk => is_at_risk)
-
-  var found = List<Run>(), first = 0
-  while first < at_risk.size {
-    invariant listed_frames(found) == at_risk[..first].count(is_at_risk => is_at_risk)
-    invariant every run in found { run.end <= first }
-    invariant every run in found {
-      if run.end == first and first < at_risk.size { not at_risk[first] }
-    }
-
-    end = end_of_run(at_risk, first)
-    if at_risk[first] { found.push(Run { first, end }) }
-    first = end
-  }
-
-  found
-}
-
-fn end_of_run(at_risk: [Bool], first: Size) -> Size {
-  require first < at_risk.size
-
-  claim first < result <= at_risk.size
-  claim every frame in first..result { at_risk[frame] == at_risk[first] }
-  claim result == at_risk.size or at_risk[result] != at_risk[first]
-
-  var end = first + 1
-  while end < at_risk.size and at_risk[end] == at_risk[first] { end += 1 }
-  end
-}
-
 // Whether any of the frames `first..end` could.
 spec fn some_could_look(shot: Shot, wheel: Wheel, first: Int, end: Int, seen: Look) -> Bool {
   any frame in first..end { ideal.could_look_in(shot, wheel, frame, seen) }
 }
 
 // Returns every misleading look that some frame of the run could take, in the report's order.
-pub fn could_look(shot: Shot, wheel: Wheel, run: Run) -> List<Look> {
+pub fn could_look(shot: Shot, wheel: Wheel, run: Risk) -> List<Look> {
   require run.end <= shot.frame_count()
 
   claim every seen: Look {

@@ -5,11 +5,12 @@ import ./ideal { counts, ramp_of }
 import ./look { Band, Look }
 import ./motion { Motion }
 import ./proofs/halving
+import ./runs { Run, are_apart, covers, listed_frames }
 import ./shot { Leg, Shot, Wheel }
 import ./wide { Wide }
 
-// The frames `first..end`, which all have the same look.
-pub data Stretch { first: Size, end: Size, look: Look }
+// Frames that all have the same misleading look.
+pub type Stretch = Run<Look>
 
 // Returns what the report lists for one wheel.
 pub fn of_wheel(shot: Shot, wheel: Wheel) -> List<Stretch> {
@@ -29,72 +30,13 @@ pub fn of_wheel(shot: Shot, wheel: Wheel) -> List<Stretch> {
 }
 
 fn misleading_stretches(looks: [Look]) -> List<Stretch> {
-  // No misleading frame is left out.
-  claim every frame in 0..looks.size {
-    if looks[frame].is_misleading { covers(result, frame) }
-  }
-
-  // Every listed frame has the misleading look that it's listed with.
-  claim every stretch in result { is_true_of(stretch, looks) }
-
-  claim are_apart(result)
-  claim listed_frames(result) == looks.count(seen => seen.is_misleading)
-
-  var found = List<Stretch>(), first = 0
-  while first < looks.size {
-    invariant listed_frames(found) == looks[..first].count(seen => seen.is_misleading)
-    invariant every stretch in found { stretch.end <= first }
-    invariant every stretch in found {
-      if stretch.end == first and first < looks.size { looks[first] != stretch.look }
-    }
-
-    end = end_of_run(looks, first)
-    if looks[first].is_misleading { found.push(Stretch { first, end, look: looks[first] }) }
-    first = end
-  }
-
-  found
-}
-
-fn end_of_run(looks: [Look], first: Size) -> Size {
-  require first < looks.size
-
-  claim first < result <= looks.size
-  claim every frame in first..result { looks[frame] == looks[first] }
-  claim result == looks.size or looks[result] != looks[first]
-
-  var end = first + 1
-  while end < looks.size and looks[end] == looks[first] { end += 1 }
-  end
-}
-
-spec fn covers(stretches: [Stretch], frame: Int) -> Bool {
-  any stretch in stretches { stretch.first <= frame < stretch.end }
+  runs.find(looks, seen => seen.is_misleading)
 }
 
 spec fn lists_rightly(stretches: [Stretch], frame: Int, seen: Look) -> Bool {
   covers(stretches, frame) == seen.is_misleading and every stretch in stretches {
-    if stretch.first <= frame < stretch.end { stretch.look == seen }
+    if stretch.first <= frame < stretch.end { stretch.value == seen }
   }
-}
-
-// They're in order and share no frame, and two that touch have different looks.
-spec fn are_apart(stretches: [Stretch]) -> Bool {
-  every at in 1..stretches.size {
-    stretches[at - 1].end < stretches[at].first
-      or stretches[at - 1].end == stretches[at].first
-        and stretches[at - 1].look != stretches[at].look
-  }
-}
-
-spec fn listed_frames(stretches: [Stretch]) -> Int {
-  stretches.sum(stretch => stretch.end - stretch.first)
-}
-
-spec fn is_true_of(stretch: Stretch, looks: [Look]) -> Bool {
-  stretch.first < stretch.end <= looks.size
-    and stretch.look.is_misleading
-    and every frame in stretch.first..stretch.end { looks[frame] == stretch.look }
 }
 
 // Counts a leg's misleading frames. It may stop once it has found `enough`.

@@ -3,9 +3,9 @@ import ./samples { wagon, wagon_wheel }
 
 test "a stretch is as long as its look lasts" {
   expect misleading_stretches([:backward, :backward, :frozen, :forward, :blurred, :frozen]) == [
-    Stretch { first: 0, end: 2, look: :backward },
-    Stretch { first: 2, end: 3, look: :frozen },
-    Stretch { first: 5, end: 6, look: :frozen },
+    Stretch { first: 0, end: 2, value: :backward },
+    Stretch { first: 2, end: 3, value: :frozen },
+    Stretch { first: 5, end: 6, value: :frozen },
   ]
   expect misleading_stretches([:stopped, :forward, :blurred]).is_empty()
 }
