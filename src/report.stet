@@ -4,10 +4,11 @@ import unicode
 import ./fraction { Fraction, Natural, TooManyDigits }
 import ./look { Spokes }
 import ./motion { Motion }
-import ./risks
+import ./risks { Risk }
+import ./runs { Run }
 import ./safe_speeds
 import ./scene { Scene }
-import ./shot { Shot, Shutter, Wheel }
+import ./shot { Percent, Shot, Shutter, Wheel }
 import ./stretches { Stretch }
 import ./wide { Wide }
 
@@ -21,20 +22,11 @@ pub fn write(given: Scene, suggested: Shot) -> Text {
   frames = original.frame_count().with_noun("frame", "frames")
   shutter = shutter_text(original.shutter, original.fps)
   heading = "ORIGINAL: {frames} at {original.fps.exact_text()} fps, shutter {shutter}"
-  found = findings(original)
-  at_risk = risk_findings(original)
-  needs_change = found is not none or at_risk is not none
-  ending = if needs_change { ".\n" } else { ", so nothing needs to change.\n" }
+  found = Findings(original)
+  needs_change = found.misleading is not none or found.at_risk is not none
 
   var sections: List<Text> = ["{heading}\n"]
-  if original.drift is some(drift) {
-    sections.push(found else "No wheel is misleading.\n")
-    sections.push("AT RISK: with a drift of {drift.exact_text()}%\n")
-    sections.push(at_risk else "No wheel is at risk{ending}")
-  } else {
-    sections.push(found else "No wheel is misleading{ending}")
-  }
-
+  sections.append(assessment(found, original.drift))
   if needs_change { sections.append(suggestion(given, suggested)) }
   if original.drift is not none and speeds_table(given, suggested) is some(speeds) {
     sections.push("SAFE SPEEDS\n\n{speeds}")
@@ -43,11 +35,31 @@ pub fn write(given: Scene, suggested: Shot) -> Text {
   sections.join("\n")
 }
 
+// Says what's wrong with the original, if anything is.
+fn assessment(take found: Findings, drift: Percent?) -> List<Text> {
+  Findings { misleading, at_risk } = take found
+  percent =
+    drift else return [misleading else "No wheel is misleading, so nothing needs to change.\n"]
+
+  none_at_risk: Text = if misleading is none {
+    "No wheel is at risk, so nothing needs to change.\n"
+  } else {
+    "No wheel is at risk.\n"
+  }
+
+  [
+    misleading else "No wheel is misleading.\n",
+    "AT RISK: with a drift of {percent.exact_text()}%\n",
+    at_risk else none_at_risk,
+  ]
+}
+
 fn suggestion(given: Scene, suggested: Shot) -> List<Text> {
   original = given.shot
   percent = given.limits.speed.exact_text()
   steps = given.limits.step.map(step => ", in steps of {given.speed_text(Wide(step))},") else ""
   longest = shutter_text(given.limits.shutter, original.fps)
+  remaining = Findings(suggested)
   var sections: List<Text> = [
     "SUGGESTION: with speeds within {percent}%{steps} and a shutter of up to {longest}\n",
     if suggested == original {
@@ -55,14 +67,14 @@ fn suggestion(given: Scene, suggested: Shot) -> List<Text> {
     } else {
       changes(given, suggested)
     },
-    if findings(suggested) is some(left) {
+    if remaining.misleading is some(left) {
       "STILL MISLEADING\n\n{left}"
     } else {
       "With these settings, no wheel is misleading.\n"
     },
   ]
 
-  if risk_findings(suggested) is some(left) {
+  if remaining.at_risk is some(left) {
     sections.push("STILL AT RISK\n\n{left}")
   } else if suggested.drift is not none {
     sections.push("With these settings, no wheel is at risk.\n")
@@ -132,42 +144,54 @@ fn shutter_text(shutter: Shutter, fps: Fraction) -> Text {
 
 fn is_short(number: Fraction) -> Bool { 100 % number.bottom == 0 }
 
-// Lists every misleading stretch, and then each wheel's total. Returns none if there are none.
-fn findings(filmed: Shot) -> Text? {
-  var rows: List<List<Text>> = [
-    ["wheel", "frames", "seconds", "looks", "spokes per frame", "seen as"],
-  ]
-  var totals = List<Text>()
-  for wheel in filmed.wheels {
-    found = stretches.of_wheel(filmed, wheel)
-    for stretch in found { rows.push(stretch_row(filmed, wheel, stretch)) }
-    totals.push("{printable(wheel.name)} {found.sum(stretch => stretch.end - stretch.first)}")
-  }
+// A shot's two lists, each of which is none if it would be empty.
+data Findings { misleading: Text?, at_risk: Text? }
 
-  if rows.size == 1 { return none }
-  "{unicode.format_table(rows, [])}\nMisleading frames: {totals.join(", ")}.\n"
+fn Findings.new(filmed: Shot) -> Findings {
+  Findings {
+    misleading: list_runs(
+      filmed,
+      columns: ["looks", "spokes per frame", "seen as"],
+      total: "Misleading frames",
+      runs_of: wheel => stretches.of_wheel(filmed, wheel),
+      describe: (wheel, stretch) => describe_stretch(filmed, wheel, stretch),
+    ),
+    at_risk: list_runs(
+      filmed,
+      columns: ["could look"],
+      total: "Frames at risk",
+      runs_of: wheel => risks.of_wheel(filmed, wheel),
+      describe: (wheel, risk) => describe_risk(filmed, wheel, risk),
+    ),
+  }
 }
 
-// Lists every run of frames at risk, and then each wheel's total. Returns none if there are none.
-fn risk_findings(filmed: Shot) -> Text? {
-  var rows: List<List<Text>> = [["wheel", "frames", "seconds", "could look"]]
+// Lists every wheel's runs, and then each wheel's total. Returns none if there are no runs. A row
+// has the wheel, the frames and the seconds, and `describe` fills in the other columns.
+fn list_runs<T>(
+  filmed: Shot,
+  columns: [Text],
+  total: Str,
+  runs_of: fn(Wheel) -> List<Run<T>>,
+  describe: fn(Wheel, Run<T>) -> List<Text>,
+) -> Text? {
+  var rows: List<List<Text>> = [["wheel", "frames", "seconds"]]
+  rows[0].extend(columns)
   var totals = List<Text>()
   for wheel in filmed.wheels {
-    found = risks.of_wheel(filmed, wheel)
+    found = runs_of(wheel)
     for run in found {
-      rows.push([
-        wheel.name,
-        frames_text(run.first, run.end),
-        seconds_text(filmed, run.first, run.end),
-        risks.could_look(filmed, wheel, run).map(seen => seen.name).join(", "),
-      ])
+      frames = frames_text(run.first, run.end)
+      rows.push(
+        [wheel.name, frames, seconds_text(filmed, run.first, run.end)] + describe(wheel, run)
+      )
     }
 
     totals.push("{printable(wheel.name)} {found.sum(run => run.end - run.first)}")
   }
 
   if rows.size == 1 { return none }
-  "{unicode.format_table(rows, [])}\nFrames at risk: {totals.join(", ")}.\n"
+  "{unicode.format_table(rows, [])}\n{total}: {totals.join(", ")}.\n"
 }
 
 // Lists the speeds that each steady leg may be driven at. Returns none if there's no such leg.
@@ -201,7 +225,11 @@ fn seconds_text(filmed: Shot, first: Natural, end: Natural) -> Text {
 
 fn printable(name: Str) -> Text { printf.replace_control_chars(name) }
 
-fn stretch_row(filmed: Shot, wheel: Wheel, stretch: Stretch) -> List<Text> {
+fn describe_risk(filmed: Shot, wheel: Wheel, risk: Risk) -> List<Text> {
+  [risks.could_look(filmed, wheel, risk).map(seen => seen.name).join(", ")]
+}
+
+fn describe_stretch(filmed: Shot, wheel: Wheel, stretch: Stretch) -> List<Text> {
   turning = Motion(filmed, wheel)
   start = advance_in(filmed, turning, stretch.first)
   var real = Span(start), seeming = Span(start.seeming())
@@ -212,9 +240,6 @@ fn stretch_row(filmed: Shot, wheel: Wheel, stretch: Stretch) -> List<Text> {
   }
 
   [
-    wheel.name,
-    frames_text(stretch.first, stretch.end),
-    seconds_text(filmed, stretch.first, stretch.end),
     stretch.value.name,
     span_text(real, sign: ""),
     span_text(seeming, sign: if stretch.value is :backward { "-" } else { "" }),
