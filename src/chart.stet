@@ -1,6 +1,6 @@
 // The chart that sweep.stet works on, in numbers of any length. Only claims use this.
 import ./ideal { Range }
-import ./sweep { Sharp, Zone }
+import ./look { Sharp, Zone }
 
 pub spec data Cell { zone: Zone, whole: Int, sharp: Sharp }
 

@@ -1,5 +1,6 @@
 // How a wheel looks from one frame to the next. Spokes are all alike, so the eye joins each one to
 // whichever is nearest in the next frame, and sees only what's left over after the whole spokes.
+import ./fraction { Natural }
 import ./wide { Wide }
 
 pub table Look | is_misleading: Bool {
@@ -17,18 +18,37 @@ pub table Look | is_misleading: Bool {
 pub data Spokes { parts: Wide, per_spoke: Wide } where not per_spoke.is_zero()
 
 // How far a wheel turns while the shutter is open, from least to most. The spokes vanish at each
-// whole number of gaps and come back in between, more faintly each time.
+// whole number of gaps and come back in between, more faintly each time. The sharp bands are the
+// rows of `Sharp`, and the blurred ones lie between and beyond them.
 pub table Band | is_blurred: Bool {
   under_one    | false
-  near_one     | true  // from 0.9 to 1.1 spokes
+  near_one     | true
   under_two    | false
-  near_two     | true  // from 1.8 to 2.2
+  near_two     | true
   under_three  | false
-  long         | true  // 2.7 or more
+  long         | true
 }
 
-// A wheel has to stay 1/20 of a spoke clear of looking frozen, and of looking ambiguous.
-const margin = 20
+// The next two tables are the only place where the running code has the edges of the looks. `band`
+// and `judge` read them for one speed, and sweep.stet for a range of speeds. The spec functions
+// below keep their own numbers, and the proofs check these against those.
+
+// The advances that have each misleading look, in twentieths of a spoke past a whole number.
+// A wheel has to stay one twentieth clear of looking frozen, and of looking ambiguous. The rows are
+// in the order that the report names them.
+pub table Zone | look: Look  | low: Natural | high: Natural | has_ends: Bool {
+  frozen       | :frozen     | 0            | 0             | true
+  backward     | :backward   | 10           | 20            | false
+  flickering   | :flickering | 9            | 10            | true
+  crawling     | :crawling   | 0            | 1             | false
+}
+
+// The smears that don't blur, in twentieths of a spoke. None of them includes its ends.
+pub table Sharp | low: Natural | high: Natural {
+  under_one     | 0            | 18
+  under_two     | 22           | 36
+  under_three   | 44           | 54
+}
 
 // The table in README.md, for an advance of `parts / gap` spokes.
 pub spec fn look_of(parts: Int, gap: Int, is_sharp: Bool) -> Look {
@@ -61,12 +81,12 @@ pub spec fn band_of(parts: Int, gap: Int) -> Band {
 pub fn band(smear: Spokes) -> Band {
   claim result == band_of(smear.parts.value(), smear.per_spoke.value())
 
-  tenths = smear.parts.times(Wide(10))
-  if tenths.is_below(smear.per_spoke.times(Wide(9))) { return :under_one }
-  if not smear.per_spoke.times(Wide(11)).is_below(tenths) { return :near_one }
-  if tenths.is_below(smear.per_spoke.times(Wide(18))) { return :under_two }
-  if not smear.per_spoke.times(Wide(22)).is_below(tenths) { return :near_two }
-  if tenths.is_below(smear.per_spoke.times(Wide(27))) { return :under_three }
+  twentieths = smear.parts.times(Wide(20))
+  if is_below(twentieths, smear.per_spoke, Sharp.under_one.high) { return :under_one }
+  if not is_above(twentieths, smear.per_spoke, Sharp.under_two.low) { return :near_one }
+  if is_below(twentieths, smear.per_spoke, Sharp.under_two.high) { return :under_two }
+  if not is_above(twentieths, smear.per_spoke, Sharp.under_three.low) { return :near_two }
+  if is_below(twentieths, smear.per_spoke, Sharp.under_three.high) { return :under_three }
   :long
 }
 
@@ -110,12 +130,24 @@ pub fn judge(advance: Spokes, smear: Spokes) -> Look {
   // This comes before blur, since every frame is then the same picture, blurred or not.
   if left_over.is_zero() { return :frozen }
   if band(smear).is_blurred { return :blurred }
-  if advance.per_spoke.is_below(left_over.plus(left_over)) { return :backward }
 
-  margins = left_over.times(Wide(margin))
-  if not margins.is_below(advance.per_spoke.times(Wide(margin / 2 - 1))) { return :flickering }
-  if not whole.is_zero() and margins.is_below(advance.per_spoke) { return :crawling }
+  past = left_over.times(Wide(20))
+  if is_above(past, advance.per_spoke, Zone.backward.low) { return :backward }
+  if not is_below(past, advance.per_spoke, Zone.flickering.low) { return :flickering }
+  if not whole.is_zero() and is_below(past, advance.per_spoke, Zone.crawling.high) {
+    return :crawling
+  }
+
   :forward
+}
+
+// These compare `parts / per` twentieths of a spoke with an edge from one of the tables.
+inline fn is_below(parts: Wide, per: Wide, edge: Natural) -> Bool {
+  parts.is_below(per.times(Wide(edge)))
+}
+
+inline fn is_above(parts: Wide, per: Wide, edge: Natural) -> Bool {
+  per.times(Wide(edge)).is_below(parts)
 }
 
 // How far it is from the nearest whole number of spokes.

@@ -1,6 +1,6 @@
+import ./look { Zone }
 import ./samples { wagon, wagon_wheel }
 import ./shot { Cue }
-import ./sweep { Zone }
 
 test "one spoke per frame is frozen, and the speeds on either side of it aren't" {
   expect looks(wagon([(0, 1000), (2, 1000)]), wagon_wheel()) == [:frozen, :frozen]

@@ -4,12 +4,12 @@ part proofs/probes
 import ./fraction { Natural }
 import ./halves { Probe, Question }
 import ./ideal { counts, ramp_of }
-import ./look { Look }
+import ./look { Look, Zone }
 import ./motion { Motion }
 import ./proofs/sweeps { Course }
 import ./runs { Run, covers, listed_frames }
 import ./shot { Leg, Percent, Shot, Wheel }
-import ./sweep { Factors, Hazard, Sweep, Zone }
+import ./sweep { Factors, Hazard, Sweep }
 
 // Frames that are all at risk, so its value is always true.
 pub type Risk = Run<Bool>

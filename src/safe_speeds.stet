@@ -1,10 +1,11 @@
 // Finds the steady speeds, around a planned one, at which no wheel misleads.
 import ./fraction { Positive }
 import ./ideal { Range }
+import ./look { Zone }
 import ./motion { Motion }
 import ./proofs/sweeps
 import ./shot { Leg, Shot }
-import ./sweep { Factors, Zone }
+import ./sweep { Factors }
 import ./wide { Wide }
 
 // In ticks. Every speed between the two is safe, whether or not it's a whole number of them.

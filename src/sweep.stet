@@ -1,10 +1,11 @@
 // The misleading looks that a frame could take, if its speed were multiplied by some factor in a
 // range. Think of a chart with the advance along one side and the smear up the other. The
-// misleading looks are boxes on it, and the range sweeps out a piece of a line from the origin.
+// misleading looks are boxes on it, whose sides are in look.stet's Zone and Sharp. The range
+// sweeps out a piece of a line from the origin.
 import ./chart { Cell, Segment, both_miss_row, both_miss_zone }
 import ./fraction { Natural }
 import ./ideal { Range }
-import ./look { Look }
+import ./look { Sharp, Zone }
 import ./shot { Percent }
 import ./wide { Wide }
 
@@ -21,22 +22,6 @@ pub fn factors_within(drift: Percent) -> Factors {
 
   per = 100 * i128(drift.bottom)
   Factors { least: Wide(per - drift.top), most: Wide(per + drift.top), per: Wide(per) }
-}
-
-// The advances that have each misleading look, in twentieths of a spoke past a whole number.
-// They're in the order that the report names them.
-pub table Zone | look: Look  | low: Natural | high: Natural | has_ends: Bool {
-  frozen       | :frozen     | 0            | 0             | true
-  backward     | :backward   | 10           | 20            | false
-  flickering   | :flickering | 9            | 10            | true
-  crawling     | :crawling   | 0            | 1             | false
-}
-
-// The smears that don't blur, in twentieths of a spoke. None of them includes its ends.
-pub table Sharp | low: Natural | high: Natural {
-  under_one     | 0            | 18
-  under_two     | 22           | 36
-  under_three   | 44           | 54
 }
 
 // One box on the chart. A frozen one goes all the way up, whatever its `sharp` is.
@@ -238,13 +223,13 @@ inline fn Sweep.is_too_smeared(self, sharp: Sharp) -> Bool {
 inline fn Sweep.is_too_slow(self, hazard: Hazard) -> Bool {
   claim result == @segment().is_too_slow(hazard.cell())
 
-  hazard.zone.is_apart(@fastest.advance, @twentieth.times(hazard.left()))
+  is_apart(hazard.zone, @fastest.advance, @twentieth.times(hazard.left()))
 }
 
 inline fn Sweep.is_too_fast(self, hazard: Hazard) -> Bool {
   claim result == @segment().is_too_fast(hazard.cell())
 
-  hazard.zone.is_apart(@twentieth.times(hazard.right()), @slowest.advance)
+  is_apart(hazard.zone, @twentieth.times(hazard.right()), @slowest.advance)
 }
 
 inline fn Sweep.passes_above(self, hazard: Hazard) -> Bool {
@@ -271,6 +256,6 @@ inline fn Hazard.right(self) -> Wide { @whole.times(Wide(20)).plus(Wide(@zone.hi
 
 // Whether something that ends at `end` is clear of something that starts at `start`, if one of the
 // two is this zone.
-inline fn Zone.is_apart(self, end: Wide, start: Wide) -> Bool {
-  if @has_ends { end.is_below(start) } else { not start.is_below(end) }
+inline fn is_apart(zone: Zone, end: Wide, start: Wide) -> Bool {
+  if zone.has_ends { end.is_below(start) } else { not start.is_below(end) }
 }

@@ -1,5 +1,5 @@
 import ./fraction { Fraction }
-import ./look { Spokes }
+import ./look { Look, Spokes }
 
 // The advance and the smear are in thousandths of a spoke.
 fn swept(advance: Int, smear: Int, percent: Fraction) -> Sweep {

@@ -1,8 +1,7 @@
 // Why a frame could take a look just if its sweep touches one of that look's boxes.
 import ../chart { Cell, both_miss_zone, is_apart, segment }
 import ../ideal { Factor, Range }
-import ../look { Look }
-import ../sweep { Sharp, Zone }
+import ../look { Look, Sharp, Zone }
 
 // An advance of `advance / gap` spokes, with a smear of `smear / gap`.
 pub spec data Place { advance: Int, smear: Int, gap: Int } where gap > 0

@@ -1,9 +1,9 @@
 // Why the sweeps of a ramp's frames say which of them could mislead, and may be taken by halves.
 import ../chart { Cell, Segment, both_miss, both_miss_zone }
 import ../ideal { Factor, Ramp, Range, Turn }
-import ../look
+import ../look { Zone }
 import ../shot { Percent, Shutter }
-import ../sweep { Hazard, Zone }
+import ../sweep { Hazard }
 import ./boxes { Place }
 
 // One wheel on one ramp, at every factor in a range.
