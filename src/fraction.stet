@@ -55,7 +55,13 @@ pub fn Fraction.over(self, divisor: Fraction) -> Fraction {
 
   claim if succeeds { result.equals(@top * divisor.bottom, @bottom * divisor.top) }
 
-  @times(Fraction { top: divisor.bottom, bottom: divisor.top })
+  @times(divisor.inverse())
+}
+
+pub fn Fraction.inverse(self) -> Fraction {
+  require @top > 0
+
+  Fraction { top: @bottom, bottom: @top }
 }
 
 pub fn Fraction.is_at_most(self, other: Fraction) -> Bool {
@@ -71,7 +77,8 @@ pub fn Fraction.rounded(self) -> Natural {
   Int((2 * i128(@top) + @bottom) / (2 * i128(@bottom)))
 }
 
-pub fn Fraction.digit_count(self) -> Int { "{@top}{@bottom}".size }
+// Counts those of the top and the bottom together.
+pub fn Fraction.digit_count(self) -> Int { max(@top, 1).ilog10() + 1 + @bottom.ilog10() + 1 }
 
 pub fn Fraction.to_float(self) -> F64 { F64(@top) / F64(@bottom) }
 

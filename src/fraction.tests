@@ -26,6 +26,10 @@ test "what's printed reads back the same" (top: u32, bottom: u16) {
   expect parse(value.exact_text()) == value
 }
 
+test "a fraction has as many digits as its top and bottom are written with" (value: Fraction) {
+  expect value.digit_count() == "{value.top}{value.bottom}".size
+}
+
 type Digits = Int where 0 <= it < 1_000_000_000_000_000_000
 type Places = Int where 0 <= it <= 18
 

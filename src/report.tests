@@ -58,7 +58,7 @@ test "a scene that can be read can be reported" (places: [Places; 2], noise: [u6
     .contains("\nOpen the shutter to ")
 }
 
-test "a default shutter limit that's too long as both an angle and a time is still exact" {
+test "a default shutter limit with too many digits as both an angle and a time is still exact" {
   given = scene.parse("""
     fps 24
     shutter 5000000000000000003/25000000000000000 deg

@@ -2,8 +2,9 @@
 import ./choices { Step }
 import ./fraction { Fraction, Natural, Positive, TooManyDigits }
 import ./shot { AboveZero, Cue, Percent, Shot, Shutter, Wheel }
+import ./traced { Traced, too_many_digits }
 import ./wide { Wide }
-import ./words { Mistake, Quantity, Unit, Words }
+import ./words { Mistake, Unit, Words }
 
 pub data Limits {
   speed: Percent,      // how far each cue's speed may move, either way
@@ -29,19 +30,19 @@ const default_shutter_growth = Fraction { top: 3, bottom: 2 }
 // Suggested speeds can be this much finer than the unit, or more if the scene's own are.
 const least_ticks_per_unit = 1000
 
-data FpsLine { rate: AboveZero, line_number: Int }
+type FrameRate = Traced where it.value.top > 0
 
 // A shutter as it was written. It takes the frame rate, which may come later, to check it.
-data ShutterLine { length: Quantity, line_number: Int }
+data ShutterLine { length: Traced, unit: Unit }
 
-data CueLine { seconds: Fraction, speed: Quantity, line_number: Int }
+data CueLine { seconds: Traced, speed: Traced, unit: Unit }
 
 // It takes the cues, which may come later, to check its unit.
 data SpeedometerLine { step: AboveZero, unit: Unit, line_number: Int }
 
 // What the lines so far have said.
 data Draft {
-  fps: FpsLine? = none,
+  fps: FrameRate? = none,
   shutter: ShutterLine? = none,
   wheels: List<Wheel> = [],
   cues: List<CueLine> = [],
@@ -67,10 +68,6 @@ pub fn parse(text: Str) -> Scene fails Mistake {
   }
 
   draft.finish()
-}
-
-fn too_many_digits(line_number: Int) -> Mistake {
-  Mistake { message: "a number has too many digits to keep exact", line_number }
 }
 
 fn Draft.read(edit self, take words: Words, line_number: Int) {
@@ -104,12 +101,13 @@ fn above_zero(number: Fraction, name: Str) -> AboveZero {
   AboveZero.of(number) else fail Mistake { message: "{name} has to be above 0" }
 }
 
-fn read_fps(edit words: Words, line_number: Int) -> FpsLine {
-  FpsLine { rate: above_zero(words.number(), "fps"), line_number }
+fn read_fps(edit words: Words, line_number: Int) -> FrameRate {
+  Traced(above_zero(words.number(), "fps"), line_number)
 }
 
 fn read_shutter(edit words: Words, line_number: Int) -> ShutterLine {
-  ShutterLine { length: words.quantity([:time, :angle]), line_number }
+  written = words.quantity([:time, :angle])
+  ShutterLine { length: Traced(written.amount, line_number), unit: written.unit }
 }
 
 fn read_percent(edit words: Words, name: Str) -> Percent {
@@ -145,7 +143,12 @@ fn read_wheel(edit words: Words) -> Wheel {
 fn read_cue(edit words: Words, line_number: Int) -> CueLine {
   seconds = words.quantity([:time]).in_base_units()
   _ = words.keyword(["speed"])
-  CueLine { seconds, speed: words.quantity([:speed]), line_number }
+  speed = words.quantity([:speed])
+  CueLine {
+    seconds: Traced(seconds, line_number),
+    speed: Traced(speed.amount, line_number),
+    unit: speed.unit,
+  }
 }
 
 fn Draft.add_wheel(edit self, take wheel: Wheel) {
@@ -158,16 +161,14 @@ fn Draft.add_wheel(edit self, take wheel: Wheel) {
 
 fn Draft.add_cue(edit self, cue: CueLine) {
   if @cues.last() is some(previous) {
-    if not previous.seconds.is_at_most(cue.seconds) {
+    if not previous.seconds.value.is_at_most(cue.seconds.value) {
       fail Mistake { message: "this time is earlier than the one before it" }
     }
 
-    if cue.speed.unit != previous.speed.unit {
-      fail Mistake {
-        message: "every speed has to be in {previous.speed.unit.symbol}, as the first is",
-      }
+    if cue.unit != previous.unit {
+      fail Mistake { message: "every speed has to be in {previous.unit.symbol}, as the first is" }
     }
-  } else if cue.seconds.top != 0 {
+  } else if cue.seconds.value.top != 0 {
     fail Mistake { message: "the schedule has to start at 0 s" }
   }
 
@@ -185,61 +186,53 @@ fn Draft.finish(self) -> Scene {
     fail missing("a speed at its start and at its end", "at 0 s speed 20 km/h")
   }
 
-  speed_unit = @cues[0].speed.unit
-  per_unit = ticks_per_unit(@cues) catch TooManyDigits(_) { fail @too_fine() }
-  tick = speed_unit.size().over(Fraction(per_unit)) catch TooManyDigits(_) { fail @too_fine() }
+  speed_unit = @cues[0].unit
+  per_unit = ticks_per_unit(@cues)
+  per_meter_per_second = per_unit.scaled(speed_unit.size().inverse())
+  tick = per_meter_per_second.value.inverse()
   speed_limit = @speed_limit else default_speed_limit
   var cues = List<Cue>()
   for cue in @cues {
-    cues.push(Cue { frame: cue.frame(fps), speed: @ticks(cue, per_unit, speed_limit) })
+    cues.push(Cue { frame: cue.frame(fps), speed: cue.ticks(per_unit, speed_limit) })
   }
 
   shutter = shutter_line.part_of_frame(fps)
-  filmed = Shot { wheels: @wheels, fps: fps.rate, shutter, tick, cues, drift: @drift }
+  filmed = Shot { wheels: @wheels, fps: fps.value, shutter, tick, cues, drift: @drift }
   if filmed.frame_count() == 0 {
     fail Mistake { message: "the schedule is shorter than a frame" }
   }
 
-  longest = @longest_shutter(shutter, fps) catch TooManyDigits(_) {
-    fail shutter_line.too_long(fps)
+  longest = if @shutter_limit is some(line) {
+    line.limit_for(shutter, fps)
+  } else {
+    shutter_line.default_limit(fps)
   }
 
-  step = @speedometer.map(line => line.ticks(speed_unit, per_unit))
+  step = @speedometer.map(line => line.ticks(speed_unit, per_unit.value.top))
   limits = Limits { speed: speed_limit, shutter: longest, step }
-  Scene { shot: filmed, limits, speed_unit, ticks_per_unit: per_unit }
+  Scene { shot: filmed, limits, speed_unit, ticks_per_unit: per_unit.value.top }
 }
 
 fn missing(what: Str, example: Str) -> Mistake {
   Mistake { message: "the scene needs {what}, on a line such as '{example}'" }
 }
 
-// A time is too long to multiply by the frame rate. It's the longer of the two that's named.
-fn FpsLine.too_long_with(self, time: Fraction, line_number: Int) -> Mistake {
-  too_many_digits(if @rate.digit_count() > time.digit_count() { @line_number } else { line_number })
-}
-
 // Returns the frame that's nearest to the cue's time.
-fn CueLine.frame(self, fps: FpsLine) -> Natural {
+fn CueLine.frame(self, fps: FrameRate) -> Natural {
   claim if succeeds { result <= max_frames }
 
-  // This comes first, since a time that's far past the limit may also be too long to multiply.
-  half_frames = 2 * i128(@seconds.top) * fps.rate.top / (i128(@seconds.bottom) * fps.rate.bottom)
+  // This comes first, since a time that's far past the limit may have too many digits to multiply.
+  (time, rate) = (@seconds.value, fps.value)
+  half_frames = 2 * i128(time.top) * rate.top / (i128(time.bottom) * rate.bottom)
   if half_frames > 2 * max_frames {
     fail Mistake {
       message: "a shot may have {max_frames.with_commas()} frames at most, and this time is past that",
-      line_number: @line_number,
+      line_number: @seconds.line_number,
     }
   }
 
-  frames = @seconds.times(fps.rate) catch TooManyDigits(_) {
-    fail fps.too_long_with(@seconds, @line_number)
-  }
-
-  proof stays_under_the_limit(
-    frames,
-    @seconds.top * fps.rate.top,
-    @seconds.bottom * fps.rate.bottom,
-  )
+  frames = @seconds.times(fps).value
+  proof stays_under_the_limit(frames, time.top * rate.top, time.bottom * rate.bottom)
   frames.rounded()
 }
 
@@ -251,41 +244,35 @@ proof fn stays_under_the_limit(frames: Fraction, top: Int, bottom: Int) {
   prove 2 * top < (2 * max_frames + 1) * bottom
 }
 
-// Returns a common denominator for all of the speeds.
-fn ticks_per_unit(cues: [CueLine]) -> Positive {
-  var common: Positive = least_ticks_per_unit
+// Returns a common denominator for all of the speeds. It's traced to the finest of them, which does
+// the most to make it large.
+fn ticks_per_unit(cues: [CueLine]) -> Traced {
+  finest = cues.max_by(cue => cue.growth(least_ticks_per_unit)) else panic("a scene has cues")
+  var common = Traced { ..finest.speed, value: Fraction(least_ticks_per_unit) }
   for cue in cues {
-    bottom = cue.speed.amount.bottom
-    common = common.checked_mul(bottom / bottom.gcd(common)) else fail TooManyDigits {}
+    common = common.scaled(Fraction(cue.growth(common.value.top)))
   }
 
   common
 }
 
-// Names the speed that does the most to make the common denominator large.
-fn Draft.too_fine(self) -> Mistake {
-  finest = @cues.max_by(cue => {
-    bottom = cue.speed.amount.bottom
-    bottom / bottom.gcd(least_ticks_per_unit)
-  })
-
-  too_many_digits(finest?.line_number else panic("a scene has cues"))
+// Returns how many times more ticks a unit needs, for this speed to be a whole number of them.
+fn CueLine.growth(self, per_unit: Positive) -> Positive {
+  @speed.value.bottom / @speed.value.bottom.gcd(per_unit)
 }
 
-// Returns a cue's speed in ticks, with room for the search to add to it.
-fn Draft.ticks(self, cue: CueLine, per_unit: Positive, limit: Percent) -> Natural {
-  ticks = cue.speed.amount.times(Fraction(per_unit)) catch TooManyDigits(_) {
-    fail @too_many_ticks(cue, per_unit)
+// Returns the cue's speed in ticks, with room for the search to add to it.
+fn CueLine.ticks(self, per_unit: Traced, limit: Percent) -> Natural {
+  // If they're too many, either a finer speed has made them tiny or this one is huge. So they're
+  // traced to the larger factor.
+  ticks = if @speed.value.is_at_most(Fraction(per_unit.value.top, least_ticks_per_unit)) {
+    per_unit.scaled(@speed.value)
+  } else {
+    @speed.scaled(per_unit.value)
   }
 
-  if not choices.has_room(ticks.top, limit) { fail @too_many_ticks(cue, per_unit) }
-  ticks.top
-}
-
-// Either this speed is huge, or a finer one has made the ticks tiny. The larger factor is named.
-fn Draft.too_many_ticks(self, cue: CueLine, per_unit: Positive) -> Mistake {
-  if cue.speed.amount.is_at_most(Fraction(per_unit, least_ticks_per_unit)) { return @too_fine() }
-  too_many_digits(cue.line_number)
+  if not choices.has_room(ticks.value.top, limit) { fail too_many_digits(ticks.line_number) }
+  ticks.value.top
 }
 
 fn SpeedometerLine.ticks(self, speed_unit: Unit, per_unit: Positive) -> Step {
@@ -300,31 +287,29 @@ fn SpeedometerLine.ticks(self, speed_unit: Unit, per_unit: Positive) -> Step {
   i128(@step.top) * per_unit / @step.bottom
 }
 
-fn ShutterLine.too_long(self, fps: FpsLine) -> Mistake {
-  if @length.unit.kind is :angle { return too_many_digits(@line_number) }
-  fps.too_long_with(@length.amount, @line_number)
+// Returns how many frames long it is.
+fn ShutterLine.frames(self, fps: FrameRate) -> Traced {
+  length = @length.scaled(@unit.size())
+  if @unit.kind is :angle { length.scaled(Fraction(1, 360)) } else { length.times(fps) }
 }
 
-fn ShutterLine.part_of_frame(self, fps: FpsLine) -> Shutter {
-  per_frame = if @length.unit.kind is :angle { Fraction(1, 360) } else { fps.rate }
-  length = @length.in_base_units() catch TooManyDigits(_) { fail too_many_digits(@line_number) }
-  open = length.times(per_frame) catch TooManyDigits(_) { fail @too_long(fps) }
-  Shutter.of(open) else fail Mistake {
+fn ShutterLine.part_of_frame(self, fps: FrameRate) -> Shutter {
+  Shutter.of(@frames(fps).value) else fail Mistake {
     message: "a shutter has to open, and for no longer than a frame (360 deg)",
-    line_number: @line_number,
+    line_number: @length.line_number,
   }
 }
 
-fn Draft.longest_shutter(self, shutter: Shutter, fps: FpsLine) -> Shutter {
-  line = @shutter_limit else {
-    return Shutter.of(shutter.times(default_shutter_growth)) else Fraction(1)
-  }
+fn ShutterLine.default_limit(self, fps: FrameRate) -> Shutter {
+  Shutter.of(@frames(fps).scaled(default_shutter_growth).value) else Fraction(1)
+}
 
-  longest = line.part_of_frame(fps)
+fn ShutterLine.limit_for(self, shutter: Shutter, fps: FrameRate) -> Shutter {
+  longest = @part_of_frame(fps)
   if not shutter.is_at_most(longest) {
     fail Mistake {
       message: "the shutter is already longer than this limit",
-      line_number: line.line_number,
+      line_number: @length.line_number,
     }
   }
 

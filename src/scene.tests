@@ -117,7 +117,7 @@ test "a step isn't refused for having more ticks than an Int holds" {
     == 27_000_000_000_000_000_000_000
 }
 
-test "of two numbers that are too long together, the longer is named" {
+test "of two numbers that have too many digits together, the one with more is named" {
   (fps, before, after, line_number) = each(
     ("23.976023976024", "1/48 s", "0.0208333333333333 s", 2),
     ("23.976023976023978", "1/48 s", "0.02083 s", 3),
@@ -134,16 +134,16 @@ test "of two numbers that are too long together, the longer is named" {
 }
 
 test "a speed that's too fine or too fast is named, wherever the trouble shows" {
-  too_long = "a number has too many digits to keep exact"
+  refusal = "a number has too many digits to keep exact"
   expect complaint("speed 0 km", "speed {each("1/999999999999989", "0.000000000000000001")} km")
-    == "7: {too_long}"
-  expect complaint("speed 0 km", "speed 1/99999999999989 km") == "7: {too_long}"
+    == "7: {refusal}"
+  expect complaint("speed 0 km", "speed 1/99999999999989 km") == "7: {refusal}"
 
   // The first of these fits in ticks, but not with 7.5% added.
-  expect complaint("21.6", each("3000000000000000", "4000000000000000")) == "8: {too_long}"
+  expect complaint("21.6", each("3000000000000000", "4000000000000000")) == "8: {refusal}"
 }
 
-test "a shutter that's too long to work out the default limit from is named" {
+test "a shutter with too many digits to work out the default limit from is named" {
   text = sample
     .replace("limit", "#")
     .replace("1/48 s", "1/7000000000000000001 s")
@@ -181,7 +181,7 @@ test "a cue is refused just if its nearest frame is past the limit, and it's the
   }
 }
 
-test "a time is past the limit even if its frame is too long to work out" {
+test "a time is past the limit even if its frame has too many digits to work out" {
   text = sample
     .replace("fps 24", "fps 23.976023976024")
     .replace("1.03 s", each("99999999999 s", "999999999999999999 s"))
