@@ -2,7 +2,7 @@
 import ./fraction { Fraction, Natural }
 import ./shot { Percent, Shutter }
 
-// The ticks between two marks on a speedometer. A large step in fine ticks is too long for an Int.
+// The ticks between two marks on a speedometer. A large step in fine ticks doesn't fit in an Int.
 pub type Step = i128 where it > 0
 
 // Effort measures how large a change is. One unit is a millionth of one cue's speed, and even the

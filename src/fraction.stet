@@ -85,20 +85,21 @@ pub fn Fraction.to_float(self) -> F64 { F64(@top) / F64(@bottom) }
 // `parse` reads back any decimal with this many digits. A lone 0 before the point isn't counted.
 const most_digits = 18
 
-// A decimal with this many places is short, however long its whole part is.
-const short_places = 6
+// A decimal may always have this many places, however many digits its whole part has.
+const least_places = 6
 
-// Returns text that `parse` reads back exactly: a decimal if it has an exact one, or else "1/48".
+// Returns exact text. It's a decimal if one of up to 18 digits or 6 places is exact, and otherwise
+// a fraction such as "1/48" or "1/524288".
 pub fn Fraction.exact_text(self) -> Text { exact_text(Wide(@top), @bottom) }
 
-// The same, but a decimal only if a short one is exact.
-pub fn Fraction.short_text(self) -> Text { text_with_places(Wide(@top), @bottom, short_places) }
+// The same, but a decimal only if one of up to 6 places is exact.
+pub fn Fraction.six_place_text(self) -> Text { text_with_places(Wide(@top), @bottom, 6) }
 
-// The exact text of `top / bottom`, which may be too long for a Fraction.
+// The exact text of `top / bottom`, which may have too many digits for a Fraction.
 pub fn exact_text(top: Wide, bottom: Positive) -> Text {
   whole = top.divide(Wide(bottom)).0
   whole_digits = if whole.is_zero() { 0 } else { "{whole}".size }
-  text_with_places(top, bottom, max(most_digits - whole_digits, short_places))
+  text_with_places(top, bottom, max(most_digits - whole_digits, least_places))
 }
 
 // Returns a decimal if this many places are enough, or else a fraction.

@@ -61,7 +61,7 @@ expect Fraction(1, 48).exact_text() == "1/48"
 expect Fraction(5, 2).rounded() == 3
 expect Fraction(249, 100).rounded() == 2
 
-test "a number that's too long for a Fraction is printed the same way" {
+test "a number with too many digits for a Fraction is printed the same way" {
   expect exact_text(Wide(12_000_000_000_000_000_000_500), 1000) == "12000000000000000000.5"
   expect exact_text(Wide(10_000_000_000_000_000_000_000), 3000) == "10000000000000000000/3"
   expect exact_text(Wide(0), 3000) == "0"

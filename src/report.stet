@@ -128,21 +128,21 @@ fn shutter_text(shutter: Shutter, fps: Fraction) -> Text {
       return "{360 * i128(shutter.top)}/{shutter.bottom} deg {about_time}"
     }
 
-    return "{seconds.short_text()} s {about_degrees}"
+    return "{seconds.six_place_text()} s {about_degrees}"
   }
 
   per_second = fps.over(shutter) catch TooManyDigits(_) {
     return "{degrees.exact_text()} deg {about_time}"
   }
 
-  match (is_short(degrees), is_short(per_second)) {
+  match (is_in_hundredths(degrees), is_in_hundredths(per_second)) {
     (true, true) => "{degrees.exact_text()} deg (1/{per_second.exact_text()} s)"
     (false, true) => "1/{per_second.exact_text()} s {about_degrees}"
     (_, false) => "{degrees.exact_text()} deg {about_time}"
   }
 }
 
-fn is_short(number: Fraction) -> Bool { 100 % number.bottom == 0 }
+fn is_in_hundredths(number: Fraction) -> Bool { 100 % number.bottom == 0 }
 
 // A shot's two lists, each of which is none if it would be empty.
 data Findings { misleading: Text?, at_risk: Text? }
