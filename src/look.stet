@@ -81,7 +81,7 @@ pub spec fn band_of(parts: Int, gap: Int) -> Band {
 pub fn band(smear: Spokes) -> Band {
   claim result == band_of(smear.parts.value(), smear.per_spoke.value())
 
-  twentieths = smear.parts.times(Wide(20))
+  twentieths = smear.parts.times_small(20)
   if is_below(twentieths, smear.per_spoke, Sharp.under_one.high) { return :under_one }
   if not is_above(twentieths, smear.per_spoke, Sharp.under_two.low) { return :near_one }
   if is_below(twentieths, smear.per_spoke, Sharp.under_two.high) { return :under_two }
@@ -131,7 +131,7 @@ pub fn judge(advance: Spokes, smear: Spokes) -> Look {
   if left_over.is_zero() { return :frozen }
   if band(smear).is_blurred { return :blurred }
 
-  past = left_over.times(Wide(20))
+  past = left_over.times_small(20)
   if is_above(past, advance.per_spoke, Zone.backward.low) { return :backward }
   if not is_below(past, advance.per_spoke, Zone.flickering.low) { return :flickering }
   if not whole.is_zero() and is_below(past, advance.per_spoke, Zone.crawling.high) {
@@ -143,11 +143,11 @@ pub fn judge(advance: Spokes, smear: Spokes) -> Look {
 
 // These compare `parts / per` twentieths of a spoke with an edge from one of the tables.
 inline fn is_below(parts: Wide, per: Wide, edge: Natural) -> Bool {
-  parts.is_below(per.times(Wide(edge)))
+  parts.is_below(per.times_small(u8(edge)))
 }
 
 inline fn is_above(parts: Wide, per: Wide, edge: Natural) -> Bool {
-  per.times(Wide(edge)).is_below(parts)
+  per.times_small(u8(edge)).is_below(parts)
 }
 
 // How far it is from the nearest whole number of spokes.

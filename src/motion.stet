@@ -76,7 +76,7 @@ pub fn Motion.sweep(self, leg: Leg, step: Natural, factors: Factors) -> Sweep {
 
 // Returns the turn during the first `part` of a frame. The speed changes evenly, so its average
 // over that time is the speed at the middle of it.
-fn Motion.turn(self, leg: Leg, step: Natural, part: Shutter) -> Spokes {
+inline fn Motion.turn(self, leg: Leg, step: Natural, part: Shutter) -> Spokes {
   require step < leg.frames
 
   claim exact(result) == ideal.turn(@rate(), ramp_of(leg), step, part.top, part.bottom)

@@ -53,6 +53,15 @@ pub inline fn Wide.times(self, other: Wide) -> Wide {
   from_nat(@to_nat().mul(other.to_nat()))
 }
 
+// The same for a small factor. Every frame is judged with several of these, and they seldom need
+// the slow check of a product of two i128s.
+pub inline fn Wide.times_small(self, factor: u8) -> Wide {
+  claim result.value() == @value() * factor
+
+  if @digits is :short(a) and a < 1 << 119 { return Wide(a * factor) }
+  @times(Wide(factor))
+}
+
 pub fn Wide.minus(self, other: Wide) -> Wide {
   require not @is_below(other)
 

@@ -16,3 +16,8 @@ test "a number goes on past an i128, and is the same as ever when it comes back"
 test "short and long numbers become floats" (bits: u8) {
   expect power_of_two(bits).to_float() == 2.0.powi(bits)
 }
+
+test "a small factor gives the same product as any other, around the end of an i128" (factor: u8) {
+  number = power_of_two(each(0, 64, 119, 120, 127, 200)).minus(Wide(each(0, 1)))
+  expect number.times_small(factor) == number.times(Wide(factor))
+}
