@@ -23,14 +23,12 @@ Reading a scene:
 - A time that has too many digits even to be read is refused for that, and not for the shot's length.
 
 Judging a shot:
-- A frame's look is about the turn from that frame to the next, and frames count from 0.
 - A shutter opens as its frame starts, and the whole shot has one shutter setting.
 - A spoke is where it is when the shutter opens, in both the report and rule 8. So just before a jump in speed, the middle of even a frozen wheel's smear can shift.
 - A run of frames at risk goes on across cues and jumps, and whatever its frames look like as planned.
 - A drift of 0% is still a drift. Nothing is at risk, but the report has AT RISK and SAFE SPEEDS.
 
 Suggesting a change:
-- Each cue moves by itself, apart from steady speeds and rule 5, so one may move by 10% more than the next.
 - In sizing a change, 5 degrees of shutter counts the same as 1% of one cue's speed, and a part of either counts in proportion.
 - Only the total counts, so a suggestion may spoil a few frames, or one wheel, to cure more, as far as rule 6 allows.
 - Cues keep their times, so a change of speed also changes how far the wagon goes.

@@ -7,7 +7,7 @@ import server/scenarios {
 
 const wagon: [u8] = embed "../examples/wagon.scene"
 const chase: [u8] = embed "../examples/chase.scene"
-
+const readme: Str = embed "../README.md"
 const cases = embed "cases/"
 
 fn with_scene(text: [u8], commands: fn()) {
@@ -60,6 +60,14 @@ test "the wagon's report" with scenarios {
 
         """,
     }
+  })
+}
+
+test "README.md shows the wagon's scene, and the report that it gets" with scenarios {
+  shown = readme.replace("\n    ", "\n")
+  with_scene(wagon, () => {
+    expect shown.contains("\n\n{wagon.utf8_lossy()}\n")
+    expect shown.contains("\n\n{run_command("scene").stdout}\n")
   })
 }
 
