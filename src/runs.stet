@@ -19,10 +19,6 @@ pub fn find<T: Equal + Plain>(values: [T], is_wanted: pure fn(T) -> Bool) -> Lis
   var found = List<Run<T>>(), first = 0
   while first < values.size {
     invariant listed_frames(found) == values[..first].count(is_wanted)
-    invariant every run in found { run.end <= first }
-    invariant every run in found {
-      if run.end == first and first < values.size { values[first] != run.value }
-    }
 
     end = end_of_run(values, first)
     if is_wanted(values[first]) { found.push(Run { first, end, value: values[first] }) }

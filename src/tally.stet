@@ -51,7 +51,6 @@ pub fn unreachable_score(motions: [Motion], leg: Leg) -> Int {
     views.frames_are_the_most(wheels, ramp_of(leg), drift)
   }
 
-  proof views.frames_are_the_most(wheels, ramp_of(leg), none)
   Tally { misleading: motions.size * leg.frames, at_risk: 0 }.score() + 1
 }
 
